@@ -1,0 +1,96 @@
+import json { Json }
+import ./curve { Curve }
+import ./point { Point }
+
+// Every joint is one of these.
+pub table Verdict | label: Str {
+  smooth          | "Smooth"
+  corner          | "Intended corner"
+  accident        | "Probable accident"
+}
+
+pub Verdict is Json
+
+// A point on the outline, with the handles of the curves that come in to it and go out. Its number
+// and the designer's override are kept here, so they follow it when the direction is reversed.
+pub data Node {
+  number: Int,
+  at: Point,
+  handle_in: Point,
+  handle_out: Point,
+  override: Verdict? = none,
+}
+
+pub Node is Json
+
+pub fn Node.reversed(self) -> Node {
+  Node { ..self, handle_in: @handle_out, handle_out: @handle_in }
+}
+
+// One unbroken run of curves, such as the outside of an o or the hole in it.
+pub data Contour { nodes: List<Node>, is_closed: Bool }
+  where nodes.size >= 1 and (is_closed or nodes.size >= 2)
+
+pub Contour is Json
+
+pub fn Contour.next(self, index: Int) -> Int {
+  if index == @nodes.size - 1 { 0 } else { index + 1 }
+}
+
+pub fn Contour.previous(self, index: Int) -> Int {
+  if index == 0 { @nodes.size - 1 } else { index - 1 }
+}
+
+// Two curves meet at every node, apart from the loose ends of an open contour.
+pub fn Contour.is_joint(self, index: Int) -> Bool {
+  if @is_closed { 0 <= index < @nodes.size } else { 0 < index < @nodes.size - 1 }
+}
+
+// The curve from a node to the next one.
+pub fn Contour.curve_after(self, index: Int) -> Curve {
+  (from, to) = (@nodes[index], @nodes[@next(index)])
+  Curve { start: from.at, start_handle: from.handle_out, end_handle: to.handle_in, end: to.at }
+}
+
+// The curve from a node back to the previous one.
+pub fn Contour.curve_before(self, index: Int) -> Curve { @curve_after(@previous(index)).reversed() }
+
+pub fn Contour.curves(self) -> List<Curve> {
+  List.filled_by(if @is_closed { @nodes.size } else { @nodes.size - 1 }, i => @curve_after(i))
+}
+
+// Where a node is once the contour is reversed. A closed contour keeps its starting point.
+pub fn Contour.mirror(self, index: Int) -> Int {
+  if not @is_closed {
+    @nodes.size - 1 - index
+  } else if index == 0 {
+    0
+  } else {
+    @nodes.size - index
+  }
+}
+
+// The same shape, drawn in the other direction.
+pub fn Contour.reversed(self) -> Contour {
+  claim result.is_closed == @is_closed and result.nodes.size == @nodes.size
+  claim every i in 0..@nodes.size { identical(result.nodes[i], @nodes[@mirror(i)].reversed()) }
+
+  Contour { ..self, nodes: List.filled_by(@nodes.size, i => @nodes[@mirror(i)].reversed()) }
+}
+
+// The contour as SVG path data, with nothing rounded away.
+pub fn Contour.path_data(self) -> Text {
+  var commands: List<Text> = ["M {@nodes[0].at.written()}"]
+  for curve in @curves() {
+    commands.push(
+      if curve.start_handle == curve.start and curve.end_handle == curve.end {
+        "L {curve.end.written()}"
+      } else {
+        "C {curve.points()[1..].map(it => it.written()).join("  ")}"
+      }
+    )
+  }
+
+  if @is_closed { commands.push("Z") }
+  commands.join("\n")
+}

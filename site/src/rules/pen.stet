@@ -1,0 +1,53 @@
+import ./contour { Contour, Node }
+import ./curve { Curve }
+import ./point { Point }
+
+// Strings curves together into contours, and numbers their nodes from 1.
+pub type Pen {
+  finished: List<Contour> = [],
+  nodes: List<Node> = [],
+  pub readonly node_count: Int = 0,
+}
+
+pub fn Pen.new() -> Pen { Pen {} }
+
+// A curve that doesn't start where the last one ended begins a new contour. One that goes nowhere
+// is left out, since it has no direction to compare.
+pub fn Pen.draw(edit self, exact: Curve) {
+  (start, end) = (exact.start.rounded(), exact.end.rounded())
+  (start_handle, end_handle) = (exact.start_handle.rounded(), exact.end_handle.rounded())
+  if start == end and start_handle == start and end_handle == end { return }
+
+  if @nodes.last()?.at != start {
+    @lift()
+    @add_node(start, start)
+  }
+
+  @nodes[@nodes.size - 1].handle_out = start_handle
+  @add_node(end, end_handle)
+}
+
+fn Pen.add_node(edit self, at: Point, handle_in: Point) {
+  @node_count += 1
+  @nodes.push(Node { number: @node_count, at, handle_in, handle_out: at })
+}
+
+// Ends the contour that's being drawn. It's closed if it has come back to where it began.
+pub fn Pen.lift(edit self) {
+  var nodes = replace(edit @nodes, [])
+  if nodes.size < 2 { return }
+
+  is_closed = nodes[nodes.size - 1].at == nodes[0].at
+  if is_closed {
+    nodes[0].handle_in = nodes[nodes.size - 1].handle_in
+    nodes.truncate(nodes.size - 1)
+    @node_count -= 1
+  }
+
+  @finished.push(Contour { nodes, is_closed })
+}
+
+pub fn Pen.finish(edit self) -> List<Contour> {
+  @lift()
+  replace(edit @finished, [])
+}
