@@ -82,3 +82,13 @@ pub fn Curve.length_between(self, from: F64, to: F64) -> F64 {
   middle = @velocity((from + to) / 2.0).length()
   (@velocity(from).length() + 4.0 * middle + @velocity(to).length()) * (to - from) / 6.0
 }
+
+// The curve with each of its control points moved.
+pub fn Curve.moved(self, move: fn(Point) -> Point) -> Curve {
+  Curve {
+    start: move(@start),
+    start_handle: move(@start_handle),
+    end_handle: move(@end_handle),
+    end: move(@end),
+  }
+}
