@@ -1,0 +1,63 @@
+import ./helpers { Doodle, contours_of }
+
+fn outline_of(text: Str) -> Text { write_outline(contours_of(text)).replace("\n", " ") }
+
+test "rows of two, three and four points are lines, quadratics and cubics" {
+  rows = "0,0 30,0\r\n(30, 0) (60, 0) (60, 30)\n60 30 60 50 0 50 0 0"
+  expect outline_of(rows) == "M 0 0 L 30 0 C 50 0  60 10  60 30 C 60 50  0 50  0 0 Z"
+}
+
+test "a blank row or a jump starts another contour" {
+  expect contours_of("0 0 1 0\n1 0 2 0\n\n2 0 3 0\n7 7 8 8").map(it => it.nodes.size) == [3, 2, 2]
+}
+
+test "a bad row is reported where it is" {
+  expect read_outline("0 0 1 0\n1 0 2") fails Problem { at: some(13), .. }
+  expect read_outline("0 0 1 0\n1 0") fails Problem { at: some(8), .. }
+}
+
+test "an SVG's transforms are applied from the inside out, and end with their group" {
+  svg = """
+    <?xml version="1.0"?>
+    <svg><g transform="translate(100) scale(2, -1)">
+      <path transform="rotate(90 1 1)" d="M1 1H4"/>
+    </g><path transform="matrix(1 0 0 2 5 6),skewX(45)" d="M0 0V1"></path></svg>
+    """
+  expect outline_of(svg) == "M 102 -1 L 102 -4  M 5 6 L 6 8"
+}
+
+test "what an SVG doesn't draw is skipped, and shapes that aren't paths are counted" {
+  reading = read_outline("""
+    <svg><defs><path d="M0 0H1"/><rect/></defs><clipPath><path d="M0 0H2"/></clipPath>
+    <g style="display: none"><path d="M0 0H3"/></g><circle r="4"/><path d="M0 0H5"/></svg>
+    """)
+  expect write_outline(reading.contours) == "M 0 0\nL 5 0" and reading.left_out == 1
+}
+
+test "a fault in an SVG is reported at its tag" {
+  expect read_outline(`<svg> <path d="M0 0H"/></svg>`) fails Problem {
+    reason: "In this <path>: A number is missing.",
+    at: some(6),
+  }
+}
+
+test "text with nothing to draw is refused" {
+  text = each("", "M 5 5", "M 5 5 L 5 5 Z", "<svg></svg>")
+  expect read_outline(text) fails Problem { at: none, .. }
+}
+
+test "an outline that's too large or too detailed is refused" {
+  expect read_outline("M0 0 h9e6 h9e6") fails Problem { .. }
+  expect contours_of("M0 0" + "h1".repeat(1999))[0].nodes.size == 2000
+  expect read_outline("M0 0" + "h1".repeat(2000)) fails Problem { .. }
+}
+
+test "what's written reads back the same" (doodle: Doodle) {
+  contours = contours_of(doodle.path_data())
+  expect contours_of(write_outline(contours)) == contours
+}
+
+test "no text makes the reader panic" (rest: Text) {
+  start = each("", "M", "M0 0", "<path d='M0 0")
+  _ = read_outline(start + rest) catch _ { return }
+}
