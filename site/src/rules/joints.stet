@@ -1,0 +1,111 @@
+// Gives each joint its one classification.
+import ./contour { Contour, Verdict }
+import ./meeting { Arm, Cause, arm_of, break_between, diagnose, order_makes_no_difference }
+import ./tolerances { Tolerances }
+
+// `index` is the node's place in its contour, and `cause` is what the geometry says, whatever the
+// designer has decided.
+pub data Joint { index: Int, number: Int, before: Arm, after: Arm, cause: Cause, verdict: Verdict }
+
+pub fn Joint.angle(self) -> Int { break_between(@before, @after) }
+
+fn judge(contour: Contour, index: Int, tolerances: Tolerances) -> Joint {
+  node = contour.nodes[index]
+  (before, after) = (arm_of(contour.curve_before(index)), arm_of(contour.curve_after(index)))
+  cause = diagnose(before, after, tolerances)
+  Joint {
+    index,
+    number: node.number,
+    before,
+    after,
+    cause,
+    verdict: node.override else cause.verdict,
+  }
+}
+
+pub fn classify(contour: Contour, tolerances: Tolerances) -> List<Joint> {
+  // Every joint is listed exactly once, and nothing else is.
+  claim every i in 0..contour.nodes.size {
+    result.count(joint => joint.index == i) == (if contour.is_joint(i) { 1 } else { 0 })
+  }
+
+  claim every joint in result { contour.is_joint(joint.index) }
+
+  // The designer's override always wins. Where there's none, the geometry decides.
+  claim every joint in result {
+    match contour.nodes[joint.index].override {
+      some(chosen) => joint.verdict == chosen
+      none => joint.verdict == joint.cause.verdict
+    }
+  }
+
+  // The list holds just what `judge` says, which the proof about reversing relies on.
+  claim every joint in result { joint == judge(contour, joint.index, tolerances) }
+  claim every i in 0..contour.nodes.size {
+    if contour.is_joint(i) { result.has(judge(contour, i, tolerances)) }
+  }
+
+  var joints = List<Joint>()
+  for index in 0..contour.nodes.size {
+    invariant every i in 0..contour.nodes.size {
+      joints.count(joint => joint.index == i)
+        == (if i < index and contour.is_joint(i) { 1 } else { 0 })
+    }
+
+    invariant every i in 0..index {
+      if contour.is_joint(i) { joints.has(judge(contour, i, tolerances)) }
+    }
+
+    if contour.is_joint(index) { joints.push(judge(contour, index, tolerances)) }
+  }
+
+  joints
+}
+
+spec fn is_same_finding(a: Joint, b: Joint) -> Bool {
+  a.number == b.number and a.verdict == b.verdict and a.cause == b.cause and a.angle() == b.angle()
+}
+
+// Reversing a contour changes no joint's classification, so it flags none and clears none.
+pub proof fn reversing_changes_nothing(contour: Contour, tolerances: Tolerances) {
+  spec forward = classify(contour, tolerances)
+  spec backward = classify(contour.reversed(), tolerances)
+  claim every a in forward {
+    any b in backward { is_same_finding(a, b) }
+  }
+
+  claim every b in backward {
+    any a in forward { is_same_finding(a, b) }
+  }
+
+  prove every a in forward {
+    any b in backward { is_same_finding(a, b) }
+  } by {
+    joint_survives_reversing(contour, a.index, tolerances)
+    prove backward.has(judge(contour.reversed(), contour.mirror(a.index), tolerances))
+  }
+
+  prove every b in backward {
+    any a in forward { is_same_finding(a, b) }
+  } by {
+    joint_survives_reversing(contour, contour.mirror(b.index), tolerances)
+    prove forward.has(judge(contour, contour.mirror(b.index), tolerances))
+  }
+}
+
+// The same two curves leave a joint afterward, with their places swapped.
+proof fn joint_survives_reversing(contour: Contour, index: Int, tolerances: Tolerances) {
+  require contour.is_joint(index)
+
+  spec reversed = contour.reversed()
+  spec mirror = contour.mirror(index)
+  claim is_same_finding(judge(contour, index, tolerances), judge(reversed, mirror, tolerances))
+
+  prove identical(reversed.curve_before(mirror), contour.curve_after(index))
+  prove identical(reversed.curve_after(mirror), contour.curve_before(index))
+  order_makes_no_difference(
+    arm_of(contour.curve_before(index)),
+    arm_of(contour.curve_after(index)),
+    tolerances,
+  )
+}

@@ -1,0 +1,87 @@
+// What the geometry says about two curves that meet.
+//
+// Each curve is measured as it leaves the joint, so neither one is "first". Reversing the outline
+// only swaps the two, and every rule here treats them alike.
+import ./contour { Verdict }
+import ./curve { Curve }
+import ./point { Length, to_length }
+import ./tolerances { Tolerances }
+
+// Angles are in thousandths of a degree.
+const half_turn = 180_000
+type Heading = Int where -half_turn <= it <= half_turn
+
+pub fn to_degrees(angle: Int) -> F64 { F64(angle) / 1000.0 }
+
+// A curve's radius at the joint. It has none if its handle there is pulled in.
+pub type Bend = straight | radius(Length) | undefined
+
+// One curve, as it leaves a joint.
+pub data Arm { heading: Heading, reach: Length, bend: Bend }
+
+pub fn arm_of(curve: Curve) -> Arm {
+  degrees = curve.departure().heading().to_degrees()
+  Arm {
+    heading: (degrees * 1000.0).round().to_int_clamped(-half_turn, half_turn),
+    reach: to_length(curve.reach()),
+    bend: bend_of(curve),
+  }
+}
+
+fn bend_of(curve: Curve) -> Bend {
+  if curve.is_straight() { return :straight }
+  bend = curve.bend(0.0) else return :undefined
+  :radius(to_length(1.0 / max(bend.abs(), 1e-12)))
+}
+
+// How far the two arms are from pointing opposite ways.
+pub fn break_between(a: Arm, b: Arm) -> Int {
+  claim 0 <= result <= half_turn
+
+  (half_turn - (a.heading - b.heading).abs()).abs()
+}
+
+pub table Cause | label: Str       | verdict: Verdict {
+  flow          | "Smooth"         | :smooth
+  corner        | "Corner"         | :corner
+  kink          | "Kink"           | :accident
+  jump          | "Curvature jump" | :accident
+  stray         | "Stray point"    | :accident
+}
+
+pub fn diagnose(a: Arm, b: Arm, tolerances: Tolerances) -> Cause {
+  spec angle = break_between(a, b)
+
+  // A break that's big enough to see is never passed as smooth, and a slight one is never passed
+  // as a corner.
+  claim if angle >= tolerances.kink_from { result.verdict != :smooth }
+  claim if angle < tolerances.corner_from { result.verdict != :corner }
+
+  // Nor is the designer sent after a joint that has nothing wrong with it.
+  claim if angle == 0 and a.bend == b.bend and a.reach == b.reach { result.verdict == :smooth }
+  claim if angle >= tolerances.corner_from and a.reach == b.reach { result.verdict == :corner }
+
+  if is_stub(a, b) or is_stub(b, a) { return :stray }
+  if break_between(a, b) >= tolerances.corner_from { return :corner }
+  if break_between(a, b) >= tolerances.kink_from { return :kink }
+  if tightens(a, b, tolerances) or tightens(b, a, tolerances) { :jump } else { :flow }
+}
+
+// A line this short beside its neighbor is a point that was doubled by mistake.
+fn is_stub(arm: Arm, other: Arm) -> Bool { arm.bend == :straight and arm.reach * 300 < other.reach }
+
+// Whether the radius drops abruptly from one curve to the other. A line that runs into a curve is
+// how lettering is built, and so is a small rounding on a long curve, so those don't count. Nor
+// does a jump between two curves that are both nearly flat.
+fn tightens(from: Arm, to: Arm, tolerances: Tolerances) -> Bool {
+  :radius(loose) = from.bend else return false
+  :radius(tight) = to.bend else return false
+  is_rounding = to.reach * 3 < from.reach
+  is_nearly_flat = tight > to.reach * 4
+  loose * 10 > tight * tolerances.jump_tenths and not is_rounding and not is_nearly_flat
+}
+
+pub proof fn order_makes_no_difference(a: Arm, b: Arm, tolerances: Tolerances) {
+  claim break_between(a, b) == break_between(b, a)
+  claim diagnose(a, b, tolerances) == diagnose(b, a, tolerances)
+}
