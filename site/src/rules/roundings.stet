@@ -1,0 +1,52 @@
+// Finds rounded corners: tight runs of curves that join two much flatter sides.
+import ./point { Length, to_length, to_units }
+import ./profile { Piece, Profile }
+import ./tolerances { Tolerances }
+
+// Less than this is a gentle bend, and more is a bowl or the round end of a stroke.
+const least_degrees = 25.0
+const most_degrees = 170.0
+
+// A corner is at least this many times as tight as its sides.
+const contrast = 3.0
+
+// It runs from the contour's node `first` to its node `last`. `radius` is that of the circular arc
+// with the same length and turn.
+pub data Rounding { contour: Int, first: Int, last: Int, radius: Length }
+
+pub fn find_roundings(contour: Int, profile: Profile, tolerances: Tolerances) -> List<Rounding> {
+  var found = List<Rounding>()
+  for first in 0..profile.pieces.size {
+    if transition(profile, first, tolerances) != :tightens { continue }
+
+    var end = first + 1
+    while transition(profile, end, tolerances) == :continues { end += 1 }
+    if transition(profile, end, tolerances) != :loosens { continue }
+
+    pieces = List.filled_by(end - first, i => profile.pieces[(first + i) % profile.pieces.size])
+    turn = pieces.sum(it => it.turn()).abs()
+    if least_degrees <= turn.to_degrees() <= most_degrees {
+      radius = to_length(to_units(pieces.sum(it => it.length())) / turn)
+      found.push(Rounding { contour, first, last: end % profile.pieces.size, radius })
+    }
+  }
+
+  found
+}
+
+type Transition = tightens | continues | loosens | breaks
+
+// What happens at a node. On a closed contour, the count may go on past the start.
+fn transition(profile: Profile, node: Int, tolerances: Tolerances) -> Transition {
+  count = profile.pieces.size
+  if not profile.is_closed and node % count == 0 { return :breaks }
+  if tolerances.is_corner(profile.pieces[node % count].entry_turn) { return :breaks }
+
+  before = mean_bend(profile.pieces[(node - 1).floor_mod(count)])
+  after = mean_bend(profile.pieces[node % count])
+  if after.abs() > before.abs() * contrast { return :tightens }
+  if before.abs() > after.abs() * contrast { return :loosens }
+  if before * after > 0.0 { :continues } else { :breaks }
+}
+
+fn mean_bend(piece: Piece) -> F64 { piece.turn() / to_units(piece.length()) }
