@@ -15,6 +15,9 @@ const edge_share = 0.6
 // or a box, which is meant to be flat.
 const widest_in_radii = 1.8
 
+// The shoulders have to be parts of one steady bend, and not a bowl and a little rounded corner.
+const most_lopsided = 3.0
+
 // This bounds the work on a long ripple that never turns as far as a shoulder.
 const longest_walk = 300
 
@@ -76,6 +79,7 @@ fn flat_spot_at(steps: [Step], index: Int) -> FlatSpot? {
   if behind.side != ahead.side { return none }
 
   bend = min(behind.sharpest, ahead.sharpest)
+  if max(behind.sharpest, ahead.sharpest) > bend * most_lopsided { return none }
   if steps[index].bend.abs() >= bend * deepest_share { return none }
   if (behind.length + ahead.length) * bend > widest_in_radii { return none }
 

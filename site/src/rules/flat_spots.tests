@@ -25,6 +25,10 @@ test "the side of a box, an S-bend and a line beside a corner aren't flat spots"
   expect spots("M0 100 a100 100 0 0 1 100 -100 h30 a100 100 0 0 1 -100 100").is_empty()
 }
 
+test "nor is a short line between a bowl and a small rounded corner" {
+  expect spots("M0 100 a100 100 0 0 1 100 -100 h30 a10 10 0 0 1 10 10").is_empty()
+}
+
 test "no ellipse has a flat spot" {
   width = each(10..60) * 10
   expect spots("M0 0 a{width} 100 0 0 1 0 200 a{width} 100 0 0 1 0 -200").is_empty()

@@ -1,0 +1,123 @@
+// Everything that the page has found out about an outline.
+import ./bounds { Bounds, bounds_of }
+import ./contour { Contour, Node, Verdict }
+import ./families { Family, families_of }
+import ./flat_spots { FlatSpot, find_flat_spots }
+import ./joints { Joint, classify }
+import ./point { Point }
+import ./profile { Profile, unroll }
+import ./roundings { Rounding, find_roundings }
+import ./tolerances { Tolerances }
+
+// A position on the outline: which contour, and how far along it.
+pub data Place { contour: Int = 0, distance: Int = 0 }
+
+pub data PlacedJoint { joint: Joint, node: Node, place: Place }
+
+// One contour, unrolled.
+pub data Strand {
+  contour: Contour,
+  profile: Profile,
+  bounds: Bounds,
+  joints: List<PlacedJoint>,
+  flat_spots: List<FlatSpot>,
+}
+
+pub data Survey { strands: List<Strand>, families: List<Family>, bounds: Bounds }
+
+pub fn survey_of(contours: [Contour], tolerances: Tolerances) -> Survey {
+  var strands = List<Strand>(), roundings = List<Rounding>()
+  for index, contour in contours {
+    strands.push(strand_of(index, contour, tolerances))
+    roundings.append(find_roundings(index, strands[index].profile, tolerances))
+  }
+
+  Survey {
+    families: families_of(roundings, u8(tolerances.radius_percent)),
+    bounds: bounds_of(strands.flat_map(it => [it.bounds.low, it.bounds.high])),
+    strands,
+  }
+}
+
+fn strand_of(index: Int, contour: Contour, tolerances: Tolerances) -> Strand {
+  profile = unroll(contour)
+  Strand {
+    contour,
+    bounds: bounds_of(profile.pieces.flat_map(piece => piece.samples.map(it => it.at))),
+    joints: classify(contour, tolerances).map(joint => PlacedJoint {
+      joint,
+      node: contour.nodes[joint.index],
+      place: Place { contour: index, distance: profile.stop(joint.index) },
+    }),
+    flat_spots: find_flat_spots(profile, tolerances),
+    profile,
+  }
+}
+
+// In order of their numbers, which doesn't depend on the direction.
+pub fn Survey.joints(self) -> List<PlacedJoint> {
+  @strands.flat_map(it => it.joints).sorted_by(it => it.joint.number)
+}
+
+pub fn Survey.count(self, verdict: Verdict) -> Int {
+  @strands.sum(strand => strand.joints.count(it => it.joint.verdict == verdict))
+}
+
+pub fn Survey.point_at(self, place: Place) -> Point {
+  @strands[place.contour].profile.pose(place.distance).at
+}
+
+// The place on any contour that's closest to a point.
+pub fn Survey.nearest(self, target: Point) -> Place {
+  places = List.filled_by(@strands.size, contour => {
+    profile = @strands[contour].profile
+    Place { contour, distance: profile.ruler().place(profile.nearest(target)) }
+  })
+
+  places.min_by(it => @point_at(it).distance(target)) else panic("an outline has a contour")
+}
+
+// A part of one contour, going forward. It may cross the start.
+pub data Region { contour: Int, from: Int, to: Int }
+
+pub fn Survey.middle(self, region: Region) -> Place {
+  ruler = @strands[region.contour].profile.ruler()
+  distance = ruler.place(region.from + ruler.span(region.from, region.to) / 2)
+  Place { contour: region.contour, distance }
+}
+
+pub fn Survey.span(self, region: Region) -> Int {
+  @strands[region.contour].profile.ruler().span(region.from, region.to)
+}
+
+pub fn Survey.region_of(self, rounding: Rounding) -> Region {
+  profile = @strands[rounding.contour].profile
+  Region {
+    contour: rounding.contour,
+    from: profile.stop(rounding.first),
+    to: profile.stop(rounding.last),
+  }
+}
+
+pub fn Survey.flat_spots(self) -> List<Region> {
+  var regions = List<Region>()
+  for contour, strand in @strands {
+    for spot in strand.flat_spots {
+      regions.push(Region { contour, from: spot.from, to: spot.to })
+    }
+  }
+
+  regions
+}
+
+// A rounded corner whose radius is near its family's usual one, but isn't the same.
+pub data Mismatch { rounding: Rounding, usual: Int }
+
+pub fn Survey.mismatches(self) -> List<Mismatch> {
+  all = @families.flat_map(family => {
+    odd = family.roundings.filter(it => family.is_odd(it))
+    odd.map(rounding => Mismatch { rounding, usual: family.usual })
+  })
+
+  all.sorted_by(it => (it.rounding.contour, it.rounding.first))
+}
