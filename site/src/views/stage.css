@@ -1,0 +1,4 @@
+.stage { display: block; width: 100%; height: 100%; cursor: crosshair; }
+.letters { fill: var(--ink); fill-rule: evenodd; }
+.strokes { fill: none; stroke: var(--ink); stroke-width: 6; stroke-linecap: round; stroke-linejoin: round; }
+.ring { fill: var(--tone); fill-opacity: 0.25; stroke: var(--tone); stroke-width: 2.5px; vector-effect: non-scaling-stroke; }

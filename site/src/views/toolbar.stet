@@ -1,0 +1,19 @@
+import ../state/desk
+
+pub view Toolbar() {
+  <header class="toolbar">
+    <h1>
+      <svg viewBox="0 0 40 24" width="40" aria-hidden="true">
+        <path d="M39 21H12A9 9 0 1 1 21 12a5 5 0 0 1-9 3"/>
+      </svg>
+      "Outline Unrolled"
+    </h1>
+    <div class="segmented" role="group" aria-label="Outline">
+      for source in desk.sources key source.title() {
+        <button aria-pressed={source == desk.source} on.click={desk.open(source)}>
+          {source.title()}
+        </button>
+      }
+    </div>
+  </header>
+}
