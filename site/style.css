@@ -44,3 +44,21 @@ body { background: var(--desk); font-variant-numeric: tabular-nums; }
   border-radius: 10px;
   background: var(--paper);
 }
+
+.bench { grid-template-columns: minmax(0, 1fr) 320px; }
+.magnifier { min-height: 300px; }
+.drawing > svg { position: absolute; inset: 0; }
+
+.caption {
+  position: absolute;
+  top: 0.5rem;
+  left: 0.5rem;
+  z-index: 1;
+  margin: 0;
+  padding: 0.1rem 0.4rem;
+  border-radius: 5px;
+  background: color-mix(in srgb, var(--paper) 85%, transparent);
+  color: var(--muted-foreground);
+  font-size: 0.9rem;
+  pointer-events: none;
+}

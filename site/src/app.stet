@@ -1,3 +1,4 @@
+import ./views/magnifier { Magnifier }
 import ./views/stage { Stage }
 import ./views/toolbar { Toolbar }
 
@@ -6,6 +7,7 @@ view Page() {
     <Toolbar/>
     <main class="bench">
       <section class="panel drawing" aria-label="Drawing"><Stage/></section>
+      <Magnifier/>
     </main>
   </div>
 }

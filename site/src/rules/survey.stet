@@ -77,6 +77,22 @@ pub fn Survey.nearest(self, target: Point) -> Place {
   places.min_by(it => @point_at(it).distance(target)) else panic("an outline has a contour")
 }
 
+// The closest place that exists, for one that may be left over from another outline.
+pub fn Survey.settle(self, place: Place) -> Place {
+  contour = min(place.contour, @strands.size - 1)
+  Place { contour, distance: @strands[contour].profile.ruler().place(place.distance) }
+}
+
+// The joint that's closest to a distance along this contour, if one is within `reach` of it.
+pub fn Strand.joint_near(self, distance: Int, reach: Int) -> PlacedJoint? {
+  closest = try @joints.min_by(it => @gap(it.place.distance, distance))
+  if @gap(closest.place.distance, distance) <= reach { closest } else { none }
+}
+
+fn Strand.gap(self, a: Int, b: Int) -> Int {
+  min(@profile.ruler().span(a, b), @profile.ruler().span(b, a))
+}
+
 // A part of one contour, going forward. It may cross the start.
 pub data Region { contour: Int, from: Int, to: Int }
 

@@ -1,12 +1,28 @@
 // The whole wordmark, with its faults ringed.
 import ../drawing/camera { fitting }
+import ../drawing/comb { comb_of }
+import ../rules/point { to_length }
 import ../state/desk
+import ../state/loupe
+import ./comb_teeth { CombTeeth }
 
 const width = 1000.0
 const height = 400.0
 const margin = 50.0
+const ring_radius = 13.0
 
-pub live camera = fitting(desk.survey.bounds, width - 2.0 * margin, height - 2.0 * margin)
+live camera = fitting(desk.survey.bounds, width - 2.0 * margin, height - 2.0 * margin)
+
+// Anywhere inside an accident's ring counts as that joint.
+fn point_at(event: PointerEvent) {
+  target = @camera.under(event, width, height)
+  ringed = desk.joints.filter(it => {
+    it.joint.verdict == :accident and it.node.at.distance(target) * @camera.scale <= ring_radius
+  })
+
+  closest = ringed.min_by(it => it.node.at.distance(target))
+  loupe.hover_near(closest?.place else desk.survey.nearest(target), to_length(4.0 / @camera.scale))
+}
 
 pub view Stage() {
   <svg
@@ -14,11 +30,29 @@ pub view Stage() {
     viewBox="{-width / 2.0} {-height / 2.0} {width} {height}"
     role="img"
     aria-label="The whole outline"
+    on.pointermove={point_at(event)}
+    on.pointerleave={loupe.stop_hovering()}
+    on.click={
+      point_at(event)
+      loupe.stay()
+    }
   >
     <path class="letters" d={@camera.paths(desk.contours, true)}/>
     <path class="strokes" d={@camera.paths(desk.contours, false)}/>
+    <CombTeeth comb={comb_of(loupe.strand.profile, @camera, 10.0, width)}/>
     <Rings/>
+    <Lens/>
   </svg>
+}
+
+// The part that the magnifier shows.
+view Lens() {
+  live side = max(loupe.field * @camera.scale, 12.0)
+
+  <g class="lens" transform={@camera.translation(loupe.pose.at)}>
+    <rect x={-@side / 2.0} y={-@side / 2.0} width={@side} height={@side} rx="5"/>
+    <circle r="4"/>
+  </g>
 }
 
 view Rings() {
@@ -27,15 +61,19 @@ view Rings() {
   for i, spot in @survey.flat_spots() key i {
     <circle
       class="ring flat"
-      r="13"
+      r={ring_radius}
       transform={@camera.translation(@survey.point_at(@survey.middle(spot)))}
     />
   }
   for i, odd in @survey.mismatches() key i {
     middle = @survey.middle(@survey.region_of(odd.rounding))
-    <circle class="ring mismatch" r="13" transform={@camera.translation(@survey.point_at(middle))}/>
+    <circle
+      class="ring mismatch"
+      r={ring_radius}
+      transform={@camera.translation(@survey.point_at(middle))}
+    />
   }
   for found in desk.joints if found.joint.verdict == :accident key found.joint.number {
-    <circle class="ring accident" r="13" transform={@camera.translation(found.node.at)}/>
+    <circle class="ring accident" r={ring_radius} transform={@camera.translation(found.node.at)}/>
   }
 }

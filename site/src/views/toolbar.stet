@@ -1,3 +1,4 @@
+import ../state/commands
 import ../state/desk
 
 pub view Toolbar() {
@@ -10,7 +11,7 @@ pub view Toolbar() {
     </h1>
     <div class="segmented" role="group" aria-label="Outline">
       for source in desk.sources key source.title() {
-        <button aria-pressed={source == desk.source} on.click={desk.open(source)}>
+        <button aria-pressed={source == desk.source} on.click={commands.open(source)}>
           {source.title()}
         </button>
       }

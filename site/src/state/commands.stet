@@ -1,0 +1,10 @@
+// What the designer can do that touches more than one part of the page's state.
+import ../rules/shelf { Source }
+import ./desk
+import ./loupe
+
+pub fn open(source: Source) {
+  if source == desk.source { return }
+  desk.open(source)
+  loupe.reset()
+}

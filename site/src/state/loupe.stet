@@ -1,0 +1,72 @@
+// Where the designer is looking. The drawing, the magnifier and the graph all follow this.
+import ../rules/survey { Place }
+import ./desk
+
+// A joint is remembered by its number, so the loupe stays on it when the outline changes.
+type Anchor = first_accident | joint(Int) | place(Place)
+
+var anchor = Anchor.first_accident
+
+// While the pointer is over a picture, the magnifier shows that place instead.
+var hovered: Place? = none
+
+// Each step halves how much the magnifier shows.
+pub const most_zoom = 8
+const usual_zoom = 1
+pub var zoom = usual_zoom
+
+pub live place = desk.survey.settle(place_of(@anchor))
+pub live strand = desk.survey.strands[@place.contour]
+pub live joint = @strand.joint_near(@place.distance, 0)
+
+pub live shown = desk.survey.settle(@hovered else @place)
+pub live shown_strand = desk.survey.strands[@shown.contour]
+pub live pose = @shown_strand.profile.pose(@shown.distance)
+
+// The width of what the magnifier shows, in the drawing's units. It goes by the letters' height.
+pub live field = letter_height() * 0.8 / 2.0.powi(@zoom)
+
+fn letter_height() -> F64 {
+  bounds = desk.survey.bounds
+  max(min(bounds.width(), bounds.height()), bounds.size() / 12.0)
+}
+
+fn place_of(anchor: Anchor) -> Place {
+  found = match anchor {
+    :first_accident => desk.joints.first_where(it => it.joint.verdict == :accident)
+    :joint(number) => desk.joints.first_where(it => it.joint.number == number)
+    :place(place) => return place
+  }
+
+  found?.place else Place {}
+}
+
+pub fn go_to(target: Place) {
+  settled = desk.survey.settle(target)
+  found = desk.survey.strands[settled.contour].joint_near(settled.distance, 0)
+  @anchor = if found is some(it) { :joint(it.joint.number) } else { :place(settled) }
+  @hovered = none
+}
+
+// Previews a place, or else the joint that's within `reach` of it.
+pub fn hover_near(place: Place, reach: Int) {
+  @hovered = desk.survey.strands[place.contour].joint_near(place.distance, reach)?.place else place
+}
+
+pub fn stop_hovering() { @hovered = none }
+
+// Leaves the loupe at the place that it's showing.
+pub fn stay() { go_to(@shown) }
+
+// Takes a step in or out, or with a factor of 0 goes all the way out.
+pub fn zoom_by(factor: F64) {
+  @zoom = if factor == 0.0 {
+    0
+  } else {
+    (@zoom + (if factor > 1.0 { 1 } else { -1 })).clamp(0, most_zoom)
+  }
+}
+
+pub fn reset() {
+  (@anchor, @hovered, @zoom) = (:first_accident, none, usual_zoom)
+}
