@@ -62,3 +62,6 @@ body { background: var(--desk); font-variant-numeric: tabular-nums; }
   font-size: 0.9rem;
   pointer-events: none;
 }
+
+.unrolled { grid-column: 1 / -1; display: flex; flex-direction: column; min-height: 340px; }
+.unrolled > header { display: flex; align-items: center; gap: 0.5rem; padding: 0.5rem 0.5rem 0.75rem; }

@@ -1,3 +1,4 @@
+import ./views/graph { Graph, GraphZoom }
 import ./views/magnifier { Magnifier }
 import ./views/stage { Stage }
 import ./views/toolbar { Toolbar }
@@ -8,6 +9,10 @@ view Page() {
     <main class="bench">
       <section class="panel drawing" aria-label="Drawing"><Stage/></section>
       <Magnifier/>
+      <section class="panel unrolled" aria-label="Graph of curvature">
+        <header><GraphZoom/></header>
+        <Graph/>
+      </section>
     </main>
   </div>
 }

@@ -1,10 +1,12 @@
 // What the designer can do that touches more than one part of the page's state.
 import ../rules/shelf { Source }
 import ./desk
+import ./frame
 import ./loupe
 
 pub fn open(source: Source) {
   if source == desk.source { return }
   desk.open(source)
   loupe.reset()
+  frame.zoom_by(0.0, 0.0)
 }

@@ -37,7 +37,7 @@ pub view Magnifier() {
       viewBox="{-side / 2.0} {-side / 2.0} {side} {side}"
       role="img"
       aria-label="The outline close up"
-      on.click={go_to_pointer(event)}
+      on.pointerup={if event.button == 0 { go_to_pointer(event) }}
     >
       <path class="letters" d={@camera.paths(@nearby, true)}/>
       <CombTeeth comb={comb_of(loupe.shown_strand.profile, @camera, 20.0, side)}/>

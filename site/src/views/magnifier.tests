@@ -1,8 +1,8 @@
 import test_tabs { css, open_tab }
+import ./helpers { caption }
 
 with test_tabs
 
-const caption = css(".magnifier .caption")
 const zoom_out = css(`.magnifier [aria-label="Zoom out"]`)
 
 test "the magnifier starts on the first accident, with the kink's two directions drawn" {

@@ -32,9 +32,9 @@ pub view Stage() {
     aria-label="The whole outline"
     on.pointermove={point_at(event)}
     on.pointerleave={loupe.stop_hovering()}
-    on.click={
+    on.pointerup={
       point_at(event)
-      loupe.stay()
+      if event.button == 0 { loupe.stay() }
     }
   >
     <path class="letters" d={@camera.paths(desk.contours, true)}/>

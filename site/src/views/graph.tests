@@ -1,0 +1,70 @@
+import test_tabs { BrowserTab, css, open_tab }
+import ./helpers { box, bullet, caption, click_graph, open_with, percent, trace }
+
+with test_tabs
+
+const zoom_in = css(`.unrolled [aria-label="Zoom in"]`)
+
+fn line_points(tab: BrowserTab) -> List<(F64, F64)> {
+  path = tab.attribute(css(".trace .line"), "d") else ""
+  path[1..].split('L').list().map(pair => {
+    (x, y) = pair.cut(' ')
+    (x.to_float() else panic("no x"), (y else "").to_float() else panic("no y"))
+  })
+}
+
+test "an arc is a plateau at its radius, over just its own stretch, and lines lie on the axis" {
+  tab = open_with(bullet)
+  axis = percent(tab, css(".level.axis"), "top")
+  one_meter = percent(tab, css(".level", text: "R 1 m"), "top")
+  expect one_meter < axis
+
+  raised = line_points(tab).filter(((_, y)) => (y - axis).abs() > 0.01)
+  level = line_points(tab).filter(it => not raised.has(it))
+  expect raised.all(((x, y)) => 33.0 <= x <= 53.8 and (y - one_meter).abs() < 1.5)
+  expect level.map(((x, _)) => x.to_fixed(1)) == ["0.0", "33.0", "53.8", "86.8", "86.8", "100.0"]
+}
+
+test "the axis is marked in distances on the wall, and corners with their angles" {
+  tab = open_with(box)
+  expect tab.texts(css(".milestone")) == ["0 mm", "5 m", "10 m", "15 m"]
+  expect percent(tab, css(".milestone", text: "5 m"), "left").is_near(25.0, 0.01)
+  expect tab.texts(css(".angle")) == ["90°", "90°", "90°", "90°"]
+}
+
+test "a kink has a post at its distance" {
+  tab = open_with("M0 0 H150 L600 20")
+  expect tab.texts(css(".note")) == ["Kink of 2.5°"]
+  expect percent(tab, css(".post"), "left").is_near(24.98, 0.01)
+}
+
+test "the magnifier follows the graph, and snaps to a joint" {
+  tab = open_with(bullet)
+  tab.point_at(trace, 15.0, 50.0)
+  expect tab.texts(caption) == ["Straight"]
+  tab.point_at(trace, 33.3, 50.0)
+  expect tab.texts(caption) == ["Joint 2"]
+  click_graph(tab, 38.2)
+  tab.hover(css("h1"))
+  expect tab.texts(caption) == ["Bends left, radius 1.01 m"]
+}
+
+test "the arrow keys go round a closed outline, and stop at the end of an open one" {
+  tab = open_with(box)
+  tab.press_in(trace, "left")
+  expect tab.attribute(trace, "aria-valuetext") == "19.9 m"
+
+  open = open_with("M0 400 H600 V0")
+  open.press_in(trace, "left")
+  expect open.attribute(trace, "aria-valuetext") == "0 mm"
+}
+
+test "a zoomed graph scrolls, and follows the loupe" {
+  tab = open_with(box)
+  tab.click(zoom_in)
+  expect tab.texts(css(".milestone")) == ["0 mm", "2 m", "4 m", "6 m", "8 m"]
+  tab.press_in(trace, "left")
+  expect tab.texts(css(".milestone")) == ["10 m", "12 m", "14 m", "16 m", "18 m"]
+  tab.type("Scroll the graph", "0.5")
+  expect tab.texts(css(".milestone")) == ["6 m", "8 m", "10 m", "12 m", "14 m"]
+}

@@ -1,0 +1,36 @@
+.level, .milestone, .side, .band, .post, .note, .angle, .joint {
+  position: absolute;
+  font-size: 0.8rem;
+  line-height: 1;
+  white-space: nowrap;
+  pointer-events: none;
+}
+
+.level { left: 0; right: 0; border-top: 1px dotted var(--rule); color: var(--muted-foreground); }
+.level.axis { border-top: 1px solid var(--corner); }
+.level span { position: absolute; right: calc(100% + 0.6rem); translate: 0 -50%; }
+.milestone { top: calc(100% + 0.3rem); translate: -50%; color: var(--muted-foreground); }
+
+.side { right: calc(100% - 0.9rem); color: var(--tone); font-weight: 600; }
+.side.left { top: -0.2rem; }
+.side.right { bottom: -0.2rem; }
+
+.band { top: 0; bottom: 0; min-width: 3px; background: color-mix(in srgb, var(--tone) 17%, transparent); }
+.post { top: 0; bottom: 0; margin-left: -1px; border-left: 2px solid var(--tone); }
+
+/* A label slides along its post as it nears an edge, so it's never cut off. */
+.note {
+  top: 0;
+  z-index: 1;
+  translate: calc(-1 * var(--x));
+  padding: 0.22rem 0.4rem;
+  border-radius: 4px;
+  background: var(--tone);
+  color: var(--paper);
+  font-weight: 600;
+}
+
+.note.second { top: 1.4rem; }
+.note.low { top: auto; bottom: 0; }
+.angle { translate: -50% 9px; color: var(--corner); }
+.joint { display: flex; translate: -50% -50%; }

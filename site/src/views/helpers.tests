@@ -1,0 +1,42 @@
+import json
+import test_tabs { BrowserTab, css, open_tab }
+import ../rules/helpers { contours_of }
+import ../rules/shelf { Shelf, Version }
+
+// These shapes are 600 units wide, so on a wall of 6 m each unit is 10 mm.
+
+// From the bottom left, counterclockwise: 500 of line, a half circle of radius 100, 500 of line
+// and 200 down. That's 1514 in all.
+pub const bullet = "M0 200 H500 A100 100 0 0 0 500 0 H0 Z"
+
+// A box that's 2000 round, counterclockwise from the bottom left.
+pub const box = "M0 400 H600 V0 H0 Z"
+
+pub const trace = css(".trace")
+pub const caption = css(".magnifier .caption")
+
+// Opens the page on an outline, as if it had been pasted on an earlier visit.
+pub fn open_with(path_data: Str) -> BrowserTab {
+  shelf = Shelf {
+    open: :pasted,
+    versions: [Version { source: :pasted, contours: contours_of(path_data) }],
+  }
+
+  tab = open_tab("/")
+  tab.store(:local, "outline-unrolled.shelf", json.encode(shelf))
+  tab.reload()
+  tab
+}
+
+// A number from an element's style, such as the 25 of "left: 25%".
+pub fn percent(tab: BrowserTab, target: Str, property: Str) -> F64 {
+  style = tab.attribute(target, "style") else panic("it has no style")
+  (_, rest) = style.replace(" ", "").cut_text("{property}:")
+  (rest else "").cut('%').0.to_float() else panic("it has no such percentage")
+}
+
+pub fn click_graph(tab: BrowserTab, x: F64) {
+  tab.point_at(trace, x, 60.0)
+  tab.pointer_down()
+  tab.pointer_up()
+}
