@@ -1,6 +1,10 @@
+import widgets/tooltips
 import ./views/graph { Graph, GraphZoom }
 import ./views/magnifier { Magnifier }
 import ./views/stage { Stage }
+import ./views/measuring { Readout }
+import ./views/rolling { RollButton }
+import ./views/strip { Strip }
 import ./views/toolbar { Toolbar }
 
 view Page() {
@@ -10,9 +14,11 @@ view Page() {
       <section class="panel drawing" aria-label="Drawing"><Stage/></section>
       <Magnifier/>
       <section class="panel unrolled" aria-label="Graph of curvature">
-        <header><GraphZoom/></header>
+        <Strip/>
+        <header><RollButton/><Readout/><GraphZoom/></header>
         <Graph/>
       </section>
     </main>
+    <tooltips.Tooltips/>
   </div>
 }

@@ -15,6 +15,10 @@ pub const most_zoom = 8
 const usual_zoom = 1
 pub var zoom = usual_zoom
 
+// While this is on, the loupe travels along its contour by itself.
+pub var is_rolling = false
+const lap_milliseconds = 9000.0
+
 pub live place = desk.survey.settle(place_of(@anchor))
 pub live strand = desk.survey.strands[@place.contour]
 pub live joint = @strand.joint_near(@place.distance, 0)
@@ -45,7 +49,7 @@ pub fn go_to(target: Place) {
   settled = desk.survey.settle(target)
   found = desk.survey.strands[settled.contour].joint_near(settled.distance, 0)
   @anchor = if found is some(it) { :joint(it.joint.number) } else { :place(settled) }
-  @hovered = none
+  (@hovered, @is_rolling) = (none, false)
 }
 
 // Previews a place, or else the joint that's within `reach` of it.
@@ -68,5 +72,25 @@ pub fn zoom_by(factor: F64) {
 }
 
 pub fn reset() {
-  (@anchor, @hovered, @zoom) = (:first_accident, none, usual_zoom)
+  (@anchor, @hovered, @zoom, @is_rolling) = (:first_accident, none, usual_zoom, false)
+}
+
+pub fn toggle_rolling() { @is_rolling = not @is_rolling }
+
+task roll {
+  run while @is_rolling
+
+  var share = 0.0
+  var last_frame = await Window.next_frame()
+  while share < 1.0 {
+    now = await Window.next_frame()
+
+    // A hidden tab gets no frames, so a long gap counts as a short one.
+    share = min(share + min(now - last_frame, 100.0) / lap_milliseconds, 1.0)
+    last_frame = now
+    @anchor =
+      :place(Place { ..@place, distance: (F64(@strand.profile.length) * share).to_int_clamped() })
+  }
+
+  @is_rolling = false
 }

@@ -28,3 +28,4 @@
 .graph-zoom { display: flex; align-items: center; gap: 0.5rem; }
 .graph-zoom input { width: 7rem; }
 .graph-zoom > :global(div) { position: static; }
+.trace:focus:not(:focus-visible) { outline: none; }

@@ -1,44 +1,13 @@
 // The graph of how sharply one contour bends at each distance along it.
-import extra/gestures
 import extra/zoomable/buttons { Buttons }
+import ./graph_input
+import ./measuring { CursorFlags }
+import ./rolling { RollingContour }
 import ../rules/survey { Place }
 import ../state/desk
 import ../state/frame
 import ../state/loupe
 import ./graph_notes { Axes, Bands, Joints }
-
-// The pointer snaps to a joint that's within this many pixels.
-const snap_pixels = 7.0
-
-fn hover(event: PointerEvent) {
-  distance = frame.plot.distance_at(100.0 * event.x / event.width)
-  place = desk.survey.settle(Place { ..loupe.place, distance })
-  loupe.hover_near(place, (frame.plot.span * snap_pixels / event.width).to_int_clamped())
-}
-
-// An up-and-down wheel is left to scroll the page.
-fn follow_wheel(event: PointerEvent) {
-  motion = gestures.wheel(event)
-  if motion.scale == 1.0 and motion.dx.abs() <= motion.dy.abs() { return }
-
-  event.prevent_default()
-  frame.scroll_to(frame.start - motion.dx / event.width / frame.zoom)
-  frame.zoom_by(motion.scale, motion.x / event.width)
-}
-
-fn follow_key(event: KeyEvent) {
-  step = (frame.plot.span / (if event.shift { 20.0 } else { 200.0 })).ceil().to_int_clamped()
-  distance = match event.key {
-    "ArrowLeft" => loupe.place.distance - step
-    "ArrowRight" => loupe.place.distance + step
-    "Home" => 0
-    "End" => loupe.strand.profile.length
-    else => return
-  }
-
-  event.prevent_default()
-  loupe.go_to(Place { ..loupe.place, distance })
-}
 
 pub view Graph() {
   live trace = frame.plot.trace(loupe.strand.profile)
@@ -46,6 +15,7 @@ pub view Graph() {
   <div class="graph">
     <Axes/>
     <div class="plot">
+      <RollingContour/>
       <Bands/>
       <svg
         class="trace"
@@ -58,20 +28,20 @@ pub view Graph() {
           (100.0 * F64(loupe.place.distance) / F64(loupe.strand.profile.length)).to_fixed(1)
         }
         aria-valuetext={desk.wall.length(loupe.place.distance)}
-        on.pointermove={hover(event)}
+        on.pointerdown={graph_input.press(event)}
+        on.pointermove={graph_input.move(event)}
+        on.pointerup={graph_input.lift(event)}
+        on.pointercancel={graph_input.cancel(event)}
         on.pointerleave={loupe.stop_hovering()}
-        on.click={
-          hover(event)
-          loupe.stay()
-        }
-        on.wheel={follow_wheel(event)}
-        on.keydown={follow_key(event)}
+        on.wheel={graph_input.turn_wheel(event)}
+        on.keydown={graph_input.press_key(event)}
       >
         <path class="area left" d={@trace.left}/>
         <path class="area right" d={@trace.right}/>
         <path class="line" d={@trace.line}/>
       </svg>
       <Joints/>
+      <CursorFlags/>
       <Sight/>
     </div>
   </div>

@@ -12,6 +12,7 @@ pub const bullet = "M0 200 H500 A100 100 0 0 0 500 0 H0 Z"
 // A box that's 2000 round, counterclockwise from the bottom left.
 pub const box = "M0 400 H600 V0 H0 Z"
 
+pub const readout = css(".readout p")
 pub const trace = css(".trace")
 pub const caption = css(".magnifier .caption")
 
@@ -33,6 +34,13 @@ pub fn percent(tab: BrowserTab, target: Str, property: Str) -> F64 {
   style = tab.attribute(target, "style") else panic("it has no style")
   (_, rest) = style.replace(" ", "").cut_text("{property}:")
   (rest else "").cut('%').0.to_float() else panic("it has no such percentage")
+}
+
+pub fn drag_graph(tab: BrowserTab, from: F64, to: F64) {
+  tab.point_at(trace, from, 60.0)
+  tab.pointer_down()
+  tab.point_at(trace, to, 60.0)
+  tab.pointer_up()
 }
 
 pub fn click_graph(tab: BrowserTab, x: F64) {

@@ -8,6 +8,7 @@ import ../rules/wall { metric, round_number }
 import ../state/desk
 import ../state/loupe
 import ./comb_teeth { CombTeeth }
+import ./measuring { MeasuredStretch }
 import ./marks { JointMark }
 
 const side = 320.0
@@ -42,6 +43,7 @@ pub view Magnifier() {
       <path class="letters" d={@camera.paths(@nearby, true)}/>
       <CombTeeth comb={comb_of(loupe.shown_strand.profile, @camera, 20.0, side)}/>
       <path class="edge" d={@camera.paths(@nearby, true) + @camera.paths(@nearby, false)}/>
+      <MeasuredStretch camera={@camera}/>
       if loupe.shown_strand.joint_near(loupe.shown.distance, 0) is some(found) {
         <Handles found={found}/>
       }

@@ -5,6 +5,7 @@ import ../rules/point { to_length }
 import ../state/desk
 import ../state/loupe
 import ./comb_teeth { CombTeeth }
+import ./measuring { MeasuredStretch }
 
 const width = 1000.0
 const height = 400.0
@@ -40,6 +41,7 @@ pub view Stage() {
     <path class="letters" d={@camera.paths(desk.contours, true)}/>
     <path class="strokes" d={@camera.paths(desk.contours, false)}/>
     <CombTeeth comb={comb_of(loupe.strand.profile, @camera, 10.0, width)}/>
+    <MeasuredStretch camera={@camera}/>
     <Rings/>
     <Lens/>
   </svg>
