@@ -31,10 +31,12 @@
 .left { --tone: var(--left); }
 .right { --tone: var(--right); }
 
-body { background: var(--desk); font-variant-numeric: tabular-nums; }
+html { background: var(--desk); }
+body { background: none; font-variant-numeric: tabular-nums; }
 
-.app { display: grid; gap: 0.75rem; padding: 0.75rem 1rem; }
-.bench { display: grid; gap: 0.75rem; min-width: 0; }
+.app { display: grid; grid-template-columns: minmax(0, 1fr); gap: 0.75rem; padding: 0.75rem; }
+.bench { display: grid; grid-template-columns: minmax(0, 1fr); gap: 0.75rem; }
+.notes { display: flex; flex-direction: column; gap: 0.75rem; min-height: 0; }
 
 .panel {
   position: relative;
@@ -45,9 +47,11 @@ body { background: var(--desk); font-variant-numeric: tabular-nums; }
   background: var(--paper);
 }
 
-.bench { grid-template-columns: minmax(0, 1fr) 320px; }
-.magnifier { min-height: 300px; }
+.drawing { min-height: 12rem; }
 .drawing > svg { position: absolute; inset: 0; }
+.magnifier { min-height: 16rem; }
+.unrolled { grid-column: 1 / -1; display: flex; flex-direction: column; min-height: 24rem; }
+.unrolled > header { display: flex; flex-wrap: wrap; align-items: center; gap: 0.5rem; padding: 0.5rem 0.5rem 0.9rem; }
 
 .caption {
   position: absolute;
@@ -63,5 +67,18 @@ body { background: var(--desk); font-variant-numeric: tabular-nums; }
   pointer-events: none;
 }
 
-.unrolled { grid-column: 1 / -1; display: flex; flex-direction: column; min-height: 340px; }
-.unrolled > header { display: flex; align-items: center; gap: 0.5rem; padding: 0.5rem 0.5rem 0.75rem; }
+@media (min-width: 640px) {
+  .bench { grid-template-columns: minmax(0, 1fr) minmax(17rem, 32%); }
+}
+
+/* With room for it, everything that's linked is in sight at once, and only the lists scroll. */
+@media (min-width: 1060px) {
+  .app {
+    grid-template: auto minmax(0, 1fr) / minmax(0, 1fr) clamp(24rem, 25vw, 29rem);
+    height: 100dvh;
+    min-height: 48rem;
+  }
+
+  .app > header { grid-column: 1 / -1; }
+  .bench { grid-template-rows: minmax(16rem, 9fr) minmax(24rem, 11fr); }
+}

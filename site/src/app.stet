@@ -1,5 +1,6 @@
 import widgets/tooltips
 import ./views/graph { Graph, GraphZoom }
+import ./views/inspector { Inspector }
 import ./views/magnifier { Magnifier }
 import ./views/stage { Stage }
 import ./views/measuring { Readout }
@@ -19,6 +20,7 @@ view Page() {
         <Graph/>
       </section>
     </main>
+    <aside class="notes"><Inspector/></aside>
     <tooltips.Tooltips/>
   </div>
 }

@@ -1,6 +1,8 @@
 // How figures and findings are put into words.
 import ../rules/joints { Joint }
-import ../rules/meeting { to_degrees }
+import ../rules/meeting { Arm, to_degrees }
+import ../rules/point { Point }
+import ../rules/wall { Wall, metric }
 
 pub fn angle_text(joint: Joint) -> Text {
   degrees = to_degrees(joint.angle())
@@ -15,3 +17,38 @@ pub fn fault_name(joint: Joint) -> Text {
     :flow | :corner => "Flagged by you"
   }
 }
+
+// What the geometry says about a joint, whatever the designer has decided.
+pub fn explanation(joint: Joint, wall: Wall) -> Text {
+  match joint.cause {
+    :flow => "The two sides meet in line, with nothing to catch the eye."
+    :corner => "The outline turns {angle_text(joint)} here, which is enough to look deliberate."
+    :kink => {
+      drift = metric(1000.0 * to_degrees(joint.angle()).to_radians().sin())
+      "A kink of {angle_text(joint)}, too slight to look deliberate. Its sides drift {drift} apart in a meter."
+    }
+    :jump => {
+      radii = "{radius_text(joint.before, wall)} to {radius_text(joint.after, wall)}"
+      "The sides meet in line, but the radius jumps from {radii}, which shows as a lump."
+    }
+    :stray => {
+      length = wall.length(min(joint.before.reach, joint.after.reach))
+      "A line only {length} long ends here. It's probably a point that was doubled."
+    }
+  }
+}
+
+pub fn radius_text(arm: Arm, wall: Wall) -> Text {
+  match arm.bend {
+    :straight => "straight"
+    :radius(radius) => if radius > arm.reach * 1000 { "straight" } else { wall.length(radius) }
+    :undefined => "no handle"
+  }
+}
+
+// A length in the drawing's own units, which is what the designer types into her editor.
+pub fn units_text(units: F64) -> Text {
+  (units.round_to(if units.abs() < 10.0 { 3 } else { 1 }) + 0.0).without_exponent()
+}
+
+pub fn position_text(at: Point) -> Text { "{units_text(at.x)}, {units_text(at.y)}" }

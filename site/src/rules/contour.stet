@@ -3,10 +3,10 @@ import ./curve { Curve }
 import ./point { Point }
 
 // Every joint is one of these.
-pub table Verdict | label: Str {
-  smooth          | "Smooth"
-  corner          | "Intended corner"
-  accident        | "Probable accident"
+pub table Verdict | word: Str  | label: Str {
+  smooth          | "Smooth"   | "Smooth"
+  corner          | "Corner"   | "Intended corner"
+  accident        | "Accident" | "Probable accident"
 }
 
 pub Verdict is Json

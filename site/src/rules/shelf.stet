@@ -31,3 +31,15 @@ pub fn Shelf.contours(self) -> List<Contour> {
   if @versions.first_where(it => it.source == @open) is some(version) { return version.contours }
   (if @open is :wordmark(wordmark) { wordmark } else { Wordmark.sondel }).contours()
 }
+
+// Saves a new version of the open outline.
+pub fn Shelf.keep(edit self, contours: [Contour]) {
+  @forget()
+  @versions.push(Version { source: @open, contours })
+}
+
+// Drops the designer's version of the open outline, which brings a wordmark back as it was.
+pub fn Shelf.forget(edit self) {
+  source = @open
+  @versions.retain(it => it.source != source)
+}

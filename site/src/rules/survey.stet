@@ -106,6 +106,12 @@ pub fn Survey.span(self, region: Region) -> Int {
   @strands[region.contour].profile.ruler().span(region.from, region.to)
 }
 
+pub fn Survey.covers(self, region: Region, place: Place) -> Bool {
+  if region.contour != place.contour { return false }
+  parts = @strands[region.contour].profile.ruler().between(region.from, region.to)
+  parts.any(part => part.from <= place.distance <= part.to)
+}
+
 pub fn Survey.region_of(self, rounding: Rounding) -> Region {
   profile = @strands[rounding.contour].profile
   Region {

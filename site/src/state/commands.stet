@@ -1,5 +1,8 @@
 // What the designer can do that touches more than one part of the page's state.
+import ../rules/contour { Verdict }
+import ../rules/overrides { with_override }
 import ../rules/shelf { Source }
+import ../rules/survey { Place }
 import ./cursors
 import ./desk
 import ./frame
@@ -8,7 +11,39 @@ import ./loupe
 pub fn open(source: Source) {
   if source == desk.source { return }
   desk.open(source)
+  start_looking()
+}
+
+fn start_looking() {
   loupe.reset()
   cursors.clear()
   frame.zoom_by(0.0, 0.0)
+}
+
+// Undo and Redo go to the outline that they change, which may not be the open one.
+pub fn travel(is_back: Bool) {
+  source = desk.source
+  if is_back { desk.undo() } else { desk.redo() }
+  if desk.source != source { start_looking() }
+}
+
+// The loupe and the cursors stay where they are on the shape.
+pub fn reverse() {
+  mirrored = Place {
+    ..loupe.place,
+    distance: loupe.strand.profile.ruler().mirror(loupe.place.distance),
+  }
+
+  is_on_joint = loupe.joint is not none
+  loupe.go_to(loupe.place)
+  cursors.mirror()
+  desk.reverse()
+  if not is_on_joint { loupe.go_to(mirrored) }
+}
+
+// Overrides the joint that the loupe is on.
+pub fn decide(verdict: Verdict?) {
+  number = (loupe.joint else return).joint.number
+  loupe.go_to(loupe.place)
+  desk.revise(contour => with_override(contour, number, verdict))
 }

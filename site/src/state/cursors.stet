@@ -1,5 +1,6 @@
 // The two measuring cursors, and the drags that move them.
 import ../rules/measurement { measure }
+import ./desk
 import ./loupe
 
 pub type Cursor = a | b
@@ -37,6 +38,15 @@ pub fn put(cursor: Cursor, distance: Int) {
 
 pub fn swap() {
   if @pair is some(it) { @placed = Pair { ..it, a: it.b, b: it.a } }
+}
+
+// Gets ready for the outline to be reversed. The cursors trade places, so that the way forward from
+// A to B is still the same stretch.
+pub fn mirror() {
+  pair_now = @placed else return
+  its_ruler = (desk.survey.strands.get(pair_now.contour) else return).profile.ruler()
+  (a, b) = (its_ruler.place(pair_now.a), its_ruler.place(pair_now.b))
+  (@placed, @drag) = (Pair { ..pair_now, a: its_ruler.mirror(b), b: its_ruler.mirror(a) }, none)
 }
 
 pub fn clear() { (@placed, @drag) = (none, none) }

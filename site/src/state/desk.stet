@@ -1,17 +1,55 @@
 // The open outline, and what's been found in it.
 import storage
-import ../rules/wall { wall_of }
+import extra/undo { History }
+import ../rules/contour { Contour }
 import ../rules/shelf { Shelf, Source }
 import ../rules/survey { survey_of }
 import ../rules/tolerances { Tolerances }
+import ../rules/wall { wall_of }
 
-live saved = storage.slot("outline-unrolled.shelf", Shelf {})
+// Undo would erase what another tab has saved, so that clears the history.
+live saved = storage.slot("outline-unrolled.shelf", Shelf {}, on.outside_change: @history.clear())
+var history = History<Shelf>.new(max_steps: 100)
+
+// Reversing is a way of looking at the outline, so it isn't saved or undone.
+pub var is_reversed = false
 
 pub live source = @saved.value.open
 pub live sources = @saved.value.sources()
-pub live contours = @saved.value.contours()
+live as_drawn = @saved.value.contours()
+pub live contours = if @is_reversed { @as_drawn.map(it => it.reversed()) } else { @as_drawn }
 pub live survey = survey_of(@contours, Tolerances {})
 pub live joints = @survey.joints()
 pub live wall = wall_of(@survey.bounds, 6.0)
 
-pub fn open(source: Source) { @saved.change(it => it.open = source) }
+pub live can_undo = @history.can_undo()
+pub live can_redo = @history.can_redo()
+
+pub fn open(source: Source) {
+  @saved.change(it => it.open = source)
+  @is_reversed = false
+}
+
+pub fn reverse() { @is_reversed = not @is_reversed }
+
+// Makes a change to each contour, as one step that can be undone.
+pub fn revise(change: fn(Contour) -> Contour) {
+  revised = @as_drawn.map(it => change(it))
+  if revised != @as_drawn { save_step(shelf => shelf.keep(revised)) }
+}
+
+fn save_step(change: fn(edit Shelf)) {
+  var shelf = copy @saved.value
+  @history.change(edit shelf, it => change(edit it))
+  @saved.set(shelf)
+}
+
+pub fn undo() {
+  var shelf = copy @saved.value
+  if @history.undo(edit shelf) { @saved.set(shelf) }
+}
+
+pub fn redo() {
+  var shelf = copy @saved.value
+  if @history.redo(edit shelf) { @saved.set(shelf) }
+}

@@ -52,6 +52,18 @@ pub fn go_to(target: Place) {
   (@hovered, @is_rolling) = (none, false)
 }
 
+// Goes to the next or the previous joint of this contour, and from the last back to the first.
+pub fn step_to_joint(is_forward: Bool) {
+  (joints, here) = (@strand.joints, @place.distance)
+  found = if is_forward {
+    joints.first_where(it => it.place.distance > here) else joints.first() else return
+  } else {
+    joints.last_where(it => it.place.distance < here) else joints.last() else return
+  }
+
+  go_to(found.place)
+}
+
 // Previews a place, or else the joint that's within `reach` of it.
 pub fn hover_near(place: Place, reach: Int) {
   @hovered = desk.survey.strands[place.contour].joint_near(place.distance, reach)?.place else place

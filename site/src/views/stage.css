@@ -4,3 +4,4 @@
 .ring { fill: var(--tone); fill-opacity: 0.25; stroke: var(--tone); stroke-width: 2.5px; vector-effect: non-scaling-stroke; }
 .lens rect { fill: var(--cursor); fill-opacity: 0.07; stroke: var(--cursor); stroke-width: 1.5px; vector-effect: non-scaling-stroke; }
 .lens circle { fill: var(--cursor); stroke: var(--paper); stroke-width: 1.5; }
+.start { fill: var(--left); stroke: var(--paper); stroke-width: 2; stroke-linejoin: round; }

@@ -42,9 +42,21 @@ pub view Stage() {
     <path class="strokes" d={@camera.paths(desk.contours, false)}/>
     <CombTeeth comb={comb_of(loupe.strand.profile, @camera, 10.0, width)}/>
     <MeasuredStretch camera={@camera}/>
+    <StartArrow/>
     <Rings/>
     <Lens/>
   </svg>
+}
+
+// Where the graph begins, and which way it runs.
+view StartArrow() {
+  live start = loupe.strand.profile.pose(0)
+
+  <path
+    class="start"
+    d="M-6 -8L11 0L-6 8Z"
+    transform="{@camera.translation(@start.at)} rotate({(-@start.heading.to_degrees()).to_fixed(1)})"
+  />
 }
 
 // The part that the magnifier shows.

@@ -10,3 +10,4 @@ h1 {
 }
 
 h1 path { fill: none; stroke: var(--accident); stroke-width: 3; stroke-linecap: round; }
+.tools { display: flex; flex-wrap: wrap; gap: 0.15rem; margin-left: auto; }

@@ -1,3 +1,4 @@
+import icons { Icon }
 import ../state/commands
 import ../state/desk
 
@@ -15,6 +16,29 @@ pub view Toolbar() {
           {source.title()}
         </button>
       }
+    </div>
+    <div class="tools">
+      <button class="ghost" aria-pressed={desk.is_reversed} on.click={commands.reverse()}>
+        <Icon name={icons.repeat}/>"Reverse direction"
+      </button>
+      <button
+        class="ghost icon"
+        aria-label="Undo"
+        data-tip="Undo"
+        disabled={not desk.can_undo}
+        on.click={commands.travel(is_back: true)}
+      >
+        <Icon name={icons.undo_2}/>
+      </button>
+      <button
+        class="ghost icon"
+        aria-label="Redo"
+        data-tip="Redo"
+        disabled={not desk.can_redo}
+        on.click={commands.travel(is_back: false)}
+      >
+        <Icon name={icons.redo_2}/>
+      </button>
     </div>
   </header>
 }

@@ -1,0 +1,85 @@
+import test_tabs { BrowserTab, css, open_tab }
+import ./helpers { box, bullet, click_graph, drag_graph, open_with, readout, trace }
+
+with test_tabs
+
+fn heading(tab: BrowserTab) -> Text {
+  tab.texts(css(".inspector h2, .inspector .verdict")).join(": ")
+}
+
+fn facts(tab: BrowserTab) -> List<Text> { tab.texts(css(".inspector dd")) }
+fn decide(tab: BrowserTab, word: Str) { tab.click(css(".inspector button", text: word)) }
+
+const prose = css(".inspector .explanation")
+
+test "a kink is explained at the size of the wall" {
+  tab = open_with("M0 0 H150 L600 20")
+  expect heading(tab) == "Joint 2: Probable accident"
+  expect tab.has_text(prose, "A kink of 2.5°") and tab.has_text(prose, "44.4 mm apart")
+}
+
+test "stepping goes through the joints in order, and round the start" {
+  tab = open_with(bullet)
+  tab.click("Next joint")
+  expect heading(tab) == "Joint 2: Smooth"
+    and facts(tab) == ["0.0°", "straight", "1.02 m", "500, 200"]
+  tab.click("Previous joint")
+  tab.click("Previous joint")
+  expect heading(tab) == "Joint 5: Intended corner"
+    and facts(tab) == ["90°", "straight", "straight", "0, 0"]
+}
+
+test "an override wins, outlasts reversing and reloading, and can be taken back" {
+  tab = open_tab("/")
+  decide(tab, "Corner")
+  expect heading(tab) == "Joint 3: Intended corner" and tab.count(css(".ring.accident")) == 3
+  tab.click("Reverse direction")
+  expect heading(tab) == "Joint 3: Intended corner" and tab.has_text(prose, "Your call.")
+  decide(tab, "Auto")
+  expect heading(tab) == "Joint 3: Probable accident"
+  decide(tab, "Smooth")
+  tab.reload()
+  expect heading(tab) == "Joint 11: Probable accident" and tab.count(css(".ring.accident")) == 3
+}
+
+test "the designer can flag a joint that looks fine" {
+  tab = open_with(box)
+  decide(tab, "Accident")
+  expect tab.texts(css(".note")) == ["Flagged by you"]
+}
+
+test "the same call twice is one step, and Undo returns to the outline that it changes" {
+  tab = open_tab("/")
+  decide(tab, "Smooth")
+  decide(tab, "Smooth")
+  tab.click("KELVIT")
+  tab.click("Undo")
+  expect heading(tab) == "Joint 3: Probable accident" and tab.is_disabled("Undo")
+  tab.click("Redo")
+  tab.click("Sondel")
+  expect tab.count(css(".ring.accident")) == 3
+}
+
+test "two tabs keep each other's overrides, and neither can undo the other's" {
+  (first, second) = (open_tab("/"), open_tab("/"))
+  decide(first, "Smooth")
+  decide(second, "Corner")
+  expect first.count(css(".ring.accident")) == 2 and second.count(css(".ring.accident")) == 2
+  expect first.is_disabled("Undo") and not second.is_disabled("Undo")
+}
+
+test "reversing keeps the loupe and the measurement where they are on the shape" {
+  tab = open_with(box)
+  drag_graph(tab, 80.0, 30.0)
+  tab.press_in(trace, "shift+right")
+  expect facts(tab) == ["1 m", "straight", "100, 400"]
+  tab.click("Reverse direction")
+  expect facts(tab) == ["19 m", "straight", "100, 400"]
+  expect tab.texts(readout) == ["10 m along · 7.21 m apart · turns 90.0° right"]
+}
+
+test "a flat spot is explained when the loupe is on it" {
+  tab = open_with("M0 280 a280 280 0 0 1 280 -280 h40 a280 280 0 0 1 280 280")
+  click_graph(tab, 50.0)
+  expect heading(tab) == "Flat spot" and tab.has_text(prose, "slackens for 400 mm")
+}
