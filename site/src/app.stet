@@ -1,6 +1,7 @@
 import widgets/tooltips
 import ./views/graph { Graph, GraphZoom }
 import ./views/inspector { Inspector }
+import ./views/lists { Lists }
 import ./views/magnifier { Magnifier }
 import ./views/stage { Stage }
 import ./views/measuring { Readout }
@@ -20,7 +21,7 @@ view Page() {
         <Graph/>
       </section>
     </main>
-    <aside class="notes"><Inspector/></aside>
+    <aside class="notes"><Inspector/><Lists/></aside>
     <tooltips.Tooltips/>
   </div>
 }

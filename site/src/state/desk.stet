@@ -1,6 +1,7 @@
 // The open outline, and what's been found in it.
 import storage
 import extra/undo { History }
+import ../drawing/findings { findings_of }
 import ../rules/contour { Contour }
 import ../rules/shelf { Shelf, Source }
 import ../rules/survey { survey_of }
@@ -21,6 +22,7 @@ pub live contours = if @is_reversed { @as_drawn.map(it => it.reversed()) } else 
 pub live survey = survey_of(@contours, Tolerances {})
 pub live joints = @survey.joints()
 pub live wall = wall_of(@survey.bounds, 6.0)
+pub live findings = findings_of(@survey, @wall)
 
 pub live can_undo = @history.can_undo()
 pub live can_redo = @history.can_redo()

@@ -40,9 +40,9 @@ pub view Graph() {
         <path class="area right" d={@trace.right}/>
         <path class="line" d={@trace.line}/>
       </svg>
+      <Sight/>
       <Joints/>
       <CursorFlags/>
-      <Sight/>
     </div>
   </div>
 }

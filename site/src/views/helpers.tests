@@ -36,6 +36,8 @@ pub fn percent(tab: BrowserTab, target: Str, property: Str) -> F64 {
   (rest else "").cut('%').0.to_float() else panic("it has no such percentage")
 }
 
+pub fn open_list(tab: BrowserTab, name: Str) { tab.click(css("[role=tab]", text: name)) }
+
 pub fn drag_graph(tab: BrowserTab, from: F64, to: F64) {
   tab.point_at(trace, from, 60.0)
   tab.pointer_down()

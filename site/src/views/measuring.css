@@ -17,5 +17,7 @@
 
 .stretch { fill: none; stroke: var(--cursor); stroke-width: 4px; stroke-linecap: round; stroke-linejoin: round; vector-effect: non-scaling-stroke; }
 .readout { display: flex; flex: 1; flex-wrap: wrap; align-items: center; gap: 0.25rem; min-width: 0; }
-.readout p { margin: 0 0.4rem; font-size: 0.92rem; }
+
+/* There's room for two lines, so the graph doesn't jump as the figures change during a drag. */
+.readout p { flex: 1 1 13rem; align-content: center; min-height: 2.5em; margin: 0 0.4rem; font-size: 0.92rem; line-height: 1.25; }
 .readout b { color: var(--cursor); }
