@@ -47,9 +47,6 @@ body { background: none; font-variant-numeric: tabular-nums; }
   background: var(--paper);
 }
 
-.drawing { min-height: 12rem; }
-.drawing > svg { position: absolute; inset: 0; }
-.magnifier { min-height: 16rem; }
 .unrolled { grid-column: 1 / -1; display: flex; flex-direction: column; min-height: 24rem; }
 .unrolled > header { display: flex; flex-wrap: wrap; align-items: center; gap: 0.5rem; padding: 0.5rem 0.5rem 0.9rem; }
 

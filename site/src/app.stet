@@ -13,7 +13,7 @@ view Page() {
   <div class="app">
     <Toolbar/>
     <main class="bench">
-      <section class="panel drawing" aria-label="Drawing"><Stage/></section>
+      <Stage/>
       <Magnifier/>
       <section class="panel unrolled" aria-label="Graph of curvature">
         <Strip/>

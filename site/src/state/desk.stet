@@ -1,11 +1,11 @@
 // The open outline, and what's been found in it.
 import storage
 import extra/undo { History }
+import ./settings
 import ../drawing/findings { findings_of }
 import ../rules/contour { Contour }
 import ../rules/shelf { Shelf, Source }
 import ../rules/survey { survey_of }
-import ../rules/tolerances { Tolerances }
 import ../rules/wall { wall_of }
 
 // Undo would erase what another tab has saved, so that clears the history.
@@ -19,9 +19,9 @@ pub live source = @saved.value.open
 pub live sources = @saved.value.sources()
 live as_drawn = @saved.value.contours()
 pub live contours = if @is_reversed { @as_drawn.map(it => it.reversed()) } else { @as_drawn }
-pub live survey = survey_of(@contours, Tolerances {})
+pub live survey = survey_of(@contours, settings.tolerances)
 pub live joints = @survey.joints()
-pub live wall = wall_of(@survey.bounds, 6.0)
+pub live wall = wall_of(@survey.bounds, settings.meters_wide)
 pub live findings = findings_of(@survey, @wall)
 
 pub live can_undo = @history.can_undo()

@@ -4,11 +4,13 @@ import ../state/desk
 import ./corner_groups { CornerGroups }
 import ./finding_list { FindingList }
 import ./joint_table { JointTable }
+import ./tolerance_sliders { ToleranceSliders }
 
-table Topic | label: Str {
-  findings  | "To check"
-  joints    | "Joints"
-  corners   | "Radii"
+table Topic  | label: Str {
+  findings   | "To check"
+  joints     | "Joints"
+  corners    | "Radii"
+  tolerances | "Tolerances"
 }
 
 pub view Lists() {
@@ -33,6 +35,7 @@ pub view Lists() {
         :findings => <FindingList/>
         :joints => <JointTable/>
         :corners => <CornerGroups/>
+        :tolerances => <ToleranceSliders/>
       }
     </tabs.Panel>
   </section>

@@ -1,3 +1,4 @@
+.magnifier { min-height: 16rem; }
 .glass { position: absolute; inset: 0; width: 100%; height: 100%; cursor: crosshair; }
 .letters { fill: var(--ink); fill-opacity: 0.11; fill-rule: evenodd; }
 .edge { fill: none; stroke: var(--ink); stroke-width: 1.8; stroke-linejoin: round; }

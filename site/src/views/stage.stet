@@ -4,6 +4,7 @@ import ../drawing/comb { comb_of }
 import ../rules/point { to_length }
 import ../state/desk
 import ../state/loupe
+import ../state/settings
 import ./comb_teeth { CombTeeth }
 import ./measuring { MeasuredStretch }
 
@@ -26,6 +27,26 @@ fn point_at(event: PointerEvent) {
 }
 
 pub view Stage() {
+  <section class="panel drawing" aria-label="Drawing">
+    <label class="wall">
+      "On the wall it's"
+      <input
+        inputmode="decimal"
+        value={settings.meters_wide}
+        on.change={settings.set_width(value)}
+      />
+      "m wide"
+    </label>
+    <Drawing/>
+    <ul class="legend">
+      <li class="accident">"Probable accident"</li>
+      <li class="flat">"Flat spot"</li>
+      <li class="mismatch">"Mismatched corner"</li>
+    </ul>
+  </section>
+}
+
+view Drawing() {
   <svg
     class="stage"
     viewBox="{-width / 2.0} {-height / 2.0} {width} {height}"
