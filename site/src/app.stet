@@ -5,12 +5,20 @@ import ./views/lists { Lists }
 import ./views/magnifier { Magnifier }
 import ./views/stage { Stage }
 import ./views/measuring { Readout }
+import ./state/pasting
+import ./views/paste_dialog { PasteDialog }
 import ./views/rolling { RollButton }
 import ./views/strip { Strip }
 import ./views/toolbar { Toolbar }
 
+fn paste(event: TextEvent) {
+  if event.in_text_field or event.text.is_blank() or pasting.request is not none { return }
+  event.prevent_default()
+  pasting.paste(event.text)
+}
+
 view Page() {
-  <div class="app">
+  <div class="app" on.paste={paste(event)}>
     <Toolbar/>
     <main class="bench">
       <Stage/>
@@ -22,6 +30,7 @@ view Page() {
       </section>
     </main>
     <aside class="notes"><Inspector/><Lists/></aside>
+    if pasting.request is some(request) { <PasteDialog request={request}/> }
     <tooltips.Tooltips/>
   </div>
 }

@@ -1,6 +1,7 @@
 // The designer's work: which outline is open, and her own version of each that she's changed.
 import json { Json }
 import ./contour { Contour }
+import ./overrides { inherit_overrides }
 import ./wordmarks { Wordmark }
 
 pub type Source = wordmark(Wordmark) | pasted
@@ -42,4 +43,11 @@ pub fn Shelf.keep(edit self, contours: [Contour]) {
 pub fn Shelf.forget(edit self) {
   source = @open
   @versions.retain(it => it.source != source)
+}
+
+// Opens newly read contours in place of that source's, keeping the overrides that still apply.
+pub fn Shelf.replace(edit self, source: Source, contours: [Contour]) {
+  @open = source
+  earlier = if @has(source) { @contours() } else { [] }
+  @keep(inherit_overrides(contours, earlier))
 }

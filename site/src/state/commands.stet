@@ -1,5 +1,5 @@
 // What the designer can do that touches more than one part of the page's state.
-import ../rules/contour { Verdict }
+import ../rules/contour { Contour, Verdict }
 import ../rules/overrides { with_override }
 import ../rules/shelf { Source }
 import ../rules/survey { Place }
@@ -11,6 +11,11 @@ import ./loupe
 pub fn open(source: Source) {
   if source == desk.source { return }
   desk.open(source)
+  start_looking()
+}
+
+pub fn load(source: Source, contours: [Contour]) {
+  desk.load(source, contours)
   start_looking()
 }
 

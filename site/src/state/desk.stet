@@ -24,6 +24,7 @@ pub live joints = @survey.joints()
 pub live wall = wall_of(@survey.bounds, settings.meters_wide)
 pub live findings = findings_of(@survey, @wall)
 
+pub live can_restore = @source != :pasted and @saved.value.has(@source)
 pub live can_undo = @history.can_undo()
 pub live can_redo = @history.can_redo()
 
@@ -39,6 +40,13 @@ pub fn revise(change: fn(Contour) -> Contour) {
   revised = @as_drawn.map(it => change(it))
   if revised != @as_drawn { save_step(shelf => shelf.keep(revised)) }
 }
+
+pub fn load(source: Source, contours: [Contour]) {
+  save_step(shelf => shelf.replace(source, contours))
+  @is_reversed = false
+}
+
+pub fn restore() { save_step(shelf => shelf.forget()) }
 
 fn save_step(change: fn(edit Shelf)) {
   var shelf = copy @saved.value

@@ -1,4 +1,6 @@
 import icons { Icon }
+import widgets/menus
+import ../state/pasting
 import ../state/commands
 import ../state/desk
 
@@ -17,6 +19,9 @@ pub view Toolbar() {
         </button>
       }
     </div>
+    <button class="primary" on.click={pasting.paste()}>
+      <Icon name={icons.clipboard_paste}/>"Paste an outline"
+    </button>
     <div class="tools">
       <button class="ghost" aria-pressed={desk.is_reversed} on.click={commands.reverse()}>
         <Icon name={icons.repeat}/>"Reverse direction"
@@ -39,6 +44,17 @@ pub view Toolbar() {
       >
         <Icon name={icons.redo_2}/>
       </button>
+      <MoreMenu/>
     </div>
   </header>
+}
+
+view MoreMenu() {
+  <menus.Menu class="ghost icon" aria-label="More">
+    view label() { <Icon name={icons.ellipsis}/> }
+    <menus.MenuItem on.click={pasting.edit_points()}>"Edit the points"</menus.MenuItem>
+    if desk.can_restore {
+      <menus.MenuItem on.click={desk.restore()}>"Restore {desk.source.title()}"</menus.MenuItem>
+    }
+  </menus.Menu>
 }

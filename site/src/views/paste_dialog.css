@@ -1,0 +1,14 @@
+.paste { width: min(52rem, 100vw - 1.5rem); max-width: none; --code-min-height: 16rem; --code-max-height: 16rem; }
+.sides { display: grid; grid-template-columns: minmax(0, 1fr); gap: 0.75rem; padding: 0; border: 0; }
+.preview { height: 8rem; border: 1px solid var(--rule); border-radius: var(--radius); background: var(--paper); }
+.preview svg { display: block; width: 100%; height: 100%; }
+path { fill: none; stroke: var(--ink); stroke-linejoin: round; }
+path.closed { fill: var(--ink); fill-opacity: 0.12; fill-rule: evenodd; }
+.outcome { min-height: 1.5em; }
+footer { display: flex; flex-wrap: wrap; align-items: center; gap: 0.5rem; }
+footer small { flex: 1 1 8rem; }
+
+@media (min-width: 640px) {
+  .sides { grid-template-columns: minmax(0, 1fr) 16rem; }
+  .preview { height: 16rem; }
+}

@@ -1,0 +1,145 @@
+// Takes an outline as text, and shows what it makes of it before anything is replaced.
+import uploads
+import extra/code_view
+import widgets/dialog
+import ../drawing/camera { fitting }
+import ../rules/bounds { bounds_of }
+import ../rules/reading { Reading, read_outline }
+import ../rules/scanner { Problem }
+import ../state/commands
+import ../state/desk
+import ../state/pasting { Request }
+
+const largest_file = 2_000_000
+
+const example_rows = """
+  0,300   0,120  120,0  300,0
+  300,0   470,8  600,120  600,300
+  600,300  600,600
+  600,600  300,600
+  300,600  120,600  0,480  0,300
+  """
+
+type Outcome = blank | understood(Reading) | refused(Problem)
+
+fn outcome_of(text: Str) -> Outcome {
+  if text.is_blank() { return :blank }
+  :understood(read_outline(text) catch problem { return :refused(problem) })
+}
+
+pub view PasteDialog(request: Request) {
+  var text = request.text
+  var is_file_refused = false
+  live outcome = outcome_of(@text)
+
+  action open_file(file: File) {
+    restart if running
+
+    contents = if Files.size(file) > largest_file { none } else { await Files.read_text(file) }
+    @is_file_refused = contents is none
+    if contents is some(read) { @text = read }
+  }
+
+  fn accept() {
+    :understood(reading) = @outcome else return
+    commands.load(request.target, reading.contours)
+    pasting.close()
+  }
+
+  <dialog.AlertDialog class="paste" aria-label={request.title} on.close={pasting.close()}>
+    <h2>{request.title}</h2>
+    <p class="muted">
+      "Give SVG path data, a whole SVG file, or control points with one curve on each row: two points for a line, three for a quadratic and four for a cubic. "
+      if @text.is_blank() {
+        <button class="link" on.click={@text = example_rows}>"Show me an example"</button>
+      }
+    </p>
+    <uploads.DropZone class="sides" on.files={if value.first() is some(file) { open_file(file) }}>
+      <code_view.CodeField
+        aria-label="Curves"
+        autofocus
+        value={edit @text}
+        marks={marks_for(@outcome, @text)}
+        on.input={@is_file_refused = false}
+      />
+      <div class="preview">
+        if @outcome is :understood(reading) { <Preview reading={reading}/> }
+      </div>
+    </uploads.DropZone>
+    <p class="outcome" class.danger={@is_file_refused or @outcome is :refused(_)} role="status">
+      if @is_file_refused {
+        "That file isn't text, or is over 2 MB."
+      } else {
+        {describe(@outcome, @text)}
+      }
+    </p>
+    <footer>
+      <uploads.FileButton
+        accept=".svg,.txt,.csv"
+        multiple={false}
+        on.files={if value.first() is some(file) { open_file(file) }}
+      >
+        "Open a file"
+      </uploads.FileButton>
+      <small class="muted">
+        if desk.sources.has(request.target) {
+          "This replaces “{request.target.title()}”. Joints that haven't moved keep your overrides."
+        }
+      </small>
+      <button on.click={pasting.close()}>"Cancel"</button>
+      <button class="primary" disabled={@outcome is not :understood(_)} on.click={accept()}>
+        "Unroll it"
+      </button>
+    </footer>
+  </dialog.AlertDialog>
+}
+
+view Preview(reading: Reading) {
+  live points = reading.contours.flat_map(it => it.curves().flat_map(curve => curve.points()))
+  live camera = fitting(bounds_of(@points), 180.0, 180.0)
+
+  <svg viewBox="-100 -100 200 200" role="img" aria-label="Preview">
+    <path class="closed" d={@camera.paths(reading.contours, true)}/>
+    <path d={@camera.paths(reading.contours, false)}/>
+  </svg>
+}
+
+fn describe(outcome: Outcome, text: Str) -> Text {
+  match outcome {
+    :blank => "Nothing you paste leaves this browser."
+    :understood(reading) => summary(reading)
+    :refused(problem) => if problem.at is some(at) {
+      "Line {mark_at(at, text).line}: {problem.reason}"
+    } else {
+      problem.reason
+    }
+  }
+}
+
+fn summary(reading: Reading) -> Text {
+  closed = reading.contours.count(it => it.is_closed)
+  curves = reading.contours.sum(it => Int(it.curves().size)).with_noun("curve", "curves")
+  found = "Found {curves} in {closed} closed and {reading.contours.size - closed} open contours."
+  if reading.left_out == 0 { return found }
+
+  left_out = reading.left_out.with_noun("shape that isn't a path", "shapes that aren't paths")
+  "{found} Left out {left_out}. Convert shapes and text to outlines to check them too."
+}
+
+fn marks_for(outcome: Outcome, text: Str) -> List<code_view.Mark> {
+  if outcome is :refused(problem) and problem.at is some(at) { [mark_at(at, text)] } else { [] }
+}
+
+// Marks from a byte to the end of its line. A fault at the very end is put on the last line of
+// text.
+fn mark_at(offset: Int, text: Str) -> code_view.Mark {
+  at = min(offset, text.trim_end().size)
+  line_start = text.bytes[..at].find_last('\n').map(it => it + 1) else 0
+  line_end = at + (text.bytes[at..].find('\n') else text.size - at)
+  line = 1 + text.bytes[..at].count(it => it == '\n')
+  code_view.Mark {
+    line,
+    start: if at == line_end { 0 } else { at - line_start },
+    end: line_end - line_start,
+  }
+}

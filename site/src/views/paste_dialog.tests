@@ -1,0 +1,66 @@
+import test_tabs { BrowserTab, css, open_tab }
+import ./helpers { box, open_with }
+
+with test_tabs
+
+const status = css(".outcome")
+
+fn tally(tab: BrowserTab) -> Text { tab.texts(css(".tally li")).join(", ") }
+
+test "control points are previewed, unrolled, kept and undone" {
+  tab = open_tab("/")
+  tab.click("Paste an outline")
+  expect tab.is_disabled("Unroll it")
+  tab.click("Show me an example")
+  expect tab.texts(status) == ["Found 5 curves in 1 closed and 0 open contours."]
+  tab.click("Unroll it")
+  expect tally(tab) == "3 smooth, 1 corner, 1 accident" and tab.is_visible("Your outline")
+  tab.click("Undo")
+  expect tally(tab) == "79 smooth, 6 corners, 4 accidents" and not tab.is_visible("Your outline")
+}
+
+test "a mistake is shown by its line, and cancelling changes nothing" {
+  tab = open_with(box)
+  tab.click("Paste an outline")
+  tab.type("Curves", "M 0 0\nC 1 1 2 2\n\n")
+  expect tab.texts(status) == ["Line 2: A number is missing here."] and tab.is_disabled("Unroll it")
+  tab.click("Cancel")
+  expect tally(tab) == "0 smooth, 4 corners, 0 accidents"
+}
+
+test "pasting anywhere on the page opens the dialog" {
+  tab = open_tab("/")
+  tab.paste(css("h1"), box)
+  expect tab.value("Curves") == box
+}
+
+test "a dropped SVG is read, and what's left out of it is named" {
+  tab = open_tab("/")
+  tab.click("Paste an outline")
+  tab.add_file("photo.png", "image/png", [0xff, 0xfe])
+  tab.drop_files(css(".sides"), ["photo.png"])
+  expect tab.texts(status) == ["That file isn't text, or is over 2 MB."]
+  tab.add_file("logo.svg", "image/svg+xml", `<svg><path d="M0 0H9V9"/><text>Hi</text></svg>`.bytes)
+  tab.drop_files(css(".sides"), ["logo.svg"])
+  expect tab.has_text(status, "Found 2 curves in 0 closed and 1 open contours. Left out 1 shape")
+}
+
+test "editing the points keeps an override, even when the outline is reversed" {
+  tab = open_with(box)
+  tab.click(css(".inspector button", text: "Accident"))
+  tab.click("Reverse direction")
+  tab.click("More")
+  tab.click("Edit the points")
+  expect tab.value("Curves") == "M 0 400\nL 0 0\nL 600 0\nL 600 400\nL 0 400\nZ"
+  tab.type("Curves", "M 0 0 H 600 L 0 400 Z")
+  tab.click("Unroll it")
+  expect tab.texts(css(".finding small")) == ["Joint 3, at 0, 400"]
+}
+
+test "a wordmark that's been changed can be restored" {
+  tab = open_tab("/")
+  tab.click(css(".inspector button", text: "Smooth"))
+  tab.click("More")
+  tab.click("Restore Sondel")
+  expect tally(tab) == "79 smooth, 6 corners, 4 accidents"
+}
