@@ -1,5 +1,6 @@
 // What the designer can do that touches more than one part of the page's state.
 import ../rules/contour { Contour, Verdict }
+import ../rules/mending { mended, with_node }
 import ../rules/overrides { with_override }
 import ../rules/shelf { Source }
 import ../rules/survey { Place }
@@ -7,6 +8,7 @@ import ./cursors
 import ./desk
 import ./frame
 import ./loupe
+import ./settings
 
 pub fn open(source: Source) {
   if source == desk.source { return }
@@ -51,4 +53,18 @@ pub fn decide(verdict: Verdict?) {
   number = (loupe.joint else return).joint.number
   loupe.go_to(loupe.place)
   desk.revise(contour => with_override(contour, number, verdict))
+}
+
+// What the joint under the loupe would become if it were mended, if it's an accident that can be.
+pub live mend_on_offer = if loupe.joint is some(found) and found.joint.verdict == :accident {
+  mended(loupe.strand.contour, found.joint.index, settings.tolerances)
+} else {
+  none
+}
+
+pub fn mend() {
+  shown = @mend_on_offer else return
+  node = if desk.is_reversed { shown.reversed() } else { shown }
+  loupe.go_to(loupe.place)
+  desk.revise(contour => with_node(contour, node))
 }

@@ -47,6 +47,9 @@ view JointDetails(found: PlacedJoint) {
   <p class="explanation">
     if found.node.override is not none { <b>"Your call. "</b> }
     {explanation(@joint, desk.wall)}
+    if commands.mend_on_offer is not none {
+      <button class="small" on.click={commands.mend()}><Icon name={icons.spline}/>"Mend it"</button>
+    }
   </p>
   <dl>
     <div><dt>"Break"</dt><dd>{angle_text(@joint)}</dd></div>

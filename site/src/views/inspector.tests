@@ -83,3 +83,25 @@ test "a flat spot is explained when the loupe is on it" {
   click_graph(tab, 50.0)
   expect heading(tab) == "Flat spot" and tab.has_text(prose, "slackens for 400 mm")
 }
+
+test "mending a kink smooths it in either direction, and can be undone" {
+  tab = open_tab("/")
+  if each(false, true) { tab.click("Reverse direction") }
+  tab.click("Mend it")
+  expect heading(tab) == "Joint 3: Smooth"
+    and facts(tab)[0] == "0.0°"
+    and not tab.is_visible("Mend it")
+  expect tab.count(css(".ring.accident")) == 3
+  tab.click("Undo")
+  expect heading(tab) == "Joint 3: Probable accident"
+}
+
+test "all of Sondel's accidents can be mended, without making new ones" {
+  tab = open_tab("/")
+  for _ in 0..4 {
+    tab.click("Mend it")
+    tab.reload()
+  }
+
+  expect tab.texts(css(".tally li")) == ["83 smooth", "6 corners", "0 accidents"]
+}

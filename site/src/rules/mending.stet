@@ -1,0 +1,86 @@
+// Smooths a kink or a jump by the small moves that a type designer would make.
+import ./contour { Contour, Node }
+import ./curve { Curve }
+import ./meeting { Cause, arm_of, diagnose }
+import ./point { Point }
+import ./tolerances { Tolerances }
+
+fn cause_at(contour: Contour, index: Int, tolerances: Tolerances) -> Cause {
+  diagnose(arm_of(contour.curve_before(index)), arm_of(contour.curve_after(index)), tolerances)
+}
+
+// The joint's node once it's mended, or none if moving it and its handles isn't enough.
+pub fn mended(original: Contour, index: Int, tolerances: Tolerances) -> Node? {
+  if cause_at(original, index, tolerances) is not (:kink | :jump) { return none }
+
+  var contour = copy original
+  if cause_at(contour, index, tolerances) == :kink {
+    contour.nodes[index] = tidy(lined_up(contour, index))
+  }
+
+  if cause_at(contour, index, tolerances) == :jump {
+    contour.nodes[index] = tidy(try harmonized(contour, index))
+  }
+
+  if cause_at(contour, index, tolerances) == :flow { contour.nodes[index] } else { none }
+}
+
+fn tidy(node: Node) -> Node {
+  Node {
+    ..node,
+    at: node.at.rounded(),
+    handle_in: node.handle_in.rounded(),
+    handle_out: node.handle_out.rounded(),
+  }
+}
+
+// Swings the handles into line. Between two straight lines, it moves the point instead.
+fn lined_up(contour: Contour, index: Int) -> Node {
+  node = contour.nodes[index]
+  (before, after) = (contour.curve_before(index), contour.curve_after(index))
+  if before.is_straight() and after.is_straight() {
+    at = before.end.toward(after.end, before.reach() / (before.reach() + after.reach()))
+    return Node { ..node, at, handle_in: at, handle_out: at }
+  }
+
+  ahead = if firmness(before) > firmness(after) {
+    before.departure() * -1.0
+  } else if firmness(after) > firmness(before) {
+    after.departure()
+  } else {
+    after.departure() - before.departure()
+  }
+
+  step = ahead / ahead.length()
+  Node {
+    ..node,
+    handle_in: node.at - step * node.at.distance(node.handle_in),
+    handle_out: node.at + step * node.at.distance(node.handle_out),
+  }
+}
+
+// The firmer side keeps its direction. One with no handle to swing is firmest, and next is a handle
+// that's exactly level or upright, since that's rarely by chance.
+fn firmness(arm: Curve) -> Int {
+  if arm.is_straight() or arm.start_handle == arm.start { return 2 }
+  if arm.departure().x == 0.0 or arm.departure().y == 0.0 { 1 } else { 0 }
+}
+
+// Slides the point between its handles to where both sides bend equally. Each side's curvature is
+// in proportion to its far handle's offset from that line, over the square of its near handle.
+fn harmonized(contour: Contour, index: Int) -> Node? {
+  node = contour.nodes[index]
+  ahead = node.handle_out - node.handle_in
+  before = ahead.leftward(contour.curve_before(index).end_handle - node.at).abs().sqrt()
+  after = ahead.leftward(contour.curve_after(index).end_handle - node.at).abs().sqrt()
+  if min(before, after) * 10.0 <= max(before, after) { return none }
+  Node { ..node, at: node.handle_in.toward(node.handle_out, before / (before + after)) }
+}
+
+// Puts a node in place of the one that has its number.
+pub fn with_node(contour: Contour, node: Node) -> Contour {
+  Contour {
+    ..contour,
+    nodes: contour.nodes.map(it => if it.number == node.number { node } else { it }),
+  }
+}
