@@ -1,3 +1,4 @@
+import widgets/toasts
 import widgets/tooltips
 import ./views/graph { Graph, GraphZoom }
 import ./views/inspector { Inspector }
@@ -31,6 +32,7 @@ view Page() {
     </main>
     <aside class="notes"><Inspector/><Lists/></aside>
     if pasting.request is some(request) { <PasteDialog request={request}/> }
+    <toasts.ToastList/>
     <tooltips.Tooltips/>
   </div>
 }

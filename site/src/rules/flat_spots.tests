@@ -1,4 +1,4 @@
-import ./helpers { Doodle, contour_of, contours_of }
+import ./fixtures { Doodle, contour_of, contours_of }
 import ./profile { unroll }
 
 fn spots(path_data: Str) -> List<Text> {

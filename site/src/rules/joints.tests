@@ -1,4 +1,4 @@
-import ./helpers { Doodle, contour_of, contours_of }
+import ./fixtures { Doodle, contour_of, contours_of }
 
 fn causes(path_data: Str, tolerances: Tolerances = Tolerances {}) -> List<Cause> {
   classify(contour_of(path_data), tolerances).map(it => it.cause)

@@ -1,4 +1,4 @@
-import ./helpers { contour_of }
+import ./fixtures { contour_of }
 import ./point { point, to_length }
 import ./profile { unroll }
 

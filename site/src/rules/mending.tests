@@ -1,5 +1,5 @@
 import ./contour { Verdict }
-import ./helpers { Doodle, contour_of, contours_of }
+import ./fixtures { Doodle, contour_of, contours_of }
 import ./point { point }
 
 fn mend(path_data: Str) -> Node? { mended(contour_of(path_data), 1, Tolerances {}) }

@@ -1,4 +1,4 @@
-import ./helpers { contours_of }
+import ./fixtures { contours_of }
 
 // The numbers of the nodes that have an override, once `revised` is pasted over `original`.
 fn inherited(original: Str, number: Int, revised: Str) -> List<Int> {

@@ -1,5 +1,5 @@
 import math { pi }
-import ./helpers { Doodle, contour_of, contours_of }
+import ./fixtures { Doodle, contour_of, contours_of }
 import ./point { point, to_units }
 
 // It starts at the bottom and runs counterclockwise: 200 of line, half a circle of radius 50, 200

@@ -1,4 +1,4 @@
-import ./helpers { Doodle, contours_of }
+import ./fixtures { Doodle, contours_of }
 
 fn outline_of(text: Str) -> Text { write_outline(contours_of(text)).replace("\n", " ") }
 

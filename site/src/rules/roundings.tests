@@ -1,5 +1,5 @@
 import ./contour { Contour }
-import ./helpers { contour_of }
+import ./fixtures { contour_of }
 import ./profile { unroll }
 
 fn radii(contour: Contour) -> List<Text> {

@@ -1,6 +1,6 @@
 import json
 import test_tabs { BrowserTab, css, open_tab }
-import ../rules/helpers { contours_of }
+import ../rules/fixtures { contours_of }
 import ../rules/shelf { Shelf, Version }
 
 // These shapes are 600 units wide, so on a wall of 6 m each unit is 10 mm.

@@ -1,5 +1,6 @@
 import icons { Icon }
 import widgets/menus
+import ../state/exporting
 import ../state/pasting
 import ../state/commands
 import ../state/desk
@@ -53,6 +54,8 @@ view MoreMenu() {
   <menus.Menu class="ghost icon" aria-label="More">
     view label() { <Icon name={icons.ellipsis}/> }
     <menus.MenuItem on.click={pasting.edit_points()}>"Edit the points"</menus.MenuItem>
+    <menus.MenuItem on.click={exporting.download_svg()}>"Download as SVG"</menus.MenuItem>
+    <menus.MenuItem on.click={exporting.copy_checklist()}>"Copy the list to check"</menus.MenuItem>
     if desk.can_restore {
       <menus.MenuItem on.click={desk.restore()}>"Restore {desk.source.title()}"</menus.MenuItem>
     }

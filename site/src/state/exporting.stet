@@ -1,0 +1,20 @@
+import browser
+import widgets/toasts
+import ../drawing/exports { checklist_of, svg_of }
+import ./desk
+import ./settings
+
+pub fn download_svg() {
+  name = "{desk.source.title().lower_ascii().replace(" ", "-")}.svg"
+  Files.download(File([svg_of(desk.contours, desk.survey.bounds)], name, type: "image/svg+xml"))
+}
+
+pub action copy_checklist() {
+  skip if running
+
+  if await Clipboard.write(checklist_of(desk.source.title(), settings.meters_wide, desk.findings)) {
+    toasts.show("The list is copied.", kind: :success)
+  } else {
+    toasts.show("This browser wouldn't copy the list.", kind: :error)
+  }
+}
