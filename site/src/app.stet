@@ -6,7 +6,9 @@ import ./views/lists { Lists }
 import ./views/magnifier { Magnifier }
 import ./views/stage { Stage }
 import ./views/measuring { Readout }
+import ./state/keyboard
 import ./state/pasting
+import ./views/help { Help }
 import ./views/paste_dialog { PasteDialog }
 import ./views/rolling { RollButton }
 import ./views/strip { Strip }
@@ -19,7 +21,7 @@ fn paste(event: TextEvent) {
 }
 
 view Page() {
-  <div class="app" on.paste={paste(event)}>
+  <div class="app" on.keydown={keyboard.press(event)} on.paste={paste(event)}>
     <Toolbar/>
     <main class="bench">
       <Stage/>
@@ -32,6 +34,7 @@ view Page() {
     </main>
     <aside class="notes"><Inspector/><Lists/></aside>
     if pasting.request is some(request) { <PasteDialog request={request}/> }
+    if keyboard.shows_help { <Help/> }
     <toasts.ToastList/>
     <tooltips.Tooltips/>
   </div>

@@ -66,6 +66,24 @@ pub fn step_to_joint(is_forward: Bool) {
   go_to(found.place)
 }
 
+// Goes down the list of things to check, or up it. A joint that's just been dealt with has left the
+// list, so from a joint the next one is the accident with the next number.
+pub fn step_to_finding(is_forward: Bool) {
+  findings = desk.findings
+  if findings.is_empty() { return }
+
+  number = @joint?.joint.number else 0
+  index = match findings.find_where(it => it.place == @place) {
+    some(here) => if is_forward { here + 1 } else { here - 1 }
+    none => {
+      earlier = desk.joints.count(it => it.joint.verdict == :accident and it.joint.number < number)
+      if is_forward { earlier } else { earlier - 1 }
+    }
+  }
+
+  go_to(findings[index.floor_mod(findings.size)].place)
+}
+
 // Previews a place, or else the joint that's within `reach` of it.
 pub fn hover_near(place: Place, reach: Int) {
   @hovered = desk.survey.strands[place.contour].joint_near(place.distance, reach)?.place else place

@@ -1,6 +1,7 @@
 import icons { Icon }
 import widgets/menus
 import ../state/exporting
+import ../state/keyboard
 import ../state/pasting
 import ../state/commands
 import ../state/desk
@@ -44,6 +45,14 @@ pub view Toolbar() {
         on.click={commands.travel(is_back: false)}
       >
         <Icon name={icons.redo_2}/>
+      </button>
+      <button
+        class="ghost icon"
+        aria-label="Help"
+        data-tip="How to read it"
+        on.click={keyboard.show_help(true)}
+      >
+        <Icon name={icons.circle_question_mark}/>
       </button>
       <MoreMenu/>
     </div>

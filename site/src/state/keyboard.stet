@@ -1,0 +1,60 @@
+// The page's keyboard shortcuts, and the help that lists them.
+import widgets/shortcuts { Command }
+import ../rules/contour { Verdict }
+import ./commands
+import ./cursors { Cursor }
+import ./loupe
+import ./pasting
+
+pub type Action =
+  | finding(is_forward: Bool)
+  | joint(is_forward: Bool)
+  | decide(Verdict?)
+  | mend
+  | put(Cursor)
+  | roll
+  | reverse
+  | undo
+  | redo
+  | help
+
+pub const keys: List<Command<Action>> = [
+  Command { id: :finding(true), label: "Next thing to check", keys: "n" },
+  Command { id: :finding(false), label: "Previous thing to check", keys: "p" },
+  Command { id: :joint(true), label: "Next joint", keys: "j" },
+  Command { id: :joint(false), label: "Previous joint", keys: "k" },
+  Command { id: :decide(Verdict.smooth), label: "Call this joint smooth", keys: "1" },
+  Command { id: :decide(Verdict.corner), label: "Call it a corner", keys: "2" },
+  Command { id: :decide(Verdict.accident), label: "Call it an accident", keys: "3" },
+  Command { id: :decide(none), label: "Leave it to the shape", keys: "0" },
+  Command { id: :mend, label: "Mend it", keys: "m" },
+  Command { id: :put(:a), label: "Put cursor A here", keys: "a" },
+  Command { id: :put(:b), label: "Put cursor B here", keys: "b" },
+  Command { id: :roll, label: "Unroll, or stop", keys: "u" },
+  Command { id: :reverse, label: "Reverse the direction", keys: "r" },
+  Command { id: :undo, label: "Undo", keys: "mod+z" },
+  Command { id: :redo, label: "Redo", keys: "mod+shift+z" },
+  Command { id: :help, label: "Show this help", keys: "?" },
+]
+
+pub var shows_help = false
+var listener = shortcuts.Listener()
+
+pub fn show_help(is_shown: Bool) { @shows_help = is_shown }
+
+pub fn press(event: KeyEvent) {
+  if @shows_help or pasting.request is not none { return }
+
+  match @listener.press(event, keys) else return {
+    :finding(is_forward) => loupe.step_to_finding(is_forward)
+    :joint(is_forward) => loupe.step_to_joint(is_forward)
+    :decide(verdict) => commands.decide(verdict)
+    :mend => commands.mend()
+    :put(cursor) => cursors.put(cursor, loupe.place.distance)
+    :roll => loupe.toggle_rolling()
+    :reverse => commands.reverse()
+    :undo => commands.travel(is_back: true)
+    :redo => commands.travel(is_back: false)
+    :help => @shows_help = true
+  }
+}
