@@ -1,4 +1,5 @@
-import test_tabs { css, open_tab }
+import test_tabs { css, open_tab, wait }
+import ./views/helpers { open_with }
 
 with test_tabs
 
@@ -16,4 +17,44 @@ test "the chosen wordmark is still open after a reload" {
   tab.reload()
   expect tab.attribute(css("button", text: "luelle"), "aria-pressed") == "true"
   expect tab.attribute(css(".stage .letters"), "d") == ""
+}
+
+test "it fits a phone, where choosing a finding brings the magnifier into view" {
+  tab = open_with("M0 0 H150 L600 20")
+  tab.resize(360, 700)
+  expect not tab.overflows_horizontally(css("html"))
+  tab.click(css(".finding"))
+  wait(1s)
+  expect -1.0 <= tab.bounding_box(css(".magnifier")).y < 700.0
+}
+
+test "the oddest outlines can be drawn and worked on" {
+  set_time_limit(120s)
+  tab = open_with(
+    each(
+      "M5 5 V9",
+      "M0 0 h0.000001",
+      "M0 0 C90 0 0 90 0 0",
+      "M0 0 H9 Z",
+      "M0 0 C9 9 0 9 9 0",
+      "M0 0 C9 0 9 0 0 0",
+      "M-9e6 -9e6 L9e6 9e6 M0 0 a0.001 0.001 0 1 1 0.001 0",
+    )
+  )
+  for key in ["j", "a", "k", "b", "3", "m", "n", "r", "p", "j"] { tab.press(key) }
+  expect tab.count(css(".trace .line")) == 1 and tab.count(css(".flag")) == 2
+  expect not tab.screen().contains("NaN") and not tab.screen().contains("inf")
+  expect tab.count(css(`[d*="NaN"], [d*="inf"], [transform*="NaN"]`)) == 0
+}
+
+test "saved work that can't be read gives the first wordmark" {
+  tab = open_tab("/")
+  tab.store(:local, "outline-unrolled.shelf", each("nonsense", `{"open":"pasted"}`))
+  tab.reload()
+  expect tab.count(css(".ring.accident")) == 4
+}
+
+test "random use breaks nothing" {
+  set_time_limit(120s)
+  open_tab("/").run_random_steps(80)
 }

@@ -81,7 +81,7 @@ pub fn Plot.radius_ticks(self, wall: Wall) -> List<Tick> {
     var millimeters = round_number(8.0 * wall.millimeters_per_unit / @scale.typical)
     for _ in 0..8 {
       y = @y(side * wall.millimeters_per_unit / millimeters)
-      if (y - last).abs() >= 11.0 and 12.0 <= y <= 90.0 {
+      if (y - last).abs() >= 11.0 and 12.0 <= y <= 86.0 {
         ticks.push(Tick { position: y, label: metric(millimeters) })
         last = y
       }

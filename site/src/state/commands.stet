@@ -27,6 +27,12 @@ fn start_looking() {
   frame.zoom_by(0.0, 0.0)
 }
 
+// On a small screen the lists are below the pictures, so choosing from one scrolls back up.
+pub fn show(place: Place) {
+  loupe.go_to(place)
+  Window.scroll_into_view("magnifier")
+}
+
 // Undo and Redo go to the outline that they change, which may not be the open one.
 pub fn travel(is_back: Bool) {
   source = desk.source

@@ -52,7 +52,7 @@ pub fn go_to(target: Place) {
   (@hovered, @is_rolling) = (none, false)
 }
 
-pub fn go_to_joint(number: Int) { go_to(place_of(:joint(number))) }
+pub fn place_of_joint(number: Int) -> Place { place_of(:joint(number)) }
 
 // Goes to the next or the previous joint of this contour, and from the last back to the first.
 pub fn step_to_joint(is_forward: Bool) {

@@ -3,6 +3,7 @@ import ../drawing/wording { units_text }
 import ../rules/families { Family }
 import ../rules/point { to_units }
 import ../rules/roundings { Rounding }
+import ../state/commands
 import ../state/desk
 import ../state/loupe
 
@@ -45,7 +46,7 @@ view Corner(rounding: Rounding, family: Family) {
     class.mismatch={@is_odd}
     aria-label="Corner of radius {@radius}"
     aria-current={@place == loupe.place}
-    on.click={loupe.go_to(@place)}
+    on.click={commands.show(@place)}
   >
     <svg viewBox="0 0 26 26" aria-hidden="true">
       if @is_odd { <path class="usual" d={corner_path(1.0)}/> }

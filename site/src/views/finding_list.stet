@@ -3,6 +3,7 @@ import icons { Icon }
 import ../drawing/camera { fitting }
 import ../drawing/findings { Finding }
 import ../rules/contour { Verdict }
+import ../state/commands
 import ../state/desk
 import ../state/loupe
 import ./marks { JointIcon }
@@ -42,7 +43,7 @@ view Row(finding: Finding) {
   <button
     class="plain finding {finding.kind.name}"
     aria-current={finding.place == loupe.place}
-    on.click={loupe.go_to(finding.place)}
+    on.click={commands.show(finding.place)}
   >
     if desk.survey.strands.get(finding.place.contour) is some(strand) {
       camera = fitting(strand.bounds, 30.0, 30.0)

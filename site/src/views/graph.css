@@ -1,4 +1,4 @@
-.graph { position: relative; flex: 1; min-height: 190px; margin: 0 1rem 1.5rem 4.6rem; }
+.graph { position: relative; flex: 1; min-height: 190px; margin: 0 1rem 1.5rem 4.8rem; }
 .plot { position: absolute; inset: 0; }
 
 .trace {
@@ -25,7 +25,7 @@
   border-radius: 50%;
 }
 
-.graph-zoom { display: flex; align-items: center; gap: 0.5rem; }
+.graph-zoom { display: flex; align-items: center; gap: 0.5rem; margin-left: auto; }
 .graph-zoom input { width: 7rem; }
 .graph-zoom > :global(div) { position: static; }
 .trace:focus:not(:focus-visible) { outline: none; }

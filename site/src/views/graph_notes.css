@@ -11,8 +11,8 @@
 .level span { position: absolute; right: calc(100% + 0.6rem); translate: 0 -50%; }
 .milestone { top: calc(100% + 0.3rem); translate: -50%; color: var(--muted-foreground); }
 
-.side { right: calc(100% - 0.9rem); color: var(--tone); font-weight: 600; }
-.side.left { top: -0.2rem; }
+.side { right: calc(100% + 0.6rem); color: var(--tone); font-weight: 600; text-align: right; }
+.side.left { top: -0.4rem; }
 .side.right { bottom: -0.2rem; }
 
 .band { top: 0; bottom: 0; min-width: 3px; background: color-mix(in srgb, var(--tone) 17%, transparent); }

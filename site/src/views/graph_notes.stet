@@ -19,8 +19,8 @@ pub view Axes() {
     for i, tick in frame.plot.distance_ticks(desk.wall) key i {
       <div class="milestone" style.left="{tick.position}%">{tick.label}</div>
     }
-    <div class="side left">"↑ bends left"</div>
-    <div class="side right">"↓ bends right"</div>
+    <div class="side left">"↑ bends"<br/>"left"</div>
+    <div class="side right">"↓ bends"<br/>"right"</div>
   </div>
 }
 

@@ -58,6 +58,7 @@ view JointDetails(found: PlacedJoint) {
     <div><dt>"x, y"</dt><dd>{position_text(found.node.at)}</dd></div>
   </dl>
   <div class="segmented" role="group" aria-label="Your call">
+    <span aria-hidden="true">"Your call"</span>
     <button aria-pressed={found.node.override is none} on.click={commands.decide(none)}>
       "Auto"
     </button>

@@ -4,6 +4,7 @@ import extra/data_table
 import ../drawing/wording { angle_text }
 import ../rules/contour { Verdict }
 import ../rules/survey { PlacedJoint }
+import ../state/commands
 import ../state/desk
 import ../state/loupe
 import ./marks { JointIcon }
@@ -24,8 +25,8 @@ fn row_of(found: PlacedJoint) -> JointRow {
 
 pub view JointTable() {
   live columns = [
-    data_table.column("number", "Joint", width: 76),
-    data_table.column("verdict", "Class", width: 112),
+    data_table.column("number", "Joint", width: 68),
+    data_table.column("verdict", "Class", width: 124),
     data_table.column("angle", "Break", width: 80, numeric: true),
     data_table.column("decided_by", "Set by", width: 80),
   ]
@@ -45,7 +46,7 @@ pub view JointTable() {
           class="plain row-link"
           aria-label="Joint {row.number}"
           aria-current={if loupe.joint?.joint.number == row.number { "true" } else { none }}
-          on.click={loupe.go_to_joint(row.number)}
+          on.click={commands.show(loupe.place_of_joint(row.number))}
         >
           "{row.number}"
         </button>

@@ -32,7 +32,7 @@ pub view Magnifier() {
     if is_in_sight(it.bounds.middle(), it.bounds.size()) { it.contour } else { none }
   })
 
-  <section class="panel magnifier" aria-label="Magnifier">
+  <section id="magnifier" class="panel magnifier" aria-label="Magnifier">
     <svg
       class="glass"
       viewBox="{-side / 2.0} {-side / 2.0} {side} {side}"

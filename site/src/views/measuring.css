@@ -20,4 +20,9 @@
 
 /* There's room for two lines, so the graph doesn't jump as the figures change during a drag. */
 .readout p { flex: 1 1 13rem; align-content: center; min-height: 2.5em; margin: 0 0.4rem; font-size: 0.92rem; line-height: 1.25; }
+
+@media (max-width: 639px) {
+  .readout { flex-basis: 100%; order: 1; }
+}
+
 .readout b { color: var(--cursor); }

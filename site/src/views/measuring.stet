@@ -61,11 +61,7 @@ pub view Readout() {
     } else {
       <p class="muted">
         "Or drag on the graph to measure"
-        if loupe.strand.contour.is_closed {
-          ", even off one end and round to the other."
-        } else {
-          "."
-        }
+        if loupe.strand.contour.is_closed { ", even past either end." } else { "." }
       </p>
     }
   </div>

@@ -43,6 +43,7 @@ pub view Stage() {
       <li class="flat">"Flat spot"</li>
       <li class="mismatch">"Mismatched corner"</li>
     </ul>
+    <p class="hint">"Point to magnify, and click to stay there."</p>
   </section>
 }
 
