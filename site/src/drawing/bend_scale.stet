@@ -11,15 +11,16 @@ pub data BendScale { typical: F64, highest: F64 = 0.0, lowest: F64 = 0.0 }
 
 pub fn bend_scale(profile: Profile) -> BendScale {
   turning = max(profile.pieces.sum(it => it.turn().abs()), 1.0)
-  var scale = BendScale { typical: 0.7 * turning / to_units(profile.length) }
+  var leftmost = 0.0, rightmost = 0.0
   for piece in profile.pieces {
     for sample in piece.samples {
-      scale.highest = max(scale.highest, scale.height(sample.bend))
-      scale.lowest = min(scale.lowest, scale.height(sample.bend))
+      leftmost = max(leftmost, sample.bend)
+      rightmost = min(rightmost, sample.bend)
     }
   }
 
-  scale
+  scale = BendScale { typical: 0.7 * turning / to_units(profile.length) }
+  BendScale { ..scale, highest: scale.height(leftmost), lowest: scale.height(rightmost) }
 }
 
 pub fn BendScale.height(self, bend: F64) -> F64 {

@@ -3,6 +3,7 @@ import icons { Icon }
 import ../drawing/camera { fitting }
 import ../drawing/findings { Finding }
 import ../rules/contour { Verdict }
+import ../rules/survey { Place }
 import ../state/commands
 import ../state/desk
 import ../state/loupe
@@ -45,13 +46,18 @@ view Row(finding: Finding) {
     aria-current={finding.place == loupe.place}
     on.click={commands.show(finding.place)}
   >
-    if desk.survey.strands.get(finding.place.contour) is some(strand) {
-      camera = fitting(strand.bounds, 30.0, 30.0)
-      <svg viewBox="-20 -20 40 40" aria-hidden="true">
-        <path d={camera.path(strand.contour)}/>
-        <circle r="4" transform={camera.translation(desk.survey.point_at(finding.place))}/>
-      </svg>
-    }
+    <Locator place={finding.place}/>
     <span><b>{finding.title}</b><small>{finding.detail}</small></span>
   </button>
+}
+
+// The contour in miniature, with a dot at the place.
+view Locator(place: Place) {
+  strand = desk.survey.strands.get(place.contour) else return
+  camera = fitting(strand.bounds, 30.0, 30.0)
+
+  <svg viewBox="-20 -20 40 40" aria-hidden="true">
+    <path d={camera.path(strand.contour)}/>
+    <circle r="4" transform={camera.translation(desk.survey.point_at(place))}/>
+  </svg>
 }

@@ -32,6 +32,8 @@ pub view Magnifier() {
     if is_in_sight(it.bounds.middle(), it.bounds.size()) { it.contour } else { none }
   })
 
+  live closed = @camera.paths(@nearby, true)
+
   <section id="magnifier" class="panel magnifier" aria-label="Magnifier">
     <svg
       class="glass"
@@ -40,9 +42,9 @@ pub view Magnifier() {
       aria-label="The outline close up"
       on.pointerup={if event.button == 0 { go_to_pointer(event) }}
     >
-      <path class="letters" d={@camera.paths(@nearby, true)}/>
+      <path class="letters" d={@closed}/>
       <CombTeeth comb={comb_of(loupe.shown_strand.profile, @camera, 20.0, side)}/>
-      <path class="edge" d={@camera.paths(@nearby, true) + @camera.paths(@nearby, false)}/>
+      <path class="edge" d={@closed + @camera.paths(@nearby, false)}/>
       <MeasuredStretch camera={@camera}/>
       if loupe.shown_strand.joint_near(loupe.shown.distance, 0) is some(found) {
         <Handles found={found}/>

@@ -60,14 +60,19 @@ view Drawing() {
       if event.button == 0 { loupe.stay() }
     }
   >
-    <path class="letters" d={@camera.paths(desk.contours, true)}/>
-    <path class="strokes" d={@camera.paths(desk.contours, false)}/>
-    <CombTeeth comb={comb_of(loupe.strand.profile, @camera, 10.0, width)}/>
+    <Letters/>
     <MeasuredStretch camera={@camera}/>
     <StartArrow/>
     <Rings/>
     <Lens/>
   </svg>
+}
+
+// This is a view of its own so that it isn't worked out again each time the lens moves.
+view Letters() {
+  <path class="letters" d={@camera.paths(desk.contours, true)}/>
+  <path class="strokes" d={@camera.paths(desk.contours, false)}/>
+  <CombTeeth comb={comb_of(loupe.strand.profile, @camera, 10.0, width)}/>
 }
 
 // Where the graph begins, and which way it runs.
