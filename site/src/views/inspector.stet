@@ -45,7 +45,7 @@ view JointDetails(found: PlacedJoint) {
     </span>
   </header>
   <p class="explanation">
-    if found.node.override is not none { <b>"Your call. "</b> }
+    if found.node.override is not none { <b>"Your call. "</b>"What the page saw: " }
     {explanation(@joint, desk.wall)}
     if commands.mend_on_offer is not none {
       <button class="small" on.click={commands.mend()}><Icon name={icons.spline}/>"Mend it"</button>
