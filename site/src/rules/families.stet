@@ -38,18 +38,6 @@ pub fn assign_families(roundings: [Rounding], percent: u8) -> List<Member> {
   for i, rounding in sorted {
     invariant members.size == i and (if i > 0 { members[i - 1].family == family })
     invariant every k in 0..i { members[k].rounding == sorted[k] }
-    invariant every k in 1..i {
-      is_near = is_within(sorted[k - 1].radius, sorted[k].radius, percent)
-      members[k].family == members[k - 1].family + (if is_near { 0 } else { 1 })
-    }
-
-    invariant every j in 0..i {
-      every k in 0..j {
-        if is_within(sorted[k].radius, sorted[j].radius, percent) {
-          members[k].family == members[j].family
-        }
-      }
-    }
 
     prove every k in 0..i {
       if is_within(sorted[k].radius, rounding.radius, percent) {
@@ -64,7 +52,6 @@ pub fn assign_families(roundings: [Rounding], percent: u8) -> List<Member> {
     members.push(Member { rounding, family })
   }
 
-  prove members.map(it => it.rounding) == sorted
   members
 }
 

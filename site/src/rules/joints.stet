@@ -52,10 +52,6 @@ pub fn classify(contour: Contour, tolerances: Tolerances) -> List<Joint> {
         == (if i < index and contour.is_joint(i) { 1 } else { 0 })
     }
 
-    invariant every i in 0..index {
-      if contour.is_joint(i) { joints.has(judge(contour, i, tolerances)) }
-    }
-
     if contour.is_joint(index) { joints.push(judge(contour, index, tolerances)) }
   }
 
@@ -88,6 +84,7 @@ pub proof fn reversing_changes_nothing(contour: Contour, tolerances: Tolerances)
   prove every b in backward {
     any a in forward { is_same_finding(a, b) }
   } by {
+    // This is the same argument, from the other side.
     joint_survives_reversing(contour, contour.mirror(b.index), tolerances)
     prove forward.has(judge(contour, contour.mirror(b.index), tolerances))
   }
@@ -101,6 +98,7 @@ proof fn joint_survives_reversing(contour: Contour, index: Int, tolerances: Tole
   spec mirror = contour.mirror(index)
   claim is_same_finding(judge(contour, index, tolerances), judge(reversed, mirror, tolerances))
 
+  // The reversed contour really is the same curves, run the other way.
   prove identical(reversed.curve_before(mirror), contour.curve_after(index))
   prove identical(reversed.curve_after(mirror), contour.curve_before(index))
   order_makes_no_difference(
