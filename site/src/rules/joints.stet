@@ -30,12 +30,21 @@ pub fn classify(contour: Contour, tolerances: Tolerances) -> List<Joint> {
   }
 
   claim every joint in result { contour.is_joint(joint.index) }
+  claim result.size == (if contour.is_closed { contour.nodes.size } else { contour.nodes.size - 2 })
 
   // The designer's override always wins. Where there's none, the geometry decides.
   claim every joint in result {
     match contour.nodes[joint.index].override {
       some(chosen) => joint.verdict == chosen
       none => joint.verdict == joint.cause.verdict
+    }
+  }
+
+  // Left to itself, the page never passes a visible break as smooth, or a slight one as a corner.
+  claim every joint in result {
+    if contour.nodes[joint.index].override is none {
+      (joint.verdict != :smooth or joint.angle() < tolerances.kink_from)
+        and (joint.verdict != :corner or joint.angle() >= tolerances.corner_from)
     }
   }
 
@@ -51,6 +60,9 @@ pub fn classify(contour: Contour, tolerances: Tolerances) -> List<Joint> {
       joints.count(joint => joint.index == i)
         == (if i < index and contour.is_joint(i) { 1 } else { 0 })
     }
+
+    invariant joints.size
+      == (if contour.is_closed { index } else { max(min(index, contour.nodes.size - 1) - 1, 0) })
 
     if contour.is_joint(index) { joints.push(judge(contour, index, tolerances)) }
   }
