@@ -1,5 +1,5 @@
 import test_tabs { css, open_tab }
-import ./helpers { caption }
+import ./helpers { caption, open_with }
 
 with test_tabs
 
@@ -29,4 +29,14 @@ test "the scale bar follows the zoom, which has an end" {
   expect tab.texts(css(".scale-bar text")) == ["100 mm"]
   tab.click(zoom_out)
   expect tab.texts(css(".scale-bar text")) == ["200 mm"] and tab.is_disabled(zoom_out)
+}
+
+// The drawing is shown at 1.5 times about (300, 10), and the magnifier at 16 times about the kink.
+test "the ring, the lens and the magnifier are all centered on the kink" {
+  tab = open_with("M0 0 C50 0 100 0 150 0 L600 20")
+  expect tab.attribute(css(".ring.accident"), "transform") == "translate(-225.00 -15.00)"
+  expect tab.attribute(css(".lens"), "transform") == "translate(-225.00 -15.00)"
+  expect (tab.attribute(css(".glass .edge"), "d") else "").starts_with(
+    "M-2400.00 0.00C-1600.00 0.00"
+  )
 }
