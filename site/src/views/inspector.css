@@ -13,6 +13,7 @@ dl > div { display: block; }
 dt { color: var(--muted-foreground); font-size: 0.8rem; font-weight: 400; }
 dd { margin: 0; font-size: 0.92rem; font-weight: 600; white-space: nowrap; }
 
-.segmented { display: flex; width: 100%; }
-.segmented span { align-self: center; padding-inline: 0.5rem; color: var(--muted-foreground); font-size: 0.8rem; white-space: nowrap; }
+.segmented { display: flex; flex: 1; }
+.choices { display: flex; align-items: center; gap: 0.5rem; }
+.choices span { color: var(--muted-foreground); font-size: 0.8rem; white-space: nowrap; }
 .segmented button { flex: 1; padding-inline: 0.3rem; }

@@ -57,16 +57,20 @@ view JointDetails(found: PlacedJoint) {
     <div><dt>"Radius out"</dt><dd>{radius_text(@joint.after, desk.wall)}</dd></div>
     <div><dt>"x, y"</dt><dd>{position_text(found.node.at)}</dd></div>
   </dl>
-  <div class="segmented" role="group" aria-label="Your call">
-    <span aria-hidden="true">"Your call"</span>
-    <button aria-pressed={found.node.override is none} on.click={commands.decide(none)}>
-      "Auto"
-    </button>
-    for verdict in Verdict.all {
-      <button aria-pressed={found.node.override == verdict} on.click={commands.decide(verdict)}>
-        {verdict.word}
-      </button>
-    }
+  <Choices chosen={found.node.override}/>
+}
+
+view Choices(chosen: Verdict?) {
+  <div class="choices">
+    <span id="your-call">"Your call"</span>
+    <div class="segmented" role="group" aria-labelledby="your-call">
+      <button aria-pressed={chosen is none} on.click={commands.decide(none)}>"Auto"</button>
+      for verdict in Verdict.all {
+        <button aria-pressed={chosen == verdict} on.click={commands.decide(verdict)}>
+          {verdict.word}
+        </button>
+      }
+    </div>
   </div>
 }
 
