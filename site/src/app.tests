@@ -16,7 +16,7 @@ test "the chosen wordmark is still open after a reload" {
   tab.click("luelle")
   tab.reload()
   expect tab.attribute(css("button", text: "luelle"), "aria-pressed") == "true"
-  expect tab.attribute(css(".stage .letters"), "d") == ""
+  expect tab.count(css(".stage .letters")) == 1 and tab.count(css(".stage .letters path")) == 0
 }
 
 test "it fits a phone, where choosing a finding brings the magnifier into view" {

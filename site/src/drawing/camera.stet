@@ -32,10 +32,7 @@ pub fn Camera.path(self, contour: Contour) -> Text {
   path
 }
 
-// One path for all the closed contours or all the open ones, so that counters show as holes.
-pub fn Camera.paths(self, contours: [Contour], are_closed: Bool) -> Text {
-  contours.filter(it => it.is_closed == are_closed).map(it => @path(it)).join("")
-}
+pub fn Camera.paths(self, contours: [Contour]) -> Text { contours.map(it => @path(it)).join("") }
 
 pub fn Camera.polyline(self, points: [Point]) -> Text {
   "M{points.map(it => pair(@project(it))).join("L")}"

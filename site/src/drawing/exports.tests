@@ -3,6 +3,7 @@
 import ../rules/bounds { bounds_of }
 import ../rules/fixtures { Grid, Spot, contours_of }
 import ../rules/point { Point, point }
+import ../rules/shapes { shapes_of }
 import ./painter { has_ink, layers_of }
 
 type Figure =
@@ -134,10 +135,19 @@ test "the download has ink just where the rule says, and keeps every point" (
 
   as_drawn = contours_of(loops.map(it => it.path_data(warp)).join(" "))
   for contours in [as_drawn, as_drawn.map(it => it.reversed())] {
-    svg = svg_of(contours, bounds_of([]))
+    svg = svg_of(contours, shapes_of(as_drawn), bounds_of([]))
     layers = layers_of(svg)
     expect cells.filter(((x, y)) => has_ink(layers, warp.place(F64(x), F64(y))))
       == inked_cells(loops)
     expect inventory(contours_of(svg)) == inventory(contours)
   }
+}
+
+test "a mask lets through the whole picture, apart from its holes" {
+  contours = contours_of("M0 0 H100 V50 H0 Z M0 10 V40 H30 V10 Z")
+  svg = svg_of(contours, shapes_of(contours), bounds_of([point(0.0, 0.0), point(100.0, 50.0)]))
+  expect svg.contains(`viewBox="-2 -2 104 54"`)
+  expect svg.replace("\n", " ").contains(
+    `<rect x="-2" y="-2" width="104" height="54" fill="white"/> <path fill="black" d="M 0 10 L 0 40`
+  )
 }

@@ -20,3 +20,15 @@ pub fn Bounds.middle(self) -> Point { @low.toward(@high, 0.5) }
 
 // The longer side. It's never zero, so it's safe to scale by.
 pub fn Bounds.size(self) -> F64 { max(max(@width(), @height()), 1e-6) }
+
+// Whether the boxes overlap, or come within `slack` of it.
+pub fn Bounds.is_near(self, other: Bounds, slack: F64) -> Bool {
+  max(@low.x - other.high.x, other.low.x - @high.x) <= slack
+    and max(@low.y - other.high.y, other.low.y - @high.y) <= slack
+}
+
+// Whether the other box sticks out of this one by no more than `slack`.
+pub fn Bounds.holds(self, other: Bounds, slack: F64) -> Bool {
+  max(@low.x - other.low.x, other.high.x - @high.x) <= slack
+    and max(@low.y - other.low.y, other.high.y - @high.y) <= slack
+}

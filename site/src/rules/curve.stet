@@ -44,6 +44,18 @@ pub fn Curve.at(self, t: F64) -> Point {
     + @end * (t * t * t)
 }
 
+// The same curve in two parts, cut where `t` is a half.
+pub fn Curve.halves(self) -> List<Curve> {
+  (first, last) = (@start.toward(@start_handle, 0.5), @end.toward(@end_handle, 0.5))
+  between = @start_handle.toward(@end_handle, 0.5)
+  (before, after) = (first.toward(between, 0.5), last.toward(between, 0.5))
+  middle = before.toward(after, 0.5)
+  [
+    Curve { start: @start, start_handle: first, end_handle: before, end: middle },
+    Curve { start: middle, start_handle: after, end_handle: last, end: @end },
+  ]
+}
+
 pub fn Curve.velocity(self, t: F64) -> Point {
   u = 1.0 - t
   (@start_handle - @start) * (3.0 * u * u)

@@ -4,6 +4,7 @@ import extra/undo { History }
 import ./settings
 import ../drawing/findings { findings_of }
 import ../rules/contour { Contour }
+import ../rules/shapes { shapes_of }
 import ../rules/shelf { Shelf, Source }
 import ../rules/survey { survey_of }
 import ../rules/wall { wall_of }
@@ -19,6 +20,7 @@ pub live source = @saved.value.open
 pub live sources = @saved.value.sources()
 live as_drawn = @saved.value.contours()
 pub live contours = if @is_reversed { @as_drawn.map(it => it.reversed()) } else { @as_drawn }
+pub live shapes = shapes_of(@as_drawn)
 pub live survey = survey_of(@contours, settings.tolerances)
 pub live joints = @survey.joints()
 pub live wall = wall_of(@survey.bounds, settings.meters_wide)

@@ -6,7 +6,8 @@ import ./settings
 
 pub fn download_svg() {
   name = "{desk.source.title().lower_ascii().replace(" ", "-")}.svg"
-  Files.download(File([svg_of(desk.contours, desk.survey.bounds)], name, type: "image/svg+xml"))
+  svg = svg_of(desk.contours, desk.shapes, desk.survey.bounds)
+  Files.download(File([svg], name, type: "image/svg+xml"))
 }
 
 pub action copy_checklist() {

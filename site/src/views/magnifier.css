@@ -1,6 +1,6 @@
 .magnifier { min-height: 16rem; }
 .glass { position: absolute; inset: 0; width: 100%; height: 100%; cursor: crosshair; }
-.letters { fill: var(--ink); fill-opacity: 0.11; fill-rule: evenodd; }
+.letters { fill: var(--ink); opacity: 0.11; }
 .edge { fill: none; stroke: var(--ink); stroke-width: 1.8; stroke-linejoin: round; }
 .tangent { stroke: var(--accident); stroke-width: 1; stroke-dasharray: 5 3; }
 .handle { stroke: var(--cursor); stroke-width: 1.2; }

@@ -3,11 +3,12 @@ import extra/zoomable/buttons { Buttons }
 import ../drawing/camera { Camera }
 import ../drawing/comb { comb_of }
 import ../rules/point { Point, to_length }
-import ../rules/survey { PlacedJoint }
+import ../rules/survey { PlacedJoint, Strand }
 import ../rules/wall { metric, round_number }
 import ../state/desk
 import ../state/loupe
 import ./comb_teeth { CombTeeth }
+import ./filled_shapes { FilledShapes }
 import ./measuring { MeasuredStretch }
 import ./marks { JointMark }
 
@@ -19,6 +20,8 @@ fn is_in_sight(at: Point, margin: F64) -> Bool {
   at.distance(@camera.center) < loupe.field + margin
 }
 
+fn is_nearby(strand: Strand) -> Bool { is_in_sight(strand.bounds.middle(), strand.bounds.size()) }
+
 fn go_to_pointer(event: PointerEvent) {
   loupe.hover_near(
     desk.survey.nearest(@camera.under(event, side, side)),
@@ -28,11 +31,9 @@ fn go_to_pointer(event: PointerEvent) {
 }
 
 pub view Magnifier() {
-  live nearby = desk.survey.strands.filter_map(it => {
-    if is_in_sight(it.bounds.middle(), it.bounds.size()) { it.contour } else { none }
-  })
-
-  live closed = @camera.paths(@nearby, true)
+  live nearby = desk.survey.strands.filter_map(it => if is_nearby(it) { it.contour } else { none })
+  live shapes =
+    desk.shapes.filter_map(it => it.part(index => is_nearby(desk.survey.strands[index])))
 
   <section id="magnifier" class="panel magnifier" aria-label="Magnifier">
     <svg
@@ -42,9 +43,11 @@ pub view Magnifier() {
       aria-label="The outline close up"
       on.pointerup={if event.button == 0 { go_to_pointer(event) }}
     >
-      <path class="letters" d={@closed}/>
+      <g class="letters">
+        <FilledShapes name="glass" shapes={@shapes} contours={desk.contours} camera={@camera}/>
+      </g>
       <CombTeeth comb={comb_of(loupe.shown_strand.profile, @camera, 20.0, side)}/>
-      <path class="edge" d={@closed + @camera.paths(@nearby, false)}/>
+      <path class="edge" d={@camera.paths(@nearby)}/>
       <MeasuredStretch camera={@camera}/>
       if loupe.shown_strand.joint_near(loupe.shown.distance, 0) is some(found) {
         <Handles found={found}/>

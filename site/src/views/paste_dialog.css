@@ -3,7 +3,7 @@
 .preview { height: 8rem; border: 1px solid var(--rule); border-radius: var(--radius); background: var(--paper); }
 .preview svg { display: block; width: 100%; height: 100%; }
 path { fill: none; stroke: var(--ink); stroke-linejoin: round; }
-path.closed { fill: var(--ink); fill-opacity: 0.12; fill-rule: evenodd; }
+.letters { fill: var(--ink); opacity: 0.12; }
 .outcome { min-height: 1.5em; }
 footer { display: flex; flex-wrap: wrap; align-items: center; gap: 0.5rem; }
 footer small { flex: 1 1 8rem; }

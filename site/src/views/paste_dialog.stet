@@ -6,9 +6,11 @@ import ../drawing/camera { fitting }
 import ../rules/bounds { bounds_of }
 import ../rules/reading { Reading, read_outline }
 import ../rules/scanner { Problem }
+import ../rules/shapes { shapes_of }
 import ../state/commands
 import ../state/desk
 import ../state/pasting { Request }
+import ./filled_shapes { FilledShapes }
 
 const largest_file = 2_000_000
 
@@ -99,8 +101,15 @@ view Preview(reading: Reading) {
   live camera = fitting(bounds_of(@points), 180.0, 180.0)
 
   <svg viewBox="-100 -100 200 200" role="img" aria-label="Preview">
-    <path class="closed" d={@camera.paths(reading.contours, true)}/>
-    <path d={@camera.paths(reading.contours, false)}/>
+    <g class="letters">
+      <FilledShapes
+        name="preview"
+        shapes={shapes_of(reading.contours)}
+        contours={reading.contours}
+        camera={@camera}
+      />
+    </g>
+    <path d={@camera.paths(reading.contours)}/>
   </svg>
 }
 

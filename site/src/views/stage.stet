@@ -6,6 +6,7 @@ import ../state/desk
 import ../state/loupe
 import ../state/settings
 import ./comb_teeth { CombTeeth }
+import ./filled_shapes { FilledShapes }
 import ./measuring { MeasuredStretch }
 
 const width = 1000.0
@@ -70,8 +71,10 @@ view Drawing() {
 
 // This is a view of its own so that it isn't worked out again each time the lens moves.
 view Letters() {
-  <path class="letters" d={@camera.paths(desk.contours, true)}/>
-  <path class="strokes" d={@camera.paths(desk.contours, false)}/>
+  <g class="letters">
+    <FilledShapes name="stage" shapes={desk.shapes} contours={desk.contours} camera={@camera}/>
+  </g>
+  <path class="strokes" d={@camera.paths(desk.contours.filter(it => not it.is_closed))}/>
   <CombTeeth comb={comb_of(loupe.strand.profile, @camera, 10.0, width)}/>
 }
 

@@ -1,5 +1,8 @@
-import test_tabs { BrowserTab, css }
-import ../drawing/painter { has_ink, layers_of }
+import test_tabs { BrowserTab, css, open_tab }
+import ../drawing/camera { fitting }
+import ../drawing/painter { Edges, Layer, edges_of, has_ink, layers_of }
+import ../rules/bounds { bounds_of }
+import ../rules/fixtures { contours_of }
 import ../rules/point { Point, point }
 import ./helpers { open_with }
 
@@ -38,6 +41,18 @@ const samples: List<Sample> = [
     bare: [point(250.0, 200.0)],
   },
   Sample { text: "{ring} {ring}", inked: [point(30.0, 150.0)], bare: [point(150.0, 150.0)] },
+
+  // These two need masks: holes that overlap, and a hole where a contour runs over its own ink.
+  Sample {
+    text: "{ring} M20 20H100V100H20Z",
+    inked: [point(30.0, 150.0)],
+    bare: [30.0, 80.0, 150.0].map(it => point(it, it)),
+  },
+  Sample {
+    text: "M0 0 H300 V100 H100 V-100 H200 V300 H0 Z M110 10H190V90H110Z",
+    inked: [point(105.0, 50.0)],
+    bare: [point(150.0, 50.0)],
+  },
 ]
 
 fn Sample.expect_of(self, is_inked: fn(Point) -> Bool) {
@@ -51,11 +66,41 @@ fn download(tab: BrowserTab) -> Text {
   (tab.downloads().last() else panic("nothing was downloaded")).text()
 }
 
-test "overlapping ink is solid and holes are bare, in either direction" {
+// What's filled in one of the page's pictures.
+fn layers_in(tab: BrowserTab, picture: Str) -> List<Layer> {
+  paths = "{picture} .letters > path"
+  List.filled_by(tab.count(css(paths)), i => {
+    mask = tab.attribute(css("{paths}:nth-of-type({i + 1})"), "mask")
+    id = mask.map(it => it.replace("url(", "").replace(")", ""))
+    holes = id.map(it => "{picture} {it} > rect[fill=white] ~ path[fill=black]")
+    masked = holes.map(it => List.filled_by(tab.count(css(it)), j => nth_edges(tab, it, j)))
+    Layer { edges: nth_edges(tab, paths, i), is_even_odd: false, masked: masked else [] }
+  })
+}
+
+fn nth_edges(tab: BrowserTab, paths: Str, index: Int) -> Edges {
+  edges_of(tab.attribute(css("{paths}:nth-of-type({index + 1})"), "d") else "")
+}
+
+fn Sample.expect_in(self, tab: BrowserTab, picture: Str, camera: Camera) {
+  layers = layers_in(tab, picture)
+  @expect_of(at => has_ink(layers, camera.project(at)))
+}
+
+test "overlapping ink is solid and holes are bare, in every picture and in either direction" {
   set_time_limit(120s)
   sample = each(samples)
-  tab = open_with(sample.text)
+  bounds = bounds_of(contours_of(sample.text).flat_map(contour => contour.nodes.map(it => it.at)))
+  tab = open_tab("/")
+  tab.paste(css("h1"), sample.text)
+  sample.expect_in(tab, ".preview", fitting(bounds, 180.0, 180.0))
+  tab.click("Unroll it")
+
+  // The magnifier starts at 0, 0, and its 320 pixels show 0.4 of the outline's shorter side.
+  glass = Camera { center: Point {}, scale: 800.0 / min(bounds.width(), bounds.height()) }
   for _ in 0..2 {
+    sample.expect_in(tab, ".stage", fitting(bounds, 900.0, 300.0))
+    sample.expect_in(tab, ".glass", glass)
     downloaded = layers_of(download(tab))
     sample.expect_of(at => has_ink(downloaded, at))
     tab.click("Reverse direction")
