@@ -1,4 +1,4 @@
-import test_tabs { BrowserTab, css, open_tab }
+import test_tabs { BoundingBox, BrowserTab, css, open_tab }
 import ./helpers { box, bullet, caption, click_graph, open_with, percent, trace }
 
 with test_tabs
@@ -67,4 +67,37 @@ test "a zoomed graph scrolls, and follows the loupe" {
   expect tab.texts(css(".milestone")) == ["10 m", "12 m", "14 m", "16 m", "18 m"]
   tab.type("Scroll the graph", "0.5")
   expect tab.texts(css(".milestone")) == ["6 m", "8 m", "10 m", "12 m", "14 m"]
+}
+
+// Four of its corners are 6 apart, in a lap of 1812.
+const tabbed = "M0 0 H600 V300 H310 V306 H304 V300 H0 Z"
+
+fn overlaps(boxes: [BoundingBox]) -> Int {
+  List.filled_by(boxes.size, i => boxes[..i].count(it => it.overlaps(boxes[i]))).sum(it => Int(it))
+}
+
+// How far across the graph each angle's middle is, in percent.
+fn angle_positions(tab: BrowserTab) -> List<Text> {
+  plot = tab.bounding_box(trace)
+  middles = tab.bounding_boxes(css(".angle")).map(it => it.x + it.width / 2.0)
+  middles.map(x => (100.0 * (x - plot.x) / plot.width).abs().to_fixed(0))
+}
+
+test "a crowded angle is left out, and those with room are shown" {
+  tab = open_with(tabbed)
+  tab.resize(each(1440, 390), 900)
+  expect overlaps(tab.bounding_boxes(css(".angle"))) == 0
+  expect angle_positions(tab) == ["0", "33", "50", "66", "83"]
+  expect tab.texts(css(".angle")).all(it => it == "90°")
+}
+
+test "zooming in brings back the angles that were left out" {
+  tab = open_with(tabbed)
+  tab.resize(1440, 900)
+  for _ in 0..4 { tab.click("Next joint") }
+  expect tab.has_text(css(".inspector"), "310, 306")
+  while tab.is_enabled(zoom_in) { tab.click(zoom_in) }
+  tab.type("Scroll the graph", "0.663")
+  expect tab.texts(css(".angle")) == ["90°", "90°", "90°", "90°"]
+  expect overlaps(tab.bounding_boxes(css(".angle"))) == 0
 }
