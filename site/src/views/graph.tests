@@ -1,5 +1,5 @@
-import test_tabs { BoundingBox, BrowserTab, css, open_tab }
-import ./helpers { box, bullet, caption, click_graph, open_with, percent, trace }
+import test_tabs { BrowserTab, css, open_tab }
+import ./helpers { box, bullet, caption, click_graph, open_with, overlaps, percent, trace }
 
 with test_tabs
 
@@ -71,10 +71,6 @@ test "a zoomed graph scrolls, and follows the loupe" {
 
 // Four of its corners are 6 apart, in a lap of 1812.
 const tabbed = "M0 0 H600 V300 H310 V306 H304 V300 H0 Z"
-
-fn overlaps(boxes: [BoundingBox]) -> Int {
-  List.filled_by(boxes.size, i => boxes[..i].count(it => it.overlaps(boxes[i]))).sum(it => Int(it))
-}
 
 // How far across the graph each angle's middle is, in percent.
 fn angle_positions(tab: BrowserTab) -> List<Text> {

@@ -1,5 +1,5 @@
 import json
-import test_tabs { BrowserTab, css, open_tab }
+import test_tabs { BoundingBox, BrowserTab, css, open_tab }
 import ../rules/fixtures { contours_of }
 import ../rules/shelf { Shelf, Version }
 
@@ -34,6 +34,11 @@ pub fn percent(tab: BrowserTab, target: Str, property: Str) -> F64 {
   style = tab.attribute(target, "style") else panic("it has no style")
   (_, rest) = style.replace(" ", "").cut_text("{property}:")
   (rest else "").cut('%').0.to_float() else panic("it has no such percentage")
+}
+
+// How many pairs of them overlap.
+pub fn overlaps(boxes: [BoundingBox]) -> Int {
+  List.filled_by(boxes.size, i => boxes[..i].count(it => it.overlaps(boxes[i]))).sum(it => Int(it))
 }
 
 pub fn open_list(tab: BrowserTab, name: Str) { tab.click(css("[role=tab]", text: name)) }
