@@ -97,3 +97,11 @@ test "zooming in brings back the angles that were left out" {
   expect tab.texts(css(".angle")) == ["90°", "90°", "90°", "90°"]
   expect overlaps(tab.bounding_boxes(css(".angle"))) == 0
 }
+
+test "however many corners there are, each that has room shows its angle" {
+  tab = open_with("M0 0" + "h50 v50".repeat(10))
+  tab.resize(1440, 900)
+  expect tab.count(css(".angle")) == 19
+  tab.resize(390, 900)
+  expect tab.count(css(".angle")) == 10
+}

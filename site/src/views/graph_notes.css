@@ -1,10 +1,13 @@
-.level, .milestone, .side, .band, .post, .note, .angle, .joint {
+.level, .milestone, .side, .band, .post, .note, .angle, .joint, .yardstick {
   position: absolute;
   font-size: 0.8rem;
   line-height: 1;
   white-space: nowrap;
   pointer-events: none;
 }
+
+.yardstick { left: 0; right: 0; }
+.yardstick div { width: 1ch; }
 
 .level { left: 0; right: 0; border-top: 1px dotted var(--rule); color: var(--muted-foreground); }
 .level.axis { border-top: 1px solid var(--corner); }

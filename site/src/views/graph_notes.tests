@@ -1,3 +1,4 @@
+import random
 import test_tabs { css }
 import ../rules/fixtures { Grid }
 import ./helpers { open_with, overlaps }
@@ -24,8 +25,10 @@ fn path_data(legs: [Leg]) -> Text {
   "M0 0 {commands.join(" ")} h500 v500"
 }
 
-test "no label on the graph is printed over another, at any width or zoom" (legs: [Leg; 6]) {
+test "no label on the graph is printed over another, at any width or zoom" {
   set_time_limit(120s)
+  var dice = random.new(u64(each(0..10)))
+  legs = List.filled_by(6, _ => Leg { length: dice.below(10), turn: Turn.all[dice.below(5)] })
   tab = open_with(path_data(legs))
   for _ in 0..2 {
     for width in [1440, 700, 340] {
