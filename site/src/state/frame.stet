@@ -21,10 +21,12 @@ pub fn zoom_by(factor: F64, pivot: F64) {
   scroll_to(held - pivot / @zoom)
 }
 
+pub fn center_on_loupe() {
+  scroll_to(F64(loupe.place.distance) / F64(loupe.strand.profile.length) - 0.5 / @zoom)
+}
+
 task keep_the_loupe_in_sight {
   restart on loupe.place
 
-  if not @plot.shows(loupe.place.distance) {
-    scroll_to(F64(loupe.place.distance) / F64(loupe.strand.profile.length) - 0.5 / @zoom)
-  }
+  if not @plot.shows(loupe.place.distance) { center_on_loupe() }
 }

@@ -59,6 +59,15 @@ view Sight() {
 pub view GraphZoom() {
   live pivot = (frame.plot.x(loupe.place.distance) / 100.0).clamp(0.0, 1.0)
 
+  // So little shows at the closest zoom that the loupe goes in the middle, with both sides in
+  // sight.
+  fn zoom_by(factor: F64) {
+    frame.zoom_by(factor, @pivot)
+    if frame.zoom == frame.most_zoom and frame.plot.shows(loupe.place.distance) {
+      frame.center_on_loupe()
+    }
+  }
+
   <div class="graph-zoom">
     if frame.zoom > 1.0 {
       <input
@@ -74,7 +83,7 @@ pub view GraphZoom() {
     <Buttons
       can_zoom_in={frame.zoom < frame.most_zoom}
       can_zoom_out={frame.zoom > 1.0}
-      on.zoom={frame.zoom_by(value, @pivot)}
+      on.zoom={zoom_by(value)}
     />
   </div>
 }

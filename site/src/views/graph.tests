@@ -92,8 +92,8 @@ test "zooming in brings back the angles that were left out" {
   tab.resize(1440, 900)
   for _ in 0..4 { tab.click("Next joint") }
   expect tab.has_text(css(".inspector"), "310, 306")
+  if each(false, true) { tab.click("Reverse direction") }
   while tab.is_enabled(zoom_in) { tab.click(zoom_in) }
-  tab.type("Scroll the graph", "0.663")
   expect tab.texts(css(".angle")) == ["90°", "90°", "90°", "90°"]
   expect overlaps(tab.bounding_boxes(css(".angle"))) == 0
 }
