@@ -1,0 +1,33 @@
+import test_tabs { BrowserTab, css }
+import ./helpers { caption, open_with }
+
+with test_tabs
+
+// Where each picture has its joints' marks.
+const pictures: List<(Text, Text)> = [(".plot", ".joint"), (".glass", "g")]
+
+// How many marks of smooth joints and corners are drawn after an accident's, and so over it.
+fn marks_over_accidents(tab: BrowserTab) -> List<Int> {
+  pictures.map(((picture, holder)) => {
+    accidents = "{picture} > {holder}:has(.mark.accident)"
+    expect tab.count(css(accidents)) > 0
+    tab.count(css("{accidents} ~ {holder} .mark:not(.accident)"))
+  })
+}
+
+fn decide(tab: BrowserTab, word: Str) { tab.click(css(".inspector button", text: word)) }
+
+test "an accident's diamond is over the corner beside it, in either direction" {
+  tab = open_with("M0 0 H600 l0.5 0.5 V100 H0 Z")
+  expect tab.texts(caption) == ["Joint 2"]
+  if each(false, true) {
+    decide(tab, "Corner")
+    tab.click("Next joint")
+    decide(tab, "Accident")
+    expect tab.texts(css(".finding small")) == ["Joint 3, at 600.5, 0.5"]
+  }
+
+  expect marks_over_accidents(tab) == [0, 0]
+  tab.click("Reverse direction")
+  expect marks_over_accidents(tab) == [0, 0]
+}
