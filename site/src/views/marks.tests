@@ -31,3 +31,22 @@ test "an accident's diamond is over the corner beside it, in either direction" {
   tab.click("Reverse direction")
   expect marks_over_accidents(tab) == [0, 0]
 }
+
+// The last joint is on another contour, which the magnifier shows as well.
+test "whatever three joints in a huddle are called, no other mark is over an accident's" {
+  set_time_limit(120s)
+  tab = open_with("M0 0 H600 l0.5 0.5 l0.1 0.5 V100 H0 Z M600 1 h1 v1")
+  is_reversed = each(false, true)
+  if is_reversed { tab.click("Reverse direction") }
+  (on, back) = if is_reversed { ("k", "j") } else { ("j", "k") }
+
+  // The keys 1, 2 and 3 call a joint smooth, a corner and an accident.
+  for choice in 0..27 {
+    keys = [1, 3, 9].map(it => "{choice / it % 3 + 1}")
+    if not keys.has("3") { continue }
+    for key in [keys[0], on, keys[1], on, keys[2], back, back] { tab.press(key) }
+    expect tab.texts(caption) == ["Joint 2"]
+    expect marks_over_accidents(tab) == [0, 0]
+    expect tab.count(css(".plot .mark")) == 6 and tab.count(css(".glass .mark")) == 4
+  }
+}
