@@ -1,6 +1,7 @@
 // What's written on the graph: its axes, its joints and its faults.
 import page
 import ../drawing/labels { note_extent, text_extent, with_room }
+import ../drawing/stacking { bottom_to_top }
 import ../drawing/wording { angle_text, fault_name }
 import ../rules/survey { PlacedJoint, Region }
 import ../state/desk
@@ -114,7 +115,7 @@ pub view Joints() {
       {angle_text(@corners[i].joint)}
     </div>
   }
-  for found in @in_sight if @in_sight.size <= most_marks key found.joint.number {
+  for found in bottom_to_top(@in_sight) if @in_sight.size <= most_marks key found.joint.number {
     <div class="joint" style.left="{x_of(found)}%" style.top="{@axis}%">
       <JointIcon verdict={found.joint.verdict}/>
     </div>

@@ -2,6 +2,7 @@
 import extra/zoomable/buttons { Buttons }
 import ../drawing/camera { Camera }
 import ../drawing/comb { comb_of }
+import ../drawing/stacking { bottom_to_top }
 import ../rules/point { Point, to_length }
 import ../rules/survey { PlacedJoint, Strand }
 import ../rules/wall { metric, round_number }
@@ -31,6 +32,7 @@ fn go_to_pointer(event: PointerEvent) {
 }
 
 pub view Magnifier() {
+  live marked = bottom_to_top(desk.joints)
   live nearby = desk.survey.strands.filter_map(it => if is_nearby(it) { it.contour } else { none })
   live shapes =
     desk.shapes.filter_map(it => it.part(index => is_nearby(desk.survey.strands[index])))
@@ -52,7 +54,7 @@ pub view Magnifier() {
       if loupe.shown_strand.joint_near(loupe.shown.distance, 0) is some(found) {
         <Handles found={found}/>
       }
-      for found in desk.joints if is_in_sight(found.node.at, 0.0) key found.joint.number {
+      for found in @marked if is_in_sight(found.node.at, 0.0) key found.joint.number {
         <g transform={@camera.translation(found.node.at)}>
           <JointMark verdict={found.joint.verdict}/>
         </g>
