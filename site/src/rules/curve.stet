@@ -27,12 +27,22 @@ pub fn Curve.reach(self) -> F64 {
   @start.distance(@start_handle) + @start_handle.distance(@end_handle) + @end_handle.distance(@end)
 }
 
-// Exports often write a line as a curve, with handles that rounding has left a hair off it.
+// Exports often write a line as a curve, with handles that rounding has left a hair off it. One
+// that doubles back at either end isn't a line, since it leaves that joint the opposite way.
 pub fn Curve.is_straight(self) -> Bool {
   chord = @end - @start
   slack = chord.along(chord) / 5000.0
   chord.leftward(@start_handle - @start).abs() < slack
     and chord.leftward(@end_handle - @start).abs() < slack
+    and chord.along(@first_step()) > -slack
+    and chord.along(@reversed().first_step()) < slack
+}
+
+// The step to its first handle. If that's pulled in, the next control point decides.
+fn Curve.first_step(self) -> Point {
+  if @start_handle != @start { return @start_handle - @start }
+  if @end_handle != @start { return @end_handle - @start }
+  @end - @start
 }
 
 // The point at `t`, which runs from 0 at the start to 1 at the end.
@@ -69,12 +79,9 @@ fn Curve.acceleration(self, t: F64) -> Point {
     + (@end - @end_handle - middle) * (6.0 * t)
 }
 
-// Which way the curve sets off. If its handle is pulled in, the next control point decides.
+// Which way the curve sets off.
 pub fn Curve.departure(self) -> Point {
-  if @is_straight() { return @end - @start }
-  if @start_handle != @start { return @start_handle - @start }
-  if @end_handle != @start { return @end_handle - @start }
-  @end - @start
+  if @is_straight() { @end - @start } else { @first_step() }
 }
 
 pub fn Curve.arrival(self) -> Point { @reversed().departure() * -1.0 }
