@@ -1,6 +1,8 @@
 // Gives each joint its one classification.
-import ./contour { Contour, Verdict }
+import ./contour { Contour, Node, Verdict }
+import ./curve { Curve }
 import ./meeting { Arm, Cause, arm_of, break_between, diagnose, order_makes_no_difference }
+import ./point { Point }
 import ./tolerances { Tolerances }
 
 // `index` is the node's place in its contour, and `cause` is what the geometry says, whatever the
@@ -23,6 +25,22 @@ fn judge(contour: Contour, index: Int, tolerances: Tolerances) -> Joint {
   }
 }
 
+// A joint's number is its node's, and its two sides run from there to the nodes beside it.
+spec fn is_measured_at_its_node(joint: Joint, nodes: [Node]) -> Bool {
+  require 0 <= joint.index < nodes.size
+
+  node = nodes[joint.index]
+  previous = nodes[(joint.index - 1).floor_mod(nodes.size)]
+  next = nodes[(joint.index + 1).floor_mod(nodes.size)]
+  joint.number == node.number
+    and joint.before == side(node.at, node.handle_in, previous.handle_out, previous.at)
+    and joint.after == side(node.at, node.handle_out, next.handle_in, next.at)
+}
+
+spec fn side(start: Point, start_handle: Point, end_handle: Point, end: Point) -> Arm {
+  arm_of(Curve { start, start_handle, end_handle, end })
+}
+
 pub fn classify(contour: Contour, tolerances: Tolerances) -> List<Joint> {
   // Every joint is listed exactly once, and nothing else is.
   claim every i in 0..contour.nodes.size {
@@ -31,6 +49,12 @@ pub fn classify(contour: Contour, tolerances: Tolerances) -> List<Joint> {
 
   claim every joint in result { contour.is_joint(joint.index) }
   claim result.size == (if contour.is_closed { contour.nodes.size } else { contour.nodes.size - 2 })
+
+  // Each is judged by the two curves that really meet there.
+  claim every joint in result {
+    is_measured_at_its_node(joint, contour.nodes)
+      and joint.cause == diagnose(joint.before, joint.after, tolerances)
+  }
 
   // The designer's override always wins. Where there's none, the geometry decides.
   claim every joint in result {

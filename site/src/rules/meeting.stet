@@ -4,7 +4,7 @@
 // only swaps the two, and every rule here treats them alike.
 import ./contour { Verdict }
 import ./curve { Curve }
-import ./point { Length, to_length }
+import ./point { Length, Point, to_length }
 import ./tolerances { Tolerances }
 
 // Angles are in thousandths of a degree.
@@ -19,7 +19,29 @@ pub type Bend = straight | radius(Length) | undefined
 // One curve, as it leaves a joint.
 pub data Arm { heading: Heading, reach: Length, bend: Bend }
 
+// The heading from one point of the screen to another.
+spec fn bearing(from: Point, to: Point) -> Int {
+  degrees = (-(to.y - from.y)).atan2(to.x - from.x).to_degrees()
+  (degrees * 1000.0).round().to_int_clamped(-half_turn, half_turn)
+}
+
 pub fn arm_of(curve: Curve) -> Arm {
+  // A line heads for its far end, and a curve for the first control point that's off the joint.
+  claim result.heading == bearing(
+    curve.start,
+    if curve.is_straight() {
+      curve.end
+    } else if curve.start_handle != curve.start {
+      curve.start_handle
+    } else if curve.end_handle != curve.start {
+      curve.end_handle
+    } else {
+      curve.end
+    },
+  )
+
+  claim (result.bend == :straight) == curve.is_straight()
+
   degrees = curve.departure().heading().to_degrees()
   Arm {
     heading: (degrees * 1000.0).round().to_int_clamped(-half_turn, half_turn),
@@ -37,6 +59,11 @@ fn bend_of(curve: Curve) -> Bend {
 // How far the two arms are from pointing opposite ways.
 pub fn break_between(a: Arm, b: Arm) -> Int {
   claim 0 <= result <= half_turn
+
+  // Coming in along one arm, a turn of this much to the left or the right leads out along the
+  // other.
+  spec turn = (b.heading - (a.heading + half_turn)).floor_mod(2 * half_turn)
+  claim result == min(turn, 2 * half_turn - turn)
 
   (half_turn - (a.heading - b.heading).abs()).abs()
 }
@@ -60,6 +87,20 @@ pub fn diagnose(a: Arm, b: Arm, tolerances: Tolerances) -> Cause {
   // Nor is the designer sent after a joint that has nothing wrong with it.
   claim if angle == 0 and a.bend == b.bend and a.reach == b.reach { result.verdict == :smooth }
   claim if angle >= tolerances.corner_from and a.reach == b.reach { result.verdict == :corner }
+
+  // A stray point has a line on one side that's under 1/300 as long as the other side.
+  spec shorter = if a.reach < b.reach { a } else { b }
+  claim (result == :stray)
+    == (shorter.bend == :straight and shorter.reach * 300 < max(a.reach, b.reach))
+
+  // Two curves that meet in line have a jump if their radii are too far apart, unless the tighter
+  // one is a small rounding or is nearly flat.
+  claim if result == :jump { a.bend is :radius(_) and b.bend is :radius(_) }
+  claim if angle < tolerances.kink_from and a.bend is :radius(loose) and b.bend is :radius(tight) {
+    is_abrupt = loose * 10 > tight * tolerances.jump_tenths
+    is_excused = b.reach * 3 < a.reach or tight > b.reach * 4
+    if tight <= loose { (result == :jump) == (is_abrupt and not is_excused) }
+  }
 
   if is_stub(a, b) or is_stub(b, a) { return :stray }
   if break_between(a, b) >= tolerances.corner_from { return :corner }
