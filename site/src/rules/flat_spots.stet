@@ -1,11 +1,13 @@
 // Finds where a steady bend briefly slackens. On the graph, that's a narrow notch.
 import math { pi }
 import ./point { to_units }
-import ./profile { Profile }
+import ./profile { Profile, is_cusp }
+import ./ruler { Ruler }
 import ./tolerances { Tolerances }
 
-// A flat spot is judged against its shoulders, which are the next 30° of turning on each side.
-const shoulder_turn = pi / 6.0
+// A flat spot is judged against its shoulders, which are the next 30° of turning on each side. The
+// allowance keeps rounding errors from settling a turn of exactly that.
+const shoulder_turn = pi / 6.0 - 1e-12
 
 // It bends less than this share of what the gentler shoulder does, and lasts until the second.
 const deepest_share = 0.4
@@ -30,16 +32,21 @@ data Step { distance: Int, bend: F64, length: F64, turn: F64, is_blocked: Bool }
 pub fn find_flat_spots(profile: Profile, tolerances: Tolerances) -> List<FlatSpot> {
   (steps, ruler) = (steps_of(profile, tolerances), profile.ruler())
   var spots = List<FlatSpot>()
-  for index, step in steps {
-    distance = ruler.place(step.distance)
-    is_known =
-      spots.any(it => ruler.between(it.from, it.to).any(part => part.from <= distance <= part.to))
-    if is_lowest(steps, index) and not is_known and flat_spot_at(steps, index) is some(spot) {
-      spots.push(FlatSpot { from: ruler.place(spot.from), to: ruler.place(spot.to) })
+  for index in 0..steps.size {
+    if is_lowest(steps, index) and flat_spot_at(steps, index) is some(found) {
+      spot = FlatSpot { from: ruler.place(found.from), to: ruler.place(found.to) }
+      if not spots.has(spot) { spots.push(spot) }
     }
   }
 
-  spots
+  // A notch with several low points is found from each, and maybe with different edges. Keeping the
+  // widest, and not the first, gives the same answer in either direction.
+  spots.filter(spot => not spots.any(it => it != spot and it.holds(spot, ruler)))
+}
+
+fn FlatSpot.holds(self, other: FlatSpot, ruler: Ruler) -> Bool {
+  if not ruler.is_closed { return @from <= other.from and other.to <= @to }
+  ruler.span(@from, other.from) + ruler.span(other.from, other.to) <= ruler.span(@from, @to)
 }
 
 fn steps_of(profile: Profile, tolerances: Tolerances) -> List<Step> {
@@ -48,7 +55,8 @@ fn steps_of(profile: Profile, tolerances: Tolerances) -> List<Step> {
     for i in 1..piece.samples.size {
       (from, to) = (piece.samples[i - 1], piece.samples[i])
       (length, turn) = (to_units(to.distance - from.distance), to.turned - from.turned)
-      steps.push(Step { distance: from.distance, bend: from.bend, length, turn, is_blocked: false })
+      is_blocked = is_cusp(from, to)
+      steps.push(Step { distance: from.distance, bend: from.bend, length, turn, is_blocked })
     }
 
     // The step across a joint has no length. A corner or a loose end blocks the way.

@@ -7,8 +7,9 @@ import ./tolerances { Tolerances }
 const least_degrees = 25.0
 const most_degrees = 170.0
 
-// A corner is at least this many times as tight as its sides.
-const contrast = 3.0
+// A corner is over 3 times as tight as its sides. Without the allowance, a radius of 20 beside one
+// of 60 would be settled by rounding errors, which depend on the direction and the start.
+const contrast = 3.0 + 1e-9
 
 // It runs from the contour's node `first` to its node `last`. `radius` is that of the circular arc
 // with the same length and turn.

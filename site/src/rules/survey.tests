@@ -1,0 +1,92 @@
+import ./fixtures { Doodle, Track, contour_of, contours_of, started_at }
+
+// What's found in a contour, in terms that don't depend on its direction or its start.
+data Findings {
+  joints: List<(Int, Text)>,
+  flat_spots: List<(Int, Int)>,
+  corners: List<List<(Int, Int, Int, Bool)>>,
+}
+
+// `to_original` says where a region is on the contour as it was first drawn.
+fn findings_in(
+  contour: Contour,
+  tolerances: Tolerances,
+  to_original: fn(Region) -> (Int, Int),
+) -> Findings {
+  survey = survey_of([contour], tolerances)
+  Findings {
+    joints: survey.joints()
+      .map(it => (it.joint.number, "{it.joint.cause.name} {it.joint.angle()}")),
+    flat_spots: survey.flat_spots().map(it => to_original(it)).sorted(),
+    corners: survey.families.map(family => {
+      corners = family.roundings.map(rounding => {
+        (from, to) = to_original(survey.region_of(rounding))
+        (from, to, Int(rounding.radius), family.is_odd(rounding))
+      })
+
+      corners.sorted()
+    }),
+  }
+}
+
+fn expect_the_same_findings(contour: Contour, tolerances: Tolerances) {
+  profile = unroll(contour)
+  ruler = profile.ruler()
+  as_drawn = findings_in(contour, tolerances, it => (it.from, it.to))
+  expect findings_in(contour.reversed(), tolerances, it => {
+    (ruler.mirror(it.to), ruler.mirror(it.from))
+  }) == as_drawn
+
+  if not contour.is_closed { return }
+  for start in 1..contour.nodes.size {
+    shift = profile.stop(start)
+    expect findings_in(started_at(contour, start), tolerances, it => {
+      (ruler.place(it.from + shift), ruler.place(it.to + shift))
+    }) == as_drawn
+  }
+}
+
+test "lettering has the same findings in either direction, and from any start" (
+  track: Track,
+  tolerances: Tolerances,
+) {
+  expect_the_same_findings(track.contour(), each(Tolerances {}, tolerances))
+}
+
+test "so has a scribble" (doodle: Doodle) {
+  for contour in contours_of(doodle.path_data()) {
+    expect_the_same_findings(contour, Tolerances {})
+  }
+}
+
+test "a notch with two low points is one flat spot, whichever is met first" {
+  contour = contour_of("M0 0 a20 20 0 0 0 20 20 h2 c12 0 104 7 50 -87")
+  expect survey_of([contour], Tolerances {}).flat_spots().size == 1
+  expect_the_same_findings(contour, Tolerances {})
+}
+
+test "an arc that's exactly 3 times as tight as its side is never a rounded corner" {
+  contour = contour_of("""
+    M-50 0 H0 C21.435935 0 41.243557 -11.435935 51.961524 -30 L65.014143 -129.144486
+    L4.138001 -208.47982 L-156.738142 -129.144486
+    C-162.286171 -108.438963 -156.366495 -86.346432 -141.209 -71.188937
+    C-136.156501 -66.136438 -134.183276 -58.772261 -136.032619 -51.87042
+    C-150.3268 1.47619 -118.668551 56.309886 -65.321941 70.604067 Z
+    """)
+  expect survey_of([contour], Tolerances {}).families.is_empty()
+  expect_the_same_findings(contour, Tolerances {})
+}
+
+test "a curve that doubles back isn't the shoulder of a flat spot" {
+  contour = contour_of("M0 0 L5 0 S10 10 0 0 S0 0 0 0 S10 10 10 20")
+  expect survey_of([contour], Tolerances {}).flat_spots().is_empty()
+  expect_the_same_findings(contour, Tolerances {})
+}
+
+test "a shoulder that turns exactly 30° is as long from any start" {
+  contour = contour_of("""
+    M-50 0 H0 H2 L3.732051 -1 C55.693575 -31 3.732051 -101 3.732051 -101 L-22.248711 -116
+    C-70.077974 -143.614237 -131.237014 -127.226722 -158.851252 -79.39746 L-162.851252 -72.469256 Z
+    """)
+  expect_the_same_findings(contour, Tolerances { corner_from: 24_000 })
+}
