@@ -1,5 +1,6 @@
 // The designer's own decisions about joints.
 import ./contour { Contour, Node, Verdict }
+import ./curve { Curve }
 
 // Sets one joint's override, or with none hands it back to the geometry.
 pub fn with_override(contour: Contour, number: Int, verdict: Verdict?) -> Contour {
@@ -20,20 +21,60 @@ pub fn with_override(contour: Contour, number: Int, verdict: Verdict?) -> Contou
   Contour { ..contour, nodes }
 }
 
-// When a revised outline is pasted over an earlier one, a joint keeps its override if its point and
-// its handles haven't moved. Joints that lie on top of each other are matched in order.
-pub fn inherit_overrides(take contours: List<Contour>, earlier: [Contour]) -> List<Contour> {
-  nodes = earlier.flat_map(it => it.nodes)
-  decided = nodes.filter(it => it.override is not none)
-  var unmatched = nodes.filter(node => decided.any(it => is_same_point(it, node)))
-  for edit contour in contours {
-    for edit node in contour.nodes {
-      found = unmatched.find_where(it => is_same_point(it, node)) else continue
-      node.override = unmatched.remove(found).override
+// A joint, by its place in an outline, with the two curves that leave it.
+data Site { contour: Int, index: Int, node: Node, before: Curve, after: Curve }
+
+fn sites_of(contours: [Contour]) -> List<Site> {
+  var sites = List<Site>()
+  for place, contour in contours {
+    for index, node in contour.nodes {
+      if not contour.is_joint(index) { continue }
+      (before, after) = (contour.curve_before(index), contour.curve_after(index))
+      sites.push(Site { contour: place, index, node, before, after })
     }
   }
 
+  sites
+}
+
+// When a revised outline is pasted over an earlier one, a joint keeps its override if its point and
+// its handles haven't moved.
+pub fn inherit_overrides(take contours: List<Contour>, earlier: [Contour]) -> List<Contour> {
+  (sites, all) = (sites_of(contours), sites_of(earlier))
+  decided = all.filter(it => it.node.override is not none)
+  formers = all.filter(site => decided.any(it => is_same_point(it.node, site.node)))
+  for i, found in pair_up(sites, formers) {
+    former = found else continue
+    contours[sites[i].contour].nodes[sites[i].index].override = formers[former].node.override
+  }
+
   contours
+}
+
+// Which of `formers` each site used to be, if any. Joints that lie on top of each other are told
+// apart by how many of their curves are unchanged, and failing that, are matched in order.
+fn pair_up(sites: [Site], formers: [Site]) -> List<Int?> {
+  var pairs: List<Int?> = List.filled(sites.size, none), is_taken = List.filled(formers.size, false)
+  for wanted in reverse 0..3 {
+    for i, site in sites {
+      if pairs[i] is not none { continue }
+      for j, former in formers {
+        if is_taken[j] or not is_same_point(former.node, site.node) { continue }
+        if curves_in_common(former, site) < wanted { continue }
+        (pairs[i], is_taken[j]) = (j, true)
+        break
+      }
+    }
+  }
+
+  pairs
+}
+
+fn curves_in_common(a: Site, b: Site) -> Int {
+  max(
+    Int(a.before == b.before) + Int(a.after == b.after),
+    Int(a.before == b.after) + Int(a.after == b.before),
+  )
 }
 
 fn is_same_point(a: Node, b: Node) -> Bool {

@@ -1,4 +1,5 @@
-import ./fixtures { contours_of }
+import ./fixtures { Doodle, Grid, contours_of, started_at }
+import ./reading { write_outline }
 
 // The numbers of the nodes that have an override, once `revised` is pasted over `original`.
 fn inherited(original: Str, number: Int, revised: Str) -> List<Int> {
@@ -19,4 +20,57 @@ test "it's dropped when its joint has been redrawn" {
 test "of two joints in one place, only the chosen one keeps it" {
   touching = "M0 0 H5 V5 Z M9 9 H5 V5 Z"
   expect inherited(touching, 6, touching) == [6]
+}
+
+test "it stays with its own joint of the two, when they come in the other order" {
+  expect inherited("M0 0 L5 5 L9 9 V0 L5 5 L0 9 Z", 2, "M0 0 L0 9 L5 5 L9 0 V9 L5 5 Z") == [6]
+  expect inherited("M0 0 H5 V5 Z M9 9 H5 V5 Z", 6, "M9 9 H5 V5 Z M0 0 H5 V5 Z") == [3]
+}
+
+test "or when one of the two is removed or added" {
+  expect inherited("M0 0 H5 V5 Z M9 9 H5 V5 Z", 6, "M9 9 H5 V5 Z") == [3]
+  expect inherited("M0 0 H5 V5 Z M9 9 H5 V5 Z", 3, "M9 9 H5 V5 Z").is_empty()
+  expect inherited("M9 9 H5 V5 Z", 3, "M0 0 H5 V5 Z M9 9 H5 V5 Z") == [6]
+}
+
+test "a loose end in the same place doesn't take it" {
+  expect inherited("M0 0 H5 V5", 2, "M9 9 L5 0 M1 0 H5 V5") == [4]
+}
+
+// Each joint's point, handles and neighbors, in no particular order or direction, and its override.
+fn calls(contours: [Contour]) -> List<(List<Text>, Text)> {
+  var found = List<(List<Text>, Text)>()
+  for contour in contours {
+    for index, node in contour.nodes {
+      if not contour.is_joint(index) { continue }
+      sides = [contour.curve_before(index), contour.curve_after(index)]
+      found.push(
+        (
+          sides.map(it => it.points().map(at => at.written()).join(" ")).sorted(),
+          "{node.override?.name else "auto"}",
+        )
+      )
+    }
+  }
+
+  found.sorted()
+}
+
+test "pasting the same shapes keeps every override, in any order or direction, from any start" (
+  doodles: [(Doodle, Bool, Grid); 3],
+  choices: [Verdict?; 7],
+) {
+  var earlier = contours_of(doodles.map(it => it.0.path_data()).join(" "))
+  for edit contour in earlier {
+    for edit node in contour.nodes { node.override = choices[node.number % 7] }
+  }
+
+  redrawn = List.filled_by(earlier.size, i => {
+    (_, is_reversed, start) = doodles[i % 3]
+    contour = if is_reversed { earlier[i].reversed() } else { earlier[i] }
+    if contour.is_closed { started_at(contour, start % contour.nodes.size) } else { contour }
+  })
+
+  pasted = contours_of(write_outline(redrawn.reversed()))
+  expect calls(inherit_overrides(pasted, earlier)) == calls(earlier)
 }
