@@ -11,6 +11,13 @@ fn cause_at(contour: Contour, index: Int, tolerances: Tolerances) -> Cause {
 
 // The joint's node once it's mended, or none if moving it and its handles isn't enough.
 pub fn mended(original: Contour, index: Int, tolerances: Tolerances) -> Node? {
+  require original.is_joint(index)
+
+  // It's still the same joint, with the designer's call on it.
+  claim if result is some(node) {
+    node.number == original.nodes[index].number and node.override == original.nodes[index].override
+  }
+
   if cause_at(original, index, tolerances) is not (:kink | :jump) { return none }
 
   var contour = copy original
@@ -79,8 +86,35 @@ fn harmonized(contour: Contour, index: Int) -> Node? {
 
 // Puts a node in place of the one that has its number.
 pub fn with_node(contour: Contour, node: Node) -> Contour {
+  claim result.is_closed == contour.is_closed and result.nodes.size == contour.nodes.size
+  claim every i, other in contour.nodes {
+    identical(result.nodes[i], if other.number == node.number { node } else { other })
+  }
+
   Contour {
     ..contour,
     nodes: contour.nodes.map(it => if it.number == node.number { node } else { it }),
+  }
+}
+
+// A mend leaves every joint's number and override as they were, and moves no other point. It may
+// have been worked out on the reversed contour, and turned back.
+pub proof fn mending_keeps_overrides(
+  contour: Contour,
+  index: Int,
+  tolerances: Tolerances,
+  is_reversed: Bool,
+) {
+  require contour.is_joint(index), contour.nodes.all_distinct(it => it.number)
+
+  spec shown = if is_reversed { contour.reversed() } else { contour }
+  spec place = if is_reversed { contour.mirror(index) } else { index }
+  claim if mended(shown, place, tolerances) returns some(node) {
+    after = with_node(contour, if is_reversed { node.reversed() } else { node })
+    every i, was in contour.nodes {
+      after.nodes[i].number == was.number
+        and after.nodes[i].override == was.override
+        and (i == index or identical(after.nodes[i], was))
+    }
   }
 }

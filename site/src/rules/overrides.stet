@@ -24,10 +24,34 @@ pub fn with_override(contour: Contour, number: Int, verdict: Verdict?) -> Contou
 // A joint, by its place in an outline, with the two curves that leave it.
 data Site { contour: Int, index: Int, node: Node, before: Curve, after: Curve }
 
+spec fn is_in(site: Site, contours: [Contour]) -> Bool {
+  0 <= site.contour < contours.size
+    and contours[site.contour].is_joint(site.index)
+    and identical(site.node, contours[site.contour].nodes[site.index])
+}
+
+spec fn is_listed(contour: Int, index: Int, sites: [Site]) -> Bool {
+  any site in sites { site.contour == contour and site.index == index }
+}
+
 fn sites_of(contours: [Contour]) -> List<Site> {
+  claim every site in result { is_in(site, contours) }
+  claim result.all_distinct(it => (it.contour, it.index))
+  claim every c, contour in contours {
+    every i in 0..contour.nodes.size {
+      if contour.is_joint(i) { is_listed(c, i, result) }
+    }
+  }
+
   var sites = List<Site>()
   for place, contour in contours {
+    invariant every site in sites { site.contour < place }
+
     for index, node in contour.nodes {
+      invariant every site in sites {
+        site.contour < place or (site.contour == place and site.index < index)
+      }
+
       if not contour.is_joint(index) { continue }
       (before, after) = (contour.curve_before(index), contour.curve_after(index))
       sites.push(Site { contour: place, index, node, before, after })
@@ -37,15 +61,121 @@ fn sites_of(contours: [Contour]) -> List<Site> {
   sites
 }
 
+// Whether an outline has a joint with this node's point and handles, and with this override.
+pub spec fn has_joint_like(contours: [Contour], node: Node, override: Verdict?) -> Bool {
+  any contour in contours {
+    any i, other in contour.nodes {
+      contour.is_joint(i) and is_same_point(other, node) and other.override == override
+    }
+  }
+}
+
+// Whether no other joint of an outline has the same point and handles as this one.
+pub spec fn is_alone(contours: [Contour], place: Int, index: Int) -> Bool {
+  require 0 <= place < contours.size, 0 <= index < contours[place].nodes.size
+
+  every c, contour in contours {
+    every i, other in contour.nodes {
+      if contour.is_joint(i) and is_same_point(other, contours[place].nodes[index]) {
+        c == place and i == index
+      }
+    }
+  }
+}
+
+pub spec fn differ_only_in_overrides(a: [Contour], b: [Contour]) -> Bool {
+  a.size == b.size and every c, contour in a {
+    contour.is_closed == b[c].is_closed
+      and contour.nodes.size == b[c].nodes.size
+      and every i, node in contour.nodes {
+        identical(b[c].nodes[i], Node { ..node, override: b[c].nodes[i].override })
+      }
+  }
+}
+
 // When a revised outline is pasted over an earlier one, a joint keeps its override if its point and
 // its handles haven't moved.
-pub fn inherit_overrides(take contours: List<Contour>, earlier: [Contour]) -> List<Contour> {
-  (sites, all) = (sites_of(contours), sites_of(earlier))
+pub fn inherit_overrides(revised: [Contour], earlier: [Contour]) -> List<Contour> {
+  claim differ_only_in_overrides(revised, result)
+
+  // No joint is given a call that the designer didn't make there.
+  claim every c, contour in revised {
+    every i, node in contour.nodes {
+      now = result[c].nodes[i].override
+      now == node.override or has_joint_like(earlier, node, now)
+    }
+  }
+
+  // A joint that was overruled and hasn't moved has the override that was there.
+  claim every c, contour in revised {
+    every i, node in contour.nodes {
+      every chosen: Verdict {
+        if contour.is_joint(i)
+            and is_alone(revised, c, i)
+            and has_joint_like(earlier, node, chosen) {
+          has_joint_like(earlier, node, result[c].nodes[i].override)
+        }
+      }
+    }
+  }
+
+  (sites, all) = (sites_of(revised), sites_of(earlier))
   decided = all.filter(it => it.node.override is not none)
   formers = all.filter(site => decided.any(it => is_same_point(it.node, site.node)))
-  for i, found in pair_up(sites, formers) {
+  pairs = pair_up(sites, formers)
+  var contours: List<Contour> = revised
+  for i, found in pairs {
+    invariant differ_only_in_overrides(revised, contours)
+    invariant every c, contour in revised {
+      every n, node in contour.nodes {
+        now = contours[c].nodes[n].override
+        now == node.override or has_joint_like(earlier, node, now)
+      }
+    }
+
+    invariant every k in 0..i {
+      if pairs[k] is some(j) {
+        contours[sites[k].contour].nodes[sites[k].index].override == formers[j].node.override
+      }
+    }
+
     former = found else continue
     contours[sites[i].contour].nodes[sites[i].index].override = formers[former].node.override
+  }
+
+  prove every k, site in sites {
+    every chosen: Verdict {
+      if is_alone(revised, site.contour, site.index)
+          and has_joint_like(earlier, site.node, chosen) {
+        has_joint_like(earlier, site.node, contours[site.contour].nodes[site.index].override)
+      }
+    }
+  } by {
+    prove any other in all {
+      is_same_point(other.node, site.node) and other.node.override == chosen
+    }
+
+    prove any other in decided { is_same_point(other.node, site.node) }
+    prove any other in formers { is_same_point(other.node, site.node) }
+    prove every m, other in sites {
+      if is_same_point(other.node, site.node) { m == k }
+    }
+
+    prove every m, found in pairs {
+      if found is some(j) and is_same_point(formers[j].node, site.node) { m == k }
+    } by {
+      prove is_same_point(sites[m].node, site.node)
+    }
+
+    if formers.find_where(it => is_same_point(it.node, site.node)) is some(j) {
+      prove pairs[k] is not none or pairs.has(j)
+    }
+
+    prove pairs[k] is not none
+    if pairs[k] is some(j) {
+      prove is_in(formers[j], earlier)
+      prove has_joint_like(earlier, site.node, formers[j].node.override)
+    }
   }
 
   contours
@@ -54,15 +184,42 @@ pub fn inherit_overrides(take contours: List<Contour>, earlier: [Contour]) -> Li
 // Which of `formers` each site used to be, if any. Joints that lie on top of each other are told
 // apart by how many of their curves are unchanged, and failing that, are matched in order.
 fn pair_up(sites: [Site], formers: [Site]) -> List<Int?> {
+  claim result.size == sites.size
+  claim every i, found in result {
+    if found is some(j) {
+      0 <= j < formers.size and is_same_point(formers[j].node, sites[i].node)
+    }
+  }
+
+  // None is handed on twice, and none is left over that a site could have had.
+  claim every i in 0..result.size {
+    every k in 0..i { result[i] is none or result[i] != result[k] }
+  }
+
+  claim every i, site in sites {
+    every j, former in formers {
+      if result[i] is none and is_same_point(former.node, site.node) { result.has(j) }
+    }
+  }
+
   var pairs: List<Int?> = List.filled(sites.size, none), is_taken = List.filled(formers.size, false)
-  for wanted in reverse 0..3 {
+  for changed in 0..3 {
+    invariant keeps_track(is_taken, pairs)
+    invariant changed < 3 or every i, site in sites {
+      pairs[i] is not none or has_no_match(site, formers, is_taken)
+    }
+
     for i, site in sites {
-      if pairs[i] is not none { continue }
-      for j, former in formers {
-        if is_taken[j] or not is_same_point(former.node, site.node) { continue }
-        if curves_in_common(former, site) < wanted { continue }
+      invariant keeps_track(is_taken, pairs)
+      invariant changed < 2 or every k in 0..i {
+        pairs[k] is not none or has_no_match(sites[k], formers, is_taken)
+      }
+
+      if pairs[i] is none and first_match(site, formers, is_taken, changed) is some(j) {
+        spec (was_paired, was_taken) = (pairs, is_taken)
         (pairs[i], is_taken[j]) = (j, true)
-        break
+        prove pairs[i] == j
+        prove every k in 0..pairs.size { was_paired[k] is none or pairs[k] == was_paired[k] }
       }
     }
   }
@@ -70,10 +227,44 @@ fn pair_up(sites: [Site], formers: [Site]) -> List<Int?> {
   pairs
 }
 
-fn curves_in_common(a: Site, b: Site) -> Int {
-  max(
-    Int(a.before == b.before) + Int(a.after == b.after),
-    Int(a.before == b.after) + Int(a.after == b.before),
+spec fn keeps_track(is_taken: [Bool], pairs: [Int?]) -> Bool {
+  (every found in pairs {
+    if found is some(j) { 0 <= j < is_taken.size and is_taken[j] }
+  })
+    and (every j in 0..is_taken.size {
+      if is_taken[j] { pairs.has(j) }
+    })
+    and every i in 0..pairs.size {
+      every k in 0..i { pairs[i] is none or pairs[i] != pairs[k] }
+    }
+}
+
+spec fn has_no_match(site: Site, formers: [Site], is_taken: [Bool]) -> Bool {
+  every j, former in formers {
+    is_taken.get(j) == true or not is_same_point(former.node, site.node)
+  }
+}
+
+fn first_match(site: Site, formers: [Site], is_taken: [Bool], most_changed: Int) -> Int? {
+  require is_taken.size == formers.size
+  claim if result is some(j) {
+    0 <= j < formers.size and not is_taken[j] and is_same_point(formers[j].node, site.node)
+  }
+
+  claim if result is none and most_changed >= 2 { has_no_match(site, formers, is_taken) }
+
+  for j, former in formers {
+    if is_taken[j] or not is_same_point(former.node, site.node) { continue }
+    if curves_changed(former, site) <= most_changed { return j }
+  }
+
+  none
+}
+
+fn curves_changed(a: Site, b: Site) -> Int {
+  min(
+    Int(a.before != b.before) + Int(a.after != b.after),
+    Int(a.before != b.after) + Int(a.after != b.before),
   )
 }
 

@@ -8,6 +8,13 @@ pub type Pen {
   nodes: List<Node> = [],
   pub readonly node_count: Int = 0,
 }
+  claim numbers_of(@finished) + @nodes.map(it => it.number) == range_list(1, @node_count + 1)
+  claim @node_count >= 0
+
+// The number of each node of an outline, in order.
+pub spec fn numbers_of(contours: [Contour]) -> List<Int> {
+  contours.flat_map(contour => contour.nodes.map(it => it.number))
+}
 
 pub fn Pen.new() -> Pen { Pen {} }
 
@@ -34,9 +41,9 @@ fn Pen.add_node(edit self, at: Point, handle_in: Point) {
 
 // Ends the contour that's being drawn. It's closed if it has come back to where it began.
 pub fn Pen.lift(edit self) {
-  var nodes = replace(edit @nodes, [])
-  if nodes.size < 2 { return }
+  if @nodes.size < 2 { return }
 
+  var nodes = replace(edit @nodes, [])
   is_closed = nodes[nodes.size - 1].at == nodes[0].at
   if is_closed {
     nodes[0].handle_in = nodes[nodes.size - 1].handle_in
@@ -47,7 +54,9 @@ pub fn Pen.lift(edit self) {
   @finished.push(Contour { nodes, is_closed })
 }
 
-pub fn Pen.finish(edit self) -> List<Contour> {
+pub fn Pen.finish(take self) -> List<Contour> {
+  claim every i, number in numbers_of(result) { number == i + 1 }
+
   @lift()
-  replace(edit @finished, [])
+  @finished
 }

@@ -2,7 +2,7 @@
 import ./contour { Contour }
 import ./curve { Curve }
 import ./path_data { read_path_data }
-import ./pen { Pen }
+import ./pen { Pen, numbers_of }
 import ./point_rows { read_point_rows }
 import ./scanner { Problem, largest_number }
 import ./svg_file { read_svg }
@@ -14,6 +14,11 @@ pub data Reading { contours: List<Contour>, left_out: Int = 0 }
 
 // The text may be an SVG file, path data or rows of control points.
 pub fn read_outline(text: Str) -> Reading {
+  // An override or a mend finds its joint by number, so no two points may share one.
+  claim if succeeds {
+    every i, number in numbers_of(result.contours) { number == i + 1 }
+  }
+
   if text.has('<') {
     svg = read_svg(text)
     if svg.runs.is_empty() {
@@ -31,6 +36,10 @@ pub fn read_outline(text: Str) -> Reading {
 }
 
 fn join_up(runs: [List<Curve>]) -> List<Contour> {
+  claim if succeeds {
+    every i, number in numbers_of(result) { number == i + 1 }
+  }
+
   var pen = Pen()
   for run in runs {
     for curve in run {

@@ -27,27 +27,57 @@ pub fn Shelf.sources(self) -> List<Source> {
   if @has(:pasted) { wordmarks + [Source.pasted] } else { wordmarks }
 }
 
+// The designer's version of an outline, if she has one.
+pub spec fn Shelf.version(self, source: Source) -> List<Contour>? {
+  @versions.first_where(it => it.source == source)?.contours
+}
+
+spec fn Shelf.has_the_others_of(self, earlier: Shelf) -> Bool {
+  every source: Source {
+    source == @open or identical(@version(source), earlier.version(source))
+  }
+}
+
 // The open outline.
 pub fn Shelf.contours(self) -> List<Contour> {
+  claim if @version(@open) is some(kept) { identical(result, kept) }
+
   if @versions.first_where(it => it.source == @open) is some(version) { return version.contours }
   (if @open is :wordmark(wordmark) { wordmark } else { Wordmark.sondel }).contours()
 }
 
 // Saves a new version of the open outline.
 pub fn Shelf.keep(edit self, contours: [Contour]) {
+  claim @open == old @open and @has_the_others_of(old self)
+  claim @version(@open) is some(kept) and identical(kept[..], contours)
+
   @forget()
   @versions.push(Version { source: @open, contours })
 }
 
 // Drops the designer's version of the open outline, which brings a wordmark back as it was.
 pub fn Shelf.forget(edit self) {
+  claim @open == old @open and @has_the_others_of(old self)
+  claim @version(@open) is none
+
   source = @open
   @versions.retain(it => it.source != source)
 }
 
 // Opens newly read contours in place of that source's, keeping the overrides that still apply.
 pub fn Shelf.replace(edit self, source: Source, contours: [Contour]) {
+  claim @open == source and @has_the_others_of(old self)
+  claim identical(
+    @version(source),
+    some(inherit_overrides(contours, (old self).version(source) else [])),
+  )
+
   @open = source
   earlier = if @has(source) { @contours() } else { [] }
   @keep(inherit_overrides(contours, earlier))
+}
+
+// What's saved reads back after a reload, with every point and every override.
+pub proof fn saved_work_reads_back(shelf: Shelf) {
+  claim identical(json.try_decode<Shelf>(json.encode(shelf)), some(shelf))
 }
