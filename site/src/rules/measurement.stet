@@ -13,6 +13,23 @@ pub data Measurement {
 }
 
 pub fn measure(profile: Profile, a: Int, b: Int) -> Measurement {
+  require profile.ruler().has(a), profile.ruler().has(b)
+
+  // On a closed contour it's the way forward from A to B, and on an open one the way between them.
+  claim result.along
+    == (if profile.is_closed { (b - a).floor_mod(profile.length) } else { (b - a).abs() })
+
+  // It says "through the start" just when some of that way is on each side of the start.
+  claim result.crosses_start == (profile.is_closed and a + result.along > profile.length)
+
+  // What's highlighted is all of that way, once, and nothing else.
+  spec from = if profile.is_closed { a } else { min(a, b) }
+  claim every part in result.stretches { 0 <= part.from < part.to <= profile.length }
+  claim every at in 0..profile.length {
+    is_passed = (at - from).floor_mod(profile.length) < result.along
+    result.stretches.count(it => it.from <= at < it.to) == Int(is_passed)
+  }
+
   ruler = profile.ruler()
   stretches = ruler.between(a, b).filter(it => it.length() > 0)
   crosses_start = stretches.size == 2
