@@ -1,5 +1,7 @@
-import ./fixtures { contour_of }
-import ./point { point, to_length }
+import math { pi, tau }
+import ./contour { Contour }
+import ./fixtures { Grid, Track, contour_of, started_at }
+import ./point { point, to_length, to_units }
 import ./profile { unroll }
 
 // Counterclockwise round a box that's 100 wide and 60 high, from its bottom left corner.
@@ -34,4 +36,82 @@ test "a stretch is traced from end to end, through its corners" {
     trace_of(unroll(contour_of(box)), Stretch { from: to_length(50.0), to: to_length(130.0) })
   expect points.first() == point(50.0, 60.0) and points.last() == point(100.0, 30.0)
   expect points.has(point(100.0, 60.0))
+}
+
+// The points that a pen passes, in tiny steps, on its way forward from one node to another.
+fn walk(contour: Contour, from: Int, to: Int) -> List<Point> {
+  curves = contour.curves()
+  passed = if from <= to { curves[from..to] + [] } else { curves[from..] + curves[..to] }
+  var points: List<Point> = [contour.nodes[from].at]
+  for curve in passed {
+    // It slows down at each end, so that it arrives and leaves in the curve's exact direction.
+    for step in 1..=500 {
+      points.push(curve.at(0.5 - 0.5 * (pi * F64(step) / 500.0).cos()))
+    }
+  }
+
+  points
+}
+
+// A hairpin is as much to the left as to the right, so a turn through one has no set sign.
+fn is_same_turn(a: F64, b: F64, has_hairpin: Bool, slack: F64) -> Bool {
+  laps = if has_hairpin { ((a - b) / tau).round() } else { 0.0 }
+  (a - laps * tau).is_near(b, slack)
+}
+
+fn has_hairpin(profile: Profile) -> Bool {
+  profile.pieces.any(it => it.entry_turn.abs() > pi - 1e-4)
+}
+
+test "between any two joints, the cursors read what a pen would cover" (
+  track: Track,
+  first: Grid,
+  second: Grid,
+) {
+  contour = Track { ..track, is_closed: true }.contour()
+  (profile, from, to) = (unroll(contour), first % contour.nodes.size, second % contour.nodes.size)
+  found = measure(profile, profile.stop(from), profile.stop(to))
+
+  points = walk(contour, from, to)
+  var length = 0.0, turn = 0.0
+  for i in 1..points.size {
+    length += points[i].distance(points[i - 1])
+    if i > 1 {
+      turn += (points[i - 1] - points[i - 2]).turn_to(points[i] - points[i - 1])
+    }
+  }
+
+  expect to_units(found.along).is_near(length, length * 1e-4)
+  expect found.across.is_near(contour.nodes[from].at.distance(contour.nodes[to].at), 1e-6)
+  expect is_same_turn(found.turn, turn, has_hairpin(profile), 1e-3)
+  expect found.crosses_start == (0 < to < from)
+}
+
+test "any two places read the same from another start, and with the outline reversed" (
+  track: Track,
+  first: u8,
+  second: u8,
+  start: Grid,
+) {
+  contour = Track { ..track, is_closed: true }.contour()
+  profile = unroll(contour)
+  (ruler, index) = (profile.ruler(), start % contour.nodes.size)
+  (a, b) = (profile.length * first / 256, profile.length * second / 256)
+  found = measure(profile, a, b)
+
+  shift = profile.stop(index)
+  moved =
+    measure(unroll(started_at(contour, index)), ruler.place(a - shift), ruler.place(b - shift))
+  expect moved.along == found.along and moved.across == found.across
+  expect moved.turn.is_near(found.turn, 1e-9)
+
+  back = measure(unroll(contour.reversed()), ruler.mirror(b), ruler.mirror(a))
+  expect back.along == found.along and back.across.is_near(found.across, 1e-6)
+  expect is_same_turn(-back.turn, found.turn, has_hairpin(profile), 1e-6)
+}
+
+test "a cursor part of the way along a curve is that far round it" {
+  circle = "M100 0 A100 100 0 0 0 -100 0 A100 100 0 0 0 100 0"
+  expect reading(circle, 100.0 * tau * 11.0 / 12.0, 100.0 * tau / 12.0)
+    == "104 along, 100 apart, 60°, across the start"
 }
