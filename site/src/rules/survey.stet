@@ -1,7 +1,7 @@
 // Everything that the page has found out about an outline.
 import ./bounds { Bounds, bounds_of }
 import ./contour { Contour, Node, Verdict }
-import ./families { Family, families_of }
+import ./families { Family, agree, families_of }
 import ./flat_spots { FlatSpot, find_flat_spots }
 import ./joints { Joint, classify }
 import ./point { Point }
@@ -21,25 +21,60 @@ pub data Strand {
   bounds: Bounds,
   joints: List<PlacedJoint>,
   flat_spots: List<FlatSpot>,
+  roundings: List<Rounding>,
 }
 
 pub data Survey { strands: List<Strand>, families: List<Family>, bounds: Bounds }
 
 pub fn survey_of(contours: [Contour], tolerances: Tolerances) -> Survey {
-  var strands = List<Strand>(), roundings = List<Rounding>()
+  claim result.strands.size == contours.size
+  claim every index, strand in result.strands {
+    is_strand_of(strand, index, contours[index], tolerances)
+  }
+
+  // So the joints that are listed and counted are the outline's, as `classify` judges them.
+  claim result.strands.flat_map(it => it.joints).map(it => it.joint)
+    == contours.flat_map(it => classify(it, tolerances))
+
+  // Corners are grouped across the whole outline, at the designer's tolerance.
+  claim result.families
+    == families_of(result.strands.flat_map(it => it.roundings), u8(tolerances.radius_percent))
+
+  var strands = List<Strand>()
   for index, contour in contours {
+    invariant strands.flat_map(it => it.joints).map(it => it.joint)
+      == contours[..index].flat_map(it => classify(it, tolerances))
+
     strands.push(strand_of(index, contour, tolerances))
-    roundings.append(find_roundings(index, strands[index].profile, tolerances))
   }
 
   Survey {
-    families: families_of(roundings, u8(tolerances.radius_percent)),
+    families: families_of(strands.flat_map(it => it.roundings), u8(tolerances.radius_percent)),
     bounds: bounds_of(strands.flat_map(it => [it.bounds.low, it.bounds.high])),
     strands,
   }
 }
 
+// It has just the contour's joints, each with its own node and its own place.
+pub spec fn is_strand_of(
+  strand: Strand,
+  index: Int,
+  contour: Contour,
+  tolerances: Tolerances,
+) -> Bool {
+  identical(strand.contour, contour)
+    and strand.joints.map(it => it.joint) == classify(contour, tolerances)
+    and every found in strand.joints {
+      contour.is_joint(found.joint.index)
+        and identical(found.node, contour.nodes[found.joint.index])
+        and found.place
+          == Place { contour: index, distance: strand.profile.stop(found.joint.index) }
+    }
+}
+
 fn strand_of(index: Int, contour: Contour, tolerances: Tolerances) -> Strand {
+  claim is_strand_of(result, index, contour, tolerances)
+
   profile = unroll(contour)
   Strand {
     contour,
@@ -50,16 +85,21 @@ fn strand_of(index: Int, contour: Contour, tolerances: Tolerances) -> Strand {
       place: Place { contour: index, distance: profile.stop(joint.index) },
     }),
     flat_spots: find_flat_spots(profile, tolerances),
+    roundings: find_roundings(index, profile, tolerances),
     profile,
   }
 }
 
 // In order of their numbers, which doesn't depend on the direction.
 pub fn Survey.joints(self) -> List<PlacedJoint> {
+  claim is_permutation(result, @strands.flat_map(it => it.joints))
+
   @strands.flat_map(it => it.joints).sorted_by(it => it.joint.number)
 }
 
 pub fn Survey.count(self, verdict: Verdict) -> Int {
+  claim result == @strands.flat_map(it => it.joints).count(it => it.joint.verdict == verdict)
+
   @strands.sum(strand => strand.joints.count(it => it.joint.verdict == verdict))
 }
 
@@ -122,9 +162,15 @@ pub fn Survey.region_of(self, rounding: Rounding) -> Region {
 }
 
 pub fn Survey.flat_spots(self) -> List<Region> {
+  claim result.size == @strands.sum(it => Int(it.flat_spots.size))
+
   var regions = List<Region>()
   for contour, strand in @strands {
-    for spot in strand.flat_spots {
+    invariant regions.size == @strands[..contour].sum(it => Int(it.flat_spots.size))
+
+    for i, spot in strand.flat_spots {
+      invariant regions.size == @strands[..contour].sum(it => Int(it.flat_spots.size)) + i
+
       regions.push(Region { contour, from: spot.from, to: spot.to })
     }
   }
@@ -136,6 +182,20 @@ pub fn Survey.flat_spots(self) -> List<Region> {
 pub data Mismatch { rounding: Rounding, usual: Int }
 
 pub fn Survey.mismatches(self) -> List<Mismatch> {
+  // These are just the corners that are over 1% from their own family's usual radius.
+  claim every family in @families {
+    every rounding in family.roundings {
+      agree(rounding.radius, family.usual, 1)
+        or result.has(Mismatch { rounding, usual: family.usual })
+    }
+  }
+
+  claim every odd in result {
+    not agree(odd.rounding.radius, odd.usual, 1) and any family in @families {
+      family.usual == odd.usual and family.roundings.has(odd.rounding)
+    }
+  }
+
   all = @families.flat_map(family => {
     odd = family.roundings.filter(it => family.is_odd(it))
     odd.map(rounding => Mismatch { rounding, usual: family.usual })

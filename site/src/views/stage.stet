@@ -99,25 +99,13 @@ view Lens() {
   </g>
 }
 
+// The list to check begins with the accidents, so going backward leaves their rings on top.
 view Rings() {
-  live survey = desk.survey
-
-  for i, spot in @survey.flat_spots() key i {
+  for i, finding in desk.findings.reversed() key i {
     <circle
-      class="ring flat"
+      class="ring {finding.kind.name}"
       r={ring_radius}
-      transform={@camera.translation(@survey.point_at(@survey.middle(spot)))}
+      transform={@camera.translation(desk.survey.point_at(finding.place))}
     />
-  }
-  for i, odd in @survey.mismatches() key i {
-    middle = @survey.middle(@survey.region_of(odd.rounding))
-    <circle
-      class="ring mismatch"
-      r={ring_radius}
-      transform={@camera.translation(@survey.point_at(middle))}
-    />
-  }
-  for found in desk.joints if found.joint.verdict == :accident key found.joint.number {
-    <circle class="ring accident" r={ring_radius} transform={@camera.translation(found.node.at)}/>
   }
 }
