@@ -41,7 +41,7 @@ pub fn overlaps(boxes: [BoundingBox]) -> Int {
   List.filled_by(boxes.size, i => boxes[..i].count(it => it.overlaps(boxes[i]))).sum(it => Int(it))
 }
 
-pub fn open_list(tab: BrowserTab, name: Str) { tab.click(css("[role=tab]", text: name)) }
+pub fn open_list(tab: BrowserTab, name: Str) { tab.click(css("[role=tab]", showing: name)) }
 
 pub fn drag_graph(tab: BrowserTab, from: F64, to: F64) {
   tab.point_at(trace, from, 60.0)
