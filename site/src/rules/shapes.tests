@@ -9,7 +9,7 @@ test "ordinary letters need no masks" {
 
 test "nor does a hole in either lobe of a figure 8, where it's turned against its own lobe" {
   eight = "M0 0 L300 200 V0 L0 200 Z M10 90 H30 V110 H10 Z M270 90 H290 V110 H270 Z"
-  holes: List<Hole> = [Hole { index: 1, is_turned: true }, Hole { index: 2, is_turned: false }]
+  holes: List<Part> = [Part { index: 1, is_turned: true }, Part { index: 2, is_turned: false }]
   expect shapes_of(contours_of(eight)) == [Shape { ink: 0, holes }]
 }
 
@@ -20,7 +20,7 @@ test "a hole that crosses itself is masked, since one of its lobes runs the wron
 test "a hole in three shapes is cut from all of them" {
   bars = "M0 0 H90 V50 H0 Z M0 0 H50 V90 H0 Z M-40 0 H50 V50 H-40 Z"
   expect shapes_of(contours_of("{bars} M10 10 V40 H40 V10 Z")) == [
-    Shape { ink: 0, holes: [Hole { index: 3, is_turned: false }] },
+    Shape { ink: 0, holes: [Part { index: 3, is_turned: false }] },
     Shape { ink: 1, masked: [3] },
     Shape { ink: 2, masked: [3] },
   ]
@@ -42,6 +42,6 @@ test "of 500 nested squares, each second one is a hole in the one just outside i
   squares = List.filled_by(500, i => "M{i} {i} H{1000 - i} V{1000 - i} H{i} Z")
   expect shapes_of(contours_of(squares.join(" "))) == List.filled_by(250, i => Shape {
     ink: 2 * i,
-    holes: [Hole { index: 2 * i + 1, is_turned: true }],
+    holes: [Part { index: 2 * i + 1, is_turned: true }],
   })
 }
