@@ -165,13 +165,7 @@ fn usual_radius(group: [Rounding]) -> Length {
 
   votes = group.map(a => group.count(b => is_within(a.radius, b.radius, same_percent)))
   most = votes.max() else panic("a family is never empty")
-  prove every i, a in group { votes[i] == matches(a.radius, group) } by {
-    count_same(
-      group,
-      b => is_within(a.radius, b.radius, same_percent),
-      b => agree(a.radius, b.radius, 1),
-    )
-  }
+  prove every i, a in group { votes[i] == matches(a.radius, group) }
 
   var winners = List<Length>()
   for i, rounding in group {

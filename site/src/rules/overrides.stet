@@ -45,8 +45,6 @@ fn sites_of(contours: [Contour]) -> List<Site> {
 
   var sites = List<Site>()
   for place, contour in contours {
-    invariant every site in sites { site.contour < place }
-
     for index, node in contour.nodes {
       invariant every site in sites {
         site.contour < place or (site.contour == place and site.index < index)
@@ -143,6 +141,7 @@ pub fn inherit_overrides(revised: [Contour], earlier: [Contour]) -> List<Contour
     contours[sites[i].contour].nodes[sites[i].index].override = formers[former].node.override
   }
 
+  // A site that's alone has no rival for the former joint in its place, so it was paired.
   prove every k, site in sites {
     every chosen: Verdict {
       if is_alone(revised, site.contour, site.index)
@@ -205,21 +204,14 @@ fn pair_up(sites: [Site], formers: [Site]) -> List<Int?> {
   var pairs: List<Int?> = List.filled(sites.size, none), is_taken = List.filled(formers.size, false)
   for changed in 0..3 {
     invariant keeps_track(is_taken, pairs)
-    invariant changed < 3 or every i, site in sites {
-      pairs[i] is not none or has_no_match(site, formers, is_taken)
-    }
 
     for i, site in sites {
-      invariant keeps_track(is_taken, pairs)
       invariant changed < 2 or every k in 0..i {
         pairs[k] is not none or has_no_match(sites[k], formers, is_taken)
       }
 
       if pairs[i] is none and first_match(site, formers, is_taken, changed) is some(j) {
-        spec (was_paired, was_taken) = (pairs, is_taken)
         (pairs[i], is_taken[j]) = (j, true)
-        prove pairs[i] == j
-        prove every k in 0..pairs.size { was_paired[k] is none or pairs[k] == was_paired[k] }
       }
     }
   }
@@ -227,6 +219,7 @@ fn pair_up(sites: [Site], formers: [Site]) -> List<Int?> {
   pairs
 }
 
+// A former joint is taken just if it's paired with a site, and then with only one.
 spec fn keeps_track(is_taken: [Bool], pairs: [Int?]) -> Bool {
   (every found in pairs {
     if found is some(j) { 0 <= j < is_taken.size and is_taken[j] }

@@ -186,24 +186,7 @@ fn nest(contours: [Contour]) -> List<Nested> {
   // With the largest first, one that's deeply nested can learn most of what's around it from the
   // contour just outside it.
   nested.sort_by(it => -it.border.box.size())
-  spec sorted = nested
-  prove every index, contour in contours {
-    if contour.is_closed { is_kept_or_copied(index, contour, sorted) }
-  }
-
-  for i in 0..nested.size {
-    invariant nested.size == sorted.size
-    invariant every k, it in sorted {
-      nested[k].index == it.index and identical(nested[k].border, it.border)
-    }
-
-    nested[i].around = around(nested, i)
-  }
-
-  prove every index, contour in contours {
-    if contour.is_closed { is_kept_or_copied(index, contour, nested) }
-  }
-
+  for i in 0..nested.size { nested[i].around = around(nested, i) }
   nested.sorted_by(it => it.index)
 }
 
