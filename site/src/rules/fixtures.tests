@@ -45,32 +45,51 @@ const turns = [90.0, 45.0, 30.0, 60.0, 15.0, 25.0, 10.0, 5.0, 120.0, 170.0]
 const swerves = [1.0, -1.0, 4.0, -4.0, 10.0, -10.0, 12.0, 30.0, 90.0, -90.0]
 
 pub fn Track.contour(self) -> Contour {
-  var path_data = "M -50 0 H 0", at = Point {}, heading = 0.0
-  for stage in @stages.flat_map(((first, second)) => [first, second]) {
+  moves = @stages.flat_map(((first, second)) => [first, second]).map(stage => match stage {
+    :run(length) => Move.ahead(lengths[length])
+    :bend(radius, turn) => Move.round(bend_radii[radius], turns[turn])
+    :bend_back(radius, turn) => Move.round(bend_radii[radius], -turns[turn])
+    :sweep(first, second, turn) => Move.sweep(F64(first * 12), F64(second * 12), turns[turn])
+    :swerve(turn) => Move.pivot(swerves[turn])
+  })
+
+  driven([Move.ahead(50.0)] + moves, @is_closed)
+}
+
+// Turns are in degrees to the left. A sweep is a cubic whose ends are 100 apart.
+pub type Move =
+  | ahead(length: F64)
+  | round(radius: F64, turn: F64)
+  | sweep(first_handle: F64, second_handle: F64, turn: F64)
+  | pivot(turn: F64)
+
+// What's drawn by making these moves, heading east at first. A straight line closes it.
+pub fn driven(moves: [Move], is_closed: Bool = false) -> Contour {
+  var path_data = "M 0 0", at = Point {}, heading = 0.0
+  for move in moves {
     (start, ahead) = (at, step_at(heading))
-    match stage {
-      :run(length) => {
-        at += ahead * lengths[length]
+    match move {
+      :ahead(length) => {
+        at += ahead * length
         path_data.add(" L {at.written()}")
       }
-      :bend(size, turn) | :bend_back(size, turn) => {
-        (radius, angle) = (bend_radii[size], turns[turn].to_radians())
-        (side, flag) = if stage is :bend(_, _) { (1.0, 0) } else { (-1.0, 1) }
-        at += step_at(heading + side * angle / 2.0) * (2.0 * radius * (angle / 2.0).sin())
-        heading += side * angle
-        path_data.add(" A {radius} {radius} 0 0 {flag} {at.written()}")
+      :round(radius, turn) => {
+        half = turn.to_radians() / 2.0
+        at += step_at(heading + half) * (2.0 * radius * half.sin().abs())
+        heading += 2.0 * half
+        path_data.add(" A {radius} {radius} 0 0 {Int(turn < 0.0)} {at.written()}")
       }
       :sweep(first, second, turn) => {
-        at += step_at(heading + turns[turn].to_radians() / 2.0) * 100.0
-        heading += turns[turn].to_radians()
-        handles = [start + ahead * F64(first * 12), at - step_at(heading) * F64(second * 12)]
+        at += step_at(heading + turn.to_radians() / 2.0) * 100.0
+        heading += turn.to_radians()
+        handles = [start + ahead * first, at - step_at(heading) * second]
         path_data.add(" C {handles.map(it => it.written()).join(" ")} {at.written()}")
       }
-      :swerve(turn) => heading += swerves[turn].to_radians()
+      :pivot(turn) => heading += turn.to_radians()
     }
   }
 
-  contour_of(path_data + (if @is_closed { " Z" } else { "" }))
+  contour_of(path_data + (if is_closed { " Z" } else { "" }))
 }
 
 // The same closed contour, begun at another of its nodes.

@@ -1,4 +1,4 @@
-import ./fixtures { Doodle, contour_of, contours_of }
+import ./fixtures { Doodle, Move, contour_of, contours_of, driven }
 import ./profile { unroll }
 
 fn spots(path_data: Str) -> List<Text> {
@@ -41,4 +41,36 @@ test "a flat spot is always somewhere on the outline" (doodle: Doodle) {
       expect profile.ruler().has(spot.from) and profile.ruler().has(spot.to)
     }
   }
+}
+
+const bowl = Move.round(100.0, 90.0)
+
+// The length of each flat spot in a bend of radius 100 that has these moves in its middle.
+fn notches(moves: [Move], is_closed: Bool = false) -> List<Text> {
+  profile = unroll(driven([bowl] + moves + [bowl], is_closed))
+  found = find_flat_spots(profile, Tolerances {})
+  found.map(it => to_units(profile.ruler().span(it.from, it.to)).to_fixed(0))
+}
+
+// An arc that's 20 long, and bends this share as sharply as the bowl.
+fn slack(share: F64) -> Move { :round(100.0 / share, (0.2 * share).to_degrees()) }
+
+test "the bend has to drop below 40%, and the spot lasts until it's back to 60%" {
+  expect notches([slack(0.38)]) == ["20"]
+  expect notches([slack(0.42)]).is_empty()
+  expect notches([slack(0.62), slack(0.1), slack(0.58)]) == ["40"]
+}
+
+test "a line that's longer than about 0.7 of the radius is meant to be flat" {
+  expect notches([:ahead(68.0)]) == ["68"]
+  expect notches([:ahead(76.0)]).is_empty()
+}
+
+test "a wide flat spot doesn't hide a narrow one elsewhere" {
+  expect notches([:ahead(40.0), bowl, :ahead(10.0)], is_closed: each(false, true)) == ["40", "10"]
+}
+
+test "an open contour's two ends don't make a flat spot between them" {
+  expect spots("M0 0 h10 a100 100 0 0 1 100 100 a110 110 0 0 1 -220 0 a100 100 0 0 1 100 -100 h5")
+    .is_empty()
 }

@@ -97,6 +97,8 @@ fn traced_bend(controls: [Point]) -> F64 {
 }
 
 fn expect_as_traced(arm: Arm, controls: [Point]) {
+  legs = [1, 2, 3].map(i => size_of(controls[i] - controls[i - 1]))
+  expect to_units(arm.reach).is_near(legs[0] + legs[1] + legs[2], 1e-6)
   match arm.bend {
     :undefined => expect controls[1] == controls[0]
     :straight => expect controls[1] == controls[0] or traced_bend(controls) < 1e-6

@@ -15,6 +15,7 @@ test "an override follows its joint into an outline that's reversed or added to"
 
 test "it's dropped when its joint has been redrawn" {
   expect inherited("M0 0 C1 0 2 1 3 3 L9 4", 2, "M0 0 C1 0 2 2 3 3 L9 4").is_empty()
+  expect inherited("M0 0 C1 0 2 1 3 3 C4 5 6 6 9 6", 2, "M0 0 C1 0 2 1 3 4 C4 5 6 6 9 6").is_empty()
 }
 
 test "of two joints in one place, only the chosen one keeps it" {

@@ -1,5 +1,5 @@
 import ./contour { Contour }
-import ./fixtures { contour_of }
+import ./fixtures { Move, contour_of, driven }
 import ./profile { unroll }
 
 fn radii(contour: Contour) -> List<Text> {
@@ -30,4 +30,31 @@ test "circles, round ends, and arcs that end at a corner or in the air aren't ro
     "M0 0 h200 a50 50 0 0 1 50 50",
   )
   expect radii(contour_of(path_data)).is_empty()
+}
+
+fn between_lines(moves: [Move]) -> Contour {
+  driven([Move.ahead(200.0)] + moves + [Move.ahead(200.0)])
+}
+
+test "a rounded corner turns from 25° to 170°, to either side" {
+  side = each(1.0, -1.0)
+  found = [24.9, 25.1, 169.9, 170.1].map(it => radii(between_lines([:round(20.0, it * side)])).size)
+  expect found == [0, 1, 1, 0]
+}
+
+test "it's over 3 times as tight as both its sides" {
+  (before, after, count) = each((61.0, 61.0, 1), (59.0, 61.0, 0), (61.0, 59.0, 0))
+  contour = driven([:round(before, 40.0), :round(20.0, 90.0), :round(after, 40.0)])
+  expect radii(contour).size == count
+}
+
+test "a run that changes sides isn't one corner" {
+  expect radii(between_lines([:round(20.0, 90.0), :round(20.0, 30.0)])) == ["20.0"]
+  expect radii(between_lines([:round(20.0, 90.0), :round(20.0, -30.0)])).is_empty()
+}
+
+test "a kink doesn't hide a rounded corner, unless the tolerances make it a corner" {
+  profile = unroll(between_lines([:pivot(8.0), :round(20.0, 90.0)]))
+  expect find_roundings(0, profile, Tolerances {}).size == 1
+  expect find_roundings(0, profile, Tolerances { corner_from: 8000 }).is_empty()
 }

@@ -45,3 +45,9 @@ test "of 500 nested squares, each second one is a hole in the one just outside i
     holes: [Part { index: 2 * i + 1, is_turned: true }],
   })
 }
+
+test "a picture of some of the contours keeps their holes and masks" {
+  shape = Shape { ink: 0, holes: [Part { index: 1 }, Part { index: 2 }], masked: [1, 2, 3] }
+  expect shape.part(it => it != 2) == Shape { ink: 0, holes: [Part { index: 1 }], masked: [1, 3] }
+  expect shape.part(it => it != 0) is none
+}

@@ -90,3 +90,20 @@ test "a shoulder that turns exactly 30° is as long from any start" {
     """)
   expect_the_same_findings(contour, Tolerances { corner_from: 24_000 })
 }
+
+test "corners are grouped across contours, and an odd one is placed on its own" {
+  corners = [20, 20, 22].map(r => "M0 {r * 100} h100 a{r} {r} 0 0 1 {r} {r} v100")
+  survey = survey_of(contours_of(corners.join(" ")), Tolerances {})
+  [odd] = survey.mismatches()[..] else panic("one corner is odd")
+  place = survey.middle(survey.region_of(odd.rounding))
+  expect place.contour == 2
+    and survey.point_at(place).distance(Point { x: 115.56, y: 2206.44 }) < 0.01
+}
+
+test "a finding that lies across the start is placed in its own middle" {
+  contour =
+    contour_of("M0 0 h5 a100 100 0 0 1 100 100 a110 110 0 0 1 -220 0 a100 100 0 0 1 100 -100 z")
+  survey = survey_of([contour], Tolerances {})
+  expect survey.flat_spots().map(it => survey.point_at(survey.middle(it)).rounded())
+    == [Point { x: -5.0 }]
+}
