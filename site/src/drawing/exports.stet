@@ -45,10 +45,16 @@ spec fn have_each_once(paths: [DownloadPath], contours: [Contour]) -> Bool {
 fn paths_of(contours: [Contour], shapes: [Shape]) -> List<DownloadPath> {
   claim if fill_once(shapes, contours) { have_each_once(result, contours) }
 
-  // An open contour is drawn as a line, and a closed one never is.
-  claim every path in result {
-    if path.paint == :line {
-      every part in path.parts { not is_closed_in(contours, part.index) }
+  // Each shape is filled as a path of its own. The other closed contours are bare, and the open
+  // ones are lines.
+  claim result.size == shapes.size + 2
+  claim every i, shape in shapes {
+    result[i].paint == :ink(shape) and result[i].parts == shape.parts()
+  }
+
+  claim every path in result[shapes.size..] {
+    every part in path.parts {
+      path.paint == (if is_closed_in(contours, part.index) { :bare } else { :line })
     }
   }
 

@@ -45,6 +45,7 @@ pub fn findings_of(survey: Survey, wall: Wall) -> List<Finding> {
     }
   })
 
+  // The three kinds don't mix, and the accidents are the flagged joints in order of their numbers.
   spec sorted = survey.joints().filter(it => it.joint.verdict == :accident)
   prove every it in accidents { it.kind == :accident }
   prove every it in flat_spots { it.kind == :flat }

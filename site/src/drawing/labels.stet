@@ -4,6 +4,10 @@
 pub data Extent { left: F64, right: F64, row: Int = 0 }
 
 fn are_apart(a: Extent, b: Extent) -> Bool {
+  claim if a.left < a.right and b.left < b.right {
+    result == not (a.row == b.row and max(a.left, b.left) < min(a.right, b.right))
+  }
+
   a.row != b.row or a.right <= b.left or b.right <= a.left
 }
 

@@ -24,6 +24,9 @@ pub data Node {
 pub Node is Json
 
 pub fn Node.reversed(self) -> Node {
+  claim result.number == @number and result.override == @override and identical(result.at, @at)
+  claim identical((result.handle_in, result.handle_out), (@handle_out, @handle_in))
+
   Node { ..self, handle_in: @handle_out, handle_out: @handle_in }
 }
 
@@ -43,6 +46,9 @@ pub fn Contour.previous(self, index: Int) -> Int {
 
 // Two curves meet at every node, apart from the loose ends of an open contour.
 pub fn Contour.is_joint(self, index: Int) -> Bool {
+  spec is_loose_end = not @is_closed and (index == 0 or index == @nodes.size - 1)
+  claim result == (@nodes.get(index) is not none and not is_loose_end)
+
   if @is_closed { 0 <= index < @nodes.size } else { 0 < index < @nodes.size - 1 }
 }
 

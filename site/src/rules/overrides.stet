@@ -262,6 +262,10 @@ fn curves_changed(a: Site, b: Site) -> Int {
 }
 
 fn is_same_point(a: Node, b: Node) -> Bool {
+  // The nodes differ at most in their number, their override and their direction.
+  spec relabeled = Node { ..b, number: a.number, override: a.override }
+  claim result == (a == relabeled or a == relabeled.reversed())
+
   handles = (a.handle_in, a.handle_out)
   a.at == b.at
     and (handles == (b.handle_in, b.handle_out) or handles == (b.handle_out, b.handle_in))
