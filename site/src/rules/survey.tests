@@ -1,4 +1,5 @@
 import ./fixtures { Doodle, Track, contour_of, contours_of, started_at }
+import ./overrides { with_override }
 
 // What's found in a contour, in terms that don't depend on its direction or its start.
 data Findings {
@@ -106,4 +107,22 @@ test "a finding that lies across the start is placed in its own middle" {
   survey = survey_of([contour], Tolerances {})
   expect survey.flat_spots().map(it => survey.point_at(survey.middle(it)).rounded())
     == [Point { x: -5.0 }]
+}
+
+// The flat spots and the rounded corners that are found once one joint is overruled.
+fn counts(path_data: Str, number: Int, verdict: Verdict?) -> (Int, Int) {
+  survey = survey_of([with_override(contour_of(path_data), number, verdict)], Tolerances {})
+  (survey.flat_spots().size, survey.strands[0].roundings.size)
+}
+
+test "a line beside a kink that she calls a corner isn't a flat spot" {
+  kinked = "M0 100 a100 100 0 0 1 100 -100 l30 3 a100 100 0 0 1 90 110"
+  expect counts(kinked, 2, none) == (1, 0) and counts(kinked, 2, :accident) == (1, 0)
+  expect counts(kinked, 2, :corner) == (0, 0)
+}
+
+test "a corner that she calls smooth doesn't hide the rounded corner beside it" {
+  broken = "M0 0 h200 a20 20 0 0 1 20 20 l-50 200"
+  expect counts(broken, 3, none) == (0, 0) and counts(broken, 3, :accident) == (0, 0)
+  expect counts(broken, 3, :smooth) == (0, 1)
 }
