@@ -126,3 +126,35 @@ test "a corner that she calls smooth doesn't hide the rounded corner beside it" 
   expect counts(broken, 3, none) == (0, 0) and counts(broken, 3, :accident) == (0, 0)
   expect counts(broken, 3, :smooth) == (0, 1)
 }
+
+fn bends_in(contour: Contour, tolerances: Tolerances) -> Findings {
+  Findings { ..findings_in(contour, tolerances, it => (it.from, it.to)), joints: [] }
+}
+
+test "calling every joint by hand finds the same bends as tolerances that make the same calls" (
+  track: Track,
+) {
+  (usual, hers) = (Tolerances {}, Tolerances { corner_from: each(5000, 40_000) })
+  drawn = track.contour()
+  var called = copy drawn
+  for joint in classify(drawn, hers) {
+    called.nodes[joint.index].override = if joint.angle() >= hers.corner_from {
+      :corner
+    } else {
+      :smooth
+    }
+  }
+
+  expect bends_in(called, usual) == bends_in(drawn, hers)
+}
+
+test "whatever she calls the joints, the direction and the start make no difference" (
+  track: Track,
+  doodle: Doodle,
+  calls: [Verdict?; 5],
+) {
+  for drawn in [track.contour()] + contours_of(doodle.path_data()) {
+    nodes = drawn.nodes.map(node => Node { ..node, override: calls[node.number % 5] })
+    expect_the_same_findings(Contour { ..drawn, nodes }, Tolerances {})
+  }
+}
