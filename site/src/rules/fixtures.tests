@@ -1,12 +1,18 @@
 import ./contour { Contour }
+import ./joints { sharp_joints }
 import ./point { Point, step_at }
 import ./reading { read_outline }
+import ./tolerances { Tolerances }
 
 pub fn contours_of(text: Str) -> List<Contour> {
   read_outline(text).contours catch e { panic("{e.reason}") }
 }
 
 pub fn contour_of(text: Str) -> Contour { contours_of(text)[0] }
+
+pub fn sharp_in(contour: Contour, tolerances: Tolerances = Tolerances {}) -> Set<Int> {
+  Set.of(sharp_joints(contour, tolerances))
+}
 
 // Points on a small grid often coincide or line up, which is where geometry goes wrong.
 pub type Grid = Int where 0 <= it <= 9

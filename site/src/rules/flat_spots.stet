@@ -3,7 +3,6 @@ import math { pi }
 import ./point { to_units }
 import ./profile { Profile, is_cusp }
 import ./ruler { Ruler }
-import ./tolerances { Tolerances }
 
 // A flat spot is judged against its shoulders, which are the next 30° of turning on each side. The
 // allowance keeps rounding errors from settling a turn of exactly that.
@@ -29,8 +28,9 @@ pub data FlatSpot { from: Int, to: Int }
 // A sample, with the length and the turn from there to the next one.
 data Step { distance: Int, bend: F64, length: F64, turn: F64, is_blocked: Bool }
 
-pub fn find_flat_spots(profile: Profile, tolerances: Tolerances) -> List<FlatSpot> {
-  (steps, ruler) = (steps_of(profile, tolerances), profile.ruler())
+// `sharp` has the index of each joint that ends a bend.
+pub fn find_flat_spots(profile: Profile, sharp: Set<Int>) -> List<FlatSpot> {
+  (steps, ruler) = (steps_of(profile, sharp), profile.ruler())
   var spots = List<FlatSpot>()
   for index in 0..steps.size {
     if is_lowest(steps, index) and flat_spot_at(steps, index) is some(found) {
@@ -49,20 +49,21 @@ fn FlatSpot.holds(self, other: FlatSpot, ruler: Ruler) -> Bool {
   ruler.span(@from, other.from) + ruler.span(other.from, other.to) <= ruler.span(@from, @to)
 }
 
-fn steps_of(profile: Profile, tolerances: Tolerances) -> List<Step> {
+fn steps_of(profile: Profile, sharp: Set<Int>) -> List<Step> {
   var steps = List<Step>()
   for index, piece in profile.pieces {
     for i in 1..piece.samples.size {
       (from, to) = (piece.samples[i - 1], piece.samples[i])
       (length, turn) = (to_units(to.distance - from.distance), to.turned - from.turned)
-      is_blocked = is_cusp(from, to)
+      is_blocked = is_cusp(turn)
       steps.push(Step { distance: from.distance, bend: from.bend, length, turn, is_blocked })
     }
 
-    // The step across a joint has no length. A corner or a loose end blocks the way.
+    // The step across a joint has no length. A corner or a loose end blocks the way, and so does a
+    // cusp, whatever it's called.
     next = (index + 1) % profile.pieces.size
     turn = profile.pieces[next].entry_turn
-    is_blocked = tolerances.is_corner(turn) or (next == 0 and not profile.is_closed)
+    is_blocked = sharp.has(next) or is_cusp(turn) or (next == 0 and not profile.is_closed)
     steps.push(Step {
       distance: piece.last().distance,
       bend: piece.last().bend,

@@ -1,8 +1,9 @@
-import ./fixtures { Doodle, Move, contour_of, contours_of, driven }
+import ./fixtures { Doodle, Move, contour_of, contours_of, driven, sharp_in }
 import ./profile { unroll }
 
 fn spots(path_data: Str) -> List<Text> {
-  found = find_flat_spots(unroll(contour_of(path_data)), Tolerances {})
+  contour = contour_of(path_data)
+  found = find_flat_spots(unroll(contour), sharp_in(contour))
   found.map(it => "{to_units(it.from).to_fixed(0)} to {to_units(it.to).to_fixed(0)}")
 }
 
@@ -37,7 +38,7 @@ test "no ellipse has a flat spot" {
 test "a flat spot is always somewhere on the outline" (doodle: Doodle) {
   for contour in contours_of(doodle.path_data()) {
     profile = unroll(contour)
-    for spot in find_flat_spots(profile, Tolerances {}) {
+    for spot in find_flat_spots(profile, sharp_in(contour)) {
       expect profile.ruler().has(spot.from) and profile.ruler().has(spot.to)
     }
   }
@@ -47,8 +48,9 @@ const bowl = Move.round(100.0, 90.0)
 
 // The length of each flat spot in a bend of radius 100 that has these moves in its middle.
 fn notches(moves: [Move], is_closed: Bool = false) -> List<Text> {
-  profile = unroll(driven([bowl] + moves + [bowl], is_closed))
-  found = find_flat_spots(profile, Tolerances {})
+  contour = driven([bowl] + moves + [bowl], is_closed)
+  profile = unroll(contour)
+  found = find_flat_spots(profile, sharp_in(contour))
   found.map(it => to_units(profile.ruler().span(it.from, it.to)).to_fixed(0))
 }
 

@@ -94,6 +94,27 @@ pub fn classify(contour: Contour, tolerances: Tolerances) -> List<Joint> {
   joints
 }
 
+// The indexes of the joints that no flat spot or rounded corner runs through. Those are the
+// corners, and any accident that breaks as much as one.
+pub fn sharp_joints(contour: Contour, tolerances: Tolerances) -> List<Int> {
+  // The designer's call wins here too.
+  claim every i, node in contour.nodes {
+    if contour.is_joint(i) and node.override == Verdict.corner { result.has(i) }
+  }
+
+  claim every i in result {
+    contour.is_joint(i) and contour.nodes[i].override != Verdict.smooth
+  }
+
+  sharp = classify(contour, tolerances).filter(joint => match joint.verdict {
+    :smooth => false
+    :corner => true
+    :accident => joint.angle() >= tolerances.corner_from
+  })
+
+  sharp.map(it => it.index)
+}
+
 spec fn is_same_finding(a: Joint, b: Joint) -> Bool {
   a.number == b.number and a.verdict == b.verdict and a.cause == b.cause and a.angle() == b.angle()
 }

@@ -9,9 +9,9 @@ const steps_per_curve = 32
 // `turned` is how far the outline has turned left since its start, in radians.
 pub data Sample { distance: Int, t: F64, at: Point, bend: F64, turned: F64 }
 
-// Whether the outline doubles back between two samples, which is no more to the left than the
+// Whether a turn from one sample to the next doubles back, which is no more to the left than the
 // right.
-pub fn is_cusp(from: Sample, to: Sample) -> Bool { (to.turned - from.turned).abs() > 2.0 }
+pub fn is_cusp(turn: F64) -> Bool { turn.abs() > 2.0 }
 
 // One curve of the contour. `entry_turn` is the break at the joint where it begins.
 pub data Piece { curve: Curve, entry_turn: F64, samples: List<Sample> }

@@ -1,7 +1,6 @@
 // Finds rounded corners: tight runs of curves that join two much flatter sides.
 import ./point { Length, to_length, to_units }
 import ./profile { Piece, Profile }
-import ./tolerances { Tolerances }
 
 // Less than this is a gentle bend, and more is a bowl or the round end of a stroke.
 const least_degrees = 25.0
@@ -15,14 +14,15 @@ const contrast = 3.0 + 1e-9
 // with the same length and turn.
 pub data Rounding { contour: Int, first: Int, last: Int, radius: Length }
 
-pub fn find_roundings(contour: Int, profile: Profile, tolerances: Tolerances) -> List<Rounding> {
+// `sharp` has the index of each joint that ends a bend.
+pub fn find_roundings(contour: Int, profile: Profile, sharp: Set<Int>) -> List<Rounding> {
   var found = List<Rounding>()
   for first in 0..profile.pieces.size {
-    if transition(profile, first, tolerances) != :tightens { continue }
+    if transition(profile, first, sharp) != :tightens { continue }
 
     var end = first + 1
-    while transition(profile, end, tolerances) == :continues { end += 1 }
-    if transition(profile, end, tolerances) != :loosens { continue }
+    while transition(profile, end, sharp) == :continues { end += 1 }
+    if transition(profile, end, sharp) != :loosens { continue }
 
     pieces = List.filled_by(end - first, i => profile.pieces[(first + i) % profile.pieces.size])
     turn = pieces.sum(it => it.turn()).abs()
@@ -38,10 +38,10 @@ pub fn find_roundings(contour: Int, profile: Profile, tolerances: Tolerances) ->
 type Transition = tightens | continues | loosens | breaks
 
 // What happens at a node. On a closed contour, the count may go on past the start.
-fn transition(profile: Profile, node: Int, tolerances: Tolerances) -> Transition {
+fn transition(profile: Profile, node: Int, sharp: Set<Int>) -> Transition {
   count = profile.pieces.size
   if not profile.is_closed and node % count == 0 { return :breaks }
-  if tolerances.is_corner(profile.pieces[node % count].entry_turn) { return :breaks }
+  if sharp.has(node % count) { return :breaks }
 
   before = mean_bend(profile.pieces[(node - 1).floor_mod(count)])
   after = mean_bend(profile.pieces[node % count])

@@ -1,9 +1,10 @@
 import ./contour { Contour }
-import ./fixtures { Move, contour_of, driven }
+import ./fixtures { Move, contour_of, driven, sharp_in }
 import ./profile { unroll }
+import ./tolerances { Tolerances }
 
 fn radii(contour: Contour) -> List<Text> {
-  found = find_roundings(0, unroll(contour), Tolerances {})
+  found = find_roundings(0, unroll(contour), sharp_in(contour))
   found.map(it => to_units(it.radius).to_fixed(1)).sorted()
 }
 
@@ -54,7 +55,8 @@ test "a run that changes sides isn't one corner" {
 }
 
 test "a kink doesn't hide a rounded corner, unless the tolerances make it a corner" {
-  profile = unroll(between_lines([:pivot(8.0), :round(20.0, 90.0)]))
-  expect find_roundings(0, profile, Tolerances {}).size == 1
-  expect find_roundings(0, profile, Tolerances { corner_from: 8000 }).is_empty()
+  contour = between_lines([:pivot(8.0), :round(20.0, 90.0)])
+  profile = unroll(contour)
+  expect find_roundings(0, profile, sharp_in(contour)).size == 1
+  expect find_roundings(0, profile, sharp_in(contour, Tolerances { corner_from: 8000 })).is_empty()
 }

@@ -3,7 +3,7 @@ import ./bounds { Bounds, bounds_of }
 import ./contour { Contour, Node, Verdict }
 import ./families { Family, agree, families_of }
 import ./flat_spots { FlatSpot, find_flat_spots }
-import ./joints { Joint, classify }
+import ./joints { Joint, classify, sharp_joints }
 import ./point { Point }
 import ./profile { Profile, unroll }
 import ./roundings { Rounding, find_roundings }
@@ -75,7 +75,7 @@ pub spec fn is_strand_of(
 fn strand_of(index: Int, contour: Contour, tolerances: Tolerances) -> Strand {
   claim is_strand_of(result, index, contour, tolerances)
 
-  profile = unroll(contour)
+  (profile, sharp) = (unroll(contour), Set.of(sharp_joints(contour, tolerances)))
   Strand {
     contour,
     bounds: bounds_of(profile.pieces.flat_map(piece => piece.samples.map(it => it.at))),
@@ -84,8 +84,8 @@ fn strand_of(index: Int, contour: Contour, tolerances: Tolerances) -> Strand {
       node: contour.nodes[joint.index],
       place: Place { contour: index, distance: profile.stop(joint.index) },
     }),
-    flat_spots: find_flat_spots(profile, tolerances),
-    roundings: find_roundings(index, profile, tolerances),
+    flat_spots: find_flat_spots(profile, sharp),
+    roundings: find_roundings(index, profile, sharp),
     profile,
   }
 }

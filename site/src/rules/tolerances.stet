@@ -16,8 +16,3 @@ pub data Tolerances {
 }
 
 pub Tolerances is Json
-
-// Whether a break of this many radians, to either side, is large enough to be a corner.
-pub fn Tolerances.is_corner(self, turn: F64) -> Bool {
-  (turn.abs().to_degrees() * 1000.0).round() >= F64(@corner_from)
-}
