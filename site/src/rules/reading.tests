@@ -61,3 +61,11 @@ test "no text makes the reader panic" (rest: Text) {
   start = each("", "M", "M0 0", "<path d='M0 0")
   _ = read_outline(start + rest) catch _ { return }
 }
+
+// Scaled, its start is halfway between two millionths, and the sums end a hair to one side of it.
+test "a path of relative steps that come home exactly is closed, with no stray point" {
+  path = "m23.35 0 h113.1 v10 h70.2 v10 h-113.1 h-70.2 v-20 {each("z", "")}"
+  [contour] =
+    contours_of("<path transform='scale(0.03125)' d='{path}'/>")[..] else panic("it's one contour")
+  expect contour.is_closed and contour.nodes.size == 7
+}
