@@ -1,4 +1,4 @@
-import ./fixtures { Doodle, contours_of }
+import ./fixtures { Doodle, Spot, contours_of }
 
 fn outline_of(text: Str) -> Text { write_outline(contours_of(text)).replace("\n", " ") }
 
@@ -68,4 +68,37 @@ test "a path of relative steps that come home exactly is closed, with no stray p
   [contour] =
     contours_of("<path transform='scale(0.03125)' d='{path}'/>")[..] else panic("it's one contour")
   expect contour.is_closed and contour.nodes.size == 7
+}
+
+// A spot in ten-millionths. Each is halfway between two millionths, where rounding is least steady.
+fn fine(spot: Spot) -> (Int, Int) {
+  (123_456_785 + spot.x % 3 * 1_131_000_000, 5 + spot.y % 3 * 702_000_000)
+}
+
+// The curves from the grid's corner, each written as a step or not, and a line back to there.
+fn fine_path(curves: [(Spot, Spot, Spot, Bool)], may_step: Bool) -> Text {
+  home = Spot { x: 0, y: 0 }
+  var text = "M12.3456785 0.0000005 H50", at = (500_000_000, 5)
+  for (first, second, end, is_step) in curves + [(home, home, home, true)] {
+    from = if is_step and may_step { at } else { (0, 0) }
+    text.add(if is_step and may_step { "c" } else { "C" })
+    for (x, y) in [first, second, end].map(fine) { text.add(" {x - from.0}e-7 {y - from.1}e-7") }
+    at = fine(end)
+  }
+
+  text
+}
+
+// Whether each contour is closed, and which of its nodes' handles are pulled in.
+fn build_of(text: Str) -> List<(Bool, List<(Bool, Bool)>)> {
+  contours_of(text).map(contour => {
+    (contour.is_closed, contour.nodes.map(it => (it.handle_in == it.at, it.handle_out == it.at)))
+  })
+}
+
+test "points that coincide do so whether they're written as steps or as places" (
+  curves: [(Spot, Spot, Spot, Bool); 6],
+) {
+  ending = each("", "z")
+  expect build_of(fine_path(curves, true) + ending) == build_of(fine_path(curves, false) + ending)
 }
