@@ -77,9 +77,16 @@ fn Path.move_to(edit self, start: Point) {
   (@start, @at) = (start, start)
 }
 
-fn Path.add(edit self, curve: Curve) {
+fn Path.add(edit self, summed: Curve) {
+  curve = summed.moved(it => @snapped(it))
   @subpaths[@subpaths.size - 1].push(curve)
   @at = curve.end
+}
+
+// Adding up steps can leave a point a hair from the one that it's meant to be. Rounding them both
+// isn't enough, since they may lie on either side of half a millionth.
+fn Path.snapped(self, target: Point) -> Point {
+  [@at, @start].first_where(it => it.distance(target) < 1e-7) else target
 }
 
 fn Path.add_cubic(edit self, start_handle: Point, origin: Point, edit scanner: Scanner) {
