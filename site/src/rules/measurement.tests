@@ -115,3 +115,9 @@ test "a cursor part of the way along a curve is that far round it" {
   expect reading(circle, 100.0 * tau * 11.0 / 12.0, 100.0 * tau / 12.0)
     == "104 along, 100 apart, 60°, across the start"
 }
+
+// Its ends are 100 apart, and it goes out to 300.7, back to -200.7 and on to 100.
+test "a curve that runs back and forth along its own line is as long as all of that" {
+  profile = unroll(contour_of("M0 0 C1000 0 -900 0 100 0"))
+  expect to_units(measure(profile, 0, profile.length).along).is_near(1102.8, 1.0)
+}
