@@ -1,6 +1,6 @@
 import math { pi, tau }
 import ./contour { Contour }
-import ./fixtures { Grid, Track, contour_of, started_at }
+import ./fixtures { Grid, Spot, Track, contour_of, started_at }
 import ./point { point, to_length, to_units }
 import ./profile { unroll }
 
@@ -120,4 +120,17 @@ test "a cursor part of the way along a curve is that far round it" {
 test "a curve that runs back and forth along its own line is as long as all of that" {
   profile = unroll(contour_of("M0 0 C1000 0 -900 0 100 0"))
   expect to_units(measure(profile, 0, profile.length).along).is_near(1102.8, 1.0)
+}
+
+test "any curve is as long as a pen finds it, even with its handles in line" (
+  controls: [Spot; 3],
+  start: Spot,
+) {
+  squash = each(1, 0)
+  places = controls.map(it => "{it.x * 10} {it.y * 10 * squash}").join(" ")
+  contour = contour_of("M-50 -50 L{start.x * 10} {start.y * 10 * squash} C{places} L200 200")
+  points = walk(contour, 0, contour.nodes.size - 1)
+  length = List.filled_by(points.size - 1, i => points[i].distance(points[i + 1])).sum(it => it)
+  profile = unroll(contour)
+  expect to_units(measure(profile, 0, profile.length).along).is_near(length, 0.2)
 }
