@@ -28,14 +28,21 @@ pub fn Curve.reach(self) -> F64 {
 }
 
 // Exports often write a line as a curve, with handles that rounding has left a hair off it. One
-// that doubles back at either end isn't a line, since it leaves that joint the opposite way.
+// that doubles back anywhere isn't a line, since it covers more than its chord.
 pub fn Curve.is_straight(self) -> Bool {
   chord = @end - @start
   slack = chord.along(chord) / 5000.0
   chord.leftward(@start_handle - @start).abs() < slack
     and chord.leftward(@end_handle - @start).abs() < slack
-    and chord.along(@first_step()) > -slack
-    and chord.along(@reversed().first_step()) < slack
+    and @keeps_going(chord, slack)
+}
+
+// Its speed along `ahead` is a quadratic that's weighted by the three steps between its control
+// points. That's never negative if the outer two aren't, and they make up for the middle one.
+fn Curve.keeps_going(self, ahead: Point, slack: F64) -> Bool {
+  (first, last) = (ahead.along(@start_handle - @start), ahead.along(@end - @end_handle))
+  middle = ahead.along(@end_handle - @start_handle)
+  min(first, last) > -slack and middle + (max(first, 0.0) * max(last, 0.0)).sqrt() > -slack
 }
 
 // The step to its first handle. If that's pulled in, the next control point decides.
