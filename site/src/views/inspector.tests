@@ -105,3 +105,10 @@ test "all of Sondel's accidents can be mended, without making new ones" {
 
   expect tab.texts(css(".tally li")) == ["83 smooth", "6 corners", "0 accidents"]
 }
+
+test "a flat spot is explained even when its middle is a joint" {
+  tab = open_with("M0 280 a280 280 0 0 1 280 -280 h20 h20 a280 280 0 0 1 280 280")
+  tab.click(css(".finding"))
+  expect tab.has_text(css(".inspector"), "slackens for 400 mm")
+  expect heading(tab) == "Joint 3: Smooth"
+}
