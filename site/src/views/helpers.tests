@@ -1,6 +1,6 @@
 import json
 import test_tabs { BoundingBox, BrowserTab, css, open_tab }
-import ../rules/fixtures { contours_of }
+import ../rules/fixtures { Move, contours_of, driven }
 import ../rules/shelf { Shelf, Version }
 
 // These shapes are 600 units wide, so on a wall of 6 m each unit is 10 mm.
@@ -11,6 +11,22 @@ pub const bullet = "M0 200 H500 A100 100 0 0 0 500 0 H0 Z"
 
 // A box that's 2000 round, counterclockwise from the bottom left.
 pub const box = "M0 400 H600 V0 H0 Z"
+
+// Strokes whose findings fall on each other, or on a joint: a flat spot in a mismatched corner, a
+// mismatched corner in two halves, and flat spots with a smooth joint or a kink in the middle.
+pub fn crowded() -> Text {
+  (side, bowl) = (Move.ahead(200.0), Move.round(300.0, 90.0))
+  var strokes = List<List<Move>>()
+  for radius in [20.0, 20.1, 22.0] {
+    half = Move.round(radius, 45.0)
+    strokes.push([side, half, :round(2.75 * radius, 10.0), half, side])
+    strokes.push([side, :round(5.0 * radius, 120.0), side])
+  }
+
+  strokes.push([bowl, :ahead(20.0), :ahead(20.0), bowl])
+  strokes.push([bowl, :ahead(25.0), :pivot(2.0), :ahead(25.0), bowl])
+  strokes.map(it => driven(it).path_data()).join(" ")
+}
 
 pub const readout = css(".readout p")
 pub const trace = css(".trace")

@@ -1,5 +1,5 @@
 import test_tabs { BrowserTab, css, open_tab }
-import ./helpers { box, bullet, click_graph, drag_graph, open_with, readout, trace }
+import ./helpers { box, bullet, click_graph, crowded, drag_graph, open_with, readout, trace }
 
 with test_tabs
 
@@ -111,4 +111,26 @@ test "a flat spot is explained even when its middle is a joint" {
   tab.click(css(".finding"))
   expect tab.has_text(css(".inspector"), "slackens for 400 mm")
   expect heading(tab) == "Joint 3: Smooth"
+}
+
+test "each row of To check leads to its own explanation, whatever else is in that place" {
+  tab = open_with(crowded())
+  tab.resize(1440, 1400)
+  if each(false, true) { tab.click("Reverse direction") }
+  details = tab.texts(css(".finding small"))
+  expect details.size == 8
+  for detail in details {
+    tab.click(css(".finding small", text: detail))
+    figure = detail.cut(',').0
+    expect tab.has_text(
+      css(".inspector"),
+      if figure.starts_with("Joint") {
+        figure
+      } else if figure.strip_suffix(" long") is some(length) {
+        "slackens for {length}"
+      } else {
+        "mean radius is {figure}"
+      },
+    )
+  }
 }
