@@ -146,8 +146,10 @@ pub fn Survey.span(self, region: Region) -> Int {
   @strands[region.contour].profile.ruler().span(region.from, region.to)
 }
 
+// A region doesn't cover its own ends, which are often joints.
 pub fn Survey.covers(self, region: Region, place: Place) -> Bool {
   if region.contour != place.contour { return false }
+  if place.distance == region.from or place.distance == region.to { return false }
   parts = @strands[region.contour].profile.ruler().between(region.from, region.to)
   parts.any(part => part.from <= place.distance <= part.to)
 }

@@ -51,6 +51,7 @@ view JointDetails(found: PlacedJoint) {
       <button class="small" on.click={commands.mend()}><Icon name={icons.spline}/>"Mend it"</button>
     }
   </p>
+  <OtherTopics topics={topics_at_loupe()}/>
   <dl>
     <div><dt>"Break"</dt><dd>{angle_text(@joint)}</dd></div>
     <div><dt>"Radius in"</dt><dd>{radius_text(@joint.before, desk.wall)}</dd></div>
@@ -76,10 +77,12 @@ view Choices(chosen: Verdict?) {
 
 view PlaceDetails() {
   live pose = loupe.strand.profile.pose(loupe.place.distance)
-  live topic = topic_at_loupe()
+  live topics = topics_at_loupe()
+  live topic = @topics.first() else plain_topic
 
   <header><h2>{@topic.title}</h2></header>
   <p class="explanation">{@topic.explanation}</p>
+  if @topics.size > 1 { <OtherTopics topics={@topics[1..]}/> }
   <dl>
     <div><dt>"From the start"</dt><dd>{desk.wall.length(loupe.place.distance)}</dd></div>
     <div>
@@ -94,33 +97,40 @@ view PlaceDetails() {
 
 data Topic { title: Text, explanation: Text }
 
-fn topic_at_loupe() -> Topic {
+const plain_topic = Topic {
+  title: "On the outline",
+  explanation: "Choose a joint on the graph or the drawing to see how it's classified, or to overrule that.",
+}
+
+// The flat spots and rounded corners that the loupe is in. It may be in both, and on a joint too.
+fn topics_at_loupe() -> List<Topic> {
   (survey, wall) = (desk.survey, desk.wall)
-  if survey.flat_spots().first_where(it => survey.covers(it, loupe.place)) is some(spot) {
-    length = wall.length(survey.span(spot))
-    return Topic {
-      title: "Flat spot",
-      explanation: "The bend slackens for {length} and then picks up again, which shows as a dent in a round shape.",
-    }
-  }
+  var topics = survey.flat_spots().filter(it => survey.covers(it, loupe.place)).map(spot => Topic {
+    title: "Flat spot",
+    explanation: "The bend slackens for {wall.length(survey.span(spot))} and then picks up again, which shows as a dent in a round shape.",
+  })
 
   for family in survey.families {
     corner = family.roundings.first_where(it => survey.covers(survey.region_of(it), loupe.place))
       else continue
     radius = "Its mean radius is {wall.length(corner.radius)} ({units_text(to_units(corner.radius))} units)"
     if not family.is_odd(corner) {
-      return Topic { title: "Rounded corner", explanation: "{radius}." }
+      topics.push(Topic { title: "Rounded corner", explanation: "{radius}." })
+      continue
     }
 
     usual = "{wall.length(family.usual)} ({units_text(to_units(family.usual))} units)"
-    return Topic {
+    topics.push(Topic {
       title: "Mismatched corner",
       explanation: "{radius}, where the usual one in its group is {usual}.",
-    }
+    })
   }
 
-  Topic {
-    title: "On the outline",
-    explanation: "Choose a joint on the graph or the drawing to see how it's classified, or to overrule that.",
+  topics
+}
+
+view OtherTopics(topics: [Topic]) {
+  for i, topic in topics key i {
+    <p class="explanation"><b>"{topic.title}. "</b>{topic.explanation}</p>
   }
 }
