@@ -35,3 +35,17 @@ test "shortcuts do nothing in a field or under the help" {
   tab.press("1")
   expect tab.count(css(".ring.accident")) == 3
 }
+
+test "N gets past a flat spot that has a kink in its middle" {
+  tab = open_with("""
+    M0 99 a100 100 0 0 1 100 -100 l15 -0.3 l15 0.3 a100 100 0 0 1 100 100
+    M0 300 a100 100 0 0 1 100 -100 h30 a100 100 0 0 1 100 100
+    """)
+  var contours_seen = List<Bool>()
+  for _ in 0..tab.count(css(".finding")) {
+    tab.press("n")
+    contours_seen.push(tab.attribute("Contour 2", "aria-pressed") == "true")
+  }
+
+  expect contours_seen.has(true)
+}
