@@ -1,5 +1,5 @@
 import test_tabs { css, open_tab }
-import ./helpers { box, caption, open_with, readout }
+import ./helpers { box, caption, crowded, open_with, readout }
 
 with test_tabs
 
@@ -48,4 +48,25 @@ test "N gets past a flat spot that has a kink in its middle" {
   }
 
   expect contours_seen.has(true)
+}
+
+test "from any row of To check, N and P go to the next and the one before" {
+  tab = open_with(crowded())
+  tab.resize(1440, 1400)
+  (rows, current) = (tab.texts(css(".finding small")), css(".finding[aria-current=true] small"))
+  (key, step) = each(("n", 1), ("p", -1))
+  for index, row in rows {
+    tab.click(css(".finding small", text: row))
+    for count in 1..=2 {
+      tab.press(key)
+      expect tab.texts(current) == [rows[(index + count * step).floor_mod(rows.size)]]
+    }
+  }
+}
+
+test "once a kink in a flat spot is dealt with, N goes on from the accidents" {
+  tab = open_with(crowded())
+  first_flat_spot = tab.texts(css(".finding.flat small"))[0]
+  for key in ["1", "n"] { tab.press(key) }
+  expect tab.texts(css(".finding[aria-current=true] small")) == [first_flat_spot]
 }
