@@ -1,4 +1,5 @@
 // What the designer can do that touches more than one part of the page's state.
+import ../drawing/findings { Kind }
 import ../rules/contour { Contour, Verdict }
 import ../rules/mending { mended, with_node }
 import ../rules/overrides { with_override }
@@ -28,8 +29,8 @@ fn start_looking() {
 }
 
 // On a small screen the lists are below the pictures, so choosing from one scrolls back up.
-pub fn show(place: Place) {
-  loupe.go_to(place)
+pub fn show(place: Place, kind: Kind? = none) {
+  loupe.go_to(place, kind: kind)
   Window.scroll_into_view("magnifier")
 }
 

@@ -1,4 +1,5 @@
 // Where the designer is looking. The drawing, the magnifier and the graph all follow this.
+import ../drawing/findings { Kind }
 import ../rules/survey { Place }
 import ./desk
 
@@ -6,6 +7,9 @@ import ./desk
 type Anchor = first_accident | joint(Int) | place(Place)
 
 var anchor = Anchor.first_accident
+
+// Findings of different kinds can share a place, so this says which of them she went to.
+var chosen_kind: Kind? = none
 
 // While the pointer is over a picture, the magnifier shows that place instead.
 var hovered: Place? = none
@@ -22,6 +26,12 @@ const lap_milliseconds = 9000.0
 pub live place = desk.survey.settle(place_of(@anchor))
 pub live strand = desk.survey.strands[@place.contour]
 pub live joint = @strand.joint_near(@place.distance, 0)
+
+// The row of To check that the loupe is on. A joint that she went to isn't the flat spot around it.
+pub live row = desk.findings.find_where(it => it.place == @place and match @chosen_kind {
+  some(kind) => it.kind == kind
+  none => it.kind == :accident or @joint is none
+})
 
 pub live shown = desk.survey.settle(@hovered else @place)
 pub live shown_strand = desk.survey.strands[@shown.contour]
@@ -45,11 +55,11 @@ fn place_of(anchor: Anchor) -> Place {
   found?.place else Place {}
 }
 
-pub fn go_to(target: Place) {
+pub fn go_to(target: Place, kind: Kind? = none) {
   settled = desk.survey.settle(target)
   found = desk.survey.strands[settled.contour].joint_near(settled.distance, 0)
   @anchor = if found is some(it) { :joint(it.joint.number) } else { :place(settled) }
-  (@hovered, @is_rolling) = (none, false)
+  (@chosen_kind, @hovered, @is_rolling) = (kind, none, false)
 }
 
 pub fn place_of_joint(number: Int) -> Place { place_of(:joint(number)) }
@@ -69,11 +79,10 @@ pub fn step_to_joint(is_forward: Bool) {
 // Goes down the list of things to check, or up it. A joint that's just been dealt with has left the
 // list, so from a joint the next one is the accident with the next number.
 pub fn step_to_finding(is_forward: Bool) {
-  findings = desk.findings
-  if findings.is_empty() { return }
+  if desk.findings.is_empty() { return }
 
   number = @joint?.joint.number else 0
-  index = match findings.find_where(it => it.place == @place) {
+  index = match @row {
     some(here) => if is_forward { here + 1 } else { here - 1 }
     none => {
       earlier = desk.joints.count(it => it.joint.verdict == :accident and it.joint.number < number)
@@ -81,7 +90,8 @@ pub fn step_to_finding(is_forward: Bool) {
     }
   }
 
-  go_to(findings[index.floor_mod(findings.size)].place)
+  next = desk.findings[index.floor_mod(desk.findings.size)]
+  go_to(next.place, kind: next.kind)
 }
 
 // Previews a place, or else the joint that's within `reach` of it.
@@ -104,7 +114,8 @@ pub fn zoom_by(factor: F64) {
 }
 
 pub fn reset() {
-  (@anchor, @hovered, @zoom, @is_rolling) = (:first_accident, none, usual_zoom, false)
+  (@anchor, @chosen_kind) = (:first_accident, none)
+  (@hovered, @zoom, @is_rolling) = (none, usual_zoom, false)
 }
 
 pub fn toggle_rolling() { @is_rolling = not @is_rolling }

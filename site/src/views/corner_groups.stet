@@ -46,7 +46,7 @@ view Corner(rounding: Rounding, family: Family) {
     class.mismatch={@is_odd}
     aria-label="Corner of radius {@radius}"
     aria-current={@place == loupe.place}
-    on.click={commands.show(@place)}
+    on.click={commands.show(@place, kind: if @is_odd { :mismatch } else { none })}
   >
     <svg viewBox="0 0 26 26" aria-hidden="true">
       if @is_odd { <path class="usual" d={corner_path(1.0)}/> }

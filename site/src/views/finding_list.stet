@@ -28,7 +28,7 @@ pub view FindingList() {
     </div>
   }
   <ul class="findings">
-    for i, finding in desk.findings key i row_height 52 { <li><Row finding={finding}/></li> }
+    for i, finding in desk.findings key i row_height 52 { <li><Row finding={finding} is_current={loupe.row == i}/></li> }
   </ul>
 }
 
@@ -40,11 +40,11 @@ fn count_text(verdict: Verdict, count: Int) -> Text {
   }
 }
 
-view Row(finding: Finding) {
+view Row(finding: Finding, is_current: Bool) {
   <button
     class="plain finding {finding.kind.name}"
-    aria-current={finding.place == loupe.place}
-    on.click={commands.show(finding.place)}
+    aria-current={is_current}
+    on.click={commands.show(finding.place, kind: finding.kind)}
   >
     <Locator place={finding.place}/>
     <span><b>{finding.title}</b><small>{finding.detail}</small></span>

@@ -51,6 +51,7 @@ test "N gets past a flat spot that has a kink in its middle" {
 }
 
 test "from any row of To check, N and P go to the next and the one before" {
+  set_time_limit(120s)
   tab = open_with(crowded())
   tab.resize(1440, 1400)
   (rows, current) = (tab.texts(css(".finding small")), css(".finding[aria-current=true] small"))

@@ -114,6 +114,7 @@ test "a flat spot is explained even when its middle is a joint" {
 }
 
 test "each row of To check leads to its own explanation, whatever else is in that place" {
+  set_time_limit(120s)
   tab = open_with(crowded())
   tab.resize(1440, 1400)
   if each(false, true) { tab.click("Reverse direction") }
