@@ -1,4 +1,4 @@
-import test_tabs { open_tab }
+import test_tabs { css, open_tab }
 import ../rules/fixtures { contours_of }
 import ./helpers { open_with }
 
@@ -22,4 +22,13 @@ test "the list of things to check can be copied" {
   expect tab.copied()
     == "Your outline, 6 m wide: 1 thing to check\n- Kink of 2.5°. Joint 2, at 150, 0\n"
   expect tab.is_visible("The list is copied.")
+}
+
+const open_outline = css(".toolbar .segmented [aria-pressed=true]")
+
+test "Redo shows the outline that it changes" {
+  tab = open_tab("/")
+  tab.press("1")
+  for button in ["KELVIT", "Undo", "Redo"] { tab.click(button) }
+  expect tab.texts(open_outline) == ["Sondel"]
 }
