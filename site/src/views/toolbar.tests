@@ -32,3 +32,34 @@ test "Redo shows the outline that it changes" {
   for button in ["KELVIT", "Undo", "Redo"] { tab.click(button) }
   expect tab.texts(open_outline) == ["Sondel"]
 }
+
+type Change = call | mend | restore | paste
+
+test "wherever she looks in between, Undo and Redo show the change that they make" {
+  set_time_limit(120s)
+  tab = open_with("M0 0 H150 L600 20")
+  tab.click("Sondel")
+  tab.press("2")
+  change = each(Change.all)
+  if change == :paste { tab.click("Your outline") }
+  seen = css(".toolbar .segmented [aria-pressed=true], .tally li")
+  before = tab.texts(seen)
+  match change {
+    :call => tab.press("1")
+    :mend => for key in ["n", "m"] { tab.press(key) }
+    :restore => for button in ["More", "Restore Sondel"] { tab.click(button) }
+    :paste => {
+      tab.click("luelle")
+      tab.paste(css("h1"), "M0 0 H600 V400 Z")
+      tab.click("Unroll it")
+    }
+  }
+
+  after = tab.texts(seen)
+  expect after != before
+  for (button, expected) in [("Undo", before), ("Redo", after), ("Undo", before)] {
+    tab.click("KELVIT")
+    tab.click(button)
+    expect tab.texts(seen) == expected
+  }
+}
