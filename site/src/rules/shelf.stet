@@ -28,7 +28,7 @@ pub fn Shelf.sources(self) -> List<Source> {
 }
 
 // The designer's version of an outline, if she has one.
-pub spec fn Shelf.version(self, source: Source) -> List<Contour>? {
+pub fn Shelf.version(self, source: Source) -> List<Contour>? {
   @versions.first_where(it => it.source == source)?.contours
 }
 
@@ -75,6 +75,18 @@ pub fn Shelf.replace(edit self, source: Source, contours: [Contour]) {
   @open = source
   earlier = if @has(source) { @contours() } else { [] }
   @keep(inherit_overrides(contours, earlier))
+}
+
+// Opens the outline that isn't as it was in `earlier`, unless that one has gone altogether.
+pub fn Shelf.open_what_changed(edit self, earlier: Shelf) {
+  claim identical(@versions, old @versions)
+  claim every source in old @sources() {
+    if (old self).version(source) != earlier.version(source) {
+      @version(@open) != earlier.version(@open)
+    }
+  }
+
+  @open = @sources().first_where(it => @version(it) != earlier.version(it)) else @open
 }
 
 // What's saved reads back after a reload, with every point and every override.

@@ -34,10 +34,9 @@ pub fn show(place: Place, kind: Kind? = none) {
   Window.scroll_into_view("magnifier")
 }
 
-// Undo and Redo go to the outline that they change, which may not be the open one.
 pub fn travel(is_back: Bool) {
   source = desk.source
-  if is_back { desk.undo() } else { desk.redo() }
+  desk.travel(is_back)
   if desk.source != source { start_looking() }
 }
 

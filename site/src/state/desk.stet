@@ -56,12 +56,12 @@ fn save_step(change: fn(edit Shelf)) {
   @saved.set(shelf)
 }
 
-pub fn undo() {
+// Undo and Redo go to the outline that they change, which may not be the open one.
+pub fn travel(is_back: Bool) {
   var shelf = copy @saved.value
-  if @history.undo(edit shelf) { @saved.set(shelf) }
-}
+  has_moved = if is_back { @history.undo(edit shelf) } else { @history.redo(edit shelf) }
+  if not has_moved { return }
 
-pub fn redo() {
-  var shelf = copy @saved.value
-  if @history.redo(edit shelf) { @saved.set(shelf) }
+  shelf.open_what_changed(@saved.value)
+  @saved.set(shelf)
 }

@@ -56,7 +56,6 @@ test "the same call twice is one step, and Undo returns to the outline that it c
   tab.click("Undo")
   expect heading(tab) == "Joint 3: Probable accident" and tab.is_disabled("Undo")
   tab.click("Redo")
-  tab.click("Sondel")
   expect tab.count(css(".ring.accident")) == 3
 }
 
