@@ -14,3 +14,9 @@ test "of an S-bend, each half is shaded on its own side" {
   expect leaves_axis(plot.trace(profile).left, plot.y(0.0)) == [true, false]
   expect leaves_axis(plot.trace(profile).right, plot.y(0.0)) == [false, true]
 }
+
+test "marks that are 5 mm apart have labels that are" {
+  plot = plot_of(unroll(contour_of("M0 0 H50 V50 H0 Z")), 0.6, 64.0)
+  expect plot.distance_ticks(Wall { millimeters_per_unit: 10.0 }).map(it => it.label)[..4]
+    == ["1.2 m", "1.205 m", "1.21 m", "1.215 m"]
+}
