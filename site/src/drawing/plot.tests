@@ -20,3 +20,26 @@ test "marks that are 5 mm apart have labels that are" {
   expect plot.distance_ticks(Wall { millimeters_per_unit: 10.0 }).map(it => it.label)[..4]
     == ["1.2 m", "1.205 m", "1.21 m", "1.215 m"]
 }
+
+fn millimeters_in(label: Str) -> F64 {
+  (figure, unit) = label.cut(' ')
+  (figure.to_float() else panic("no figure")) * (if unit == "m" { 1000.0 } else { 1.0 })
+}
+
+test "every label on either axis is at just the size that it gives" (start: u8) {
+  contour = contour_of(each("M0 0 h50 a9 9 0 0 1 9 9 v50 Z", "M0 0" + "L9e6 9e6 L0 1".repeat(60)))
+  zoom = each(1.0, 8.0, 64.0)
+  plot = plot_of(unroll(contour), F64(start) / 255.0 * (1.0 - 1.0 / zoom), zoom)
+  wall = Wall { millimeters_per_unit: each(0.001, 0.07, 10.0, 900.0) }
+  ticks = plot.distance_ticks(wall)
+  expect ticks.size >= 3
+  for tick in ticks {
+    units = millimeters_in(tick.label) / wall.millimeters_per_unit
+    expect tick.position.is_near(plot.x((units * 1e6).round().to_int_clamped()), 0.01)
+  }
+
+  for tick in plot.radius_ticks(wall) {
+    bend = wall.millimeters_per_unit / millimeters_in(tick.label)
+    expect [bend, -bend].any(it => tick.position.is_near(plot.y(it), 0.01))
+  }
+}
