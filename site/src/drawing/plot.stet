@@ -1,7 +1,7 @@
 // Lays out the graph. Positions are percentages of its width and height, so CSS can size it.
-import ../rules/point { to_length, to_units }
+import ../rules/point { to_units }
 import ../rules/profile { Profile }
-import ../rules/wall { Wall, metric, round_number }
+import ../rules/wall { Wall, exact_metric, round_number }
 import ./bend_scale { BendScale, bend_scale }
 
 // The room that's kept above and below the line, for labels.
@@ -65,8 +65,8 @@ pub fn Plot.distance_ticks(self, wall: Wall) -> List<Tick> {
   ticks = List.filled_by(12, i => {
     millimeters = (first + F64(i)) * step
     Tick {
-      position: @x(to_length(millimeters / wall.millimeters_per_unit)),
-      label: metric(millimeters),
+      position: @x((millimeters / per_length).round().to_int_clamped()),
+      label: exact_metric(millimeters),
     }
   })
 
@@ -82,7 +82,7 @@ pub fn Plot.radius_ticks(self, wall: Wall) -> List<Tick> {
     for _ in 0..8 {
       y = @y(side * wall.millimeters_per_unit / millimeters)
       if (y - last).abs() >= 11.0 and 12.0 <= y <= 86.0 {
-        ticks.push(Tick { position: y, label: metric(millimeters) })
+        ticks.push(Tick { position: y, label: exact_metric(millimeters) })
         last = y
       }
 

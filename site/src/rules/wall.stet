@@ -20,6 +20,12 @@ pub fn metric(millimeters: F64) -> Text {
   "{(millimeters / 1000.0).round_to(if millimeters < 100_000.0 { 2 } else { 0 }).without_exponent()} m"
 }
 
+// A round size in full, for a mark on a scale, whose neighbor may differ only in a later figure.
+pub fn exact_metric(millimeters: F64) -> Text {
+  (amount, unit) = if millimeters < 1000.0 { (millimeters, "mm") } else { (millimeters / 1000.0, "m") }
+  "{amount.round_to(9).without_exponent()} {unit}"
+}
+
 // The largest of 1, 2, 5, 10, 20 and so on that fits in `limit`.
 pub fn round_number(limit: F64) -> F64 {
   power = 10.0.pow(limit.log10().floor())

@@ -5,7 +5,7 @@ import ../drawing/comb { comb_of }
 import ../drawing/stacking { bottom_to_top }
 import ../rules/point { Point, to_length }
 import ../rules/survey { PlacedJoint, Strand }
-import ../rules/wall { metric, round_number }
+import ../rules/wall { exact_metric, round_number }
 import ../state/desk
 import ../state/loupe
 import ./comb_teeth { CombTeeth }
@@ -104,6 +104,6 @@ view ScaleBar() {
 
   <g class="scale-bar" transform="translate({12.0 - side / 2.0} {side / 2.0 - 12.0})">
     <path d="M0 -4V0H{(side * @millimeters / @millimeters_across).to_fixed(1)}V-4"/>
-    <text x="4" y="-7">{metric(@millimeters)}</text>
+    <text x="4" y="-7">{exact_metric(@millimeters)}</text>
   </g>
 }

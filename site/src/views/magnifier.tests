@@ -40,3 +40,12 @@ test "the ring, the lens and the magnifier are all centered on the kink" {
     "M-2400.00 0.00C-1600.00 0.00"
   )
 }
+
+test "on a small sign, the scale bar still gives its length at the closest zoom" {
+  tab = open_tab("/")
+  tab.type(css(".wall input"), "0.1")
+  tab.press("enter")
+  zoom_in = css(`.magnifier [aria-label="Zoom in"]`)
+  while tab.is_enabled(zoom_in) { tab.click(zoom_in) }
+  expect tab.texts(css(".scale-bar text")) == ["0.02 mm"]
+}
