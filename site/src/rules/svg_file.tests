@@ -13,3 +13,53 @@ test "a layer that's hidden by a style sheet, as Illustrator exports it, isn't r
     """
   expect outline_of(svg) == "M 0 0 L 9 0 L 9 9 L 0 0 Z"
 }
+
+const sheet = `
+  <style><![CDATA[
+  /* .on { display: none } */
+  #off, .off, .later { fill: red; display : none }
+  a { display: none }
+  .later, .on { display: inline }
+  .unseen { visibility: hidden !important }
+  @media print { .on { display: none } .later { display: none } }
+  .after-print { display: none; }
+  ]]></style>
+  `
+
+// The ways to show or hide an element. `is_visible` is none where its parent decides.
+table Way     | attributes: Str                      | is_displayed: Bool | is_visible: Bool? {
+  plain       | ""                                   | true               | none
+  attribute   | `display="none"`                     | false              | none
+  inline      | `style="fill:red; display: none"`    | false              | none
+  by_class    | `class="big off"`                    | false              | none
+  by_id       | `id="off" class="on"`                | false              | none
+  other_class | `class="offset"`                     | true               | none
+  shown       | `class="on" display="none"`          | true               | none
+  later_rule  | `class="later"`                      | true               | none
+  overruled   | `class="off" style="display:inline"` | true               | none
+  after_print | `class="after-print"`                | false              | none
+  hidden      | `visibility="hidden"`                | true               | false
+  collapsed   | `style="visibility:collapse"`        | true               | false
+  unseen      | `class="unseen"`                     | true               | false
+  visible     | `visibility="visible"`               | true               | true
+}
+
+test "just the paths that a browser would show are read, however the others are hidden" (
+  layers: List<(Way, Way)>,
+  is_sheet_last: Bool,
+) {
+  var body = `<path d="M0 0H9"/><a><path d="M0 0V9"/></a>`, shown: List<F64> = [0.0]
+  for index, (group, path) in layers {
+    body.add("<g {group.attributes}><path {path.attributes} d='M{index + 1} 0V9'/></g>")
+    is_visible = path.is_visible else group.is_visible else true
+    if group.is_displayed and path.is_displayed and is_visible { shown.push(F64(index + 1)) }
+  }
+
+  svg = if is_sheet_last {
+    "<svg>{body}<defs>{sheet}</defs></svg>"
+  } else {
+    "<svg>{sheet}{body}</svg>"
+  }
+
+  expect read_svg(svg).runs.map(it => it[0].start.x) == shown
+}
