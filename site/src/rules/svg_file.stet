@@ -3,6 +3,7 @@ import html
 import ./curve { Curve }
 import ./path_data { read_path_data }
 import ./scanner { Problem }
+import ./svg_styles { Styles, styles_of }
 import ./transform { Transform, read_transform }
 
 // What's inside these isn't drawn where it stands.
@@ -15,15 +16,22 @@ const other_shapes: List<Text> = [
 // `left_out` counts the shapes that aren't paths, so that the designer can be told.
 pub data SvgPaths { runs: List<List<Curve>> = [], left_out: Int = 0 }
 
-data Element { name: Text = "", transform: Transform = Transform {}, is_drawn: Bool = true }
+// Nothing inside an element that isn't drawn is, but a child can make itself visible again.
+data Element {
+  name: Text = "",
+  transform: Transform = Transform {},
+  is_drawn: Bool = true,
+  is_visible: Bool = true,
+}
 
 pub fn read_svg(text: Str) -> SvgPaths {
+  styles = styles_of(text)
   var found = SvgPaths {}, open = List<Element>(), tokens = html.tokenizer(text)
   loop {
     tag_start = tokens.position
     match tokens.next() else break {
       :start(tag) => {
-        element = found.add(tag, open.last() else Element {}) catch e {
+        element = found.add(tag, open.last() else Element {}, styles) catch e {
           fail Problem {
             reason: "In this <{tag.name}>: {e.reason.replace(" here", "")}",
             at: tag_start,
@@ -40,12 +48,21 @@ pub fn read_svg(text: Str) -> SvgPaths {
   found
 }
 
-fn SvgPaths.add(edit self, tag: html.Tag, parent: Element) -> Element {
-  if not parent.is_drawn or undrawn.has(tag.name) or is_hidden(tag) {
+fn SvgPaths.add(edit self, tag: html.Tag, parent: Element, styles: Styles) -> Element {
+  if not parent.is_drawn or undrawn.has(tag.name) or styles.get(tag, "display") == "none" {
     return Element { name: tag.name, is_drawn: false }
   }
 
   transform = parent.transform.after(read_transform(tag.get("transform") else ""))
+  is_visible = match styles.get(tag, "visibility") else "inherit" {
+    "visible" => true
+    "hidden" | "collapse" => false
+    else => parent.is_visible
+  }
+
+  element = Element { name: tag.name, transform, is_visible }
+  if not is_visible { return element }
+
   if other_shapes.has(tag.name) { @left_out += 1 }
   if tag.name == "path" and tag.get("d") is some(path_data) and not path_data.is_blank() {
     for curves in read_path_data(path_data) {
@@ -53,10 +70,5 @@ fn SvgPaths.add(edit self, tag: html.Tag, parent: Element) -> Element {
     }
   }
 
-  Element { name: tag.name, transform }
-}
-
-fn is_hidden(tag: html.Tag) -> Bool {
-  tag.get("display") == "none"
-    or (tag.get("style") else "").replace(" ", "").contains("display:none")
+  element
 }
