@@ -64,3 +64,9 @@ test "a wordmark that's been changed can be restored" {
   tab.click("Restore Sondel")
   expect tally(tab) == "79 smooth, 6 corners, 4 accidents"
 }
+
+test "she's told when part of an SVG may not be where the file puts it" {
+  tab = open_tab("/")
+  tab.paste(css("h1"), `<svg><path d="M0 0H9V9Z"/><svg x="50"><path d="M0 0H9V9Z"/></svg></svg>`)
+  expect tab.has_text(status, "1 path may be out of place")
+}
