@@ -70,3 +70,31 @@ test "she's told when part of an SVG may not be where the file puts it" {
   tab.paste(css("h1"), `<svg><path d="M0 0H9V9Z"/><svg x="50"><path d="M0 0H9V9Z"/></svg></svg>`)
   expect tab.has_text(status, "1 path may be out of place")
 }
+
+// What may be round two paths, and what has to be said of it.
+table Wrapper  | opening: Str                                      | warning: Str {
+  plain        | `<g transform="scale(2)">`                        | ""
+  bare_svg     | `<svg width="9" height="9">`                      | ""
+  no_transform | `<g style="transform: none; transform-origin: center">` | ""
+  moved_svg    | `<svg y="5">`                                     | "2 paths may be out of place"
+  scaled_svg   | `<svg viewBox="0 0 5 5">`                         | "2 paths may be out of place"
+  own_style    | `<g style="transform: translate(5px)">`           | "2 paths may be out of place"
+  sheet        | `<g class="turned">`                              | "2 paths may be out of place"
+  origin       | `<g transform="scale(2)" transform-origin="5 5">` | "2 paths may be out of place"
+  box          | `<g transform="scale(2)" style="transform-box: fill-box">` | "2 paths may be out of place"
+  picture      | `<g><image href="symbol.png"/>`                   | "Left out 1 shape"
+}
+
+test "whatever an SVG shows is either read as it's shown or reported" {
+  set_time_limit(120s)
+  tab = open_tab("/")
+  tab.click("Paste an outline")
+  for wrapper in Wrapper.all {
+    top = `<svg viewBox="0 0 9 9" style="transform: scale(2)"><style>.turned { transform: rotate(9deg) }</style>`
+    inside = `<path d="M0 1H9"/><g><path d="M0 2H9"/></g>`
+    tab.type("Curves", "{top}<a>{wrapper.opening}{inside}</a><path d='M0 3H9'/></svg>")
+    (_, rest) = tab.texts(status)[0].cut_text("open contours.")
+    said = (rest else panic("it wasn't read")).trim()
+    expect said.starts_with(wrapper.warning) and said.is_empty() == wrapper.warning.is_empty()
+  }
+}
