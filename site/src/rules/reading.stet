@@ -10,7 +10,7 @@ import ./svg_file { read_svg }
 // A wordmark has a few hundred points. Far past that, the page would be too slow to use.
 pub const most_nodes = 2000
 
-pub data Reading { contours: List<Contour>, left_out: Int = 0 }
+pub data Reading { contours: List<Contour>, left_out: Int = 0, misplaced: Int = 0 }
 
 // The text may be an SVG file, path data or rows of control points.
 pub fn read_outline(text: Str) -> Reading {
@@ -27,7 +27,7 @@ pub fn read_outline(text: Str) -> Reading {
       }
     }
 
-    return Reading { contours: join_up(svg.runs), left_out: svg.left_out }
+    return Reading { contours: join_up(svg.runs), left_out: svg.left_out, misplaced: svg.misplaced }
   }
 
   is_path_data = text.trim().bytes.first() is some('A'..='Z' | 'a'..='z')

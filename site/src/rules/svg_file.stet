@@ -10,11 +10,12 @@ import ./transform { Transform, read_transform }
 const undrawn: List<Text> = ["defs", "clippath", "mask", "symbol", "pattern", "marker"]
 
 const other_shapes: List<Text> = [
-  "rect", "circle", "ellipse", "line", "polyline", "text", "use", "polygon",
+  "rect", "circle", "ellipse", "line", "polyline", "text", "use", "polygon", "image",
 ]
 
-// `left_out` counts the shapes that aren't paths, so that the designer can be told.
-pub data SvgPaths { runs: List<List<Curve>> = [], left_out: Int = 0 }
+// So that the designer can be told, `left_out` counts the shapes that aren't paths, and `misplaced`
+// the paths that are moved in a way that isn't followed here.
+pub data SvgPaths { runs: List<List<Curve>> = [], left_out: Int = 0, misplaced: Int = 0 }
 
 // Nothing inside an element that isn't drawn is, but a child can make itself visible again.
 data Element {
@@ -22,6 +23,7 @@ data Element {
   transform: Transform = Transform {},
   is_drawn: Bool = true,
   is_visible: Bool = true,
+  is_misplaced: Bool = false,
 }
 
 pub fn read_svg(text: Str) -> SvgPaths {
@@ -60,15 +62,29 @@ fn SvgPaths.add(edit self, tag: html.Tag, parent: Element, styles: Styles) -> El
     else => parent.is_visible
   }
 
-  element = Element { name: tag.name, transform, is_visible }
+  is_misplaced = parent.is_misplaced or is_moved_otherwise(tag, styles)
+  element = Element { name: tag.name, transform, is_visible, is_misplaced }
   if not is_visible { return element }
 
   if other_shapes.has(tag.name) { @left_out += 1 }
   if tag.name == "path" and tag.get("d") is some(path_data) and not path_data.is_blank() {
+    if is_misplaced { @misplaced += 1 }
     for curves in read_path_data(path_data) {
       @runs.push(curves.map(curve => curve.moved(it => transform.apply(it))))
     }
   }
 
   element
+}
+
+// Whether more than its transform attribute places it. The outermost <svg> moves everything alike.
+fn is_moved_otherwise(tag: html.Tag, styles: Styles) -> Bool {
+  if tag.name == "svg" {
+    if not tag.foreign { return false }
+    if ["x", "y", "viewBox"].any(it => (tag.get(it) else "0") != "0") { return true }
+  }
+
+  written = (tag.get("transform") else "none").trim()
+  if (styles.get(tag, "transform") else "none") != written { return true }
+  written != "none" and ["transform-origin", "transform-box"].any(it => styles.get(tag, it) is not none)
 }

@@ -128,11 +128,20 @@ fn describe(outcome: Outcome, text: Str) -> Text {
 fn summary(reading: Reading) -> Text {
   closed = reading.contours.count(it => it.is_closed)
   curves = reading.contours.sum(it => Int(it.curves().size)).with_noun("curve", "curves")
-  found = "Found {curves} in {closed} closed and {reading.contours.size - closed} open contours."
-  if reading.left_out == 0 { return found }
+  var said = "Found {curves} in {closed} closed and {reading.contours.size - closed} open contours."
+  if reading.left_out > 0 {
+    left_out = reading.left_out.with_noun("shape that isn't a path", "shapes that aren't paths")
+    said.add(" Left out {left_out}. Convert shapes and text to outlines to check them too.")
+  }
 
-  left_out = reading.left_out.with_noun("shape that isn't a path", "shapes that aren't paths")
-  "{found} Left out {left_out}. Convert shapes and text to outlines to check them too."
+  if reading.misplaced > 0 {
+    paths = reading.misplaced.with_noun("path", "paths")
+    said.add(
+      " {paths} may be out of place, since this page doesn't follow an inner SVG or a CSS transform. Check the preview."
+    )
+  }
+
+  said
 }
 
 fn marks_for(outcome: Outcome, text: Str) -> List<code_view.Mark> {
