@@ -76,3 +76,9 @@ test "an open contour's two ends don't make a flat spot between them" {
   expect spots("M0 0 h10 a100 100 0 0 1 100 100 a110 110 0 0 1 -220 0 a100 100 0 0 1 100 -100 h5")
     .is_empty()
 }
+
+test "a turn of about 115° at one point is a cusp, which ends a bend whatever it's called" {
+  (turn, count) = each((114.0, 1), (115.0, 0))
+  contour = driven([bowl, :pivot(turn), :round(100.0, 10.0), :ahead(30.0), bowl])
+  expect find_flat_spots(unroll(contour), Set()).size == count
+}
