@@ -28,7 +28,7 @@ pub fn Shelf.sources(self) -> List<Source> {
 }
 
 // The designer's version of an outline, if she has one.
-pub fn Shelf.version(self, source: Source) -> List<Contour>? {
+pub spec fn Shelf.version(self, source: Source) -> List<Contour>? {
   @versions.first_where(it => it.source == source)?.contours
 }
 
@@ -86,7 +86,12 @@ pub fn Shelf.open_what_changed(edit self, earlier: Shelf) {
     }
   }
 
-  @open = @sources().first_where(it => @version(it) != earlier.version(it)) else @open
+  changed = @sources().first_where(source => {
+    @versions.first_where(it => it.source == source)
+      != earlier.versions.first_where(it => it.source == source)
+  })
+
+  @open = changed else @open
 }
 
 // What's saved reads back after a reload, with every point and every override.
