@@ -86,5 +86,6 @@ fn is_moved_otherwise(tag: html.Tag, styles: Styles) -> Bool {
 
   written = (tag.get("transform") else "none").trim()
   if (styles.get(tag, "transform") else "none") != written { return true }
-  written != "none" and ["transform-origin", "transform-box"].any(it => styles.get(tag, it) is not none)
+  written != "none"
+    and ["transform-origin", "transform-box"].any(it => styles.get(tag, it) is not none)
 }

@@ -22,7 +22,12 @@ pub fn metric(millimeters: F64) -> Text {
 
 // A round size in full, for a mark on a scale, whose neighbor may differ only in a later figure.
 pub fn exact_metric(millimeters: F64) -> Text {
-  (amount, unit) = if millimeters < 1000.0 { (millimeters, "mm") } else { (millimeters / 1000.0, "m") }
+  (amount, unit) = if millimeters < 1000.0 {
+    (millimeters, "mm")
+  } else {
+    (millimeters / 1000.0, "m")
+  }
+
   "{amount.round_to(9).without_exponent()} {unit}"
 }
 

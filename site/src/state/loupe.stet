@@ -28,10 +28,12 @@ pub live strand = desk.survey.strands[@place.contour]
 pub live joint = @strand.joint_near(@place.distance, 0)
 
 // The row of To check that the loupe is on. A joint that she went to isn't the flat spot around it.
-pub live row = desk.findings.find_where(it => it.place == @place and match @chosen_kind {
-  some(kind) => it.kind == kind
-  none => it.kind == :accident or @joint is none
-})
+pub live row = desk.findings.find_where(
+  it => it.place == @place and match @chosen_kind {
+    some(kind) => it.kind == kind
+    none => it.kind == :accident or @joint is none
+  }
+)
 
 pub live shown = desk.survey.settle(@hovered else @place)
 pub live shown_strand = desk.survey.strands[@shown.contour]

@@ -28,7 +28,9 @@ pub view FindingList() {
     </div>
   }
   <ul class="findings">
-    for i, finding in desk.findings key i row_height 52 { <li><Row finding={finding} is_current={loupe.row == i}/></li> }
+    for i, finding in desk.findings key i row_height 52 {
+      <li><Row finding={finding} is_current={loupe.row == i}/></li>
+    }
   </ul>
 }
 
