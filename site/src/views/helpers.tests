@@ -45,6 +45,14 @@ pub fn open_with(path_data: Str) -> BrowserTab {
   tab
 }
 
+pub fn paste_outline(tab: BrowserTab, text: Str) {
+  tab.paste(css("h1"), text)
+  tab.click("Unroll it")
+}
+
+// The title and the detail of each row.
+pub fn to_check(tab: BrowserTab) -> List<Text> { tab.texts(css(".finding b, .finding small")) }
+
 // A number from an element's style, such as the 25 of "left: 25%".
 pub fn percent(tab: BrowserTab, target: Str, property: Str) -> F64 {
   style = tab.attribute(target, "style") else panic("it has no style")

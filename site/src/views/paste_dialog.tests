@@ -1,5 +1,5 @@
 import test_tabs { BrowserTab, css, open_tab }
-import ./helpers { box, open_with }
+import ./helpers { box, open_with, paste_outline, to_check }
 
 with test_tabs
 
@@ -55,6 +55,22 @@ test "editing the points keeps an override, even when the outline is reversed" {
   tab.type("Curves", "M 0 0 H 600 L 0 400 Z")
   tab.click("Unroll it")
   expect tab.texts(css(".finding small")) == ["Joint 3, at 0, 400"]
+}
+
+test "a call lapses when a paste changes its joint's break, and Undo brings it back" {
+  tab = open_tab("/")
+  panel = css(".inspector h2, .inspector .verdict, .inspector [aria-pressed=true]")
+  paste_outline(tab, "M0 0 H100 L200 1")
+  tab.click(css(".inspector button", text: "Smooth"))
+  paste_outline(tab, "M0 0 H100 L300 2")
+  tab.click("Next joint")
+  expect tab.texts(panel) == ["Joint 2", "Smooth", "Smooth"] and to_check(tab).is_empty()
+  paste_outline(tab, "M0 0 H100 L200 15")
+  expect tab.texts(panel) == ["Joint 2", "Probable accident", "Auto"]
+  expect to_check(tab) == ["Kink of 8.5°", "Joint 2, at 100, 0"]
+  tab.click("Undo")
+  expect tab.texts(panel) == ["Joint 2", "Smooth", "Smooth"] and to_check(tab).is_empty()
+  expect tab.texts(css(".inspector dd"))[0] == "0.6°"
 }
 
 test "a wordmark that's been changed can be restored" {
