@@ -1,6 +1,7 @@
 // The designer's own decisions about joints.
 import ./contour { Contour, Node, Verdict }
 import ./curve { Curve }
+import ./meeting { arm_of, break_between }
 
 // Sets one joint's override, or with none hands it back to the geometry.
 pub fn with_override(contour: Contour, number: Int, verdict: Verdict?) -> Contour {
@@ -68,6 +69,24 @@ pub spec fn has_joint_like(contours: [Contour], node: Node, override: Verdict?) 
   }
 }
 
+spec fn break_at(contour: Contour, index: Int) -> Int {
+  require contour.is_joint(index)
+
+  break_between(arm_of(contour.curve_before(index)), arm_of(contour.curve_after(index)))
+}
+
+// Whether it has one that also breaks within 0.1° of this angle.
+spec fn has_same_joint(contours: [Contour], node: Node, angle: Int, override: Verdict?) -> Bool {
+  any contour in contours {
+    any i, other in contour.nodes {
+      contour.is_joint(i)
+        and is_same_point(other, node)
+        and (break_at(contour, i) - angle).abs() <= 100
+        and other.override == override
+    }
+  }
+}
+
 // Whether no other joint of an outline has the same point and handles as this one.
 pub spec fn is_alone(contours: [Contour], place: Int, index: Int) -> Bool {
   require 0 <= place < contours.size, 0 <= index < contours[place].nodes.size
@@ -96,11 +115,13 @@ pub spec fn differ_only_in_overrides(a: [Contour], b: [Contour]) -> Bool {
 pub fn inherit_overrides(revised: [Contour], earlier: [Contour]) -> List<Contour> {
   claim differ_only_in_overrides(revised, result)
 
-  // No joint is given a call that the designer didn't make there.
+  // No joint is given a call that the designer didn't make there, on a break within 0.1° of its
+  // own.
   claim every c, contour in revised {
     every i, node in contour.nodes {
       now = result[c].nodes[i].override
-      now == node.override or has_joint_like(earlier, node, now)
+      now == node.override
+        or (contour.is_joint(i) and has_same_joint(earlier, node, break_at(contour, i), now))
     }
   }
 

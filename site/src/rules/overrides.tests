@@ -1,4 +1,5 @@
 import ./fixtures { Doodle, Grid, contours_of, started_at }
+import ./point { point, step_at }
 import ./reading { write_outline }
 
 // The numbers of the nodes that have an override, once `revised` is pasted over `original`.
@@ -74,4 +75,37 @@ test "pasting the same shapes keeps every override, in any order or direction, f
 
   pasted = contours_of(write_outline(redrawn.reversed()))
   expect calls(inherit_overrides(pasted, earlier)) == calls(earlier)
+}
+
+// The sides that can turn while the joint's point and handles stay put.
+type Side = line | pulled_in
+
+// It leaves the origin at this many degrees.
+fn Side.curve(self, degrees: F64, length: F64) -> Curve {
+  (origin, ahead) = (point(0.0, 0.0), step_at(degrees.to_radians()) * length)
+  end = if self == :line { ahead } else { ahead + step_at(degrees.to_radians() + 1.0) * length }
+  Curve { start: origin, start_handle: origin, end_handle: ahead, end }
+}
+
+fn two_sides(sides: (Side, Side), bearing: F64, angle: F64, length: F64) -> Text {
+  curves = [
+    sides.0.curve(bearing + 180.0, 100.0).reversed(),
+    sides.1.curve(bearing + angle, length),
+  ]
+  curves.map(curve => curve.points().map(it => it.rounded().written()).join(" ")).join("\n")
+}
+
+type Degrees = Int where 0 <= it < 360
+type Break = Int where 9 <= it <= 170
+
+test "a call is kept just if the break has changed by 0.1° at most, however the sides have moved" (
+  sides: (Side, Side),
+  bearings: (Degrees, Degrees),
+  angle: Break,
+  length: Grid,
+) {
+  change = each(0.0, 0.097, -0.097, 0.103, -0.103, 8.0, -8.0)
+  original = two_sides(sides, F64(bearings.0), F64(angle), 100.0)
+  revised = two_sides(sides, F64(bearings.1), F64(angle) + change, 50.0 + 20.0 * F64(length))
+  expect inherited(original, 2, revised).has(2) == (change.abs() < 0.1)
 }
