@@ -22,13 +22,18 @@ pub fn with_override(contour: Contour, number: Int, verdict: Verdict?) -> Contou
   Contour { ..contour, nodes }
 }
 
-// A joint, by its place in an outline, with the two curves that leave it.
-data Site { contour: Int, index: Int, node: Node, before: Curve, after: Curve }
+// How far a paste may change a joint's break and keep the call on it, in thousandths of a degree.
+const most_change = 100
+
+// A joint, by its place in an outline, with the two curves that leave it and the break between
+// them.
+data Site { contour: Int, index: Int, node: Node, before: Curve, after: Curve, angle: Int }
 
 spec fn is_in(site: Site, contours: [Contour]) -> Bool {
   0 <= site.contour < contours.size
     and contours[site.contour].is_joint(site.index)
     and identical(site.node, contours[site.contour].nodes[site.index])
+    and site.angle == break_at(contours[site.contour], site.index)
 }
 
 spec fn is_listed(contour: Int, index: Int, sites: [Site]) -> Bool {
@@ -53,7 +58,8 @@ fn sites_of(contours: [Contour]) -> List<Site> {
 
       if not contour.is_joint(index) { continue }
       (before, after) = (contour.curve_before(index), contour.curve_after(index))
-      sites.push(Site { contour: place, index, node, before, after })
+      angle = break_between(arm_of(before), arm_of(after))
+      sites.push(Site { contour: place, index, node, before, after, angle })
     }
   }
 
@@ -87,6 +93,17 @@ spec fn has_same_joint(contours: [Contour], node: Node, angle: Int, override: Ve
   }
 }
 
+// Whether each joint that has this node's point and handles breaks within 0.1° of this angle.
+spec fn breaks_alike(contours: [Contour], node: Node, angle: Int) -> Bool {
+  every contour in contours {
+    every i, other in contour.nodes {
+      if contour.is_joint(i) and is_same_point(other, node) {
+        (break_at(contour, i) - angle).abs() <= 100
+      }
+    }
+  }
+}
+
 // Whether no other joint of an outline has the same point and handles as this one.
 pub spec fn is_alone(contours: [Contour], place: Int, index: Int) -> Bool {
   require 0 <= place < contours.size, 0 <= index < contours[place].nodes.size
@@ -111,7 +128,7 @@ pub spec fn differ_only_in_overrides(a: [Contour], b: [Contour]) -> Bool {
 }
 
 // When a revised outline is pasted over an earlier one, a joint keeps its override if its point and
-// its handles haven't moved.
+// its handles haven't moved, and its break has hardly changed.
 pub fn inherit_overrides(revised: [Contour], earlier: [Contour]) -> List<Contour> {
   claim differ_only_in_overrides(revised, result)
 
@@ -125,13 +142,15 @@ pub fn inherit_overrides(revised: [Contour], earlier: [Contour]) -> List<Contour
     }
   }
 
-  // A joint that was overruled and hasn't moved has the override that was there.
+  // A joint that was overruled, and hasn't moved or changed its break, has the override that was
+  // there.
   claim every c, contour in revised {
     every i, node in contour.nodes {
       every chosen: Verdict {
         if contour.is_joint(i)
             and is_alone(revised, c, i)
-            and has_joint_like(earlier, node, chosen) {
+            and has_joint_like(earlier, node, chosen)
+            and breaks_alike(earlier, node, break_at(contour, i)) {
           has_joint_like(earlier, node, result[c].nodes[i].override)
         }
       }
@@ -148,17 +167,22 @@ pub fn inherit_overrides(revised: [Contour], earlier: [Contour]) -> List<Contour
     invariant every c, contour in revised {
       every n, node in contour.nodes {
         now = contours[c].nodes[n].override
-        now == node.override or has_joint_like(earlier, node, now)
+        now == node.override
+          or (contour.is_joint(n) and has_same_joint(earlier, node, break_at(contour, n), now))
       }
     }
 
     invariant every k in 0..i {
-      if pairs[k] is some(j) {
+      if pairs[k] is some(j) and is_same_break(formers[j], sites[k]) {
         contours[sites[k].contour].nodes[sites[k].index].override == formers[j].node.override
       }
     }
 
     former = found else continue
+    if not is_same_break(formers[former], sites[i]) { continue }
+
+    prove is_in(formers[former], earlier) and is_in(sites[i], revised)
+    prove has_same_joint(earlier, sites[i].node, sites[i].angle, formers[former].node.override)
     contours[sites[i].contour].nodes[sites[i].index].override = formers[former].node.override
   }
 
@@ -166,7 +190,8 @@ pub fn inherit_overrides(revised: [Contour], earlier: [Contour]) -> List<Contour
   prove every k, site in sites {
     every chosen: Verdict {
       if is_alone(revised, site.contour, site.index)
-          and has_joint_like(earlier, site.node, chosen) {
+          and has_joint_like(earlier, site.node, chosen)
+          and breaks_alike(earlier, site.node, site.angle) {
         has_joint_like(earlier, site.node, contours[site.contour].nodes[site.index].override)
       }
     }
@@ -194,6 +219,7 @@ pub fn inherit_overrides(revised: [Contour], earlier: [Contour]) -> List<Contour
     prove pairs[k] is not none
     if pairs[k] is some(j) {
       prove is_in(formers[j], earlier)
+      prove is_same_break(formers[j], site)
       prove has_joint_like(earlier, site.node, formers[j].node.override)
     }
   }
@@ -202,7 +228,8 @@ pub fn inherit_overrides(revised: [Contour], earlier: [Contour]) -> List<Contour
 }
 
 // Which of `formers` each site used to be, if any. Joints that lie on top of each other are told
-// apart by how many of their curves are unchanged, and failing that, are matched in order.
+// apart by how many of their curves are unchanged, then by their breaks, and failing that, are
+// matched in order.
 fn pair_up(sites: [Site], formers: [Site]) -> List<Int?> {
   claim result.size == sites.size
   claim every i, found in result {
@@ -223,15 +250,15 @@ fn pair_up(sites: [Site], formers: [Site]) -> List<Int?> {
   }
 
   var pairs: List<Int?> = List.filled(sites.size, none), is_taken = List.filled(formers.size, false)
-  for changed in 0..3 {
+  for allowed in 0..=most_difference {
     invariant keeps_track(is_taken, pairs)
 
     for i, site in sites {
-      invariant changed < 2 or every k in 0..i {
+      invariant allowed < most_difference or every k in 0..i {
         pairs[k] is not none or has_no_match(sites[k], formers, is_taken)
       }
 
-      if pairs[i] is none and first_match(site, formers, is_taken, changed) is some(j) {
+      if pairs[i] is none and first_match(site, formers, is_taken, allowed) is some(j) {
         (pairs[i], is_taken[j]) = (j, true)
       }
     }
@@ -259,21 +286,29 @@ spec fn has_no_match(site: Site, formers: [Site], is_taken: [Bool]) -> Bool {
   }
 }
 
-fn first_match(site: Site, formers: [Site], is_taken: [Bool], most_changed: Int) -> Int? {
+fn first_match(site: Site, formers: [Site], is_taken: [Bool], allowed: Int) -> Int? {
   require is_taken.size == formers.size
   claim if result is some(j) {
     0 <= j < formers.size and not is_taken[j] and is_same_point(formers[j].node, site.node)
   }
 
-  claim if result is none and most_changed >= 2 { has_no_match(site, formers, is_taken) }
+  claim if result is none and allowed >= most_difference { has_no_match(site, formers, is_taken) }
 
   for j, former in formers {
     if is_taken[j] or not is_same_point(former.node, site.node) { continue }
-    if curves_changed(former, site) <= most_changed { return j }
+    if difference(former, site) <= allowed { return j }
   }
 
   none
 }
+
+const most_difference = 5
+
+// A changed curve counts for more than a changed break, so that a joint whose break has changed is
+// still known for itself, and its call can't pass to another.
+fn difference(a: Site, b: Site) -> Int { 2 * curves_changed(a, b) + Int(not is_same_break(a, b)) }
+
+fn is_same_break(a: Site, b: Site) -> Bool { (a.angle - b.angle).abs() <= most_change }
 
 fn curves_changed(a: Site, b: Site) -> Int {
   min(

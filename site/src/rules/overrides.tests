@@ -35,6 +35,14 @@ test "or when one of the two is removed or added" {
   expect inherited("M9 9 H5 V5 Z", 3, "M0 0 H5 V5 Z M9 9 H5 V5 Z") == [6]
 }
 
+test "it doesn't pass to the other of the two, when that one takes on its break" {
+  expect inherited("M0 0 H5 V5 M9 0 H5 L2 3", 2, "M0 0 H5 L9 4 M9 0 H5 V-5").is_empty()
+}
+
+test "two whose curves have all changed are told apart by their breaks" {
+  expect inherited("M0 0 H5 V5 M9 0 H5 L2 3", 2, "M8 0 H5 L1 4 M1 0 H5 V6") == [5]
+}
+
 test "a loose end in the same place doesn't take it" {
   expect inherited("M0 0 H5 V5", 2, "M9 9 L5 0 M1 0 H5 V5") == [4]
 }

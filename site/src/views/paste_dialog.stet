@@ -85,7 +85,7 @@ pub view PasteDialog(request: Request) {
       </uploads.FileButton>
       <small class="muted">
         if desk.sources.has(request.target) {
-          "This replaces “{request.target.title()}”. Joints that haven't moved keep your overrides."
+          "This replaces “{request.target.title()}”. A joint keeps your override only if its point and handles are unchanged and its break has changed by 0.1° at most."
         }
       </small>
       <button on.click={pasting.close()}>"Cancel"</button>

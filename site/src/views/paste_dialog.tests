@@ -45,16 +45,20 @@ test "a dropped SVG is read, and what's left out of it is named" {
   expect tab.has_text(status, "Found 2 curves in 0 closed and 1 open contours. Left out 1 shape")
 }
 
-test "editing the points keeps an override, even when the outline is reversed" {
+test "editing the points keeps an override on the same break, even when the outline is reversed" {
   tab = open_with(box)
   tab.click(css(".inspector button", text: "Accident"))
   tab.click("Reverse direction")
   tab.click("More")
   tab.click("Edit the points")
   expect tab.value("Curves") == "M 0 400\nL 0 0\nL 600 0\nL 600 400\nL 0 400\nZ"
-  tab.type("Curves", "M 0 0 H 600 L 0 400 Z")
+  expect tab.has_text(css(".paste footer"), "its break has changed by 0.1° at most")
+
+  // The first leaves the joint a right angle, and the second doesn't.
+  (edited, is_kept) = each(("M 0 0 L 600 400 H 0 Z", true), ("M 0 0 H 600 L 0 400 Z", false))
+  tab.type("Curves", edited)
   tab.click("Unroll it")
-  expect tab.texts(css(".finding small")) == ["Joint 3, at 0, 400"]
+  expect tab.texts(css(".finding small")) == (if is_kept { ["Joint 3, at 0, 400"] } else { [] })
 }
 
 test "a call lapses when a paste changes its joint's break, and Undo brings it back" {
@@ -69,6 +73,7 @@ test "a call lapses when a paste changes its joint's break, and Undo brings it b
   expect tab.texts(panel) == ["Joint 2", "Probable accident", "Auto"]
   expect to_check(tab) == ["Kink of 8.5°", "Joint 2, at 100, 0"]
   tab.click("Undo")
+  tab.click("Next joint")
   expect tab.texts(panel) == ["Joint 2", "Smooth", "Smooth"] and to_check(tab).is_empty()
   expect tab.texts(css(".inspector dd"))[0] == "0.6°"
 }
