@@ -50,6 +50,27 @@ test "both ends of a tiny line are stray points" {
   expect causes("M0 0 H500 l9 9 V500") == [:corner, :corner]
 }
 
+// What each joint is called, with its break.
+fn names(path_data: Str) -> List<Text> {
+  classify(contour_of(path_data), Tolerances {}).map(it => "{it.cause.label}, {it.angle()}")
+}
+
+test "a handle that's under 1/100 of its curve can't hide a kink" {
+  expect names("M0 0 H100 C{each("100.01", "102")} 0 200 10 300 90") == ["Tiny handle, 0"]
+  expect names("M0 0 H100 C103 0 200 10 300 90") == ["Smooth, 0"]
+  expect names("M0 0 H100 C100 0 200 10 300 90") == ["Kink, 5711"]
+}
+
+test "nor can it make a corner" {
+  expect names("M0 0 H100 C100 0.01 200 0 300 90") == ["Tiny handle, 90000"]
+  expect names("M0 0 H100 C99.9 0 150 0 200 0") == ["Tiny handle, 180000"]
+}
+
+test "a tiny handle that makes no difference isn't flagged" {
+  expect causes("M0 0 H100 C100 0.01 100 100 200 200") == [:corner]
+  expect causes("M0 0 H100 C100.01 0 200 0 300 90") == [:flow]
+}
+
 test "an override wins over any geometry" {
   var contour = contour_of(bent_by(each(0.0, 3.0, 90.0)))
   chosen = each(Verdict.smooth, Verdict.corner, Verdict.accident)
