@@ -2,7 +2,7 @@
 import ./contour { Contour, Node, Verdict }
 import ./curve { Curve }
 import ./meeting { Arm, Cause, arm_of, break_between, diagnose, order_makes_no_difference }
-import ./point { Point }
+import ./point { Point, to_length }
 import ./tolerances { Tolerances }
 
 // `index` is the node's place in its contour, and `cause` is what the geometry says, whatever the
@@ -41,6 +41,12 @@ spec fn side(start: Point, start_handle: Point, end_handle: Point, end: Point) -
   arm_of(Curve { start, start_handle, end_handle, end })
 }
 
+// A side as it looks, which is without its handle if that's under 1/100 of its length.
+spec fn seen(curve: Curve) -> Arm {
+  is_tiny = to_length(curve.start.distance(curve.start_handle)) * 100 < arm_of(curve).reach
+  arm_of(if is_tiny { Curve { ..curve, start_handle: curve.start } } else { curve })
+}
+
 pub fn classify(contour: Contour, tolerances: Tolerances) -> List<Joint> {
   // Every joint is listed exactly once, and nothing else is.
   claim every i in 0..contour.nodes.size {
@@ -69,6 +75,16 @@ pub fn classify(contour: Contour, tolerances: Tolerances) -> List<Joint> {
     if contour.nodes[joint.index].override is none {
       (joint.verdict != :smooth or joint.angle() < tolerances.kink_from)
         and (joint.verdict != :corner or joint.angle() >= tolerances.corner_from)
+    }
+  }
+
+  // That goes for the break that's seen past any tiny handles, too.
+  claim every joint in result {
+    (before, after) = (contour.curve_before(joint.index), contour.curve_after(joint.index))
+    angle = break_between(seen(before), seen(after))
+    if contour.nodes[joint.index].override is none {
+      (joint.verdict != :smooth or angle < tolerances.kink_from)
+        and (joint.verdict != :corner or angle >= tolerances.corner_from)
     }
   }
 

@@ -1,4 +1,5 @@
-import ./fixtures { Doodle, contour_of, contours_of }
+import ./fixtures { Doodle, Grid, contour_of, contours_of }
+import ./point { step_at }
 
 fn causes(path_data: Str, tolerances: Tolerances = Tolerances {}) -> List<Cause> {
   classify(contour_of(path_data), tolerances).map(it => it.cause)
@@ -86,5 +87,42 @@ fn findings(contour: Contour) -> List<(Text, Text)> {
 test "an outline that's pasted backward gets the same findings" (doodle: Doodle) {
   for contour in contours_of(doodle.path_data()) {
     expect findings(contour_of(contour.reversed().path_data())) == findings(contour)
+  }
+}
+
+// A handle that points a number of eighths round, and is up to 0.9% as long as its curve.
+data Nudge { eighths: Grid, size: Grid }
+
+fn Nudge.handle_for(self, curve: Curve) -> Point {
+  step = step_at((45.0 * F64(@eighths)).to_radians()) * (curve.reach() * F64(@size) / 1000.0)
+  (curve.start + step).rounded()
+}
+
+fn joint_at(contour: Contour, index: Int, tolerances: Tolerances) -> Joint {
+  classify(contour, tolerances).first_where(it => it.index == index) else panic("it's a joint")
+}
+
+test "tiny handles leave a joint as it is without them, or else get it flagged" (
+  doodle: Doodle,
+  nudges: (Nudge, Nudge),
+  tolerances: Tolerances,
+) {
+  for drawn in contours_of(doodle.path_data()) {
+    for index, node in drawn.nodes {
+      if not drawn.is_joint(index) { continue }
+
+      var bare = copy drawn
+      bare.nodes[index] = Node { ..node, handle_in: node.at, handle_out: node.at }
+      (before, after) = (bare.curve_before(index), bare.curve_after(index))
+      if before.reach() == 0.0 or after.reach() == 0.0 { continue }
+
+      var nudged = copy bare
+      nudged.nodes[index].handle_in = nudges.0.handle_for(before)
+      nudged.nodes[index].handle_out = nudges.1.handle_for(after)
+      (plain, found) = (joint_at(bare, index, tolerances), joint_at(nudged, index, tolerances))
+      expect found.verdict == plain.verdict or found.verdict == :accident
+      expect findings(contour_of(nudged.reversed().path_data()))
+        == findings(contour_of(nudged.path_data()))
+    }
   }
 }
