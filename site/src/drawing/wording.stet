@@ -4,8 +4,10 @@ import ../rules/meeting { Arm, to_degrees }
 import ../rules/point { Point }
 import ../rules/wall { Wall, metric }
 
-pub fn angle_text(joint: Joint) -> Text {
-  degrees = to_degrees(joint.angle())
+pub fn angle_text(joint: Joint) -> Text { degrees_text(joint.angle()) }
+
+fn degrees_text(angle: Int) -> Text {
+  degrees = to_degrees(angle)
   "{degrees.to_fixed(if degrees < 19.95 { 1 } else { 0 })}°"
 }
 
@@ -13,7 +15,7 @@ pub fn angle_text(joint: Joint) -> Text {
 pub fn fault_name(joint: Joint) -> Text {
   match joint.cause {
     :kink => "Kink of {angle_text(joint)}"
-    :jump | :stray => joint.cause.label
+    :jump | :stray | :tiny_handle => joint.cause.label
     :flow | :corner => "Flagged by you"
   }
 }
@@ -34,6 +36,10 @@ pub fn explanation(joint: Joint, wall: Wall) -> Text {
     :stray => {
       length = wall.length(min(joint.before.reach, joint.after.reach))
       "A line only {length} long ends here. It's probably a point that was doubled."
+    }
+    :tiny_handle => {
+      pulled_in = degrees_text(joint.pulled_in_angle)
+      "A handle here is too short to see, yet it decides how the sides meet. With it pulled in, the break would be {pulled_in}, not {angle_text(joint)}."
     }
   }
 }

@@ -1,25 +1,45 @@
 // Gives each joint its one classification.
 import ./contour { Contour, Node, Verdict }
 import ./curve { Curve }
-import ./meeting { Arm, Cause, arm_of, break_between, diagnose, order_makes_no_difference }
+import ./meeting {
+  Arm, Cause, arm_of, break_between, diagnose, order_makes_no_difference, pulled_in_arm_of,
+}
 import ./point { Point, to_length }
 import ./tolerances { Tolerances }
 
 // `index` is the node's place in its contour, and `cause` is what the geometry says, whatever the
-// designer has decided.
-pub data Joint { index: Int, number: Int, before: Arm, after: Arm, cause: Cause, verdict: Verdict }
+// designer has decided. `pulled_in_angle` is the break that it would have without its tiny handles.
+pub data Joint {
+  index: Int,
+  number: Int,
+  before: Arm,
+  after: Arm,
+  pulled_in_angle: Int,
+  cause: Cause,
+  verdict: Verdict,
+}
 
 pub fn Joint.angle(self) -> Int { break_between(@before, @after) }
 
-fn judge(contour: Contour, index: Int, tolerances: Tolerances) -> Joint {
+pub fn judge(contour: Contour, index: Int, tolerances: Tolerances) -> Joint {
   node = contour.nodes[index]
-  (before, after) = (arm_of(contour.curve_before(index)), arm_of(contour.curve_after(index)))
-  cause = diagnose(before, after, tolerances)
+  (back, ahead) = (contour.curve_before(index), contour.curve_after(index))
+  (before, after) = (arm_of(back), arm_of(ahead))
+  (pulled_before, pulled_after) = (pulled_in_arm_of(back), pulled_in_arm_of(ahead))
+  drawn = diagnose(before, after, tolerances)
+  pulled_in = diagnose(pulled_before, pulled_after, tolerances)
+  cause = if drawn.verdict != :accident and pulled_in.verdict != drawn.verdict {
+    Cause.tiny_handle
+  } else {
+    drawn
+  }
+
   Joint {
     index,
     number: node.number,
     before,
     after,
+    pulled_in_angle: break_between(pulled_before, pulled_after),
     cause,
     verdict: node.override else cause.verdict,
   }
@@ -57,9 +77,16 @@ pub fn classify(contour: Contour, tolerances: Tolerances) -> List<Joint> {
   claim result.size == (if contour.is_closed { contour.nodes.size } else { contour.nodes.size - 2 })
 
   // Each is judged by the two curves that really meet there.
+  claim every joint in result { is_measured_at_its_node(joint, contour.nodes) }
+
+  // It's a tiny handle just if it would pass, but not in the same way once those are pulled in.
   claim every joint in result {
-    is_measured_at_its_node(joint, contour.nodes)
-      and joint.cause == diagnose(joint.before, joint.after, tolerances)
+    (before, after) = (contour.curve_before(joint.index), contour.curve_after(joint.index))
+    drawn = diagnose(joint.before, joint.after, tolerances)
+    match (drawn.verdict, diagnose(seen(before), seen(after), tolerances).verdict) {
+      (:accident, _) | (:smooth, :smooth) | (:corner, :corner) => joint.cause == drawn
+      else => joint.cause == :tiny_handle
+    }
   }
 
   // The designer's override always wins. Where there's none, the geometry decides.
@@ -177,6 +204,11 @@ proof fn joint_survives_reversing(contour: Contour, index: Int, tolerances: Tole
   order_makes_no_difference(
     arm_of(contour.curve_before(index)),
     arm_of(contour.curve_after(index)),
+    tolerances,
+  )
+  order_makes_no_difference(
+    pulled_in_arm_of(contour.curve_before(index)),
+    pulled_in_arm_of(contour.curve_after(index)),
     tolerances,
   )
 }

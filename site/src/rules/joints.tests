@@ -67,6 +67,20 @@ test "nor can it make a corner" {
   expect names("M0 0 H100 C99.9 0 150 0 200 0") == ["Tiny handle, 180000"]
 }
 
+test "a handle of exactly 1/100 isn't tiny" {
+  expect causes("M0 0 H100 C101 0 101 49.5 101 99") == [:flow]
+  expect causes("M0 0 H100 C100.999 0 101 49.5 101 99") == [:tiny_handle]
+}
+
+test "both of a joint's tiny handles are pulled in at once" {
+  expect causes("M0 90 C0 10 99.99 0 100 0 C100.01 0 200 10 300 90") == [:tiny_handle]
+  expect causes("M0 90 C0 -10 99.99 0 100 0 C100.01 0 200 10 300 90") == [:flow]
+}
+
+test "a joint that's an accident anyway keeps its own name" {
+  expect causes("M0 0 H100 C101 0.05 200 0 300 90") == [:kink]
+}
+
 test "a tiny handle that makes no difference isn't flagged" {
   expect causes("M0 0 H100 C100 0.01 100 100 200 200") == [:corner]
   expect causes("M0 0 H100 C100.01 0 200 0 300 90") == [:flow]

@@ -50,6 +50,12 @@ pub fn arm_of(curve: Curve) -> Arm {
   }
 }
 
+// The arm that a curve would have if its handle at the joint were pulled in, where that's tiny.
+pub fn pulled_in_arm_of(curve: Curve) -> Arm {
+  is_tiny = to_length(curve.start.distance(curve.start_handle)) * 100 < to_length(curve.reach())
+  arm_of(if is_tiny { Curve { ..curve, start_handle: curve.start } } else { curve })
+}
+
 fn bend_of(curve: Curve) -> Bend {
   if curve.is_straight() { return :straight }
   bend = curve.bend(0.0) else return :undefined
@@ -74,10 +80,14 @@ pub table Cause | label: Str       | verdict: Verdict {
   kink          | "Kink"           | :accident
   jump          | "Curvature jump" | :accident
   stray         | "Stray point"    | :accident
+  tiny_handle   | "Tiny handle"    | :accident
 }
 
 pub fn diagnose(a: Arm, b: Arm, tolerances: Tolerances) -> Cause {
   spec angle = break_between(a, b)
+
+  // It takes a second diagnosis, of the pulled-in arms, to find a tiny handle.
+  claim result != :tiny_handle
 
   // A break that's big enough to see is never passed as smooth, and a slight one is never passed
   // as a corner.

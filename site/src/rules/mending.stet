@@ -1,12 +1,13 @@
 // Smooths a kink or a jump by the small moves that a type designer would make.
 import ./contour { Contour, Node }
 import ./curve { Curve }
-import ./meeting { Cause, arm_of, diagnose }
+import ./joints { judge }
+import ./meeting { Cause }
 import ./point { Point }
 import ./tolerances { Tolerances }
 
 fn cause_at(contour: Contour, index: Int, tolerances: Tolerances) -> Cause {
-  diagnose(arm_of(contour.curve_before(index)), arm_of(contour.curve_after(index)), tolerances)
+  judge(contour, index, tolerances).cause
 }
 
 // The joint's node once it's mended, or none if moving it and its handles isn't enough.

@@ -27,6 +27,10 @@ test "corners, smooth joints and stray points are left alone" {
   expect mend(each("M0 0 H9 V9", "M0 0 H9 H20", "M0 0 H900 v1")) is none
 }
 
+test "a tiny handle has no mend, and nor has a kink that would only become one" {
+  expect mend("M0 0 H100 C101 {each("0", "0.05")} 200 10 300 90") is none
+}
+
 test "a mend keeps the joint's number and override, and makes it smooth" (doodle: Doodle) {
   tolerances = Tolerances { corner_from: 40_000 }
   var contours = contours_of(doodle.path_data())

@@ -1,5 +1,7 @@
 import test_tabs { BrowserTab, css, open_tab }
-import ./helpers { box, bullet, click_graph, crowded, drag_graph, open_with, readout, trace }
+import ./helpers {
+  box, bullet, click_graph, crowded, drag_graph, open_with, readout, to_check, trace,
+}
 
 with test_tabs
 
@@ -16,6 +18,17 @@ test "a kink is explained at the size of the wall" {
   tab = open_with("M0 0 H150 L600 20")
   expect heading(tab) == "Joint 2: Probable accident"
   expect tab.has_text(prose, "A kink of 2.5°") and tab.has_text(prose, "44.4 mm apart")
+}
+
+test "a tiny handle is listed, counted, ringed, explained and overruled, and has no mend" {
+  tab = open_with("M0 0 H100 C100.01 0 200 10 300 90")
+  expect to_check(tab) == ["Tiny handle", "Joint 2, at 100, 0"]
+  expect tab.texts(css(".tally li")) == ["0 smooth", "0 corners", "1 accident"]
+  expect tab.count(css(".ring.accident")) == 1 and tab.texts(css(".note")) == ["Tiny handle"]
+  expect heading(tab) == "Joint 2: Probable accident" and facts(tab)[0] == "0.0°"
+  expect tab.has_text(prose, "the break would be 5.7°, not 0.0°") and not tab.is_visible("Mend it")
+  decide(tab, "Smooth")
+  expect heading(tab) == "Joint 2: Smooth" and tab.is_visible("Nothing to check.")
 }
 
 test "stepping goes through the joints in order, and round the start" {
