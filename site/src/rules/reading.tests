@@ -11,6 +11,23 @@ test "a blank row or a jump starts another contour" {
   expect contours_of("0 0 1 0\n1 0 2 0\n\n2 0 3 0\n7 7 8 8").map(it => it.nodes.size) == [3, 2, 2]
 }
 
+test "a tiny gap between rows is bridged, unless there's a blank row or an M" {
+  expect outline_of("0,0 100,0\n100.01,0 200,5") == "M 0 0 L 100 0 L 100.01 0 L 200 5"
+  apart = "M 0 0 L 100 0  M 100.01 0 L 200 5"
+  expect outline_of("0,0 100,0\n\n100.01,0 200,5") == apart and outline_of(apart) == apart
+  expect outline_of("0,0 100,0\n101,0 200,5") == "M 0 0 L 100 0  M 101 0 L 200 5"
+}
+
+test "a tiny gap between a contour's end and its start is closed as Z closes it" {
+  text = each(
+    "M0 0 H100 V100 L0 0.01",
+    "0,0 100,0\n100,0 100,100\n100,100 0,0.01",
+    "<path transform='scale(2)' d='M0 0 H50 V50 L0 0.005'/>",
+  )
+  expect contours_of(text) == contours_of("M0 0 H100 V100 L0 0.01 Z")
+  expect not contours_of("M0 0 H100 V100 L0 1")[0].is_closed
+}
+
 test "a bad row is reported where it is" {
   expect read_outline("0 0 1 0\n1 0 2") fails Problem { at: some(13), .. }
   expect read_outline("0 0 1 0\n1 0") fails Problem { at: some(8), .. }

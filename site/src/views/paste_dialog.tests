@@ -1,5 +1,5 @@
 import test_tabs { BrowserTab, css, open_tab }
-import ./helpers { box, open_with, paste_outline, to_check }
+import ./helpers { box, open_with, paste_outline, readout, to_check }
 
 with test_tabs
 
@@ -76,6 +76,23 @@ test "a call lapses when a paste changes its joint's break, and Undo brings it b
   tab.click("Next joint")
   expect tab.texts(panel) == ["Joint 2", "Smooth", "Smooth"] and to_check(tab).is_empty()
   expect tab.texts(css(".inspector dd"))[0] == "0.6°"
+}
+
+test "rows that just miss each other show two stray points" {
+  tab = open_tab("/")
+  tab.paste(css("h1"), "0,0 100,0\n100.01,0 200,5")
+  expect tab.texts(status) == ["Found 3 curves in 0 closed and 1 open contours."]
+  tab.click("Unroll it")
+  expect to_check(tab) == ["Stray point", "Joint 2, at 100, 0", "Stray point", "Joint 3, at 100, 0"]
+}
+
+test "a shape that just misses its start shows two stray points, and is measured across there" {
+  tab = open_tab("/")
+  paste_outline(tab, "M0 0 H100 V100 L0 0.01")
+  expect to_check(tab) == ["Stray point", "Joint 1, at 0, 0", "Stray point", "Joint 4, at 0, 0.01"]
+  expect tally(tab) == "0 smooth, 2 corners, 2 accidents"
+  for key in ["k", "k", "a", "j", "j", "j", "b"] { tab.press(key) }
+  expect tab.has_text(readout, "14.49 m along, through the start")
 }
 
 test "a wordmark that's been changed can be restored" {
