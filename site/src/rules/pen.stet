@@ -1,6 +1,6 @@
 import ./contour { Contour, Node }
 import ./curve { Curve }
-import ./point { Point }
+import ./point { Point, to_length }
 
 // Strings curves together into contours, and numbers their nodes from 1.
 pub type Pen {
@@ -10,10 +10,18 @@ pub type Pen {
 }
   claim numbers_of(@finished) + @nodes.map(it => it.number) == range_list(1, @node_count + 1)
   claim @node_count >= 0
+  claim every contour in @finished { contour.is_closed or has_ends_apart(contour) }
 
 // The number of each node of an outline, in order.
 pub spec fn numbers_of(contours: [Contour]) -> List<Int> {
   contours.flat_map(contour => contour.nodes.map(it => it.number))
+}
+
+// Whether the gap between its ends is at least 1/300 as long as each curve beside it.
+pub spec fn has_ends_apart(contour: Contour) -> Bool {
+  (first, last) = (contour.curve_after(0), contour.curve_before(contour.nodes.size - 1))
+  gap = to_length(last.start.distance(first.start))
+  gap * 300 >= to_length(first.reach()) and gap * 300 >= to_length(last.reach())
 }
 
 pub fn Pen.new() -> Pen { Pen {} }
@@ -56,6 +64,7 @@ pub fn Pen.lift(edit self) {
 
 pub fn Pen.finish(take self) -> List<Contour> {
   claim every i, number in numbers_of(result) { number == i + 1 }
+  claim every contour in result { contour.is_closed or has_ends_apart(contour) }
 
   @lift()
   @finished

@@ -2,7 +2,7 @@
 import ./contour { Contour }
 import ./curve { Curve }
 import ./path_data { read_path_data }
-import ./pen { Pen, numbers_of }
+import ./pen { Pen, has_ends_apart, numbers_of }
 import ./point_rows { read_point_rows }
 import ./scanner { Problem, largest_number }
 import ./svg_file { read_svg }
@@ -17,6 +17,11 @@ pub fn read_outline(text: Str) -> Reading {
   // An override or a mend finds its joint by number, so no two points may share one.
   claim if succeeds {
     every i, number in numbers_of(result.contours) { number == i + 1 }
+  }
+
+  // Loose ends aren't checked, so no contour is left open by a gap that's too small to see.
+  claim if succeeds {
+    every contour in result.contours { contour.is_closed or has_ends_apart(contour) }
   }
 
   if text.has('<') {
@@ -38,6 +43,10 @@ pub fn read_outline(text: Str) -> Reading {
 fn join_up(runs: [List<Curve>]) -> List<Contour> {
   claim if succeeds {
     every i, number in numbers_of(result) { number == i + 1 }
+  }
+
+  claim if succeeds {
+    every contour in result { contour.is_closed or has_ends_apart(contour) }
   }
 
   var pen = Pen()

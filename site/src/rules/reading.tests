@@ -1,4 +1,8 @@
-import ./fixtures { Doodle, Spot, contours_of }
+import ./curve { line }
+import ./fixtures { Doodle, Grid, Spot, contours_of }
+import ./joints { classify }
+import ./point { Point, point }
+import ./tolerances { Tolerances }
 
 fn outline_of(text: Str) -> Text { write_outline(contours_of(text)).replace("\n", " ") }
 
@@ -118,4 +122,89 @@ test "points that coincide do so whether they're written as steps or as places" 
 ) {
   ending = each("", "z")
   expect build_of(fine_path(curves, true) + ending) == build_of(fine_path(curves, false) + ending)
+}
+
+// A row starts near the last one's end, and ends on a grid of four points, so it often comes home.
+data Row { miss: Grid, handles: (Spot, Spot)?, end: Spot, is_after_blank: Grid }
+
+// A side of the grid is 30, and 1/300 of that is 0.1.
+const misses = [0.0, 0.0, 0.000001, 0.011, 0.097, 0.103, 0.143, 0.31, 0.53, 7.0]
+
+fn on_grid(spot: Spot) -> Point { point(F64(spot.x % 2 * 30), F64(spot.y % 2 * 30)) }
+
+fn runs_of(rows: [Row]) -> List<List<Curve>> {
+  var runs: List<List<Curve>> = [[line(point(0.0, 0.0), point(30.0, 0.0))]], at = point(30.0, 0.0)
+  for row in rows {
+    (start, end) = ((at + point(0.0, misses[row.miss])).rounded(), on_grid(row.end))
+    if end == at and row.handles is none { continue }
+
+    if row.is_after_blank == 9 { runs.push([]) }
+    runs[runs.size - 1].push(match row.handles {
+      none => line(start, end)
+      some((first, second)) => Curve {
+        start,
+        start_handle: point(F64(first.x * 10), F64(first.y * 10 + 5)),
+        end_handle: point(F64(second.x * 10), F64(second.y * 10 + 5)),
+        end,
+      }
+    })
+
+    at = end
+  }
+
+  runs
+}
+
+fn as_rows(runs: [List<Curve>]) -> Text {
+  runs
+    .map(run => run.map(curve => curve.points().map(it => it.written()).join(" ")).join("\n"))
+    .join("\n\n")
+}
+
+// What has to be drawn to get from one curve to the next, or none if they're too far apart.
+fn bridge(from: Curve, to: Curve) -> List<Curve>? {
+  if from.end == to.start { return [] }
+  if from.end.distance(to.start) >= max(from.reach(), to.reach()) / 300.0 { return none }
+  [line(from.end, to.start)]
+}
+
+// Each contour's curves, and whether it's closed.
+fn modeled(runs: [List<Curve>]) -> List<(List<Curve>, Bool)> {
+  var chains = List<List<Curve>>()
+  for run in runs {
+    for i, curve in run {
+      if i > 0 and bridge(run[i - 1], curve) is some(link) {
+        chains[chains.size - 1] += link + [curve]
+      } else {
+        chains.push([curve])
+      }
+    }
+  }
+
+  chains.map(chain => match bridge(chain[chain.size - 1], chain[0]) {
+    some(link) => (chain + link, true)
+    none => (chain, false)
+  })
+}
+
+test "just the tiny gaps are bridged, and every curve that was pasted is kept as it was" (
+  rows: [Row; 6],
+) {
+  runs = runs_of(rows)
+  expect contours_of(as_rows(runs)).map(it => (it.curves(), it.is_closed)) == modeled(runs)
+}
+
+fn causes_in(runs: [List<Curve>]) -> List<(Text, Text)> {
+  found = contours_of(as_rows(runs)).flat_map(contour => {
+    classify(contour, Tolerances {})
+      .map(it => (contour.nodes[it.index].at.written(), "{it.cause.name}"))
+  })
+
+  found.sorted()
+}
+
+test "rows with gaps get the same findings when they're pasted backward" (rows: [Row; 6]) {
+  runs = runs_of(rows)
+  backward = runs.reversed().map(run => run.reversed().map(it => it.reversed()))
+  expect causes_in(backward) == causes_in(runs)
 }
