@@ -30,6 +30,10 @@ pub fn Node.reversed(self) -> Node {
   Node { ..self, handle_in: @handle_out, handle_out: @handle_in }
 }
 
+pub fn Node.curve_to(self, next: Node) -> Curve {
+  Curve { start: @at, start_handle: @handle_out, end_handle: next.handle_in, end: next.at }
+}
+
 // One unbroken run of curves, such as the outside of an o or the hole in it.
 pub data Contour { nodes: List<Node>, is_closed: Bool }
   where nodes.size >= 1 and (is_closed or nodes.size >= 2)
@@ -53,10 +57,7 @@ pub fn Contour.is_joint(self, index: Int) -> Bool {
 }
 
 // The curve from a node to the next one.
-pub fn Contour.curve_after(self, index: Int) -> Curve {
-  (from, to) = (@nodes[index], @nodes[@next(index)])
-  Curve { start: from.at, start_handle: from.handle_out, end_handle: to.handle_in, end: to.at }
-}
+pub fn Contour.curve_after(self, index: Int) -> Curve { @nodes[index].curve_to(@nodes[@next(index)]) }
 
 // The curve from a node back to the previous one.
 pub fn Contour.curve_before(self, index: Int) -> Curve { @curve_after(@previous(index)).reversed() }

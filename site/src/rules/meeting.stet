@@ -119,7 +119,14 @@ pub fn diagnose(a: Arm, b: Arm, tolerances: Tolerances) -> Cause {
 }
 
 // A line this short beside its neighbor is a point that was doubled by mistake.
-fn is_stub(arm: Arm, other: Arm) -> Bool { arm.bend == :straight and arm.reach * 300 < other.reach }
+fn is_stub(arm: Arm, other: Arm) -> Bool { arm.bend == :straight and is_speck(arm.reach, other.reach) }
+
+fn is_speck(length: Length, neighbor: Length) -> Bool { length * 300 < neighbor }
+
+// Whether two curves start so close together that a line between them would give a stray point.
+pub fn is_tiny_gap(a: Curve, b: Curve) -> Bool {
+  is_speck(to_length(a.start.distance(b.start)), max(to_length(a.reach()), to_length(b.reach())))
+}
 
 // Whether the radius drops abruptly from one curve to the other. A line that runs into a curve is
 // how lettering is built, and so is a small rounding on a long curve, so those don't count. Nor

@@ -1,5 +1,6 @@
 import ./contour { Contour, Node }
 import ./curve { Curve }
+import ./meeting { is_tiny_gap }
 import ./point { Point, to_length }
 
 // Strings curves together into contours, and numbers their nodes from 1.
@@ -26,20 +27,25 @@ pub spec fn has_ends_apart(contour: Contour) -> Bool {
 
 pub fn Pen.new() -> Pen { Pen {} }
 
-// A curve that doesn't start where the last one ended begins a new contour. One that goes nowhere
-// is left out, since it has no direction to compare.
+// A curve that doesn't start where the last one ended begins a new contour, unless the gap is tiny,
+// when a line bridges it. One that goes nowhere is left out, since it has no direction to compare.
 pub fn Pen.draw(edit self, exact: Curve) {
-  (start, end) = (exact.start.rounded(), exact.end.rounded())
-  (start_handle, end_handle) = (exact.start_handle.rounded(), exact.end_handle.rounded())
-  if start == end and start_handle == start and end_handle == end { return }
+  curve = exact.moved(it => it.rounded())
+  if curve.points().all(it => it == curve.start) { return }
 
-  if @nodes.last()?.at != start {
-    @lift()
-    @add_node(start, start)
+  if @nodes.last()?.at != curve.start {
+    if not ends_near(@nodes, curve) { @lift() }
+    @add_node(curve.start, curve.start)
   }
 
-  @nodes[@nodes.size - 1].handle_out = start_handle
-  @add_node(end, end_handle)
+  @nodes[@nodes.size - 1].handle_out = curve.start_handle
+  @add_node(curve.end, curve.end_handle)
+}
+
+// Whether there's at most a tiny gap from the last curve through these nodes to another.
+fn ends_near(nodes: [Node], next: Curve) -> Bool {
+  [.., before, last] = nodes else return false
+  is_tiny_gap(before.curve_to(last).reversed(), next)
 }
 
 fn Pen.add_node(edit self, at: Point, handle_in: Point) {
@@ -47,13 +53,15 @@ fn Pen.add_node(edit self, at: Point, handle_in: Point) {
   @nodes.push(Node { number: @node_count, at, handle_in, handle_out: at })
 }
 
-// Ends the contour that's being drawn. It's closed if it has come back to where it began.
+// Ends the contour that's being drawn. It's closed if it has come back to where it began, or so
+// nearly that a line bridges the gap.
 pub fn Pen.lift(edit self) {
   if @nodes.size < 2 { return }
 
   var nodes = replace(edit @nodes, [])
-  is_closed = nodes[nodes.size - 1].at == nodes[0].at
-  if is_closed {
+  is_home = nodes[nodes.size - 1].at == nodes[0].at
+  is_closed = is_home or ends_near(nodes, nodes[0].curve_to(nodes[1]))
+  if is_home {
     nodes[0].handle_in = nodes[nodes.size - 1].handle_in
     nodes.truncate(nodes.size - 1)
     @node_count -= 1

@@ -32,6 +32,14 @@ test "a tiny gap between a contour's end and its start is closed as Z closes it"
   expect not contours_of("M0 0 H100 V100 L0 1")[0].is_closed
 }
 
+test "a gap is measured against the longer curve beside it, and exactly 1/300 isn't tiny" {
+  for (gap, contours) in [("0.999", 1), ("1", 2)] {
+    expect contours_of("-300 0 0 0\n{gap} 0 5 5").size == contours
+    expect contours_of("5 5 {gap} 0\n0 0 0 100 100 100 100 0").size == contours
+    expect contours_of("M0 0 H300 L9 9 L0 {gap}")[0].is_closed == (contours == 1)
+  }
+}
+
 test "a bad row is reported where it is" {
   expect read_outline("0 0 1 0\n1 0 2") fails Problem { at: some(13), .. }
   expect read_outline("0 0 1 0\n1 0") fails Problem { at: some(8), .. }

@@ -1,4 +1,8 @@
+import json
 import test_tabs { BrowserTab, css, open_tab }
+import ../rules/contour { Contour }
+import ../rules/fixtures { contour_of }
+import ../rules/shelf { Shelf, Version }
 import ./helpers { box, open_with, paste_outline, readout, to_check }
 
 with test_tabs
@@ -93,6 +97,20 @@ test "a shape that just misses its start shows two stray points, and is measured
   expect tally(tab) == "0 smooth, 2 corners, 2 accidents"
   for key in ["k", "k", "a", "j", "j", "j", "b"] { tab.press(key) }
   expect tab.has_text(readout, "14.49 m along, through the start")
+}
+
+test "an outline that was saved with a tiny gap stays open until it's edited" {
+  left_open = Contour { ..contour_of("M0 0 H100 V100 L0 0.01 Z"), is_closed: false }
+  shelf = Shelf { open: :pasted, versions: [Version { source: :pasted, contours: [left_open] }] }
+  tab = open_tab("/")
+  tab.store(:local, "outline-unrolled.shelf", json.encode(shelf))
+  tab.reload()
+  tab.click("Next joint")
+  tab.click(css(".inspector button", text: "Smooth"))
+  tab.reload()
+  expect tally(tab) == "1 smooth, 1 corner, 0 accidents"
+  for button in ["More", "Edit the points", "Unroll it"] { tab.click(button) }
+  expect tally(tab) == "1 smooth, 1 corner, 2 accidents"
 }
 
 test "a wordmark that's been changed can be restored" {
