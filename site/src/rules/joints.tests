@@ -86,6 +86,34 @@ test "a tiny handle that makes no difference isn't flagged" {
   expect causes("M0 0 H100 C100.01 0 200 0 300 90") == [:flow]
 }
 
+test "a whisker on a closed contour is a hairpin, in either direction" {
+  whiskered = contour_of("M0 0 H500 H498 V500 H0 Z")
+  joints = classify(each(whiskered, whiskered.reversed()), Tolerances {})
+  expect joints.sorted_by(it => it.number).map(it => "{it.cause.label}")
+    == ["Corner", "Hairpin", "Corner", "Corner", "Corner"]
+}
+
+test "a hairpin breaks by 175° or more" {
+  expect names("M0 0 H500 L400 8 V300 H0 Z")[1] == "Hairpin, 175426"
+  expect names("M0 0 H500 L400 9 V300 H0 Z")[1] == "Corner, 174857"
+  expect names("M0 0 H500 L400 8.7489 V300 H0 Z")[1] == "Hairpin, 175000"
+  expect names("M0 0 H500 L400 8.7506 V300 H0 Z")[1] == "Corner, 174999"
+}
+
+test "an open contour has no hairpins" {
+  expect causes("M0 0 H500 H498 V500") == [:corner, :corner]
+}
+
+test "a stray point comes before a hairpin, and a tiny handle after it" {
+  expect causes("M0 0 H500 H499 V500 H0 Z") == [:corner, :stray, :stray, :corner, :corner]
+  expect names("M0 0 H100 C99.9 0 150 0 200 0 V90 Z")[1] == "Hairpin, 180000"
+}
+
+test "a tiny handle can't pass a hairpin off as a corner" {
+  stroke = "M0 0 H500 C500 0.01 450 0 400 50 V300"
+  expect names("{stroke} Z")[1] == "Tiny handle, 90000" and names(stroke)[0] == "Corner, 90000"
+}
+
 test "an override wins over any geometry" {
   var contour = contour_of(bent_by(each(0.0, 3.0, 90.0)))
   chosen = each(Verdict.smooth, Verdict.corner, Verdict.accident)
