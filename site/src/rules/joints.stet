@@ -115,6 +115,15 @@ pub fn classify(contour: Contour, tolerances: Tolerances) -> List<Joint> {
     }
   }
 
+  // Nor does it pass a closed contour that doubles back, with its tiny handles or without them.
+  claim every joint in result {
+    (before, after) = (contour.curve_before(joint.index), contour.curve_after(joint.index))
+    angle = max(joint.angle(), break_between(seen(before), seen(after)))
+    if contour.is_closed and contour.nodes[joint.index].override is none and angle >= 175_000 {
+      joint.verdict == :accident
+    }
+  }
+
   // The list holds just what `judge` says, which the proof about reversing relies on.
   claim every joint in result { joint == judge(contour, joint.index, tolerances) }
   claim every i in 0..contour.nodes.size {

@@ -119,7 +119,9 @@ pub fn diagnose(a: Arm, b: Arm, tolerances: Tolerances) -> Cause {
 }
 
 // A line this short beside its neighbor is a point that was doubled by mistake.
-fn is_stub(arm: Arm, other: Arm) -> Bool { arm.bend == :straight and is_speck(arm.reach, other.reach) }
+fn is_stub(arm: Arm, other: Arm) -> Bool {
+  arm.bend == :straight and is_speck(arm.reach, other.reach)
+}
 
 fn is_speck(length: Length, neighbor: Length) -> Bool { length * 300 < neighbor }
 

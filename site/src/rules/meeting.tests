@@ -129,6 +129,24 @@ test "every joint of any drawing has the break and the radii that a pen would tr
   }
 }
 
+test "a joint is a hairpin just if its contour is closed and a pen would turn 175° or more there" (
+  doodle: Doodle,
+  tolerances: Tolerances,
+) {
+  for contour in contours_of(doodle.path_data()) {
+    for joint in classify(contour, tolerances) {
+      if joint.cause == :stray { continue }
+
+      (before, after) = (contour.curve_before(joint.index), contour.curve_after(joint.index))
+      degrees = traced_break(before.points(), after.points())
+
+      // A break is measured to a thousandth of a degree.
+      if degrees.is_near(175.0, 0.0011) { continue }
+      expect (joint.cause.label == "Hairpin") == (contour.is_closed and degrees > 175.0)
+    }
+  }
+}
+
 fn breaks(path_data: Str) -> List<Int> {
   classify(contour_of(path_data), Tolerances {}).map(it => it.angle())
 }
