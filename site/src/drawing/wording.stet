@@ -15,7 +15,7 @@ fn degrees_text(angle: Int) -> Text {
 pub fn fault_name(joint: Joint) -> Text {
   match joint.cause {
     :kink => "Kink of {angle_text(joint)}"
-    :jump | :stray | :tiny_handle => joint.cause.label
+    :jump | :stray | :hairpin | :tiny_handle => joint.cause.label
     :flow | :corner => "Flagged by you"
   }
 }
@@ -37,6 +37,7 @@ pub fn explanation(joint: Joint, wall: Wall) -> Text {
       length = wall.length(min(joint.before.reach, joint.after.reach))
       "A line only {length} long ends here. It's probably a point that was doubled."
     }
+    :hairpin => "The outline turns {angle_text(joint)} here and runs back along itself, which leaves a whisker or a slit."
     :tiny_handle => {
       pulled_in = degrees_text(joint.pulled_in_angle)
       "A handle here is too short to see, yet it decides how the sides meet. With it pulled in, the break would be {pulled_in}, not {angle_text(joint)}."

@@ -57,7 +57,9 @@ pub fn Contour.is_joint(self, index: Int) -> Bool {
 }
 
 // The curve from a node to the next one.
-pub fn Contour.curve_after(self, index: Int) -> Curve { @nodes[index].curve_to(@nodes[@next(index)]) }
+pub fn Contour.curve_after(self, index: Int) -> Curve {
+  @nodes[index].curve_to(@nodes[@next(index)])
+}
 
 // The curve from a node back to the previous one.
 pub fn Contour.curve_before(self, index: Int) -> Curve { @curve_after(@previous(index)).reversed() }

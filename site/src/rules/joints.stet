@@ -26,8 +26,8 @@ pub fn judge(contour: Contour, index: Int, tolerances: Tolerances) -> Joint {
   (back, ahead) = (contour.curve_before(index), contour.curve_after(index))
   (before, after) = (arm_of(back), arm_of(ahead))
   (pulled_before, pulled_after) = (pulled_in_arm_of(back), pulled_in_arm_of(ahead))
-  drawn = diagnose(before, after, tolerances)
-  pulled_in = diagnose(pulled_before, pulled_after, tolerances)
+  drawn = diagnose(before, after, contour.is_closed, tolerances)
+  pulled_in = diagnose(pulled_before, pulled_after, contour.is_closed, tolerances)
   cause = if drawn.verdict != :accident and pulled_in.verdict != drawn.verdict {
     Cause.tiny_handle
   } else {
@@ -82,8 +82,11 @@ pub fn classify(contour: Contour, tolerances: Tolerances) -> List<Joint> {
   // It's a tiny handle just if it would pass, but not in the same way once those are pulled in.
   claim every joint in result {
     (before, after) = (contour.curve_before(joint.index), contour.curve_after(joint.index))
-    drawn = diagnose(joint.before, joint.after, tolerances)
-    match (drawn.verdict, diagnose(seen(before), seen(after), tolerances).verdict) {
+    drawn = diagnose(joint.before, joint.after, contour.is_closed, tolerances)
+    match (
+      drawn.verdict,
+      diagnose(seen(before), seen(after), contour.is_closed, tolerances).verdict,
+    ) {
       (:accident, _) | (:smooth, :smooth) | (:corner, :corner) => joint.cause == drawn
       else => joint.cause == :tiny_handle
     }
@@ -213,11 +216,13 @@ proof fn joint_survives_reversing(contour: Contour, index: Int, tolerances: Tole
   order_makes_no_difference(
     arm_of(contour.curve_before(index)),
     arm_of(contour.curve_after(index)),
+    contour.is_closed,
     tolerances,
   )
   order_makes_no_difference(
     pulled_in_arm_of(contour.curve_before(index)),
     pulled_in_arm_of(contour.curve_after(index)),
+    contour.is_closed,
     tolerances,
   )
 }

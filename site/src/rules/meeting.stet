@@ -80,10 +80,15 @@ pub table Cause | label: Str       | verdict: Verdict {
   kink          | "Kink"           | :accident
   jump          | "Curvature jump" | :accident
   stray         | "Stray point"    | :accident
+  hairpin       | "Hairpin"        | :accident
   tiny_handle   | "Tiny handle"    | :accident
 }
 
-pub fn diagnose(a: Arm, b: Arm, tolerances: Tolerances) -> Cause {
+const hairpin_from = 175_000
+
+// `is_closed` is true of the joint's contour. An open one has no hairpins, since a script retraces
+// its strokes.
+pub fn diagnose(a: Arm, b: Arm, is_closed: Bool, tolerances: Tolerances) -> Cause {
   spec angle = break_between(a, b)
 
   // It takes a second diagnosis, of the pulled-in arms, to find a tiny handle.
@@ -96,12 +101,17 @@ pub fn diagnose(a: Arm, b: Arm, tolerances: Tolerances) -> Cause {
 
   // Nor is the designer sent after a joint that has nothing wrong with it.
   claim if angle == 0 and a.bend == b.bend and a.reach == b.reach { result.verdict == :smooth }
-  claim if angle >= tolerances.corner_from and a.reach == b.reach { result.verdict == :corner }
+  claim if angle >= tolerances.corner_from and a.reach == b.reach {
+    result.verdict == :corner or result == :hairpin
+  }
 
   // A stray point has a line on one side that's under 1/300 as long as the other side.
   spec shorter = if a.reach < b.reach { a } else { b }
   claim (result == :stray)
     == (shorter.bend == :straight and shorter.reach * 300 < max(a.reach, b.reach))
+
+  // Any other joint at which a closed contour breaks by 175° or more is a hairpin.
+  claim (result == :hairpin) == (is_closed and angle >= 175_000 and result != :stray)
 
   // Two curves that meet in line have a jump if their radii are too far apart, unless the tighter
   // one is a small rounding or is nearly flat.
@@ -113,6 +123,7 @@ pub fn diagnose(a: Arm, b: Arm, tolerances: Tolerances) -> Cause {
   }
 
   if is_stub(a, b) or is_stub(b, a) { return :stray }
+  if is_closed and break_between(a, b) >= hairpin_from { return :hairpin }
   if break_between(a, b) >= tolerances.corner_from { return :corner }
   if break_between(a, b) >= tolerances.kink_from { return :kink }
   if tightens(a, b, tolerances) or tightens(b, a, tolerances) { :jump } else { :flow }
@@ -141,7 +152,7 @@ fn tightens(from: Arm, to: Arm, tolerances: Tolerances) -> Bool {
   loose * 10 > tight * tolerances.jump_tenths and not is_rounding and not is_nearly_flat
 }
 
-pub proof fn order_makes_no_difference(a: Arm, b: Arm, tolerances: Tolerances) {
+pub proof fn order_makes_no_difference(a: Arm, b: Arm, is_closed: Bool, tolerances: Tolerances) {
   claim break_between(a, b) == break_between(b, a)
-  claim diagnose(a, b, tolerances) == diagnose(b, a, tolerances)
+  claim diagnose(a, b, is_closed, tolerances) == diagnose(b, a, is_closed, tolerances)
 }

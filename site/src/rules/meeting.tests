@@ -62,11 +62,17 @@ test "a joint that's drawn with a known break and radii is measured as that" (
   second = Leg { ..drawn, bearing }
   for (before, after) in [(first, second), (second, first)] {
     contour = contour_of("{before.path_data(false)} {after.path_data(true)}")
-    joint = classify(contour, Tolerances {}).last() else panic("the legs meet")
+    joints = classify(contour, Tolerances {})
+    joint =
+      joints.first_where(it => contour.nodes[it.index].at == joint_at) else panic("the legs meet")
     expect (joint.angle() - angle).abs() <= 1
     expect before.is_measured_by(joint.before) and after.is_measured_by(joint.after)
     expect (joint.cause == :kink) == (500 <= angle < 12_000)
-    expect (joint.cause == :corner) == (angle >= 12_000)
+
+    // Two legs that lie on each other end in the same place, which closes the contour.
+    is_hairpin = contour.is_closed and angle >= 175_000
+    expect (joint.cause == :corner) == (angle >= 12_000 and not is_hairpin)
+    expect (joint.cause == :hairpin) == is_hairpin
   }
 }
 
@@ -142,7 +148,7 @@ test "a joint is a hairpin just if its contour is closed and a pen would turn 17
 
       // A break is measured to a thousandth of a degree.
       if degrees.is_near(175.0, 0.0011) { continue }
-      expect (joint.cause.label == "Hairpin") == (contour.is_closed and degrees > 175.0)
+      expect (joint.cause == :hairpin) == (contour.is_closed and degrees > 175.0)
     }
   }
 }

@@ -27,6 +27,8 @@ test "corners, smooth joints and stray points are left alone" {
   expect mend(each("M0 0 H9 V9", "M0 0 H9 H20", "M0 0 H900 v1")) is none
 }
 
+test "a hairpin has no mend" { expect mend("M0 0 H500 H498 V500 H0 Z") is none }
+
 test "a tiny handle has no mend, and nor has a kink that would only become one" {
   expect mend("M0 0 H100 C101 {each("0", "0.05")} 200 10 300 90") is none
 }

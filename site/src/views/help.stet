@@ -12,7 +12,7 @@ pub view Help() {
         </p>
         <p class="accident">
           <b>"A kink"</b>
-          " is a break too slight to be meant as a corner. It has no length, so it's drawn as a post. So are a sudden jump in radius, a doubled point and a tiny handle that hides how two curves meet."
+          " is a break too slight to be meant as a corner. It has no length, so it's drawn as a post. So are a sudden jump in radius, a doubled point, a hairpin where a shape runs back along itself, and a tiny handle that hides how two curves meet."
         </p>
         <p class="flat"><b>"A flat spot"</b>" is a narrow notch in a steady bend."</p>
         <p class="mismatch">

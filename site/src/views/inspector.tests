@@ -31,6 +31,18 @@ test "a tiny handle is listed, counted, ringed, explained and overruled, and has
   expect heading(tab) == "Joint 2: Smooth" and tab.is_visible("Nothing to check.")
 }
 
+test "so is a hairpin, in either direction" {
+  tab = open_with("M0 0 H500 H498 V500 H0 Z")
+  if each(false, true) { tab.click("Reverse direction") }
+  expect to_check(tab) == ["Hairpin", "Joint 2, at 500, 0"]
+  expect tab.texts(css(".tally li")) == ["0 smooth", "4 corners", "1 accident"]
+  expect tab.count(css(".ring.accident")) == 1 and tab.texts(css(".note")) == ["Hairpin"]
+  expect heading(tab) == "Joint 2: Probable accident" and facts(tab)[0] == "180°"
+  expect tab.has_text(prose, "runs back along itself") and not tab.is_visible("Mend it")
+  decide(tab, "Corner")
+  expect heading(tab) == "Joint 2: Intended corner" and tab.is_visible("Nothing to check.")
+}
+
 test "stepping goes through the joints in order, and round the start" {
   tab = open_with(bullet)
   tab.click("Next joint")
