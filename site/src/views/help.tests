@@ -1,5 +1,5 @@
 import test_tabs { css, open_tab }
-import ./helpers { box, caption, crowded, open_with, readout }
+import ./helpers { box, caption, crowded, open_with, readout, to_check, trace }
 
 with test_tabs
 
@@ -22,6 +22,24 @@ test "the cursors can be put on joints from the keyboard" {
   tab = open_with(box)
   for key in ["k", "a", "j", "j", "b"] { tab.press(key) }
   expect tab.texts(readout) == ["10 m along, through the start · 7.21 m apart · turns 90.0° left"]
+}
+
+// Its joints are 33.2% and 66.4% of the way along the graph.
+const two_kinks = "M0 0 H200 L400 10 L600 40"
+const panel = css(".inspector h2, .inspector .verdict, .inspector [aria-pressed=true]")
+
+test "a key overrules the joint that she's pointing at, and does nothing between joints" {
+  tab = open_with(two_kinks)
+  expect tab.texts(panel) == ["Joint 2", "Probable accident", "Auto"]
+  tab.point_at(trace, 66.4, 60.0)
+  expect tab.texts(caption) == ["Joint 3"]
+  tab.press("1")
+  expect tab.texts(panel) == ["Joint 3", "Smooth", "Smooth"]
+  expect to_check(tab) == ["Kink of 2.9°", "Joint 2, at 200, 0"]
+  tab.point_at(trace, 16.6, 60.0)
+  tab.press("2")
+  expect tab.texts(panel) == ["Joint 3", "Smooth", "Smooth"]
+  expect to_check(tab) == ["Kink of 2.9°", "Joint 2, at 200, 0"]
 }
 
 test "shortcuts do nothing in a field or under the help" {
