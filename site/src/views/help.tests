@@ -1,4 +1,4 @@
-import test_tabs { css, open_tab }
+import test_tabs { BrowserTab, css, open_tab }
 import ./helpers { box, caption, crowded, open_with, readout, to_check, trace }
 
 with test_tabs
@@ -40,6 +40,45 @@ test "a key overrules the joint that she's pointing at, and does nothing between
   tab.press("2")
   expect tab.texts(panel) == ["Joint 3", "Smooth", "Smooth"]
   expect to_check(tab) == ["Kink of 2.9°", "Joint 2, at 200, 0"]
+}
+
+// Places to point at, in `two_kinks` on the graph, and in a second stroke on the drawing.
+table Aim     | picture: Str | x: F64 | y: F64 | shows: Str {
+  joint       | ".trace"     | 66.4   | 60.0   | "Joint 3"
+  line        | ".trace"     | 16.6   | 60.0   | "Straight"
+  other_joint | ".stage"     | 0.0    | 122.7  | "Joint 6"
+  other_line  | ".stage"     | -200.0 | 122.7  | "Straight"
+}
+
+// All that the page shows and has saved, once the pointer has gone.
+fn outcome(tab: BrowserTab) -> (Text, Text?) {
+  tab.hover(css("h1"))
+  (tab.screen(), tab.stored(:local, "outline-unrolled.shelf"))
+}
+
+// Every joint has been called an accident, so that each key has something to change.
+fn point_and_press(aim: Aim, clicks: Bool, keys: [Str]) -> (Text, Text?) {
+  tab = open_with("{two_kinks} M0 200 H300 L600 220")
+  for key in ["n", "3", "n", "3", "n", "3"] { tab.press(key) }
+  tab.point_at(css(aim.picture), aim.x, aim.y)
+  expect tab.texts(caption) == [aim.shows]
+  if clicks {
+    tab.pointer_down()
+    tab.pointer_up()
+  }
+
+  for key in keys { tab.press(key) }
+  seen = outcome(tab)
+  tab.close()
+  seen
+}
+
+test "wherever she points, a key does what it would after a click there, or nothing if it needs a joint" {
+  set_time_limit(120s)
+  (aim, key) = (each(Aim.all), each("0", "1", "2", "3", "m", "a", "b"))
+  is_idle = aim.shows == "Straight" and key != "a" and key != "b"
+  expect point_and_press(aim, false, [key])
+    == (if is_idle { point_and_press(aim, false, []) } else { point_and_press(aim, true, [key]) })
 }
 
 test "shortcuts do nothing in a field or under the help" {
