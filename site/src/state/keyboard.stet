@@ -45,7 +45,13 @@ pub fn show_help(is_shown: Bool) { @shows_help = is_shown }
 pub fn press(event: KeyEvent) {
   if @shows_help or pasting.request is not none { return }
 
-  match @listener.press(event, keys) else return {
+  pressed = @listener.press(event, keys) else return
+
+  // These act on the place that the magnifier shows, which may be one that she's only pointing at.
+  if pressed is :decide(_) | :mend and loupe.shown_joint is none { return }
+  if pressed is :decide(_) | :mend | :put(_) { loupe.stay() }
+
+  match pressed {
     :finding(is_forward) => loupe.step_to_finding(is_forward)
     :joint(is_forward) => loupe.step_to_joint(is_forward)
     :decide(verdict) => commands.decide(verdict)

@@ -37,6 +37,7 @@ pub live row = desk.findings.find_where(
 
 pub live shown = desk.survey.settle(@hovered else @place)
 pub live shown_strand = desk.survey.strands[@shown.contour]
+pub live shown_joint = @shown_strand.joint_near(@shown.distance, 0)
 pub live pose = @shown_strand.profile.pose(@shown.distance)
 
 // The width of what the magnifier shows, in the drawing's units. It goes by the letters' height.
@@ -103,8 +104,8 @@ pub fn hover_near(place: Place, reach: Int) {
 
 pub fn stop_hovering() { @hovered = none }
 
-// Leaves the loupe at the place that it's showing.
-pub fn stay() { go_to(@shown) }
+// Leaves the loupe at the place that it's showing. Unless she's pointing somewhere, it stays on its row of To check too.
+pub fn stay() { go_to(@shown, kind: if @hovered is none { @chosen_kind } else { none }) }
 
 // Takes a step in or out, or with a factor of 0 goes all the way out.
 pub fn zoom_by(factor: F64) {

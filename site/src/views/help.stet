@@ -20,7 +20,7 @@ pub view Help() {
           " is a tower that's nearly as tall as its neighbors, but not quite."
         </p>
         <p>
-          "Point at the graph or the drawing to look through the magnifier, and click to stay there. If the page has a joint wrong, overrule it. Your call always wins."
+          "Point at the graph or the drawing to look through the magnifier, and click to stay there. The keys for a joint or a cursor act on the place that it shows. If the page has a joint wrong, overrule it. Your call always wins."
         </p>
       </section>
       <section>

@@ -81,6 +81,29 @@ test "wherever she points, a key does what it would after a click there, or noth
     == (if is_idle { point_and_press(aim, false, []) } else { point_and_press(aim, true, [key]) })
 }
 
+test "the panel's buttons act on the panel's joint, wherever she's pointing" {
+  tab = open_with(two_kinks)
+  tab.focus(css(".inspector button", text: each("Smooth", "Mend it")))
+  tab.point_at(trace, 66.4, 60.0)
+  expect tab.texts(caption) == ["Joint 3"]
+  tab.press("enter")
+  expect tab.texts(css(".finding small")) == ["Joint 3, at 400, 10"]
+}
+
+test "a cursor's key stops the loupe as it rolls, so that it stays on the cursor" {
+  tab = open_with(box)
+  tab.press("u")
+  expect tab.is_visible("Stop")
+  tab.press("a")
+  expect tab.is_visible("Unroll") and tab.count(css(".flag")) == 2
+}
+
+test "putting a cursor on a flat spot's middle joint doesn't lose her place in To check" {
+  tab = open_with("M0 280 a280 280 0 0 1 280 -280 h20 h20 a280 280 0 0 1 280 280")
+  for key in ["n", "a", "m"] { tab.press(key) }
+  expect tab.texts(css(".finding[aria-current=true] b")) == ["Flat spot"]
+}
+
 test "shortcuts do nothing in a field or under the help" {
   tab = open_tab("/")
   tab.press_in(css(".wall input"), "1")

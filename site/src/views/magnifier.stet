@@ -51,9 +51,7 @@ pub view Magnifier() {
       <CombTeeth comb={comb_of(loupe.shown_strand.profile, @camera, 20.0, side)}/>
       <path class="edge" d={@camera.paths(@nearby)}/>
       <MeasuredStretch camera={@camera}/>
-      if loupe.shown_strand.joint_near(loupe.shown.distance, 0) is some(found) {
-        <Handles found={found}/>
-      }
+      if loupe.shown_joint is some(found) { <Handles found={found}/> }
       for found in @marked if is_in_sight(found.node.at, 0.0) key found.joint.number {
         <g transform={@camera.translation(found.node.at)}>
           <JointMark verdict={found.joint.verdict}/>
@@ -72,9 +70,7 @@ pub view Magnifier() {
 }
 
 fn bend_in_words() -> Text {
-  if loupe.shown_strand.joint_near(loupe.shown.distance, 0) is some(found) {
-    return "Joint {found.joint.number}"
-  }
+  if loupe.shown_joint is some(found) { return "Joint {found.joint.number}" }
 
   bend = loupe.pose.bend
   if bend.abs() < 1e-12 { return "Straight" }
