@@ -6,9 +6,10 @@ path { fill: none; stroke: var(--ink); stroke-linejoin: round; }
 .letters { fill: var(--ink); opacity: 0.12; }
 .outcome { min-height: 1.5em; }
 footer { display: flex; flex-wrap: wrap; align-items: center; gap: 0.5rem; }
-footer small { flex: 1 1 8rem; }
+footer small { flex: 1 1 100%; order: -1; }
 
 @media (min-width: 640px) {
   .sides { grid-template-columns: minmax(0, 1fr) 16rem; }
   .preview { height: 16rem; }
+  footer small { flex-basis: 8rem; order: 0; }
 }
