@@ -40,7 +40,7 @@ pub fn explanation(joint: Joint, wall: Wall) -> Text {
     :hairpin => "The outline turns {angle_text(joint)} here and runs back along itself, which leaves a whisker or a slit."
     :tiny_handle => {
       pulled_in = degrees_text(joint.pulled_in_angle)
-      "A handle here is too short to see, yet it decides how the sides meet. With it pulled in, the break would be {pulled_in}, not {angle_text(joint)}."
+      "A handle here is too short to see, yet it decides how the sides meet. With it pulled in, the break would be {pulled_in}."
     }
   }
 }

@@ -83,10 +83,8 @@ pub fn classify(contour: Contour, tolerances: Tolerances) -> List<Joint> {
   claim every joint in result {
     (before, after) = (contour.curve_before(joint.index), contour.curve_after(joint.index))
     drawn = diagnose(joint.before, joint.after, contour.is_closed, tolerances)
-    match (
-      drawn.verdict,
-      diagnose(seen(before), seen(after), contour.is_closed, tolerances).verdict,
-    ) {
+    pulled_in = diagnose(seen(before), seen(after), contour.is_closed, tolerances)
+    match (drawn.verdict, pulled_in.verdict) {
       (:accident, _) | (:smooth, :smooth) | (:corner, :corner) => joint.cause == drawn
       else => joint.cause == :tiny_handle
     }

@@ -29,6 +29,12 @@ const most_change = 100
 // them.
 data Site { contour: Int, index: Int, node: Node, before: Curve, after: Curve, angle: Int }
 
+spec fn break_at(contour: Contour, index: Int) -> Int {
+  require contour.is_joint(index)
+
+  break_between(arm_of(contour.curve_before(index)), arm_of(contour.curve_after(index)))
+}
+
 spec fn is_in(site: Site, contours: [Contour]) -> Bool {
   0 <= site.contour < contours.size
     and contours[site.contour].is_joint(site.index)
@@ -73,12 +79,6 @@ pub spec fn has_joint_like(contours: [Contour], node: Node, override: Verdict?) 
       contour.is_joint(i) and is_same_point(other, node) and other.override == override
     }
   }
-}
-
-spec fn break_at(contour: Contour, index: Int) -> Int {
-  require contour.is_joint(index)
-
-  break_between(arm_of(contour.curve_before(index)), arm_of(contour.curve_after(index)))
 }
 
 // Whether it has one that also breaks within 0.1° of this angle.

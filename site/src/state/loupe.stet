@@ -104,8 +104,11 @@ pub fn hover_near(place: Place, reach: Int) {
 
 pub fn stop_hovering() { @hovered = none }
 
-// Leaves the loupe at the place that it's showing. Unless she's pointing somewhere, it stays on its row of To check too.
-pub fn stay() { go_to(@shown, kind: if @hovered is none { @chosen_kind } else { none }) }
+// Leaves the loupe at the place that it's showing. Unless she's pointing somewhere, it stays on its
+// row of To check too.
+pub fn stay() {
+  go_to(@shown, kind: if @hovered is none { @chosen_kind } else { none })
+}
 
 // Takes a step in or out, or with a factor of 0 goes all the way out.
 pub fn zoom_by(factor: F64) {

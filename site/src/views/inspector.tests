@@ -26,7 +26,7 @@ test "a tiny handle is listed, counted, ringed, explained and overruled, and has
   expect tab.texts(css(".tally li")) == ["0 smooth", "0 corners", "1 accident"]
   expect tab.count(css(".ring.accident")) == 1 and tab.texts(css(".note")) == ["Tiny handle"]
   expect heading(tab) == "Joint 2: Probable accident" and facts(tab)[0] == "0.0°"
-  expect tab.has_text(prose, "the break would be 5.7°, not 0.0°") and not tab.is_visible("Mend it")
+  expect tab.has_text(prose, "the break would be 5.7°.") and not tab.is_visible("Mend it")
   decide(tab, "Smooth")
   expect heading(tab) == "Joint 2: Smooth" and tab.is_visible("Nothing to check.")
 }
