@@ -38,6 +38,8 @@ test "a gap is measured against the longer curve beside it, and exactly 1/300 is
     expect contours_of("5 5 {gap} 0\n0 0 0 100 100 100 100 0").size == contours
     expect contours_of("M0 0 H300 L9 9 L0 {gap}")[0].is_closed == (contours == 1)
   }
+
+  expect contours_of("30 7 30 15 30 65 30 30\n30 30.31 0 0").size == 2
 }
 
 test "a bad row is reported where it is" {
@@ -172,7 +174,10 @@ fn as_rows(runs: [List<Curve>]) -> Text {
 // What has to be drawn to get from one curve to the next, or none if they're too far apart.
 fn bridge(from: Curve, to: Curve) -> List<Curve>? {
   if from.end == to.start { return [] }
-  if from.end.distance(to.start) >= max(from.reach(), to.reach()) / 300.0 { return none }
+
+  // Lengths are in whole millionths, so that a gap of exactly 1/300 is a tie.
+  (gap, longer) = (from.end.distance(to.start), max(from.reach(), to.reach()))
+  if (gap * 1e6).round() * 300.0 >= (longer * 1e6).round() { return none }
   [line(from.end, to.start)]
 }
 
