@@ -50,11 +50,13 @@ pub fn arm_of(curve: Curve) -> Arm {
   }
 }
 
-// The arm that a curve would have if its handle at the joint were pulled in, where that's tiny.
-pub fn pulled_in_arm_of(curve: Curve) -> Arm {
+// The curve with its handle at the joint pulled in, if that's tiny.
+pub fn without_tiny_handle(curve: Curve) -> Curve {
   is_tiny = to_length(curve.start.distance(curve.start_handle)) * 100 < to_length(curve.reach())
-  arm_of(if is_tiny { Curve { ..curve, start_handle: curve.start } } else { curve })
+  if is_tiny { Curve { ..curve, start_handle: curve.start } } else { curve }
 }
+
+pub fn pulled_in_arm_of(curve: Curve) -> Arm { arm_of(without_tiny_handle(curve)) }
 
 fn bend_of(curve: Curve) -> Bend {
   if curve.is_straight() { return :straight }

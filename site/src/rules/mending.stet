@@ -1,8 +1,8 @@
-// Smooths a kink or a jump by the small moves that a type designer would make.
+// Mends one accident by the small moves that a type designer would make.
 import ./contour { Contour, Node }
 import ./curve { Curve }
 import ./joints { judge }
-import ./meeting { Cause }
+import ./meeting { Cause, without_tiny_handle }
 import ./point { Point }
 import ./tolerances { Tolerances }
 
@@ -19,8 +19,22 @@ pub fn mended(original: Contour, index: Int, tolerances: Tolerances) -> Node? {
     node.number == original.nodes[index].number and node.override == original.nodes[index].override
   }
 
-  if cause_at(original, index, tolerances) is not (:kink | :jump) { return none }
+  match cause_at(original, index, tolerances) {
+    :kink | :jump => smoothed(original, index, tolerances)
+    :tiny_handle => pulled_in(original, index)
+    :flow | :corner | :stray | :hairpin => none
+  }
+}
 
+fn pulled_in(contour: Contour, index: Int) -> Node {
+  Node {
+    ..contour.nodes[index],
+    handle_in: without_tiny_handle(contour.curve_before(index)).start_handle,
+    handle_out: without_tiny_handle(contour.curve_after(index)).start_handle,
+  }
+}
+
+fn smoothed(original: Contour, index: Int, tolerances: Tolerances) -> Node? {
   var contour = copy original
   if cause_at(contour, index, tolerances) == :kink {
     contour.nodes[index] = tidy(lined_up(contour, index))

@@ -29,11 +29,21 @@ test "corners, smooth joints and stray points are left alone" {
 
 test "a hairpin has no mend" { expect mend("M0 0 H500 H498 V500 H0 Z") is none }
 
-test "a tiny handle has no mend, and nor has a kink that would only become one" {
-  expect mend("M0 0 H100 C101 {each("0", "0.05")} 200 10 300 90") is none
+test "a kink that would only become a tiny handle has no mend" {
+  expect mend("M0 0 H100 C101 0.05 200 10 300 90") is none
 }
 
-test "a mend keeps the joint's number and override, and makes it smooth" (doodle: Doodle) {
+test "a joint's tiny handles are pulled in, and its others are left" {
+  at = point(100.0, 0.0)
+  pulled = Node { number: 2, at, handle_in: at, handle_out: at }
+  expect mend("M0 0 {each("H100", "C20 -9 99.9 0 100 0")} C100 1 200 10 300 90") == pulled
+  expect mend("M0 0 C20 9 50 0 100 0 C100 1 200 10 300 90")
+    == Node { ..pulled, handle_in: point(50.0, 0.0) }
+}
+
+test "a mend keeps the joint's number and override, and leaves a kink or a jump smooth" (
+  doodle: Doodle,
+) {
   tolerances = Tolerances { corner_from: 40_000 }
   var contours = contours_of(doodle.path_data())
   for edit contour in contours {
@@ -43,7 +53,9 @@ test "a mend keeps the joint's number and override, and makes it smooth" (doodle
       contour.nodes[index].override = :corner
       node = mended(contour, index, tolerances) else continue
       expect node.number == contour.nodes[index].number and node.override == Verdict.corner
-      expect cause_at(with_node(contour, node), index, tolerances) == :flow
+      now = cause_at(with_node(contour, node), index, tolerances)
+      was_tiny = cause_at(contour, index, tolerances) == :tiny_handle
+      expect if was_tiny { now != :tiny_handle } else { now == :flow }
     }
   }
 }

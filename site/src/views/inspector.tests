@@ -1,6 +1,6 @@
 import test_tabs { BrowserTab, css, open_tab }
 import ./helpers {
-  box, bullet, click_graph, crowded, drag_graph, open_with, readout, to_check, trace,
+  box, bullet, click_graph, crowded, drag_graph, open_with, paste_outline, readout, to_check, trace,
 }
 
 with test_tabs
@@ -20,18 +20,18 @@ test "a kink is explained at the size of the wall" {
   expect tab.has_text(prose, "A kink of 2.5°") and tab.has_text(prose, "44.4 mm apart")
 }
 
-test "a tiny handle is listed, counted, ringed, explained and overruled, and has no mend" {
+test "a tiny handle is listed, counted, ringed, explained and overruled" {
   tab = open_with("M0 0 H100 C100.01 0 200 10 300 90")
   expect to_check(tab) == ["Tiny handle", "Joint 2, at 100, 0"]
   expect tab.texts(css(".tally li")) == ["0 smooth", "0 corners", "1 accident"]
   expect tab.count(css(".ring.accident")) == 1 and tab.texts(css(".note")) == ["Tiny handle"]
   expect heading(tab) == "Joint 2: Probable accident" and facts(tab)[0] == "0.0°"
-  expect tab.has_text(prose, "the break would be 5.7°.") and not tab.is_visible("Mend it")
+  expect tab.has_text(prose, "the break would be 5.7°.")
   decide(tab, "Smooth")
   expect heading(tab) == "Joint 2: Smooth" and tab.is_visible("Nothing to check.")
 }
 
-test "so is a hairpin, in either direction" {
+test "so is a hairpin, in either direction, and it has no mend" {
   tab = open_with("M0 0 H500 H498 V500 H0 Z")
   if each(false, true) { tab.click("Reverse direction") }
   expect to_check(tab) == ["Hairpin", "Joint 2, at 500, 0"]
@@ -118,6 +118,15 @@ test "mending a kink smooths it in either direction, and can be undone" {
   expect tab.count(css(".ring.accident")) == 3
   tab.click("Undo")
   expect heading(tab) == "Joint 3: Probable accident"
+}
+
+test "a tiny handle's mend leaves a smooth joint, or the kink that it hid" {
+  tab = open_with("M0 0 H100 C100 0.01 200 0 300 90")
+  tab.click("Mend it")
+  expect heading(tab) == "Joint 2: Smooth" and to_check(tab) == []
+  paste_outline(tab, "M0 0 H100 C100.01 0 200 10 300 90")
+  tab.press("m")
+  expect to_check(tab) == ["Kink of 5.7°", "Joint 2, at 100, 0"]
 }
 
 test "all of Sondel's accidents can be mended, without making new ones" {
