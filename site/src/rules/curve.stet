@@ -28,8 +28,11 @@ pub fn Curve.reach(self) -> F64 {
 }
 
 // Exports often write a line as a curve, with handles that rounding has left a hair off it. One
-// that doubles back anywhere isn't a line, since it covers more than its chord.
+// that doubles back anywhere isn't a line, since it covers more than its chord. Merging two
+// points can leave a line with no length.
 pub fn Curve.is_straight(self) -> Bool {
+  if @start == @end { return @start_handle == @start and @end_handle == @end }
+
   chord = @end - @start
   slack = chord.along(chord) / 5000.0
   chord.leftward(@start_handle - @start).abs() < slack

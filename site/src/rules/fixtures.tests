@@ -1,6 +1,6 @@
-import ./contour { Contour }
+import ./contour { Contour, Verdict }
 import ./joints { sharp_joints }
-import ./point { Point, step_at }
+import ./point { Point, point, step_at }
 import ./reading { read_outline }
 import ./tolerances { Tolerances }
 
@@ -96,6 +96,55 @@ pub fn driven(moves: [Move], is_closed: Bool = false) -> Contour {
   }
 
   contour_of(path_data + (if is_closed { " Z" } else { "" }))
+}
+
+// An outline as an export leaves it. Its sides nearly meet in line, with specks between some of
+// them, and its handles may be tiny or a little askew.
+pub type Side =
+  | line(length: Grid)
+  | curve(first_handle: Grid, second_handle: Grid, bend: Grid)
+  | speck(x: Grid, y: Grid)
+
+pub data Leg { turn: Grid, side: Side, call: Grid }
+pub data Export { legs: [(Leg, Leg); 5], is_closed: Bool, gap: (Grid, Grid) }
+
+const slight_turns = [0.0, 0.3, 0.6, -0.6, 1.0, -2.0, 5.0, 11.9, 90.0, 178.0]
+const handle_lengths = [30.0, 0.0, 0.01, 0.5, 1.5, 5.0, 10.0, 30.0, 40.0, 60.0]
+const specks = [0.0, 0.01, -0.01, 0.05, -0.05, 0.1, -0.1, 0.15, 0.2, 0.3]
+
+// A closed one comes back to within a speck of its start. About one joint in seven has a call.
+pub fn Export.contour(self) -> Contour {
+  legs = @legs.flat_map(((first, second)) => [first, second])
+  var path_data = "M 0 0 h 0.1 H 100", at = point(100.0, 0.0), heading = 0.0
+  for leg in legs {
+    start = at
+    heading += slight_turns[leg.turn].to_radians()
+    match leg.side {
+      :line(length) => at += step_at(heading) * lengths[length] * 3.0
+      :speck(x, y) => at += point(specks[x], specks[y])
+      :curve(first, second, bend) => {
+        out = start + step_at(heading) * handle_lengths[first]
+        turn = swerves[bend].to_radians()
+        at += step_at(heading + turn / 2.0) * 100.0
+        heading += turn
+        back = at - step_at(heading) * handle_lengths[second]
+        path_data.add(" C {out.written()} {back.written()} {at.written()}")
+        continue
+      }
+    }
+
+    path_data.add(" L {at.written()}")
+  }
+
+  if @is_closed { path_data.add(" L {specks[@gap.0]} {specks[@gap.1]} Z") }
+  var contour = contour_of(path_data)
+  for i, leg in legs {
+    if contour.is_joint(i + 1) and leg.call >= 8 and (leg.call == 9 or i % 2 == 0) {
+      contour.nodes[i + 1].override = Verdict.all[(i + leg.turn) % 3]
+    }
+  }
+
+  contour
 }
 
 // The same closed contour, begun at another of its nodes.

@@ -1,29 +1,53 @@
 // Mends one accident by the small moves that a type designer would make.
 import ./contour { Contour, Node }
 import ./curve { Curve }
-import ./joints { judge }
+import ./joints { Joint, judge }
 import ./meeting { Cause, without_tiny_handle }
 import ./point { Point }
 import ./tolerances { Tolerances }
+
+// One node takes the place of those at `first` and `last`. They're the ends of a stray point's
+// line, in the contour's direction, and for any other mend they're both the joint.
+pub data Mend { first: Int, last: Int, node: Node }
 
 fn cause_at(contour: Contour, index: Int, tolerances: Tolerances) -> Cause {
   judge(contour, index, tolerances).cause
 }
 
-// The joint's node once it's mended, or none if moving it and its handles isn't enough.
-pub fn mended(original: Contour, index: Int, tolerances: Tolerances) -> Node? {
-  require original.is_joint(index)
+// A joint's mend, if it has one.
+pub fn mend_of(contour: Contour, index: Int, tolerances: Tolerances) -> Mend? {
+  require contour.is_joint(index)
 
-  // It's still the same joint, with the designer's call on it.
-  claim if result is some(node) {
-    node.number == original.nodes[index].number and node.override == original.nodes[index].override
+  joint = judge(contour, index, tolerances)
+  node = match joint.cause {
+    :stray => return without_stray_line(contour, joint)
+    :kink | :jump => try smoothed(contour, index, tolerances)
+    :tiny_handle => pulled_in(contour, index)
+    :flow | :corner | :hairpin => return none
   }
 
-  match cause_at(original, index, tolerances) {
-    :kink | :jump => smoothed(original, index, tolerances)
-    :tiny_handle => pulled_in(original, index)
-    :flow | :corner | :stray | :hairpin => none
+  Mend { first: index, last: index, node }
+}
+
+// The end with the lower number stays, and the other brings its outer handle along.
+fn without_stray_line(contour: Contour, joint: Joint) -> Mend? {
+  first = if joint.before.reach < joint.after.reach {
+    contour.previous(joint.index)
+  } else {
+    joint.index
   }
+
+  last = contour.next(first)
+  (from, to) = (contour.nodes[first], contour.nodes[last])
+  if from.override is not none or to.override is not none { return none }
+
+  node = if from.number < to.number {
+    Node { ..from, handle_out: (from.at + (to.handle_out - to.at)).rounded() }
+  } else {
+    Node { ..to, handle_in: (to.at + (from.handle_in - from.at)).rounded() }
+  }
+
+  Mend { first, last, node }
 }
 
 fn pulled_in(contour: Contour, index: Int) -> Node {
@@ -99,37 +123,39 @@ fn harmonized(contour: Contour, index: Int) -> Node? {
   Node { ..node, at: node.handle_in.toward(node.handle_out, before / (before + after)) }
 }
 
-// Puts a node in place of the one that has its number.
-pub fn with_node(contour: Contour, node: Node) -> Contour {
-  claim result.is_closed == contour.is_closed and result.nodes.size == contour.nodes.size
-  claim every i, other in contour.nodes {
-    identical(result.nodes[i], if other.number == node.number { node } else { other })
-  }
+// The mended node goes at the earlier of the two places, so a contour never loses its start.
+pub fn Mend.index(self) -> Int { min(@first, @last) }
 
-  Contour {
-    ..contour,
-    nodes: contour.nodes.map(it => if it.number == node.number { node } else { it }),
-  }
+// The place that's lost, if two nodes are merged.
+pub fn Mend.removed(self) -> Int? {
+  if @first == @last { none } else { max(@first, @last) }
 }
 
-// A mend leaves every joint's number and override as they were, and moves no other point. It may
-// have been worked out on the reversed contour, and turned back.
-pub proof fn mending_keeps_overrides(
-  contour: Contour,
-  index: Int,
-  tolerances: Tolerances,
-  is_reversed: Bool,
-) {
-  require contour.is_joint(index), contour.nodes.all_distinct(it => it.number)
+pub fn with_mend(contour: Contour, mend: Mend) -> Contour {
+  var nodes = copy contour.nodes
+  nodes[mend.index()] = mend.node
+  if mend.removed() is some(index) { _ = nodes.remove(index) }
+  Contour { ..contour, nodes }
+}
 
-  spec shown = if is_reversed { contour.reversed() } else { contour }
-  spec place = if is_reversed { contour.mirror(index) } else { index }
-  claim if mended(shown, place, tolerances) returns some(node) {
-    after = with_node(contour, if is_reversed { node.reversed() } else { node })
+// Where a node is once the mend is made.
+pub fn Mend.new_index(self, index: Int) -> Int {
+  removed = @removed() else return index
+  if index == removed { @index() } else if index > removed { index - 1 } else { index }
+}
+
+// A mend leaves every other point as it was, with its number and its override. The joint keeps its
+// own override, and one that has an override is never merged.
+pub proof fn mending_keeps_overrides(contour: Contour, index: Int, tolerances: Tolerances) {
+  require contour.is_joint(index)
+
+  claim if mend_of(contour, index, tolerances) returns some(mend) {
+    after = with_mend(contour, mend)
     every i, was in contour.nodes {
-      after.nodes[i].number == was.number
-        and after.nodes[i].override == was.override
-        and (i == index or identical(after.nodes[i], was))
+      now = after.nodes[mend.new_index(i)]
+      now.override == was.override
+        and (now.number == was.number or was.override is none)
+        and (i == mend.first or i == mend.last or identical(now, was))
     }
   }
 }

@@ -1,7 +1,7 @@
 // What the designer can do that touches more than one part of the page's state.
 import ../drawing/findings { Kind }
 import ../rules/contour { Contour, Verdict }
-import ../rules/mending { mended, with_node }
+import ../rules/mending { mend_of, with_mend }
 import ../rules/overrides { with_override }
 import ../rules/shelf { Source }
 import ../rules/survey { Place }
@@ -61,16 +61,25 @@ pub fn decide(verdict: Verdict?) {
   desk.revise(contour => with_override(contour, number, verdict))
 }
 
-// What the joint under the loupe would become if it were mended, if it's an accident that can be.
+// The mend for the joint under the loupe, if it's an accident that has one. Mends are worked out
+// on the outline as it was drawn, so the direction that's showing makes no difference to them.
 pub live mend_on_offer = if loupe.joint is some(found) and found.joint.verdict == :accident {
-  mended(loupe.strand.contour, found.joint.index, settings.tolerances)
+  contour = desk.as_drawn[found.place.contour]
+  mend_of(contour, desk.turned(contour, found.joint.index), settings.tolerances)
 } else {
   none
 }
 
 pub fn mend() {
-  shown = @mend_on_offer else return
-  node = if desk.is_reversed { shown.reversed() } else { shown }
-  loupe.go_to(loupe.place)
-  desk.revise(contour => with_node(contour, node))
+  offer = @mend_on_offer else return
+  contour = loupe.place.contour
+  var contours = copy desk.as_drawn
+  contours[contour] = with_mend(contours[contour], offer)
+  desk.keep(contours)
+  go_to_node(contour, offer.index())
+}
+
+fn go_to_node(contour: Int, drawn_index: Int) {
+  index = desk.turned(desk.as_drawn[contour], drawn_index)
+  loupe.go_to(Place { contour, distance: desk.survey.strands[contour].profile.stop(index) })
 }

@@ -18,7 +18,7 @@ pub var is_reversed = false
 
 pub live source = @saved.value.open
 pub live sources = @saved.value.sources()
-live as_drawn = @saved.value.contours()
+pub live as_drawn = @saved.value.contours()
 pub live contours = if @is_reversed { @as_drawn.map(it => it.reversed()) } else { @as_drawn }
 pub live shapes = shapes_of(@as_drawn)
 pub live survey = survey_of(@contours, settings.tolerances)
@@ -37,11 +37,17 @@ pub fn open(source: Source) {
 
 pub fn reverse() { @is_reversed = not @is_reversed }
 
-// Makes a change to each contour, as one step that can be undone.
-pub fn revise(change: fn(Contour) -> Contour) {
-  revised = @as_drawn.map(it => change(it))
+// Turns a node's index as it's shown into its index as it was drawn, or back.
+pub fn turned(contour: Contour, index: Int) -> Int {
+  if @is_reversed { contour.mirror(index) } else { index }
+}
+
+// Saves the outline, in the direction that it was drawn, as one step that can be undone.
+pub fn keep(revised: [Contour]) {
   if revised != @as_drawn { save_step(shelf => shelf.keep(revised)) }
 }
+
+pub fn revise(change: fn(Contour) -> Contour) { keep(@as_drawn.map(it => change(it))) }
 
 pub fn load(source: Source, contours: [Contour]) {
   save_step(shelf => shelf.replace(source, contours))

@@ -12,6 +12,9 @@ pub const bullet = "M0 200 H500 A100 100 0 0 0 500 0 H0 Z"
 // A box that's 2000 round, counterclockwise from the bottom left.
 pub const box = "M0 400 H600 V0 H0 Z"
 
+// A box whose joints 2 and 3 are stray points, 1 mm apart.
+pub const doubled_corner = "M0 0 H600 V0.1 V400 H0 Z"
+
 // Strokes whose findings fall on each other, or on a joint: a flat spot in a mismatched corner, a
 // mismatched corner in two halves, and flat spots with a smooth joint or a kink in the middle.
 pub fn crowded() -> Text {

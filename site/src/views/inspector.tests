@@ -1,6 +1,7 @@
 import test_tabs { BrowserTab, css, open_tab }
 import ./helpers {
-  box, bullet, click_graph, crowded, drag_graph, open_with, paste_outline, readout, to_check, trace,
+  box, bullet, click_graph, crowded, doubled_corner, drag_graph, open_list, open_with,
+  paste_outline, readout, to_check, trace,
 }
 
 with test_tabs
@@ -127,6 +128,39 @@ test "a tiny handle's mend leaves a smooth joint, or the kink that it hid" {
   paste_outline(tab, "M0 0 H100 C100.01 0 200 10 300 90")
   tab.press("m")
   expect to_check(tab) == ["Kink of 5.7°", "Joint 2, at 100, 0"]
+}
+
+fn go_to_joint(tab: BrowserTab, number: Int) {
+  open_list(tab, "Joints")
+  tab.click(css("button[aria-label=\"Joint {number}\"]"))
+}
+
+test "a stray point's mend leaves the other joints their numbers and calls, even after a reload" {
+  set_time_limit(120s)
+  tab = open_with(doubled_corner)
+  if each(false, true) { tab.click("Reverse direction") }
+  go_to_joint(tab, 4)
+  decide(tab, "Smooth")
+  go_to_joint(tab, each(2, 3))
+  tab.click("Mend it")
+  expect heading(tab) == "Joint 2: Intended corner" and facts(tab)[3] == "600, 0"
+  tab.reload()
+  go_to_joint(tab, 4)
+  expect tab.texts(css(".joint-table tbody td:nth-child(1)")) == ["1", "2", "4", "5"]
+  expect heading(tab) == "Joint 4: Smooth" and tab.has_text(prose, "Your call.")
+}
+
+test "a stray point has no mend once the other end of its line has a call" {
+  tab = open_with(doubled_corner)
+  for key in ["j", "2", "k", "m"] { tab.press(key) }
+  expect to_check(tab) == ["Stray point", "Joint 2, at 600, 0"] and not tab.is_visible("Mend it")
+}
+
+test "when a stray point is merged into a loose end, the loupe goes there" {
+  tab = open_with("M0 100 H600 M0 1 V0 H600")
+  if each(false, true) { tab.click("Reverse direction") }
+  tab.press("m")
+  expect heading(tab) == "On the outline" and facts(tab)[2] == "0, 1" and to_check(tab) == []
 }
 
 test "all of Sondel's accidents can be mended, without making new ones" {
