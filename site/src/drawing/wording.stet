@@ -1,7 +1,7 @@
 // How figures and findings are put into words.
 import ../rules/joints { Joint }
 import ../rules/meeting { Arm, to_degrees }
-import ../rules/point { Point }
+import ../rules/point { Point, to_units }
 import ../rules/wall { Wall, metric }
 
 pub fn angle_text(joint: Joint) -> Text { degrees_text(joint.angle()) }
@@ -44,6 +44,24 @@ pub fn explanation(joint: Joint, wall: Wall) -> Text {
     }
   }
 }
+
+// A move on the wall, given in millionths of a millimeter. A slight one isn't rounded to nothing.
+pub fn move_text(gap: Int) -> Text {
+  if to_units(gap) < 0.05 { "under 0.1 mm" } else { metric(to_units(gap)) }
+}
+
+// What a mend would do, given its size and the joints that it would turn into accidents.
+pub fn mend_text(size: Int, new_accidents: [Int]) -> Text {
+  moves = "Moves {move_text(size)}"
+  match new_accidents {
+    [] => "{moves}."
+    [one] => "{moves}, and would make joint {one} an accident."
+    else =>
+      "{moves}, and would make joints {new_accidents.map(it => "{it}").join(" and ")} accidents."
+  }
+}
+
+expect mend_text(40_000, []) == "Moves under 0.1 mm."
 
 pub fn radius_text(arm: Arm, wall: Wall) -> Text {
   match arm.bend {

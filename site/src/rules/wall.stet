@@ -1,6 +1,6 @@
 // Sizes as they'll be on the building.
 import ./bounds { Bounds }
-import ./point { to_units }
+import ./point { Point, to_length, to_units }
 
 pub data Wall { millimeters_per_unit: F64 }
 
@@ -12,6 +12,9 @@ pub fn wall_of(bounds: Bounds, meters_wide: F64) -> Wall {
 
 pub fn Wall.size(self, units: F64) -> Text { metric(units * @millimeters_per_unit) }
 pub fn Wall.length(self, length: Int) -> Text { @size(to_units(length)) }
+
+// How far apart two points are on the wall, in millionths of a millimeter.
+pub fn Wall.gap(self, a: Point, b: Point) -> Int { to_length(a.distance(b) * @millimeters_per_unit) }
 
 // A size to about three figures.
 pub fn metric(millimeters: F64) -> Text {

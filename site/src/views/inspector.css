@@ -6,7 +6,9 @@ h2 { margin: 0; font-size: 1.25rem; }
 .verdict { color: var(--tone); font-weight: 600; white-space: nowrap; }
 .verdict > :global(svg) { margin-right: 0.2rem; }
 .explanation { flex: 1; margin: 0; line-height: 1.4; }
-.explanation button { display: flex; margin-top: 0.4rem; }
+.offer { display: flex; align-items: center; gap: 0.6rem; margin-top: 0.4rem; }
+.offer button { flex: none; }
+.offer span { color: var(--muted-foreground); font-size: 0.86rem; line-height: 1.2; }
 
 dl { display: flex; flex-wrap: wrap; justify-content: space-between; gap: 0.25rem 0.6rem; margin: 0; }
 dl > div { display: block; }

@@ -1,12 +1,17 @@
 // Explains the place that the loupe is on, and lets the designer overrule a joint's verdict.
 import icons { Icon }
-import ../drawing/wording { angle_text, explanation, position_text, radius_text, units_text }
-import ../rules/contour { Verdict }
+import ../drawing/wording {
+  angle_text, explanation, mend_text, position_text, radius_text, units_text,
+}
+import ../rules/contour { Contour, Verdict }
+import ../rules/mend_effects { new_accidents, size_of }
+import ../rules/mending { Mend }
 import ../rules/point { to_units }
 import ../rules/survey { PlacedJoint }
 import ../state/commands
 import ../state/desk
 import ../state/loupe
+import ../state/settings
 import ./marks { JointIcon }
 
 pub view Inspector() {
@@ -47,8 +52,8 @@ view JointDetails(found: PlacedJoint) {
   <p class="explanation">
     if found.node.override is not none { <b>"Your call. "</b>"What the page saw: " }
     {explanation(@joint, desk.wall)}
-    if commands.mend_on_offer is not none {
-      <button class="small" on.click={commands.mend()}><Icon name={icons.spline}/>"Mend it"</button>
+    if commands.mend_on_offer is some(mend) {
+      <MendOffer mend={mend} contour={desk.as_drawn[found.place.contour]}/>
     }
   </p>
   <OtherTopics topics={topics_at_loupe()}/>
@@ -59,6 +64,19 @@ view JointDetails(found: PlacedJoint) {
     <div><dt>"x, y"</dt><dd>{position_text(found.node.at)}</dd></div>
   </dl>
   <Choices chosen={found.node.override}/>
+}
+
+view MendOffer(mend: Mend, contour: Contour) {
+  live size = size_of(mend, contour, desk.wall)
+
+  <span class="offer">
+    <button class="small" aria-describedby="mend-effects" on.click={commands.mend()}>
+      <Icon name={icons.spline}/>"Mend it"
+    </button>
+    <span id="mend-effects">
+      {mend_text(@size, new_accidents(mend, contour, settings.tolerances))}
+    </span>
+  </span>
 }
 
 view Choices(chosen: Verdict?) {

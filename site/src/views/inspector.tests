@@ -1,7 +1,7 @@
 import test_tabs { BrowserTab, css, open_tab }
 import ./helpers {
   box, bullet, click_graph, crowded, doubled_corner, drag_graph, open_list, open_with,
-  paste_outline, readout, to_check, trace,
+  paste_outline, readout, slight_and_plain_kinks, to_check, trace,
 }
 
 with test_tabs
@@ -14,6 +14,7 @@ fn facts(tab: BrowserTab) -> List<Text> { tab.texts(css(".inspector dd")) }
 fn decide(tab: BrowserTab, word: Str) { tab.click(css(".inspector button", text: word)) }
 
 const prose = css(".inspector .explanation")
+const effects = css("#mend-effects")
 
 test "a kink is explained at the size of the wall" {
   tab = open_with("M0 0 H150 L600 20")
@@ -123,6 +124,7 @@ test "mending a kink smooths it in either direction, and can be undone" {
 
 test "a tiny handle's mend leaves a smooth joint, or the kink that it hid" {
   tab = open_with("M0 0 H100 C100 0.01 200 0 300 90")
+  expect tab.texts(effects) == ["Moves 0.2 mm."]
   tab.click("Mend it")
   expect heading(tab) == "Joint 2: Smooth" and to_check(tab) == []
   paste_outline(tab, "M0 0 H100 C100.01 0 200 10 300 90")
@@ -142,6 +144,7 @@ test "a stray point's mend leaves the other joints their numbers and calls, even
   go_to_joint(tab, 4)
   decide(tab, "Smooth")
   go_to_joint(tab, each(2, 3))
+  expect tab.texts(effects) == ["Moves 1 mm."]
   tab.click("Mend it")
   expect heading(tab) == "Joint 2: Intended corner" and facts(tab)[3] == "600, 0"
   tab.reload()
@@ -161,6 +164,31 @@ test "when a stray point is merged into a loose end, the loupe goes there" {
   if each(false, true) { tab.click("Reverse direction") }
   tab.press("m")
   expect heading(tab) == "On the outline" and facts(tab)[2] == "0, 1" and to_check(tab) == []
+}
+
+test "the panel gives each mend's size on the wall" {
+  tab = open_with(slight_and_plain_kinks)
+  expect tab.texts(effects) == ["Moves 1.5 mm."]
+  tab.press("n")
+  expect heading(tab) == "Joint 4: Probable accident" and tab.texts(effects) == ["Moves 30 mm."]
+  tab.type(css(".wall input"), "3")
+  tab.press("enter")
+  expect tab.texts(effects) == ["Moves 15 mm."]
+}
+
+test "the panel names a joint that a mend would spoil, and Mend it still goes ahead" {
+  tab = open_with("M0 0 H200 L400 5 L600 10")
+  if each(false, true) { tab.click("Reverse direction") }
+  expect tab.texts(effects) == ["Moves 25 mm, and would make joint 3 an accident."]
+  tab.click("Mend it")
+  expect to_check(tab) == ["Kink of 0.7°", "Joint 3, at 400, 5"]
+}
+
+test "the panel names both joints beside KELVIT's bent stem" {
+  tab = open_tab("/")
+  tab.click("KELVIT")
+  expect heading(tab) == "Joint 61: Probable accident"
+  expect tab.has_text(effects, "would make joints 60 and 62 accidents.")
 }
 
 test "all of Sondel's accidents can be mended, without making new ones" {
