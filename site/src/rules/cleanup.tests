@@ -1,0 +1,89 @@
+import ./contour { Verdict }
+import ./fixtures { contour_of }
+import ./overrides { with_override }
+import ./point { point, to_units }
+
+fn terms(allowance: F64, millimeters_per_unit: F64 = 10.0) -> Terms {
+  Terms { allowance, wall: Wall { millimeters_per_unit }, tolerances: Tolerances {} }
+}
+
+fn faults(contour: Contour) -> List<Text> {
+  accidents = classify(contour, Tolerances {}).filter(it => it.verdict == :accident)
+  accidents.map(it => "{it.cause.name} at {it.number}")
+}
+
+fn left(contour: Contour, allowance: F64) -> List<Text> {
+  faults(clean_up(contour, terms(allowance)).contour)
+}
+
+fn is_untouched(contour: Contour, allowance: F64) -> Bool {
+  clean_up(contour, terms(allowance)).contour == contour
+}
+
+fn millimeters(cleanup: Cleanup) -> F64 { to_units(cleanup.furthest_move()).round_to(1) }
+
+test "a stray line is removed, unless either of its ends has a call" {
+  contour = contour_of("M0 0 H600 V0.1 V400 H0 Z")
+  expect clean_up(contour, terms(2.0)).contour.nodes.map(it => it.number) == [1, 2, 4, 5]
+  expect is_untouched(with_override(contour, each(2, 3), each(Verdict.all)), 100.0)
+}
+
+test "a move of exactly the allowance is allowed" {
+  contour = contour_of("M0 0 H100 H100.15 V400 H600")
+  expect left(contour, 1.5) == [] and is_untouched(contour, 1.499)
+}
+
+test "a hairpin is left" {
+  expect is_untouched(contour_of("M0 0 H500 H498 V500 H0 Z"), 100.0)
+}
+
+test "a kink is mended if the allowance covers it at the wall's scale, and it has no call" {
+  contour = contour_of("M0 0 H100 C110 0.15 200 100 300 100 H400 C450 103 600 150 600 200")
+  expect is_untouched(contour, 1.0)
+  expect left(contour, 2.0) == ["kink at 4"] and left(contour, 40.0) == []
+  expect faults(clean_up(contour, terms(1.0, millimeters_per_unit: 5.0)).contour) == ["kink at 4"]
+
+  called = clean_up(with_override(contour, 2, Verdict.accident), terms(40.0)).contour
+  expect faults(called) == ["kink at 2"] and called.nodes[1].handle_out == point(110.0, 0.15)
+}
+
+test "a handle's moves are measured from where it began" {
+  contour = contour_of("M0 0 H100 H100.15 C110.15 0.15 600 100 600 200")
+  (merged, both) = (clean_up(contour, terms(2.0)), clean_up(contour, terms(2.5)))
+  expect faults(merged.contour) == ["kink at 2"] and millimeters(merged) == 1.5
+  expect faults(both.contour) == [] and millimeters(both) == 2.1
+
+  // A second one measures from the outline as it then is.
+  expect left(merged.contour, 2.0) == []
+}
+
+// Merging moves joint 3 by 1.5 mm, and mending the kink would take it 1.5 mm further.
+test "so are those of a point that's been merged" {
+  contour = contour_of("M0 0 L10 0.15 V0.3 L70 0 H600")
+  expect left(contour, 2.0) == ["kink at 2"] and left(contour, 3.1) == []
+}
+
+test "a smooth joint isn't made a kink, and one with a call keeps its break" {
+  expect is_untouched(contour_of("M0 0 H200 L400 5 L600 10"), 50.0)
+  slighter = contour_of("M0 0 H200 L400 2 L600 4")
+  expect left(slighter, 50.0) == []
+  expect is_untouched(with_override(slighter, 3, Verdict.smooth), 50.0)
+}
+
+// Each of the two mends alone changes joint 3's break by 0.07°.
+test "a called joint's break is measured from what it was at first" {
+  contour = with_override(contour_of("M0 0.25 L25 0 H200 V200 L199.75 225"), 3, Verdict.corner)
+  expect faults(contour) == ["kink at 2", "kink at 4"]
+  expect left(contour, 10.0) == ["kink at 4"]
+}
+
+test "one kink isn't widened to mend another" {
+  expect is_untouched(contour_of("M0 0 H200 L400 10 L600 40"), 100.0)
+}
+
+// The kink's mend has a size of 2.5 mm, and the tiny handle's of 20 mm.
+test "nor is a tiny handle made a kink" {
+  contour = contour_of("M0 -0.5 L20 0 H40 C42 0 300 30 600 90")
+  expect faults(contour) == ["kink at 2", "tiny_handle at 3"]
+  expect is_untouched(contour, 5.0)
+}
