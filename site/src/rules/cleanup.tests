@@ -1,7 +1,9 @@
+import random
 import ./contour { Verdict }
-import ./fixtures { contour_of }
+import ./fixtures { Export, contour_of }
+import ./joints { Joint }
 import ./overrides { with_override }
-import ./point { point, to_units }
+import ./point { Point, point, to_units }
 
 fn terms(allowance: F64, millimeters_per_unit: F64 = 10.0) -> Terms {
   Terms { allowance, wall: Wall { millimeters_per_unit }, tolerances: Tolerances {} }
@@ -86,4 +88,115 @@ test "nor is a tiny handle made a kink" {
   contour = contour_of("M0 -0.5 L20 0 H40 C42 0 300 30 600 90")
   expect faults(contour) == ["kink at 2", "tiny_handle at 3"]
   expect is_untouched(contour, 5.0)
+}
+
+// A slow model, from the ticket's words. It follows each point and handle by its node's number,
+// judges the whole contour after each try, and starts from the top after each mend. Only the shape
+// of a single mend is taken from the code.
+type Part = point | handle_in | handle_out
+data Tracer { began_at: Point, number: Int, part: Part }
+data Model { contour: Contour, tracers: List<Tracer> }
+
+fn model_of(contour: Contour) -> Model {
+  tracers = contour.nodes.flat_map(node => [
+    Tracer { began_at: node.at, number: node.number, part: :point },
+    Tracer { began_at: node.handle_in, number: node.number, part: :handle_in },
+    Tracer { began_at: node.handle_out, number: node.number, part: :handle_out },
+  ])
+
+  Model { contour, tracers }
+}
+
+fn Model.furthest(self) -> F64 {
+  var furthest = 0.0
+  for tracer in @tracers {
+    node = @contour.nodes.first_where(it => it.number == tracer.number) else panic("it's lost")
+    now = match tracer.part {
+      :point => node.at
+      :handle_in => node.handle_in
+      :handle_out => node.handle_out
+    }
+
+    furthest = max(furthest, tracer.began_at.distance(now) * 10.0)
+  }
+
+  furthest.round_to(6)
+}
+
+fn Model.after(self, mend: Mend) -> Model {
+  (first, last) = (@contour.nodes[mend.first].number, @contour.nodes[mend.last].number)
+  var tracers = copy @tracers
+  if first != last {
+    tracers.retain(it => (it.number, it.part) != (first, :handle_out))
+    tracers.retain(it => (it.number, it.part) != (last, :handle_in))
+    for edit tracer in tracers {
+      if tracer.number == max(first, last) { tracer.number = min(first, last) }
+    }
+  }
+
+  Model { contour: with_mend(@contour, mend), tracers }
+}
+
+fn joint_numbered(contour: Contour, number: Int) -> Joint {
+  classify(contour, Tolerances {}).first_where(it => it.number == number) else panic("it's gone")
+}
+
+fn Model.next(self, original: Contour, allowance: F64) -> Model? {
+  joints = classify(@contour, Tolerances {})
+  accidents = joints.filter(it => it.verdict == :accident)
+  for accident in accidents.sorted_by(it => (it.cause != :stray, it.number)) {
+    mend = mend_of(@contour, accident.index, Tolerances {}) else continue
+    after = @after(mend)
+    keeps_calls = original.nodes.filter(it => it.override is not none).all(node => {
+      (was, now) =
+        (joint_numbered(original, node.number), joint_numbered(after.contour, node.number))
+      after.contour.nodes.has(node) and (now.angle() - was.angle()).abs() <= 100
+    })
+
+    spoils = joints.filter(it => it.index != mend.first and it.index != mend.last).any(was => {
+      now = joint_numbered(after.contour, was.number)
+      is_cured = was.verdict == :accident and now.verdict == :smooth
+      is_wider = [was.cause, now.cause].has(:kink) and now.angle() > was.angle() + 100
+      is_wider or (now.verdict != was.verdict and not is_cured)
+    })
+
+    if after.furthest() <= allowance and keeps_calls and not spoils { return after }
+  }
+
+  none
+}
+
+fn expect_as_modeled(original: Contour) {
+  for allowance in [0.1, 1.0, 2.0, 10.0, 100.0] {
+    var model = model_of(original)
+    while model.next(original, allowance) is some(after) { model = after }
+
+    cleanup = clean_up(original, terms(allowance))
+    expect cleanup.contour == model.contour
+    expect to_units(cleanup.furthest_move()) == model.furthest()
+    expect cleanup.accidents_left() == faults(model.contour).size
+    points = model.tracers.filter(it => it.part == :point)
+    expect List.filled_by(points.size, i => cleanup.contour.nodes[cleanup.new_index(i)].number)
+      == points.map(it => it.number)
+  }
+}
+
+test "it makes the mends that a slow model makes" (export: Export) {
+  set_time_limit(120s)
+  expect_as_modeled(export.contour())
+}
+
+// Here one mend often allows another that was refused before.
+test "and does so along a shaky line with clusters of specks" {
+  set_time_limit(120s)
+  var dice = random.new(u64(each(0..150)))
+  steps = List.filled_by(14, _ => {
+    length = [0.02, 0.05, 0.1, 5.0, 20.0, 40.0, 60.0][dice.below(7)]
+    "l {length} {(length * (dice.float() - 0.5) * 0.03).round_to(6).without_exponent()}"
+  })
+
+  var contour = contour_of("M0 0 {steps.join(" ")} {["", "Z", "V50 L-0.1 0 Z"][dice.below(3)]}")
+  called = dice.below(28)
+  if contour.is_joint(called) { contour.nodes[called].override = Verdict.all[dice.below(3)] }
+  expect_as_modeled(contour)
 }
