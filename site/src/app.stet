@@ -7,8 +7,10 @@ import ./views/magnifier { Magnifier }
 import ./views/stage { Stage }
 import ./views/measuring { Readout }
 import ./state/keyboard
+import ./state/mend_all
 import ./state/pasting
 import ./views/help { Help }
+import ./views/mend_all_dialog { MendAllDialog }
 import ./views/paste_dialog { PasteDialog }
 import ./views/rolling { RollButton }
 import ./views/strip { Strip }
@@ -16,6 +18,7 @@ import ./views/toolbar { Toolbar }
 
 fn paste(event: TextEvent) {
   if event.in_text_field or event.text.is_blank() or pasting.request is not none { return }
+  if mend_all.is_open { return }
   event.prevent_default()
   pasting.paste(event.text)
 }
@@ -34,6 +37,7 @@ view Page() {
     </main>
     <aside class="notes"><Inspector/><Lists/></aside>
     if pasting.request is some(request) { <PasteDialog request={request}/> }
+    if mend_all.is_open { <MendAllDialog/> }
     if keyboard.shows_help { <Help/> }
     <toasts.ToastList/>
     <tooltips.Tooltips/>

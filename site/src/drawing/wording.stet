@@ -1,4 +1,5 @@
 // How figures and findings are put into words.
+import ../rules/cleanup { Cleanup }
 import ../rules/joints { Joint }
 import ../rules/meeting { Arm, to_degrees }
 import ../rules/point { Point, to_units }
@@ -62,6 +63,26 @@ pub fn mend_text(size: Int, new_accidents: [Int]) -> Text {
 }
 
 expect mend_text(40_000, []) == "Moves under 0.1 mm."
+
+// What Mend all would do to an outline with this many accidents, given each contour's cleanup.
+pub fn cleanup_text(accidents: Int, cleanups: [Cleanup]) -> Text {
+  if accidents == 0 { return "There are no accidents, so nothing would change." }
+
+  of_all = "of the {accidents.with_noun("accident", "accidents")}"
+  if cleanups.all(it => it.contour == it.original) {
+    those = if accidents == 1 {
+      "The 1 accident"
+    } else {
+      "All {accidents.with_commas()} accidents"
+    }
+
+    return "Nothing would change. {those} would be left."
+  }
+
+  left = cleanups.sum(it => it.accidents_left())
+  furthest = cleanups.map(it => it.furthest_move()).max() else 0
+  "{if left == 0 { "None" } else { left.with_commas() }} {of_all} would be left. The furthest that anything would move is {move_text(furthest)}."
+}
 
 pub fn radius_text(arm: Arm, wall: Wall) -> Text {
   match arm.bend {

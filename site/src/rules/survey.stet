@@ -78,7 +78,7 @@ fn strand_of(index: Int, contour: Contour, tolerances: Tolerances) -> Strand {
   (profile, sharp) = (unroll(contour), Set.of(sharp_joints(contour, tolerances)))
   Strand {
     contour,
-    bounds: bounds_of(profile.pieces.flat_map(piece => piece.samples.map(it => it.at))),
+    bounds: bounds_along([profile]),
     joints: classify(contour, tolerances).map(joint => PlacedJoint {
       joint,
       node: contour.nodes[joint.index],
@@ -88,6 +88,12 @@ fn strand_of(index: Int, contour: Contour, tolerances: Tolerances) -> Strand {
     roundings: find_roundings(index, profile, sharp),
     profile,
   }
+}
+
+pub fn bounds_along(profiles: [Profile]) -> Bounds {
+  bounds_of(
+    profiles.flat_map(it => it.pieces.flat_map(piece => piece.samples.map(sample => sample.at)))
+  )
 }
 
 // In order of their numbers, which doesn't depend on the direction.

@@ -14,7 +14,9 @@ pub fn Wall.size(self, units: F64) -> Text { metric(units * @millimeters_per_uni
 pub fn Wall.length(self, length: Int) -> Text { @size(to_units(length)) }
 
 // How far apart two points are on the wall, in millionths of a millimeter.
-pub fn Wall.gap(self, a: Point, b: Point) -> Int { to_length(a.distance(b) * @millimeters_per_unit) }
+pub fn Wall.gap(self, a: Point, b: Point) -> Int {
+  to_length(a.distance(b) * @millimeters_per_unit)
+}
 
 // A size to about three figures.
 pub fn metric(millimeters: F64) -> Text {

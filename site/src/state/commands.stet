@@ -1,5 +1,6 @@
 // What the designer can do that touches more than one part of the page's state.
 import ../drawing/findings { Kind }
+import ../rules/cleanup { Cleanup }
 import ../rules/contour { Contour, Verdict }
 import ../rules/mending { mend_of, with_mend }
 import ../rules/overrides { with_override }
@@ -77,6 +78,14 @@ pub fn mend() {
   contours[contour] = with_mend(contours[contour], offer)
   desk.keep(contours)
   go_to_node(contour, offer.index())
+}
+
+// There's a cleanup for each contour. The loupe stays on its joint, or on the one that took it in.
+pub fn mend_all(cleanups: [Cleanup]) {
+  contour = loupe.place.contour
+  index = loupe.joint.map(it => desk.turned(desk.as_drawn[contour], it.joint.index))
+  desk.keep(cleanups.map(it => it.contour))
+  if index is some(was) { go_to_node(contour, cleanups[contour].new_index(was)) }
 }
 
 fn go_to_node(contour: Int, drawn_index: Int) {

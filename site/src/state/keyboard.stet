@@ -4,6 +4,7 @@ import ../rules/contour { Verdict }
 import ./commands
 import ./cursors { Cursor }
 import ./loupe
+import ./mend_all
 import ./pasting
 
 pub type Action =
@@ -43,7 +44,7 @@ var listener = shortcuts.Listener()
 pub fn show_help(is_shown: Bool) { @shows_help = is_shown }
 
 pub fn press(event: KeyEvent) {
-  if @shows_help or pasting.request is not none { return }
+  if @shows_help or mend_all.is_open or pasting.request is not none { return }
 
   pressed = @listener.press(event, keys) else return
 

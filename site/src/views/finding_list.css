@@ -2,6 +2,7 @@ ul { margin: 0; padding: 0; list-style: none; }
 li { margin: 0; }
 .tally { display: flex; flex-wrap: wrap; justify-content: space-between; gap: 0 0.5rem; padding: 0.65rem 0.9rem; }
 .tally li { display: flex; align-items: center; gap: 0.25rem; color: var(--tone); font-weight: 600; }
+.mend-all { display: flex; width: calc(100% - 1.8rem); margin: 0 0.9rem 0.65rem; }
 
 .finding {
   display: flex;

@@ -7,6 +7,7 @@ import ../rules/survey { Place }
 import ../state/commands
 import ../state/desk
 import ../state/loupe
+import ../state/mend_all
 import ./marks { JointIcon }
 
 pub view FindingList() {
@@ -18,6 +19,9 @@ pub view FindingList() {
       </li>
     }
   </ul>
+  <button class="small mend-all" on.click={mend_all.open()}>
+    <Icon name={icons.wand_sparkles}/>"Mend all"
+  </button>
   if desk.findings.is_empty() {
     <div class="all-clear">
       <Icon name={icons.circle_check}/>

@@ -16,7 +16,8 @@ pub const box = "M0 400 H600 V0 H0 Z"
 pub const doubled_corner = "M0 0 H600 V0.1 V400 H0 Z"
 
 // A stroke with kinks at joints 2 and 4, whose mends have sizes of 1.5 mm and 30 mm.
-pub const slight_and_plain_kinks = "M0 0 H100 C110 0.15 200 100 300 100 H400 C450 103 600 150 600 200"
+pub const slight_and_plain_kinks =
+  "M0 0 H100 C110 0.15 200 100 300 100 H400 C450 103 600 150 600 200"
 
 // Strokes whose findings fall on each other, or on a joint: a flat spot in a mismatched corner, a
 // mismatched corner in two halves, and flat spots with a smooth joint or a kink in the middle.

@@ -1,0 +1,59 @@
+// Asks for an allowance, and says what Mend all would do with it before anything is changed.
+import widgets/dialog
+import ../drawing/wording { cleanup_text }
+import ../rules/cleanup { Cleanup, Terms, clean_up }
+import ../state/commands
+import ../state/desk
+import ../state/mend_all
+import ../state/settings { Allowance }
+
+pub view MendAllDialog() {
+  // This follows each key, so what she confirms is always what the dialog has told her.
+  var allowance: Allowance? = settings.allowance
+  live cleanups = @allowance.map(it => cleanups_within(it)) else []
+  live would_change = @cleanups.any(it => it.contour != it.original)
+
+  // Leaving the field puts the kept allowance back in place of a refused one. The press that does
+  // that mustn't confirm it too.
+  var is_press_too_early = false
+
+  fn accept() {
+    if replace(edit @is_press_too_early, false) { return }
+    commands.mend_all(@cleanups)
+    mend_all.close()
+  }
+
+  <dialog.Dialog class="mend-all" aria-label="Mend all" on.close={mend_all.close()}>
+    <h2>"Mend all"</h2>
+    <p class="muted">
+      "This mends every accident that it can without moving a joint that has your call, or spoiling another."
+    </p>
+    <label class="allowance">
+      "Move nothing further than"
+      <input
+        inputmode="decimal"
+        aria-label="Allowance"
+        value={edit @allowance}
+        on.change={if @allowance is some(chosen) { settings.set_allowance(chosen) }}
+        on.blur={if @allowance is none { @allowance = settings.allowance }}
+      />
+      "mm on the wall"
+    </label>
+    <p class="outcome" class.danger={@allowance is none} role="status">
+      if @allowance is none {
+        "Give an allowance from 0.1 to 100 mm."
+      } else {
+        {cleanup_text(desk.survey.count(:accident), @cleanups)}
+      }
+    </p>
+    <footer on.pointerdown={@is_press_too_early = @allowance is none}>
+      <button on.click={mend_all.close()}>"Cancel"</button>
+      <button class="primary" disabled={not @would_change} on.click={accept()}>"Mend them"</button>
+    </footer>
+  </dialog.Dialog>
+}
+
+fn cleanups_within(allowance: F64) -> List<Cleanup> {
+  terms = Terms { allowance, wall: desk.wall_as_drawn, tolerances: settings.tolerances }
+  desk.as_drawn.map(it => clean_up(it, terms))
+}
