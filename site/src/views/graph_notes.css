@@ -35,5 +35,8 @@
 
 .note.second { top: 1.4rem; }
 .note.low { top: auto; bottom: 0; }
-.angle { translate: -50% 9px; color: var(--corner); }
+
+/* A post or a line that passes through a label goes behind it. */
+.angle { z-index: 1; translate: -50% 8px; padding: 1px; border-radius: 3px; background: var(--paper); color: var(--corner); }
+
 .joint { display: flex; translate: -50% -50%; }

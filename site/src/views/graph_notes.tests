@@ -39,3 +39,11 @@ test "no label on the graph is printed over another, at any width or zoom" {
     tab.click(css(`.unrolled [aria-label="Zoom in"]`))
   }
 }
+
+// A test can't read the page's pixels, so that they pass behind it is checked by eye.
+test "an angle's label stays where an accident's post and the magnifier's line cross it" {
+  tab = open_with("M0 0 H600 H600.1 V10")
+  expect tab.texts(css(".angle")) == ["90°"]
+  label = tab.bounding_box(css(".angle"))
+  expect [".post", ".plot .sight"].all(it => tab.bounding_box(css(it)).overlaps(label))
+}
