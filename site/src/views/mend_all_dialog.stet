@@ -26,10 +26,10 @@ pub view MendAllDialog() {
   <dialog.Dialog class="mend-all" aria-label="Mend all" on.close={mend_all.close()}>
     <h2>"Mend all"</h2>
     <p class="muted">
-      "This mends every accident that it can without moving a joint that has your call, or spoiling another."
+      "This mends every accident that it can without moving anything further than your allowance. It never moves a joint that has your call, or spoils one joint to mend another."
     </p>
     <label class="allowance">
-      "Move nothing further than"
+      "Allowance"
       <input
         inputmode="decimal"
         aria-label="Allowance"
