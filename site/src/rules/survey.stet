@@ -109,6 +109,11 @@ pub fn Survey.count(self, verdict: Verdict) -> Int {
   @strands.sum(strand => strand.joints.count(it => it.joint.verdict == verdict))
 }
 
+// A guess at how tall the letters are, whether they run across the wall or up it.
+pub fn Survey.letter_height(self) -> F64 {
+  max(min(@bounds.width(), @bounds.height()), @bounds.size() / 12.0)
+}
+
 pub fn Survey.point_at(self, place: Place) -> Point {
   @strands[place.contour].profile.pose(place.distance).at
 }

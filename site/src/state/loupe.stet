@@ -41,12 +41,7 @@ pub live shown_joint = @shown_strand.joint_near(@shown.distance, 0)
 pub live pose = @shown_strand.profile.pose(@shown.distance)
 
 // The width of what the magnifier shows, in the drawing's units. It goes by the letters' height.
-pub live field = letter_height() * 0.8 / 2.0.powi(@zoom)
-
-fn letter_height() -> F64 {
-  bounds = desk.survey.bounds
-  max(min(bounds.width(), bounds.height()), bounds.size() / 12.0)
-}
+pub live field = desk.survey.letter_height() * 0.8 / 2.0.powi(@zoom)
 
 fn place_of(anchor: Anchor) -> Place {
   found = match anchor {

@@ -12,15 +12,24 @@ import ./measuring { MeasuredStretch }
 const width = 1000.0
 const height = 400.0
 const margin = 50.0
-const ring_radius = 13.0
+const smallest_ring = 4.0
+const largest_ring = 13.0
 
 live camera = fitting(desk.survey.bounds, width - 2.0 * margin, height - 2.0 * margin)
 
-// Anywhere inside an accident's ring counts as that joint.
+// A ring is in proportion to the letters, so that it doesn't bury small ones. It's smaller again
+// on a contour that's small among them, such as a tagline's.
+fn ring_radius(contour: Int) -> F64 {
+  units = min(desk.survey.letter_height() / 15.0, desk.survey.strands[contour].bounds.size() / 8.0)
+  (units * @camera.scale).clamp(smallest_ring, largest_ring)
+}
+
+// Anywhere inside an accident's ring counts as that joint, and a small ring is as easy to hit as a
+// large one.
 fn point_at(event: PointerEvent) {
   target = @camera.under(event, width, height)
   ringed = desk.joints.filter(it => {
-    it.joint.verdict == :accident and it.node.at.distance(target) * @camera.scale <= ring_radius
+    it.joint.verdict == :accident and it.node.at.distance(target) * @camera.scale <= largest_ring
   })
 
   closest = ringed.min_by(it => it.node.at.distance(target))
@@ -102,9 +111,11 @@ view Lens() {
 // The list to check begins with the accidents, so going backward leaves their rings on top.
 view Rings() {
   for i, finding in desk.findings.reversed() key i {
+    radius = ring_radius(finding.place.contour)
     <circle
       class="ring {finding.kind.name}"
-      r={ring_radius}
+      r={radius.round_to(1)}
+      stroke-width={(1.0 + 1.5 * radius / largest_ring).round_to(1)}
       transform={@camera.translation(desk.survey.point_at(finding.place))}
     />
   }
