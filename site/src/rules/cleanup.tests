@@ -1,9 +1,8 @@
 import random
 import ./contour { Verdict }
 import ./fixtures { Export, contour_of }
-import ./joints { Joint }
 import ./overrides { with_override }
-import ./point { Point, point, to_units }
+import ./point { point, to_units }
 
 fn terms(allowance: F64, millimeters_per_unit: F64 = 10.0) -> Terms {
   Terms { allowance, wall: Wall { millimeters_per_unit }, tolerances: Tolerances {} }

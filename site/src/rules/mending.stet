@@ -10,6 +10,14 @@ import ./tolerances { Tolerances }
 // line, in the contour's direction, and for any other mend they're both the joint.
 pub data Mend { first: Int, last: Int, node: Node }
 
+// It replaces one joint, or the two ends of one curve if at least one of them is a joint.
+pub fn Mend.fits(self, contour: Contour) -> Bool {
+  0 <= @first < contour.nodes.size
+    and (contour.is_joint(@first) or contour.is_joint(@last))
+    and (@last == @first
+      or (@last == contour.next(@first) and (contour.is_closed or @last > @first)))
+}
+
 fn cause_at(contour: Contour, index: Int, tolerances: Tolerances) -> Cause {
   judge(contour, index, tolerances).cause
 }
@@ -17,6 +25,21 @@ fn cause_at(contour: Contour, index: Int, tolerances: Tolerances) -> Cause {
 // A joint's mend, if it has one.
 pub fn mend_of(contour: Contour, index: Int, tolerances: Tolerances) -> Mend? {
   require contour.is_joint(index)
+
+  // Only an accident has one, and never a hairpin.
+  spec cause = judge(contour, index, tolerances).cause
+  claim if result is not none { cause.verdict == :accident and cause != :hairpin }
+
+  // The lower number stays, with the designer's call on it. A joint that has one is never merged.
+  claim if result is some(mend) {
+    (from, to) = (contour.nodes[mend.first], contour.nodes[mend.last])
+    mend.fits(contour)
+      and (index == mend.first or index == mend.last)
+      and (mend.first == mend.last or (cause == :stray and mend.node.override is none))
+      and mend.node.number == min(from.number, to.number)
+      and mend.node.override == from.override
+      and mend.node.override == to.override
+  }
 
   joint = judge(contour, index, tolerances)
   node = match joint.cause {
@@ -132,6 +155,14 @@ pub fn Mend.removed(self) -> Int? {
 }
 
 pub fn with_mend(contour: Contour, mend: Mend) -> Contour {
+  require mend.fits(contour)
+  claim result.is_closed == contour.is_closed
+  claim result.nodes.size == contour.nodes.size - Int(mend.first != mend.last)
+  claim every i, was in contour.nodes {
+    is_replaced = i == mend.first or i == mend.last
+    identical(result.nodes[mend.new_index(i)], if is_replaced { mend.node } else { was })
+  }
+
   var nodes = copy contour.nodes
   nodes[mend.index()] = mend.node
   if mend.removed() is some(index) { _ = nodes.remove(index) }
