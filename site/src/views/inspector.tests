@@ -230,3 +230,15 @@ test "each row of To check leads to its own explanation, whatever else is in tha
     )
   }
 }
+
+test "a mend that leaves a line with no length keeps a hole, and a second mend removes it" {
+  tab = open_with("M0 0 H600 V400 H0 Z M100 100 H500 v0.1 v-0.1 L300 300 Z")
+  for _ in 0..2 {
+    expect tab.has_text(prose, "probably a point that was doubled")
+    tab.press("m")
+    expect tab.count(css(".stage .letters path")) == 1
+    expect tab.count(css(`[d*="NaN"], [transform*="NaN"], [style*="NaN"]`)) == 0
+  }
+
+  expect tab.texts(css(".tally li")) == ["0 smooth", "7 corners", "0 accidents"]
+}
