@@ -78,7 +78,7 @@ fn strand_of(index: Int, contour: Contour, tolerances: Tolerances) -> Strand {
   (profile, sharp) = (unroll(contour), Set.of(sharp_joints(contour, tolerances)))
   Strand {
     contour,
-    bounds: bounds_along([profile]),
+    bounds: bounds_along(profile),
     joints: classify(contour, tolerances).map(joint => PlacedJoint {
       joint,
       node: contour.nodes[joint.index],
@@ -90,10 +90,13 @@ fn strand_of(index: Int, contour: Contour, tolerances: Tolerances) -> Strand {
   }
 }
 
-pub fn bounds_along(profiles: [Profile]) -> Bounds {
-  bounds_of(
-    profiles.flat_map(it => it.pieces.flat_map(piece => piece.samples.map(sample => sample.at)))
-  )
+fn bounds_along(profile: Profile) -> Bounds {
+  bounds_of(profile.pieces.flat_map(piece => piece.samples.map(it => it.at)))
+}
+
+// The bounds that a survey would have, without the rest of its work.
+pub fn outline_bounds(contours: [Contour]) -> Bounds {
+  bounds_of(contours.map(it => bounds_along(unroll(it))).flat_map(it => [it.low, it.high]))
 }
 
 // In order of their numbers, which doesn't depend on the direction.

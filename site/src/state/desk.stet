@@ -4,10 +4,9 @@ import extra/undo { History }
 import ./settings
 import ../drawing/findings { findings_of }
 import ../rules/contour { Contour }
-import ../rules/profile { unroll }
 import ../rules/shapes { shapes_of }
 import ../rules/shelf { Shelf, Source }
-import ../rules/survey { bounds_along, survey_of }
+import ../rules/survey { outline_bounds, survey_of }
 import ../rules/wall { wall_of }
 
 // Undo would erase what another tab has saved, so that clears the history.
@@ -28,7 +27,7 @@ pub live wall = wall_of(@survey.bounds, settings.meters_wide)
 pub live findings = findings_of(@survey, @wall)
 
 // Reversing can change the last digit of the wall's scale, so Mend all goes by this one.
-pub live wall_as_drawn = wall_of(bounds_along(@as_drawn.map(unroll)), settings.meters_wide)
+pub live wall_as_drawn = wall_of(outline_bounds(@as_drawn), settings.meters_wide)
 
 pub live can_restore = @source != :pasted and @saved.value.has(@source)
 pub live can_undo = @history.can_undo()
