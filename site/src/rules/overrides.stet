@@ -227,6 +227,32 @@ pub fn inherit_overrides(revised: [Contour], earlier: [Contour]) -> List<Contour
   contours
 }
 
+// Mending a paste can put a joint back as it was in the earlier outline, and then it gets back the
+// override that it had there, unless that has gone to another joint in the same place. One that has
+// an override already keeps it.
+pub fn regain_overrides(mended: [Contour], earlier: [Contour]) -> List<Contour> {
+  inherited = inherit_overrides(mended, earlier)
+  var contours: List<Contour> = mended
+  for c, contour in mended {
+    for i, node in contour.nodes {
+      offered = inherited[c].nodes[i].override
+      if node.override is not none or offered is none { continue }
+      if overrides_at(node, contours) < overrides_at(node, earlier) {
+        contours[c].nodes[i].override = offered
+      }
+    }
+  }
+
+  contours
+}
+
+// How many nodes with this one's point and handles have an override.
+fn overrides_at(node: Node, contours: [Contour]) -> Int {
+  contours.sum(
+    contour => contour.nodes.count(it => it.override is not none and is_same_point(it, node))
+  )
+}
+
 // Which of `formers` each site used to be, if any. Joints that lie on top of each other are told
 // apart by how many of their curves are unchanged, then by their breaks, and failing that, are
 // matched in order.
