@@ -64,8 +64,9 @@ pub fn mend_text(size: Int, new_accidents: [Int]) -> Text {
 
 expect mend_text(40_000, []) == "Moves under 0.1 mm."
 
-// What Mend all would do to an outline with this many accidents, given each contour's cleanup.
-pub fn cleanup_text(accidents: Int, cleanups: [Cleanup]) -> Text {
+// What Mend all would do to an outline with this many accidents, given how many it would leave and
+// each contour's cleanup.
+pub fn cleanup_text(accidents: Int, left: Int, cleanups: [Cleanup]) -> Text {
   if accidents == 0 { return "There are no accidents, so nothing would change." }
 
   of_all = "of the {accidents.with_noun("accident", "accidents")}"
@@ -79,7 +80,6 @@ pub fn cleanup_text(accidents: Int, cleanups: [Cleanup]) -> Text {
     return "Nothing would change. {those} would be left."
   }
 
-  left = cleanups.sum(it => it.accidents_left())
   furthest = cleanups.map(it => it.furthest_move()).max() else 0
   "{if left == 0 { "None" } else { left.with_commas() }} {of_all} would be left. The furthest that anything would move is {move_text(furthest)}."
 }

@@ -38,6 +38,13 @@ spec fn Shelf.has_the_others_of(self, earlier: Shelf) -> Bool {
   }
 }
 
+// The outline whose overrides a paste in that source's place would take over. It may be empty.
+pub fn Shelf.earlier(self, source: Source) -> List<Contour> {
+  claim identical(result, @version(source) else [])
+
+  @versions.first_where(it => it.source == source)?.contours else []
+}
+
 // The open outline.
 pub fn Shelf.contours(self) -> List<Contour> {
   claim if @version(@open) is some(kept) { identical(result, kept) }
@@ -73,8 +80,7 @@ pub fn Shelf.replace(edit self, source: Source, contours: [Contour]) {
   )
 
   @open = source
-  earlier = if @has(source) { @contours() } else { [] }
-  @keep(inherit_overrides(contours, earlier))
+  @keep(inherit_overrides(contours, @earlier(source)))
 }
 
 // Opens the outline that isn't as it was in `earlier`, unless that one has gone altogether.

@@ -2,6 +2,7 @@
 import ../drawing/findings { Kind }
 import ../rules/cleanup { Cleanup }
 import ../rules/contour { Contour, Verdict }
+import ../rules/mended_paste { MendedPaste }
 import ../rules/mending { mend_of, with_mend }
 import ../rules/overrides { with_override }
 import ../rules/shelf { Source }
@@ -20,6 +21,11 @@ pub fn open(source: Source) {
 
 pub fn load(source: Source, contours: [Contour]) {
   desk.load(source, contours)
+  start_looking()
+}
+
+pub fn load_mended(source: Source, paste: MendedPaste) {
+  desk.load_mended(source, paste)
   start_looking()
 }
 

@@ -4,6 +4,7 @@ import extra/undo { History }
 import ./settings
 import ../drawing/findings { findings_of }
 import ../rules/contour { Contour }
+import ../rules/mended_paste { MendedPaste }
 import ../rules/shapes { shapes_of }
 import ../rules/shelf { Shelf, Source }
 import ../rules/survey { outline_bounds, survey_of }
@@ -54,6 +55,18 @@ pub fn revise(change: fn(Contour) -> Contour) { keep(@as_drawn.map(it => change(
 
 pub fn load(source: Source, contours: [Contour]) {
   save_step(shelf => shelf.replace(source, contours))
+  @is_reversed = false
+}
+
+pub fn earlier(source: Source) -> List<Contour> { @saved.value.earlier(source) }
+
+// A mended paste has its overrides already, so it's saved just as it is.
+pub fn load_mended(source: Source, paste: MendedPaste) {
+  save_step(shelf => {
+    shelf.open = source
+    shelf.keep(paste.contours)
+  })
+
   @is_reversed = false
 }
 

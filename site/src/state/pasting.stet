@@ -4,12 +4,12 @@ import ../rules/shelf { Source }
 import ./desk
 
 // `target` is the outline that the text will replace.
-pub data Request { title: Text, target: Source, text: Text }
+pub data Request { title: Text, target: Source, text: Text, offers_mending: Bool }
 
 pub var request: Request? = none
 
 pub fn paste(text: Str = "") {
-  @request = Request { title: "Paste an outline", target: :pasted, text }
+  @request = Request { title: "Paste an outline", target: :pasted, text, offers_mending: true }
 }
 
 pub fn edit_points() {
@@ -17,6 +17,7 @@ pub fn edit_points() {
     title: "Edit the points",
     target: desk.source,
     text: write_outline(desk.contours),
+    offers_mending: false,
   }
 }
 

@@ -57,6 +57,13 @@ pub fn paste_outline(tab: BrowserTab, text: Str) {
   tab.click("Unroll it")
 }
 
+pub fn download(tab: BrowserTab) -> Text {
+  for button in ["More", "Download as SVG"] { tab.click(button) }
+  (tab.downloads().last() else panic("nothing was downloaded")).text()
+}
+
+pub fn tally(tab: BrowserTab) -> Text { tab.texts(css(".tally li")).join(", ") }
+
 // The title and the detail of each row.
 pub fn to_check(tab: BrowserTab) -> List<Text> { tab.texts(css(".finding b, .finding small")) }
 

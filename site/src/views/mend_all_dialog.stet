@@ -11,6 +11,7 @@ pub view MendAllDialog() {
   // This follows each key, so what she confirms is always what the dialog has told her.
   var allowance: Allowance? = settings.allowance
   live cleanups = @allowance.map(it => cleanups_within(it)) else []
+  live left = @cleanups.sum(it => it.accidents_left())
   live would_change = @cleanups.any(it => it.contour != it.original)
 
   // Leaving the field puts the kept allowance back in place of a refused one. The press that does
@@ -43,7 +44,7 @@ pub view MendAllDialog() {
       if @allowance is none {
         "Give an allowance from 0.1 to 100 mm."
       } else {
-        {cleanup_text(desk.survey.count(:accident), @cleanups)}
+        {cleanup_text(desk.survey.count(:accident), @left, @cleanups)}
       }
     </p>
     <footer on.pointerdown={@is_press_too_early = @allowance is none}>

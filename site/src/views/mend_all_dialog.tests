@@ -1,5 +1,7 @@
 import test_tabs { BrowserTab, css, open_tab }
-import ./helpers { box, caption, doubled_corner, open_with, slight_and_plain_kinks, to_check }
+import ./helpers {
+  box, caption, doubled_corner, download, open_with, slight_and_plain_kinks, to_check,
+}
 
 with test_tabs
 
@@ -23,11 +25,6 @@ fn would_change_nothing(tab: BrowserTab, allowance: Str) -> Bool {
 
 fn flagged(tab: BrowserTab) -> List<Text> {
   tab.texts(css(".finding.accident small")).map(it => it.cut(',').0)
-}
-
-fn download(tab: BrowserTab) -> Text {
-  for button in ["More", "Download as SVG"] { tab.click(button) }
-  (tab.downloads().last() else panic("nothing was downloaded")).text()
 }
 
 test "a speck at a contour's start is cleaned up at the usual allowance, and that's saved" {

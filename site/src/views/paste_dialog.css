@@ -5,6 +5,9 @@
 path { fill: none; stroke: var(--ink); stroke-linejoin: round; }
 .letters { fill: var(--ink); opacity: 0.12; }
 .outcome { min-height: 1.5em; }
+.mending { display: flex; flex-wrap: wrap; align-items: center; gap: 0.25rem 1rem; }
+.mending label { font-weight: 400; }
+.mending p { flex: 1 1 20rem; min-height: 1.5em; margin: 0; font-weight: 600; }
 footer { display: flex; flex-wrap: wrap; align-items: center; gap: 0.5rem; }
 footer small { flex: 1 1 100%; order: -1; }
 

@@ -3,13 +3,21 @@ import uploads
 import extra/code_view
 import widgets/dialog
 import ../drawing/camera { fitting }
+import ../drawing/wording { cleanup_text }
 import ../rules/bounds { bounds_of }
+import ../rules/cleanup { Terms }
+import ../rules/contour { Contour }
+import ../rules/mended_paste { MendedPaste, mend_paste }
 import ../rules/reading { Reading, read_outline }
 import ../rules/scanner { Problem }
 import ../rules/shapes { shapes_of }
+import ../rules/shelf { Source }
+import ../rules/survey { outline_bounds }
+import ../rules/wall { wall_of }
 import ../state/commands
 import ../state/desk
 import ../state/pasting { Request }
+import ../state/settings
 import ./filled_shapes { FilledShapes }
 
 const largest_file = 2_000_000
@@ -34,6 +42,13 @@ pub view PasteDialog(request: Request) {
   var is_file_refused = false
   live outcome = outcome_of(@text)
 
+  // The dialog describes this very value, and Unroll it keeps it.
+  live mended = match @outcome {
+    :understood(reading) if request.offers_mending and settings.mends_pastes =>
+      some(mended_for(request.target, reading.contours))
+    else => none
+  }
+
   action open_file(file: File) {
     restart if running
 
@@ -44,7 +59,11 @@ pub view PasteDialog(request: Request) {
 
   fn accept() {
     :understood(reading) = @outcome else return
-    commands.load(request.target, reading.contours)
+    match @mended {
+      some(paste) => commands.load_mended(request.target, paste)
+      none => commands.load(request.target, reading.contours)
+    }
+
     pasting.close()
   }
 
@@ -75,6 +94,7 @@ pub view PasteDialog(request: Request) {
         {describe(@outcome, @text)}
       }
     </p>
+    if request.offers_mending { <Mending paste={@mended}/> }
     <footer>
       <uploads.FileButton
         accept=".svg,.txt,.csv"
@@ -94,6 +114,31 @@ pub view PasteDialog(request: Request) {
       </button>
     </footer>
   </dialog.AlertDialog>
+}
+
+// Sizes go by the new outline on the wall, and not by the one that's open.
+fn mended_for(target: Source, contours: [Contour]) -> MendedPaste {
+  wall = wall_of(outline_bounds(contours), settings.meters_wide)
+  terms = Terms { allowance: settings.allowance, wall, tolerances: settings.tolerances }
+  mend_paste(contours, desk.earlier(target), terms)
+}
+
+view Mending(paste: MendedPaste?) {
+  <div class="mending">
+    <label>
+      <input
+        type="checkbox"
+        checked={settings.mends_pastes}
+        on.change={settings.set_mends_pastes(checked)}
+      />
+      "Mend all within {settings.allowance.without_exponent()} mm"
+    </label>
+    <p role="status">
+      if paste is some(it) {
+        {cleanup_text(it.accidents_at_first(), it.accidents_left(), it.cleanups)}
+      }
+    </p>
+  </div>
 }
 
 view Preview(reading: Reading) {

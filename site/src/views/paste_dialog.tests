@@ -1,15 +1,13 @@
 import json
-import test_tabs { BrowserTab, css, open_tab }
+import test_tabs { css, open_tab }
 import ../rules/contour { Contour }
 import ../rules/fixtures { contour_of }
 import ../rules/shelf { Shelf, Version }
-import ./helpers { box, open_with, paste_outline, readout, to_check }
+import ./helpers { box, open_with, paste_outline, readout, tally, to_check }
 
 with test_tabs
 
 const status = css(".outcome")
-
-fn tally(tab: BrowserTab) -> Text { tab.texts(css(".tally li")).join(", ") }
 
 test "control points are previewed, unrolled, kept and undone" {
   tab = open_tab("/")

@@ -1,0 +1,203 @@
+import test_tabs { BrowserTab, css, open_tab }
+import ./helpers {
+  doubled_corner, download, open_list, paste_outline, slight_and_plain_kinks, tally, to_check,
+}
+
+with test_tabs
+
+const checkbox = css(".mending input")
+const forecast = css(".mending p")
+const speck_before_kink = "M0 0 H100 H100.15 C110.15 0.15 600 100 600 200"
+
+fn ticked() -> BrowserTab {
+  tab = open_tab("/")
+  for button in ["Paste an outline", "Mend all within 2 mm", "Cancel"] { tab.click(button) }
+  tab
+}
+
+// Pastes an outline, and returns what the dialog said that the mending would do.
+fn paste_mended(tab: BrowserTab, text: Str) -> Text {
+  tab.paste(css("h1"), text)
+  said = tab.texts(forecast).join("")
+  tab.click("Unroll it")
+  said
+}
+
+fn would_leave(accidents: Str, move: Str) -> Text {
+  "{accidents} accidents would be left. The furthest that anything would move is {move}."
+}
+
+fn set_allowance(tab: BrowserTab, allowance: Str) {
+  tab.click("Mend all")
+  tab.type("Allowance", allowance)
+  tab.click("Cancel")
+}
+
+const two_strays: List<Text> = [
+  "Stray point",
+  "Joint 2, at 600, 0",
+  "Stray point",
+  "Joint 3, at 600, 0.1",
+]
+
+test "a speck is kept while the box is unticked, and merged once it's ticked" {
+  tab = open_tab("/")
+  expect paste_mended(tab, doubled_corner) == "" and to_check(tab) == two_strays
+  tab.paste(css("h1"), doubled_corner)
+  expect not tab.is_checked(checkbox)
+  tab.click("Mend all within 2 mm")
+  expect tab.texts(css(".outcome")) == ["Found 5 curves in 1 closed and 0 open contours."]
+  expect tab.texts(forecast) == [would_leave("None of the 2", "1 mm")]
+  tab.click("Unroll it")
+  expect tally(tab) == "0 smooth, 4 corners, 0 accidents" and to_check(tab).is_empty()
+  for number in [2, 4, 5, 1] {
+    tab.click("Next joint")
+    expect tab.texts(css(".inspector h2")) == ["Joint {number}"]
+  }
+}
+
+test "the box and the mending follow the allowance" {
+  tab = ticked()
+  expect paste_mended(tab, slight_and_plain_kinks) == would_leave("1 of the 2", "1.5 mm")
+  expect to_check(tab) == ["Kink of 3.4°", "Joint 4, at 400, 100"]
+  set_allowance(tab, "40")
+  tab.paste(css("h1"), slight_and_plain_kinks)
+  expect tab.is_checked("Mend all within 40 mm")
+  expect tab.texts(forecast) == [would_leave("None of the 2", "30 mm")]
+  tab.click("Unroll it")
+  expect tab.count(css(".finding.accident")) == 0
+  set_allowance(tab, "0.25")
+  tab.click("Paste an outline")
+  expect tab.is_checked("Mend all within 0.25 mm")
+}
+
+test "the mending follows the tolerances" {
+  tab = ticked()
+  open_list(tab, "Tolerances")
+  tab.type("Smallest kink", "2000")
+  expect paste_mended(tab, slight_and_plain_kinks)
+    == "Nothing would change. The 1 accident would be left."
+}
+
+test "sizes go by the new outline on the wall, and it's unrolled even if nothing would change" {
+  (tab, narrow) = (ticked(), "M0 0 H60 V0.1 V40 H0 Z")
+  expect paste_mended(tab, narrow) == "Nothing would change. All 2 accidents would be left."
+  expect to_check(tab) == ["Stray point", "Joint 2, at 60, 0", "Stray point", "Joint 3, at 60, 0.1"]
+  tab.click("Sondel")
+  tab.type(css(".wall input"), "1")
+  tab.press("enter")
+  expect paste_mended(tab, narrow) == would_leave("None of the 2", "1.7 mm")
+  expect tally(tab) == "0 smooth, 4 corners, 0 accidents"
+}
+
+test "the same text gives the same download, whether it's pasted again, typed or in a file" {
+  set_time_limit(120s)
+  tab = ticked()
+  expect paste_mended(tab, speck_before_kink) == would_leave("1 of the 2", "1.5 mm")
+  expect to_check(tab) == ["Kink of 0.9°", "Joint 2, at 100, 0"]
+  first = download(tab)
+  tab.click("Reverse direction")
+  paste_outline(tab, speck_before_kink)
+  expect download(tab) == first
+  for is_typed in [true, false] {
+    paste_outline(tab, doubled_corner)
+    tab.click("Paste an outline")
+    if is_typed {
+      tab.type("Curves", speck_before_kink)
+    } else {
+      tab.add_file("logo.txt", "text/plain", speck_before_kink.bytes)
+      tab.drop_files(css(".sides"), ["logo.txt"])
+    }
+
+    tab.click("Unroll it")
+    expect download(tab) == first
+  }
+}
+
+test "one Undo takes back the paste and its mends, and what Redo gives outlasts a reload" {
+  tab = open_tab("/")
+  paste_outline(tab, doubled_corner)
+  tab.paste(css("h1"), slight_and_plain_kinks)
+  for button in ["Mend all within 2 mm", "Unroll it", "Undo"] { tab.click(button) }
+  expect to_check(tab) == two_strays
+  tab.click("Redo")
+  expect to_check(tab) == ["Kink of 3.4°", "Joint 4, at 400, 100"]
+  tab.reload()
+  expect to_check(tab) == ["Kink of 3.4°", "Joint 4, at 400, 100"]
+}
+
+test "the box is remembered, and nothing is said of mending text that's blank or refused" {
+  tab = ticked()
+  tab.reload()
+  tab.click("Paste an outline")
+  expect tab.is_checked(checkbox) and tab.texts(forecast).join("") == ""
+  tab.type("Curves", doubled_corner)
+  expect tab.texts(forecast) == [would_leave("None of the 2", "1 mm")]
+  tab.type("Curves", "M0 0 L")
+  expect tab.texts(css(".outcome")) == ["Line 1: A number is missing here."]
+  expect tab.texts(forecast).join("") == "" and tab.is_disabled("Unroll it")
+  tab.type("Curves", "M0 0 H600 V400 H0 Z")
+  expect tab.texts(forecast) == ["There are no accidents, so nothing would change."]
+  tab.click("Unroll it")
+  expect tally(tab) == "0 smooth, 4 corners, 0 accidents"
+}
+
+test "unticking it is remembered too, and the next paste isn't mended" {
+  tab = ticked()
+  for button in ["Paste an outline", "Mend all within 2 mm"] { tab.click(button) }
+  tab.reload()
+  expect paste_mended(tab, doubled_corner) == "" and to_check(tab) == two_strays
+}
+
+test "Edit the points has no box, and mends neither a wordmark nor a pasted outline" {
+  tab = open_tab("/")
+  paste_outline(tab, doubled_corner)
+  for button in ["Paste an outline", "Mend all within 2 mm", "Cancel"] { tab.click(button) }
+  set_allowance(tab, "100")
+  (outline, accidents) = each(("Sondel", 4), ("Your outline", 2))
+  for button in [outline, "More", "Edit the points"] { tab.click(button) }
+  expect tab.count(css("dialog input[type=checkbox]")) == 0 and tab.count(forecast) == 0
+  tab.click("Unroll it")
+  expect tab.count(css(".finding.accident")) == accidents
+}
+
+test "a joint that has her call isn't mended, whichever outline is open, and the dialog knows" {
+  tab = open_tab("/")
+  paste_outline(tab, slight_and_plain_kinks)
+  tab.click(css(".inspector button", text: "Accident"))
+  set_allowance(tab, "40")
+  for button in ["Sondel", "Paste an outline", "Mend all within 40 mm", "Cancel"] {
+    tab.click(button)
+  }
+
+  expect paste_mended(tab, slight_and_plain_kinks) == would_leave("1 of the 2", "30 mm")
+  expect to_check(tab) == ["Kink of 0.9°", "Joint 2, at 100, 0"]
+}
+
+test "her call on a mended joint outlasts the next paste, and the dialog knows" {
+  tab = ticked()
+  paste_outline(tab, speck_before_kink)
+  tab.click(css(".inspector button", text: "Corner"))
+  expect paste_mended(tab, speck_before_kink) == would_leave("None of the 2", "1.5 mm")
+  expect tally(tab) == "0 smooth, 1 corner, 0 accidents"
+}
+
+test "the dialog follows a call that's made in another tab while it's open" {
+  tab = open_tab("/")
+  paste_outline(tab, slight_and_plain_kinks)
+  other = open_tab("/")
+  tab.paste(css("h1"), slight_and_plain_kinks)
+  tab.click("Mend all within 2 mm")
+  other.click(css(".inspector button", text: "Smooth"))
+  expect tab.texts(forecast) == ["Nothing would change. The 1 accident would be left."]
+  tab.click("Unroll it")
+  expect tally(tab) == "2 smooth, 0 corners, 1 accident"
+}
+
+test "settings from before there was a box still open, with it unticked" {
+  tab = open_tab("/")
+  tab.store(:local, "outline-unrolled.settings", `{"meters_wide":3.0,"allowance":5.0}`)
+  tab.reload()
+  tab.click("Paste an outline")
+  expect not tab.is_checked("Mend all within 5 mm")
+}
