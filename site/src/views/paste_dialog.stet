@@ -22,6 +22,9 @@ import ./filled_shapes { FilledShapes }
 
 const largest_file = 2_000_000
 
+// Mending more points than this after every key would fall behind her typing.
+const most_points_at_each_key = 300
+
 const example_rows = """
   0,300   0,120  120,0  300,0
   300,0   470,8  600,120  600,300
@@ -42,11 +45,28 @@ pub view PasteDialog(request: Request) {
   var is_file_refused = false
   live outcome = outcome_of(@text)
 
-  // The dialog describes this very value, and Unroll it keeps it.
-  live mended = match @outcome {
+  live to_mend = match @outcome {
     :understood(reading) if request.offers_mending and settings.mends_pastes =>
-      some(mended_for(request.target, reading.contours))
+      some(reading.contours)
     else => none
+  }
+
+  live is_waiting = wait_for_pause.running
+    and @to_mend is some(contours)
+    and contours.sum(it => Int(it.nodes.size)) > most_points_at_each_key
+
+  // The dialog describes this very value, and Unroll it keeps it.
+  live mended = if @is_waiting { none } else { @to_mend.map(it => mended_for(request.target, it)) }
+
+  action wait_for_pause() {
+    restart if running
+
+    await sleep(300ms)
+  }
+
+  fn note_typing() {
+    @is_file_refused = false
+    wait_for_pause()
   }
 
   action open_file(file: File) {
@@ -59,6 +79,9 @@ pub view PasteDialog(request: Request) {
 
   fn accept() {
     :understood(reading) = @outcome else return
+
+    // There's no mended outline to read until the wait is over.
+    wait_for_pause.stop()
     match @mended {
       some(paste) => commands.load_mended(request.target, paste)
       none => commands.load(request.target, reading.contours)
@@ -81,7 +104,7 @@ pub view PasteDialog(request: Request) {
         autofocus
         value={edit @text}
         marks={marks_for(@outcome, @text)}
-        on.input={@is_file_refused = false}
+        on.input={note_typing()}
       />
       <div class="preview">
         if @outcome is :understood(reading) { <Preview reading={reading}/> }
@@ -94,7 +117,7 @@ pub view PasteDialog(request: Request) {
         {describe(@outcome, @text)}
       }
     </p>
-    if request.offers_mending { <Mending paste={@mended}/> }
+    if request.offers_mending { <Mending paste={@mended} is_waiting={@is_waiting}/> }
     <footer>
       <uploads.FileButton
         accept=".svg,.txt,.csv"
@@ -123,7 +146,7 @@ fn mended_for(target: Source, contours: [Contour]) -> MendedPaste {
   mend_paste(contours, desk.earlier(target), terms)
 }
 
-view Mending(paste: MendedPaste?) {
+view Mending(paste: MendedPaste?, is_waiting: Bool) {
   <div class="mending">
     <label>
       <input
@@ -133,8 +156,10 @@ view Mending(paste: MendedPaste?) {
       />
       "Mend all within {settings.allowance.without_exponent()} mm"
     </label>
-    <p role="status">
-      if paste is some(it) {
+    <p role="status" aria-busy={is_waiting}>
+      if is_waiting {
+        "Working out the mends…"
+      } else if paste is some(it) {
         {cleanup_text(it.accidents_at_first(), it.accidents_left(), it.cleanups)}
       }
     </p>
