@@ -11,6 +11,12 @@ path { fill: none; stroke: var(--ink); stroke-linejoin: round; }
 footer { display: flex; flex-wrap: wrap; align-items: center; gap: 0.5rem; }
 footer small { flex: 1 1 100%; order: -1; }
 
+/* The field gives up the room that the box takes, and two lines are kept so the buttons stay put. */
+@media (max-width: 639px) {
+  .paste:has(.mending) { --code-min-height: 9rem; --code-max-height: 9rem; }
+  .mending p { min-height: 3em; }
+}
+
 @media (min-width: 640px) {
   .sides { grid-template-columns: minmax(0, 1fr) 16rem; }
   .preview { height: 16rem; }

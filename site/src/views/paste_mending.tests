@@ -226,3 +226,12 @@ test "settings from before there was a box still open, with it unticked" {
   tab.click("Paste an outline")
   expect not tab.is_checked("Mend all within 5 mm")
 }
+
+test "on a phone, the box doesn't push Unroll it out of sight" {
+  tab = ticked()
+  tab.resize(390, 800)
+  paste_outline(tab, doubled_corner)
+  tab.paste(css("h1"), slight_and_plain_kinks)
+  (dialog, button) = (tab.bounding_box(css("dialog")), tab.bounding_box("Unroll it"))
+  expect button.y + button.height <= dialog.y + dialog.height <= 800.0
+}
