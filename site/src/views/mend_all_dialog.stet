@@ -18,6 +18,11 @@ pub view MendAllDialog() {
   // that mustn't confirm it too.
   var is_press_too_early = false
 
+  // Escape closes the dialog without leaving the field, so it keeps the allowance as Cancel does.
+  fn keep_allowance() {
+    if @allowance is some(chosen) { settings.set_allowance(chosen) }
+  }
+
   fn accept() {
     if replace(edit @is_press_too_early, false) { return }
     commands.mend_all(@cleanups)
@@ -35,7 +40,8 @@ pub view MendAllDialog() {
         inputmode="decimal"
         aria-label="Allowance"
         value={edit @allowance}
-        on.change={if @allowance is some(chosen) { settings.set_allowance(chosen) }}
+        on.change={keep_allowance()}
+        on.keydown.escape={keep_allowance()}
         on.blur={if @allowance is none { @allowance = settings.allowance }}
       />
       "mm on the wall"

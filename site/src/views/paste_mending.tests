@@ -71,6 +71,15 @@ test "the box and the mending follow the allowance" {
   expect tab.is_checked("Mend all within 0.25 mm")
 }
 
+test "an allowance is kept if its dialog is canceled by Escape too, unless it's refused" {
+  (tab, (typed, kept)) = (ticked(), each(("40", "40"), ("400", "2")))
+  tab.click("Mend all")
+  tab.type("Allowance", typed)
+  tab.press("escape")
+  tab.click("Paste an outline")
+  expect tab.is_checked("Mend all within {kept} mm")
+}
+
 test "the mending follows the tolerances" {
   tab = ticked()
   open_list(tab, "Tolerances")
