@@ -36,7 +36,7 @@ pub type Cleanup {
   // A smooth joint or a corner is still one, unless it was an end of a line that was removed.
   claim every i, run in @runs { is_unspoiled(run, @original, @contour, i, @terms.tolerances) }
 
-spec fn is_run_of(run: [Int], original: Contour) -> Bool {
+pub spec fn is_run_of(run: [Int], original: Contour) -> Bool {
   run.size > 0 and every k in run { 0 <= k < original.nodes.size }
 }
 
@@ -46,7 +46,7 @@ spec fn is_near(from: Point, to: Point, terms: Terms) -> Bool {
     or to_length(from.distance(to) * terms.wall.millimeters_per_unit) <= to_length(terms.allowance)
 }
 
-spec fn is_within_allowance(run: [Int], original: Contour, now: Node, terms: Terms) -> Bool {
+pub spec fn is_within_allowance(run: [Int], original: Contour, now: Node, terms: Terms) -> Bool {
   require is_run_of(run, original)
 
   is_near(original.nodes[run[0]].handle_in, now.handle_in, terms)

@@ -1,7 +1,6 @@
 import ./fixtures { Export, contours_of }
 import ./overrides { with_override }
 import ./reading { write_outline }
-import ./survey { survey_of }
 import ./wall { Wall }
 
 fn terms(allowance: F64) -> Terms {

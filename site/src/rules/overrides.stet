@@ -231,6 +231,22 @@ pub fn inherit_overrides(revised: [Contour], earlier: [Contour]) -> List<Contour
 // override that it had there, unless that has gone to another joint in the same place. One that has
 // an override already keeps it.
 pub fn regain_overrides(mended: [Contour], earlier: [Contour]) -> List<Contour> {
+  claim differ_only_in_overrides(mended, result)
+
+  // No call is changed, and none is given that the designer didn't make there.
+  claim every c, contour in mended {
+    every i in 0..contour.nodes.size {
+      is_kept_or_regained(contour, i, result[c].nodes[i].override, earlier)
+    }
+  }
+
+  // A joint that's just as a called one was isn't left without a call.
+  claim every c, contour in mended {
+    every i in 0..contour.nodes.size {
+      if is_owed_a_call(mended, c, i, earlier) { result[c].nodes[i].override is not none }
+    }
+  }
+
   inherited = inherit_overrides(mended, earlier)
   var contours: List<Contour> = mended
   for c, contour in mended {
@@ -246,11 +262,59 @@ pub fn regain_overrides(mended: [Contour], earlier: [Contour]) -> List<Contour> 
   contours
 }
 
-// How many nodes with this one's point and handles have an override.
+// Whether an override is the node's own, or it had none and this was on the same joint before.
+pub spec fn is_kept_or_regained(
+  contour: Contour,
+  index: Int,
+  now: Verdict?,
+  earlier: [Contour],
+) -> Bool {
+  require 0 <= index < contour.nodes.size
+
+  node = contour.nodes[index]
+  now == node.override
+    or (node.override is none
+      and contour.is_joint(index)
+      and has_same_joint(earlier, node, break_at(contour, index), now))
+}
+
+// Whether a joint has no twin, and each earlier one in its place had a call and much the same
+// break.
+pub spec fn is_owed_a_call(
+  contours: [Contour],
+  place: Int,
+  index: Int,
+  earlier: [Contour],
+) -> Bool {
+  require 0 <= place < contours.size, 0 <= index < contours[place].nodes.size
+
+  node = contours[place].nodes[index]
+  contours[place].is_joint(index)
+    and is_alone(contours, place, index)
+    and breaks_alike(earlier, node, break_at(contours[place], index))
+    and not has_joint_like(earlier, node, none)
+    and any chosen: Verdict { has_joint_like(earlier, node, chosen) }
+}
+
+// How many joints with this node's point and handles have an override.
 fn overrides_at(node: Node, contours: [Contour]) -> Int {
-  contours.sum(
-    contour => contour.nodes.count(it => it.override is not none and is_same_point(it, node))
-  )
+  claim result >= 0
+  claim (result > 0) == any contour in contours {
+    any i, other in contour.nodes {
+      contour.is_joint(i) and other.override is not none and is_same_point(other, node)
+    }
+  }
+
+  var count = 0
+  for contour in contours {
+    for i, other in contour.nodes {
+      if contour.is_joint(i) and other.override is not none and is_same_point(other, node) {
+        count += 1
+      }
+    }
+  }
+
+  count
 }
 
 // Which of `formers` each site used to be, if any. Joints that lie on top of each other are told
