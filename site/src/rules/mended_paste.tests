@@ -42,6 +42,12 @@ test "a call on a mended joint comes back when it's mended in the same way, and 
   expect again.contours == earlier and figures(again) == said
 }
 
+test "it holds on to a speck whose end has the same point, handles and break as it's pasted" {
+  text = "M0 0 H600 V0.1 V400 H0 Z"
+  again = pasted_over(called(pasted_over([], text).contours, 2, :corner), text)
+  expect again.contours == called(contours_of(text), 2, :corner) and figures(again) == "1 of 1"
+}
+
 test "it lapses if the joint is mended in another way" {
   earlier = called(pasted_over([], speck_before_kink).contours, 2, :corner)
   expect pasted_over(earlier, speck_before_kink, allowance: 2.5).contours
