@@ -4,6 +4,9 @@ import ../drawing/painter { Edges, Layer, edges_of, has_ink, layers_of }
 import ../rules/bounds { bounds_of }
 import ../rules/fixtures { contours_of }
 import ../rules/point { Point, point }
+import ../rules/reading { write_outline }
+import ../rules/survey { outline_bounds }
+import ../rules/wordmarks { Wordmark }
 import ./helpers { open_with }
 
 with test_tabs
@@ -116,4 +119,77 @@ test "overlaps and copies keep their contours and corners, and so does the downl
     tab.paste(css("h1"), download(tab))
     tab.click("Unroll it")
   }
+}
+
+fn Sample.expect_kept(self, tab: BrowserTab) {
+  @expect_in(tab, ".stage", fitting(outline_bounds(contours_of(@text)), 900.0, 300.0))
+  downloaded = layers_of(download(tab))
+  @expect_of(at => has_ink(downloaded, at))
+}
+
+fn accidents(tab: BrowserTab) -> Text { tab.texts(css(".tally .accident")).join("") }
+
+// As an export with a fill and a stroke has it.
+fn sondel_twice() -> Sample {
+  Sample {
+    text: write_outline(Wordmark.sondel.contours() + Wordmark.sondel.contours()),
+    inked: [point(480.0, 535.0), point(660.0, 490.0)],
+    bare: [point(872.0, 490.0)],
+  }
+}
+
+test "a mend that would erase a letter isn't made, and the panel says why" {
+  set_time_limit(120s)
+  tab = open_with(sondel_twice().text)
+  expect tab.texts(css(".inspector h2")) == ["Joint 3"]
+  tab.press("m")
+  sondel_twice().expect_kept(tab)
+  expect tab.has_text(css(".inspector"), "would turn a shape into a hole")
+  expect not tab.is_visible("Mend it") and tab.is_disabled("Undo")
+}
+
+test "Mend all still mends a wordmark and its copy" {
+  set_time_limit(120s)
+  tab = open_with(sondel_twice().text)
+  tab.click("Mend all")
+  tab.type("Allowance", "100")
+  expect tab.has_text(css("dialog .outcome"), "None of the 8 accidents would be left.")
+  tab.click("Mend them")
+  expect accidents(tab) == "0 accidents"
+  sondel_twice().expect_kept(tab)
+}
+
+const specked_box = "M0 0 H600 h0.1 V400 H0 Z"
+
+fn box_and_copy(other: Str) -> Sample {
+  Sample { text: "{specked_box} {other}", inked: [point(300.0, 200.0)] }
+}
+
+fn box_and_hole(tip: Str) -> Sample {
+  Sample {
+    text: "{specked_box} M{tip} 200 L300 100 V300 Z",
+    inked: [point(100.0, 200.0)],
+    bare: [point(400.0, 200.0)],
+  }
+}
+
+test "Mend all and a mended paste keep the ink and the holes, and leave what the dialog says" {
+  set_time_limit(120s)
+  (sample, said, left) = each(
+    (box_and_copy("M0 0 V400 H600.1 V0 H600 Z"), "All 4", 4),
+    (box_and_copy(specked_box), "None of the 4", 0),
+    (box_and_hole("600.1"), "All 2", 2),
+    (box_and_hole("500"), "None of the 2", 0),
+  )
+
+  (tab, is_ticked) = (open_tab("/"), each(false, true))
+  tab.paste(css("h1"), sample.text)
+  tab.click(if is_ticked { "Mend all within 2 mm" } else { "Unroll it" })
+  if not is_ticked { tab.click("Mend all") }
+  forecast = tab.texts(css("dialog [role=status]")).join(" ")
+  confirm = if is_ticked { "Unroll it" } else { "Mend them" }
+  tab.click(if tab.is_disabled(confirm) { "Cancel" } else { confirm })
+  sample.expect_kept(tab)
+  expect forecast.contains("{said} accidents would be left.")
+    and accidents(tab) == "{left} accidents"
 }
