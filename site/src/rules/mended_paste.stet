@@ -1,7 +1,8 @@
 // Mend all, for an outline that's being pasted over an earlier one.
-import ./cleanup { Cleanup, Terms, clean_up, is_run_of, is_within_allowance }
+import ./cleanup { Cleanup, Terms, is_run_of, is_within_allowance }
 import ./contour { Contour, Verdict }
 import ./joints { classify }
+import ./outline_mends { clean_up_all }
 import ./overrides {
   differ_only_in_overrides, inherit_overrides, is_kept_or_regained, is_owed_a_call,
   regain_overrides,
@@ -61,7 +62,7 @@ pub fn mend_paste(pasted: [Contour], earlier: [Contour], terms: Terms) -> Mended
     }
   }
 
-  cleanups = inherit_overrides(pasted, earlier).map(it => clean_up(it, terms))
+  cleanups = clean_up_all(inherit_overrides(pasted, earlier), terms)
   contours = regain_overrides(cleanups.map(it => it.contour), earlier)
   MendedPaste { cleanups, contours, tolerances: terms.tolerances }
 }

@@ -1,3 +1,4 @@
+import ./cleanup { clean_up }
 import ./fixtures { Export, contours_of }
 import ./overrides { with_override }
 import ./reading { write_outline }

@@ -3,7 +3,8 @@ import ../drawing/findings { Kind }
 import ../rules/cleanup { Cleanup }
 import ../rules/contour { Contour, Verdict }
 import ../rules/mended_paste { MendedPaste }
-import ../rules/mending { mend_of, with_mend }
+import ../rules/mending { mend_of }
+import ../rules/outline_mends { with_one_mend }
 import ../rules/overrides { with_override }
 import ../rules/shelf { Source }
 import ../rules/survey { Place }
@@ -80,9 +81,7 @@ pub live mend_on_offer = if loupe.joint is some(found) and found.joint.verdict =
 pub fn mend() {
   offer = @mend_on_offer else return
   contour = loupe.place.contour
-  var contours = copy desk.as_drawn
-  contours[contour] = with_mend(contours[contour], offer)
-  desk.keep(contours)
+  desk.keep(with_one_mend(desk.as_drawn, contour, offer))
   go_to_node(contour, offer.index())
 }
 

@@ -1,7 +1,8 @@
 // Asks for an allowance, and says what Mend all would do with it before anything is changed.
 import widgets/dialog
 import ../drawing/wording { cleanup_text }
-import ../rules/cleanup { Cleanup, Terms, clean_up }
+import ../rules/cleanup { Cleanup, Terms }
+import ../rules/outline_mends { clean_up_all }
 import ../state/commands
 import ../state/desk
 import ../state/mend_all
@@ -62,5 +63,5 @@ pub view MendAllDialog() {
 
 fn cleanups_within(allowance: F64) -> List<Cleanup> {
   terms = Terms { allowance, wall: desk.wall_as_drawn, tolerances: settings.tolerances }
-  desk.as_drawn.map(it => clean_up(it, terms))
+  clean_up_all(desk.as_drawn, terms)
 }
