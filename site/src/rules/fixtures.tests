@@ -1,3 +1,4 @@
+import random
 import ./contour { Contour, Verdict }
 import ./joints { sharp_joints }
 import ./point { Point, point, step_at }
@@ -145,6 +146,44 @@ pub fn Export.contour(self) -> Contour {
   }
 
   contour
+}
+
+// The path data of some boxes on a grid of 5 by 5 cells, each 100 wide. They often nest, share an
+// edge or are copies, which may run backward or start elsewhere, and most have a speck or a kink.
+pub fn crowd(edit dice: random.Rng) -> List<Text> {
+  var boxes = List<List<Point>>()
+  for _ in 0..2 + dice.below(5) {
+    if boxes.is_empty() or dice.below(3) > 0 {
+      boxes.push(flawed_box(edit dice))
+      continue
+    }
+
+    same = boxes[dice.below(boxes.size)]
+    start = [0, 0, dice.below(same.size)][dice.below(3)]
+    turned = same[start..] + same[..start]
+    boxes.push(if dice.below(2) == 0 { turned } else { turned.reversed() })
+  }
+
+  boxes.map(box => "M {box.map(it => it.written()).join(" L ")} Z")
+}
+
+fn flawed_box(edit dice: random.Rng) -> List<Point> {
+  (left, top) = (F64(dice.below(3) * 100), F64(dice.below(3) * 100))
+  (right, bottom) = (F64(500 - dice.below(3) * 100), F64(500 - dice.below(3) * 100))
+  corners = [point(left, top), point(right, top), point(right, bottom), point(left, bottom)]
+  var points = List<Point>()
+  for i, corner in corners {
+    points.push(corner)
+    ahead = step_at((-90.0 * F64(i)).to_radians())
+    aside = step_at((-90.0 * F64(i) + [90.0, -90.0][dice.below(2)]).to_radians())
+    match dice.below(6) {
+      0 => points.push((corner + aside * 0.1).rounded())
+      1 => points.push((corner + ahead * 40.0 + aside * 0.5).rounded())
+      else => {}
+    }
+  }
+
+  points
 }
 
 // The same closed contour, begun at another of its nodes.
