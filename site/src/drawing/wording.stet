@@ -70,7 +70,7 @@ pub fn cleanup_text(accidents: Int, left: Int, cleanups: [Cleanup]) -> Text {
   if accidents == 0 { return "There are no accidents, so nothing would change." }
 
   of_all = "of the {accidents.with_noun("accident", "accidents")}"
-  if cleanups.all(it => it.contour == it.original) {
+  if not cleanups.any(it => it.has_mends()) {
     those = if accidents == 1 {
       "The 1 accident"
     } else {

@@ -109,7 +109,7 @@ fn Span.lies_in(self, outer: Border, spans: [Span]) -> Bool {
   slack = outer.slack
   near = spans.filter(it => @may_meet(it, slack))
   if near.is_empty() { return outer.winding(@curve.start) != 0 }
-  if near.any(it => it.curve == @curve or it.curve == @curve.reversed()) { return true }
+  if near.any(it => runs_along(@curve, it.curve, slack)) { return true }
   if @is_bent(slack) or near.any(it => it.is_bent(slack)) {
     finer = near.flat_map(it => it.finer(slack))
     return @finer(slack).all(it => it.lies_in(outer, finer))
@@ -129,6 +129,16 @@ fn Span.lies_in(self, outer: Border, spans: [Span]) -> Bool {
   }
 
   true
+}
+
+// Two curves are never further apart than their control points are.
+fn runs_along(curve: Curve, other: Curve, slack: F64) -> Bool {
+  [other, other.reversed()].any(it => {
+    curve.start.distance(it.start) <= slack
+      and curve.start_handle.distance(it.start_handle) <= slack
+      and curve.end_handle.distance(it.end_handle) <= slack
+      and curve.end.distance(it.end) <= slack
+  })
 }
 
 // The shares of the way along one chord at which another may join it, cross it or leave it.

@@ -58,3 +58,8 @@ test "any closed contour is a copy of itself run backward" (doodle: Doodle) {
   contour = contour_of(Doodle { ..doodle, is_closed: true }.path_data())
   expect border_of(contour).is_copy_of(border_of(contour.reversed()))
 }
+
+test "a copy may be off by about a millionth of its size, and no more" {
+  expect circle(0.0005, 300.0).is_copy_of(circle(0.0, 300.0))
+  expect not circle(0.002, 300.0).is_copy_of(circle(0.0, 300.0))
+}

@@ -101,14 +101,24 @@ spec fn is_no_worse(was: Joint, now: Joint) -> Bool {
     and ((was.cause != :kink and now.cause != :kink) or now.angle() <= was.angle() + 100)
 }
 
+pub fn left_alone(original: Contour, terms: Terms) -> Cleanup {
+  claim identical((result.original, result.contour, result.terms), (original, original, terms))
+
+  Cleanup {
+    terms,
+    original,
+    contour: original,
+    runs: List.filled_by(original.nodes.size, i => [i]),
+  }
+}
+
 pub fn clean_up(original: Contour, terms: Terms) -> Cleanup {
   claim identical((result.original, result.terms), (original, terms))
 
-  size = original.nodes.size
-  var work = Cleanup { terms, original, contour: original, runs: List.filled_by(size, i => [i]) }
+  var work = left_alone(original, terms)
 
   // A mend that's refused isn't tried again until something near it changes.
-  var turns = List.filled_by(size, i => work.turn_of(i))
+  var turns = List.filled_by(original.nodes.size, i => work.turn_of(i))
   while first_in(turns) is some(index) {
     turns[index] = none
     mend = work.try_mending(index) else continue
@@ -246,6 +256,8 @@ fn Cleanup.harms(self, neighbor: Neighbor) -> Bool {
 
   now.verdict != was.verdict and (was.verdict, now.verdict) != (:accident, :smooth)
 }
+
+pub fn Cleanup.has_mends(self) -> Bool { @contour != @original }
 
 // The furthest that any point or handle is from where it began.
 pub fn Cleanup.furthest_move(self) -> Int {

@@ -1,4 +1,3 @@
-import ./cleanup { clean_up }
 import ./fixtures { Export, contours_of }
 import ./overrides { with_override }
 import ./reading { write_outline }
@@ -87,7 +86,7 @@ test "over the outline as it was exported, it's a plain paste and then Mend all"
   earlier = [exports.0.contour(), exports.1.contour()]
   plain = inherit_overrides(contours_of(write_outline(earlier)), earlier)
   paste = pasted_over(earlier, write_outline(earlier), allowance: allowance)
-  expect paste.contours == plain.map(it => clean_up(it, terms(allowance)).contour)
+  expect paste.contours == clean_up_all(plain, terms(allowance)).map(it => it.contour)
   expect paste.accidents_at_first() == survey_of(plain, Tolerances {}).count(:accident)
 }
 

@@ -1,16 +1,75 @@
-// Mend it and Mend all, on a whole outline.
-import ./cleanup { Cleanup, Terms, clean_up }
+// Mend it and Mend all, on a whole outline. Whether a contour is ink depends on which others it
+// lies in, so the slightest mend can turn a shape into a hole. These don't make such a mend.
+import ./border { border_of }
+import ./cleanup { Cleanup, Terms, clean_up, left_alone }
 import ./contour { Contour }
 import ./mending { Mend, with_mend }
+import ./nesting { Nesting, changed_in, has_same_ink, nesting_of }
 
-// The outline once a mend is made on the contour at `place`.
-pub fn with_one_mend(contours: [Contour], place: Int, mend: Mend) -> List<Contour> {
+// The outline once a mend is made on the contour at `place`, unless that would change its ink.
+pub fn with_one_mend(contours: [Contour], place: Int, mend: Mend) -> List<Contour>? {
+  require 0 <= place < contours.size, mend.fits(contours[place])
+  claim if result is some(mended) { has_same_ink(contours, mended) }
+
   var mended: List<Contour> = contours
   mended[place] = with_mend(contours[place], mend)
-  mended
+  if changed_in(nesting_of(contours), nesting_of(mended)).is_empty() { mended } else { none }
 }
 
 // There's a cleanup for each contour.
 pub fn clean_up_all(contours: [Contour], terms: Terms) -> List<Cleanup> {
-  contours.map(it => clean_up(it, terms))
+  claim result.size == contours.size
+  claim every c, cleanup in result {
+    identical((cleanup.original, cleanup.terms), (contours[c], terms))
+  }
+
+  claim has_same_ink(contours, result.map(it => it.contour))
+
+  keeping_ink(contours.map(it => clean_up(it, terms)))
+}
+
+// Takes back the cleanups that would change the ink. They're judged together, so contours that move
+// alike, as copies do, are still mended.
+fn keeping_ink(proposed: [Cleanup]) -> List<Cleanup> {
+  claim result.size == proposed.size
+  claim every c, cleanup in result {
+    identical((cleanup.original, cleanup.terms), (proposed[c].original, proposed[c].terms))
+  }
+
+  claim has_same_ink(proposed.map(it => it.original), result.map(it => it.contour))
+
+  var cleanups: List<Cleanup> = proposed
+  before = nesting_of(proposed.map(it => it.original))
+  loop {
+    after = nesting_of(cleanups.map(it => it.contour))
+    if changed_in(before, after).is_empty() { return cleanups }
+    for c in to_blame(cleanups, before, after) {
+      cleanups[c] = left_alone(cleanups[c].original, cleanups[c].terms)
+    }
+  }
+}
+
+// One or more of the mended contours, whose mends seem to be what changed the ink.
+fn to_blame(cleanups: [Cleanup], before: Nesting, after: Nesting) -> List<Int> {
+  // What a contour is depends only on those that it lies in, and on which of them are copies.
+  changed = changed_in(before, after)
+  all = List.filled_by(cleanups.size, c => c)
+  involved = all.filter(c => changed.any(it => before.lies_in(it, c) or after.lies_in(it, c)))
+  mended = all.filter(c => cleanups[c].has_mends())
+  shifts = involved.filter(c => cleanups[c].has_mends()).map(c => {
+    (c, involved.filter(other => before.relation(c, other) != after.relation(c, other)))
+  })
+
+  // Where a shape's edge has left a hole's tip, the hole's own mends may have no part in that.
+  suspects = shifts.filter(((_, others)) => not others.is_empty())
+  guilty = suspects.filter(((c, others)) => {
+    moved = border_of(cleanups[c].contour)
+    others.any(other => {
+      still = border_of(cleanups[other].original)
+      (moved.lies_in(still), still.lies_in(moved)) != before.relation(c, other)
+    })
+  })
+
+  if suspects.is_empty() { return mended }
+  (if guilty.is_empty() { suspects } else { guilty }).map(it => it.0)
 }

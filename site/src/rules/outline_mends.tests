@@ -42,7 +42,56 @@ test "so does Mend it, on one accident after another" (seed: u64) {
     if accidents.is_empty() { continue }
     joint = accidents[dice.below(accidents.size)]
     mend = mend_of(contours[place], joint.index, terms.tolerances) else continue
-    contours = with_one_mend(contours, place, mend)
+    contours = with_one_mend(contours, place, mend) else continue
     expect picture_of(contours) == at_first
+  }
+}
+
+// Whether Mend all changes each of these contours.
+fn mended_of(texts: [Str]) -> List<Bool> {
+  clean_up_all(contours_of(texts.join(" ")), terms).map(it => it.has_mends())
+}
+
+const box = "M0 0 H600 h0.1 V400 H0 Z"
+const specked_hole = "M50 50 H90 h0.1 V90 H50 Z"
+
+test "only the contours whose mends would change the ink are left" {
+  (frame, touching_hole) = ("M-50 -50 H700 h0.1 V500 H-50 Z", "M600.1 200 L300 100 v0.1 V300 Z")
+  expect mended_of([box, touching_hole, touching_hole, specked_hole, specked_hole])
+    == [false, true, true, true, true]
+  expect mended_of([frame, frame, box, touching_hole]) == [true, true, false, true]
+}
+
+test "a hairline ring isn't filled in by making its two sides copies" {
+  expect mended_of(["M0 0 H600 V400 H0 Z", "M0 0 H600 l0.1 0.1 L600 400 H0 Z"]) == [false, false]
+}
+
+test "a hole isn't moved out of some of the shapes that it's cut from" {
+  (wide, hole) = ("M-50 10 H700 V390 H-50 Z", "M600.1 200 L300 100 V300 Z")
+  expect mended_of([box, "M10 -50 H600 h0.1 V450 H10 Z", wide, hole])
+    == [false, false, false, false]
+}
+
+test "Mend it may part two copies if they only overlap, unless there's a hole in them" {
+  kinked = "M0 0 C50 -50 100 -51 150 -50 C200 -47 300 50 300 100 V300 H0 Z"
+  (others, is_made) = each(("", true), (specked_hole, false))
+  contours = contours_of("{kinked} {kinked} {others}")
+  mend = mend_of(contours[0], 1, terms.tolerances) else panic("it has a mend")
+  expect (with_one_mend(contours, 0, mend) is not none) == is_made
+}
+
+test "a crowd doesn't stop the copies beside it from being mended" (seed: u64) {
+  var dice = random.new(seed)
+  beside = "M600 0 H900 h0.1 V400 H600 Z"
+  mended = mended_of([beside, crowd(edit dice).join(" "), beside])
+  expect mended[0] and mended[mended.size - 1]
+}
+
+test "where each contour's own cleanup leaves the same shapes, all of them are made" (seed: u64) {
+  var dice = random.new(seed)
+  contours = contours_of(crowd(edit dice).join(" "))
+  each_alone = contours.map(it => clean_up(it, terms).contour)
+  if shapes_of(each_alone) == shapes_of(contours) {
+    expect clean_up_all(contours, terms).map(it => it.contour) == each_alone
   }
 }

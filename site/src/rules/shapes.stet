@@ -57,10 +57,17 @@ pub fn Shape.part(self, is_shown: fn(Int) -> Bool) -> Shape? {
   Shape { ..self, holes: @holes.filter(it => is_shown(it.index)), masked: @masked.filter(is_shown) }
 }
 
-// `around` has the index of each other contour that this one lies wholly inside.
-data Nested { index: Int, border: Border, is_tangled: Bool, around: Set<Int> = Set() }
+// `around` has the index of each other contour that this one lies wholly inside, and `copies` has
+// the later ones that it stands for.
+pub data Nested {
+  index: Int,
+  border: Border,
+  is_tangled: Bool,
+  around: Set<Int> = Set(),
+  copies: List<Int> = [],
+}
 
-fn Nested.is_hole(self) -> Bool { @around.size % 2 == 1 }
+pub fn Nested.is_hole(self) -> Bool { @around.size % 2 == 1 }
 
 spec fn is_hole_in(contour: Nested, ink: Int) -> Bool {
   contour.around.size % 2 == 1 and contour.around.has(ink)
@@ -162,7 +169,7 @@ fn shape_of(ink: Nested, holes: [Nested], contours: [Contour], edit in_a_path: S
 }
 
 // The closed contours, without their copies.
-fn nest(contours: [Contour]) -> List<Nested> {
+pub fn nest(contours: [Contour]) -> List<Nested> {
   claim result.all_distinct(it => it.index)
   claim every it in result { is_closed_in(contours, it.index) }
 
@@ -179,8 +186,10 @@ fn nest(contours: [Contour]) -> List<Nested> {
 
     if not contour.is_closed { continue }
     border = border_of(contour)
-    if nested.any(it => border.is_copy_of(it.border)) { continue }
-    nested.push(Nested { index, is_tangled: border.touches_itself(), border })
+    match nested.find_where(it => border.is_copy_of(it.border)) {
+      some(first) => nested[first].copies.push(index)
+      none => nested.push(Nested { index, is_tangled: border.touches_itself(), border })
+    }
   }
 
   // With the largest first, one that's deeply nested can learn most of what's around it from the

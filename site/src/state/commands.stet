@@ -78,10 +78,16 @@ pub live mend_on_offer = if loupe.joint is some(found) and found.joint.verdict =
   none
 }
 
+// The outline that it would leave. There's none if it would change the ink.
+pub live once_mended = match @mend_on_offer {
+  some(offer) => with_one_mend(desk.as_drawn, loupe.place.contour, offer)
+  none => none
+}
+
 pub fn mend() {
   offer = @mend_on_offer else return
   contour = loupe.place.contour
-  desk.keep(with_one_mend(desk.as_drawn, contour, offer))
+  desk.keep(@once_mended else return)
   go_to_node(contour, offer.index())
 }
 

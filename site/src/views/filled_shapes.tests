@@ -176,7 +176,7 @@ fn box_and_hole(tip: Str) -> Sample {
 test "Mend all and a mended paste keep the ink and the holes, and leave what the dialog says" {
   set_time_limit(120s)
   (sample, said, left) = each(
-    (box_and_copy("M0 0 V400 H600.1 V0 H600 Z"), "All 4", 4),
+    (box_and_copy("M0 0 V400 H600.1 V0 H600 Z"), "2 of the 4", 2),
     (box_and_copy(specked_box), "None of the 4", 0),
     (box_and_hole("600.1"), "All 2", 2),
     (box_and_hole("500"), "None of the 2", 0),

@@ -70,12 +70,18 @@ view MendOffer(mend: Mend, contour: Contour) {
   live size = size_of(mend, contour, desk.wall)
 
   <span class="offer">
-    <button class="small" aria-describedby="mend-effects" on.click={commands.mend()}>
-      <Icon name={icons.spline}/>"Mend it"
-    </button>
-    <span id="mend-effects">
-      {mend_text(@size, new_accidents(mend, contour, settings.tolerances))}
-    </span>
+    if commands.once_mended is none {
+      <span>
+        "No mend is offered, since it would turn a shape into a hole, or a hole into a shape."
+      </span>
+    } else {
+      <button class="small" aria-describedby="mend-effects" on.click={commands.mend()}>
+        <Icon name={icons.spline}/>"Mend it"
+      </button>
+      <span id="mend-effects">
+        {mend_text(@size, new_accidents(mend, contour, settings.tolerances))}
+      </span>
+    }
   </span>
 }
 

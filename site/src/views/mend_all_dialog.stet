@@ -13,7 +13,7 @@ pub view MendAllDialog() {
   var allowance: Allowance? = settings.allowance
   live cleanups = @allowance.map(it => cleanups_within(it)) else []
   live left = @cleanups.sum(it => it.accidents_left())
-  live would_change = @cleanups.any(it => it.contour != it.original)
+  live would_change = @cleanups.any(it => it.has_mends())
 
   // Leaving the field puts the kept allowance back in place of a refused one. The press that does
   // that mustn't confirm it too.
@@ -33,7 +33,7 @@ pub view MendAllDialog() {
   <dialog.Dialog class="mend-all" aria-label="Mend all" on.close={mend_all.close()}>
     <h2>"Mend all"</h2>
     <p class="muted">
-      "This mends every accident that it can without moving anything further than your allowance. It never moves a joint that has your call, or spoils one joint to mend another."
+      "This mends every accident that it can without moving anything further than your allowance. It never moves a joint that has your call, or spoils one joint to mend another. It leaves a contour alone if its mends would turn a shape into a hole, or a hole into a shape."
     </p>
     <label class="allowance">
       "Allowance"

@@ -1,0 +1,78 @@
+// Which of an outline's contours lie in which, for telling whether a change has kept its ink.
+import ./contour { Contour }
+import ./shapes { Nested, nest, shapes_of }
+
+// `first` is the contour's own index, or that of the earlier one that it's a copy of. `around` has
+// those of the others that it lies in.
+data Standing { first: Int, around: Set<Int> = Set() }
+
+pub type Nesting { standings: List<Standing> }
+
+pub fn nesting_of(contours: [Contour]) -> Nesting {
+  claim result.standings.size == contours.size
+
+  // It agrees with the pictures: no hole is filled there, and nothing else is cut out.
+  claim every shape in shapes_of(contours) {
+    not result.is_hole(shape.ink) and every index in 0..contours.size {
+      if shape.cuts(index) { result.is_hole(index) }
+    }
+  }
+
+  nested = nest(contours)
+  Nesting { standings: List.filled_by(contours.size, index => standing_of(index, nested)) }
+}
+
+fn standing_of(index: Int, nested: [Nested]) -> Standing {
+  found = nested.first_where(it => it.index == index)
+    else nested.first_where(it => it.copies.has(index))
+    else return Standing { first: index }
+  Standing { first: found.index, around: found.around }
+}
+
+fn Nesting.is_hole(self, index: Int) -> Bool { @standings[index].around.size % 2 == 1 }
+
+// A contour lies in itself, and in its copies.
+pub fn Nesting.lies_in(self, inner: Int, outer: Int) -> Bool {
+  first = @standings[outer].first
+  @standings[inner].first == first or @standings[inner].around.has(first)
+}
+
+// Whether each of two contours lies in the other.
+pub fn Nesting.relation(self, a: Int, b: Int) -> (Bool, Bool) { (@lies_in(a, b), @lies_in(b, a)) }
+
+// Each shape is still a shape, and each hole is still a hole in the same shapes. Copies may part,
+// so long as that changes neither.
+spec fn agree(before: Nesting, after: Nesting) -> Bool {
+  size = before.standings.size
+  after.standings.size == size and every i in 0..size {
+    before.is_hole(i) == after.is_hole(i) and every shape in 0..size {
+      if before.is_hole(i) and not before.is_hole(shape) {
+        before.lies_in(i, shape) == after.lies_in(i, shape)
+      }
+    }
+  }
+}
+
+pub spec fn has_same_ink(before: [Contour], after: [Contour]) -> Bool {
+  agree(nesting_of(before), nesting_of(after))
+}
+
+// The contours that have turned from ink to a hole or back, and the holes that have left a shape or
+// entered one.
+pub fn changed_in(before: Nesting, after: Nesting) -> List<Int> {
+  claim if before.standings.size == after.standings.size {
+    result.is_empty() == agree(before, after)
+  }
+
+  size = before.standings.size
+  var changed = List<Int>()
+  for index in 0..size {
+    has_moved = before.is_hole(index) and any shape in 0..size {
+      not before.is_hole(shape) and before.lies_in(index, shape) != after.lies_in(index, shape)
+    }
+
+    if has_moved or before.is_hole(index) != after.is_hole(index) { changed.push(index) }
+  }
+
+  changed
+}
