@@ -242,3 +242,53 @@ test "on a phone, the box doesn't push Unroll it out of sight" {
   (dialog, button) = (tab.bounding_box(css("dialog")), tab.bounding_box("Unroll it"))
   expect button.y + button.height <= dialog.y + dialog.height <= 800.0
 }
+
+// Goes to a joint, and returns where it is and what her call on it is.
+fn joint_numbered(tab: BrowserTab, number: Int) -> Text {
+  open_list(tab, "Joints")
+  tab.click(css("button[aria-label=\"Joint {number}\"]"))
+  tab.texts(css(".inspector dl > :last-child dd, .inspector [aria-pressed=true]")).join(": ")
+}
+
+fn call(tab: BrowserTab, number: Int, word: Str) {
+  _ = joint_numbered(tab, number)
+  tab.click(css(".inspector button", text: word))
+}
+
+test "pasting the same text again keeps every call and moves nothing, even after a reload" {
+  set_time_limit(120s)
+  (tab, text) = (ticked(), "M0 0 H10 H10.05 L110 1.4 L600 12.1")
+  paste_outline(tab, text)
+  expect to_check(tab) == ["Kink of 0.8°", "Joint 2, at 10, 0"]
+  call(tab, 2, "Corner")
+  call(tab, 4, "Smooth")
+  first = download(tab)
+  (reloads, added) = each((false, ""), (true, ""), (false, " M0 100 H50"))
+  if reloads { tab.reload() }
+  paste_outline(tab, text + added)
+  expect [2, 4].map(it => joint_numbered(tab, it)) == ["10, 0: Corner", "110, 1.4: Smooth"]
+  if added == "" { expect download(tab) == first }
+}
+
+test "a call on a merged joint doesn't bring its speck back" {
+  set_time_limit(120s)
+  tab = ticked()
+  paste_outline(tab, doubled_corner)
+  call(tab, 2, "Corner")
+  for _ in 0..2 {
+    expect paste_mended(tab, doubled_corner) == would_leave("None of the 2", "1 mm")
+    expect joint_numbered(tab, 2) == "600, 0: Corner"
+    expect tab.texts(css(".joint-table tbody td:nth-child(1)")) == ["1", "2", "4", "5"]
+    open_list(tab, "To check")
+    expect tab.is_visible("Nothing to check.")
+  }
+}
+
+test "a call on the speck's own end, after a paste that wasn't mended, still holds it" {
+  tab = open_tab("/")
+  paste_outline(tab, doubled_corner)
+  tab.click(css(".inspector button", text: "Corner"))
+  tab.paste(css("h1"), doubled_corner)
+  for button in ["Mend all within 2 mm", "Unroll it"] { tab.click(button) }
+  expect to_check(tab) == ["Stray point", "Joint 3, at 600, 0.1"]
+}
