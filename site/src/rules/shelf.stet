@@ -1,7 +1,9 @@
 // The designer's work: which outline is open, and her own version of each that she's changed.
 import json { Json }
-import ./contour { Contour }
-import ./overrides { inherit_overrides }
+import ./cleanup { Terms }
+import ./contour { Contour, Verdict }
+import ./mended_paste { MendedPaste, mend_paste }
+import ./overrides { inherit_overrides, with_override }
 import ./wordmarks { Wordmark }
 
 pub type Source = wordmark(Wordmark) | pasted
@@ -39,7 +41,7 @@ spec fn Shelf.has_the_others_of(self, earlier: Shelf) -> Bool {
 }
 
 // The outline whose overrides a paste in that source's place would take over. It may be empty.
-pub fn Shelf.earlier(self, source: Source) -> List<Contour> {
+fn Shelf.earlier(self, source: Source) -> List<Contour> {
   claim identical(result, @version(source) else [])
 
   @versions.first_where(it => it.source == source)?.contours else []
@@ -62,6 +64,13 @@ pub fn Shelf.keep(edit self, contours: [Contour]) {
   @versions.push(Version { source: @open, contours })
 }
 
+// Overrides one joint of the open outline, or with none hands it back to the geometry.
+pub fn Shelf.call(edit self, number: Int, verdict: Verdict?) {
+  claim @open == old @open and @has_the_others_of(old self)
+
+  @keep(@contours().map(it => with_override(it, number, verdict)))
+}
+
 // Drops the designer's version of the open outline, which brings a wordmark back as it was.
 pub fn Shelf.forget(edit self) {
   claim @open == old @open and @has_the_others_of(old self)
@@ -81,6 +90,20 @@ pub fn Shelf.replace(edit self, source: Source, contours: [Contour]) {
 
   @open = source
   @keep(inherit_overrides(contours, @earlier(source)))
+}
+
+// What a mended paste in that source's place would give.
+pub fn Shelf.mend_over(self, source: Source, pasted: [Contour], terms: Terms) -> MendedPaste {
+  mend_paste(pasted, @earlier(source), terms)
+}
+
+// A mended paste has its overrides already, so it's saved just as it is.
+pub fn Shelf.replace_mended(edit self, source: Source, paste: MendedPaste) {
+  claim @open == source and @has_the_others_of(old self)
+  claim identical(@version(source), some(paste.contours))
+
+  @open = source
+  @keep(paste.contours)
 }
 
 // Opens the outline that isn't as it was in `earlier`, unless that one has gone altogether.

@@ -5,7 +5,6 @@ import ../rules/contour { Contour, Verdict }
 import ../rules/mended_paste { MendedPaste }
 import ../rules/mending { mend_of }
 import ../rules/outline_mends { with_one_mend }
-import ../rules/overrides { with_override }
 import ../rules/shelf { Source }
 import ../rules/survey { Place }
 import ./cursors
@@ -66,7 +65,7 @@ pub fn reverse() {
 pub fn decide(verdict: Verdict?) {
   number = (loupe.joint else return).joint.number
   loupe.go_to(loupe.place)
-  desk.revise(contour => with_override(contour, number, verdict))
+  desk.call(number, verdict)
 }
 
 // The mend for the joint under the loupe, if it's an accident that has one. Mends are worked out

@@ -3,8 +3,10 @@ import storage
 import extra/undo { History }
 import ./settings
 import ../drawing/findings { findings_of }
-import ../rules/contour { Contour }
+import ../rules/cleanup { Terms }
+import ../rules/contour { Contour, Verdict }
 import ../rules/mended_paste { MendedPaste }
+import ../rules/overrides { with_override }
 import ../rules/shapes { shapes_of }
 import ../rules/shelf { Shelf, Source }
 import ../rules/survey { outline_bounds, survey_of }
@@ -51,22 +53,22 @@ pub fn keep(revised: [Contour]) {
   if revised != @as_drawn { save_step(shelf => shelf.keep(revised)) }
 }
 
-pub fn revise(change: fn(Contour) -> Contour) { keep(@as_drawn.map(it => change(it))) }
+pub fn call(number: Int, verdict: Verdict?) {
+  is_new = @as_drawn.any(it => with_override(it, number, verdict) != it)
+  if is_new { save_step(shelf => shelf.call(number, verdict)) }
+}
 
 pub fn load(source: Source, contours: [Contour]) {
   save_step(shelf => shelf.replace(source, contours))
   @is_reversed = false
 }
 
-pub fn earlier(source: Source) -> List<Contour> { @saved.value.earlier(source) }
+pub fn mend_over(source: Source, pasted: [Contour], terms: Terms) -> MendedPaste {
+  @saved.value.mend_over(source, pasted, terms)
+}
 
-// A mended paste has its overrides already, so it's saved just as it is.
 pub fn load_mended(source: Source, paste: MendedPaste) {
-  save_step(shelf => {
-    shelf.open = source
-    shelf.keep(paste.contours)
-  })
-
+  save_step(shelf => shelf.replace_mended(source, paste))
   @is_reversed = false
 }
 

@@ -7,7 +7,7 @@ import ../drawing/wording { cleanup_text }
 import ../rules/bounds { bounds_of }
 import ../rules/cleanup { Terms }
 import ../rules/contour { Contour }
-import ../rules/mended_paste { MendedPaste, mend_paste }
+import ../rules/mended_paste { MendedPaste }
 import ../rules/reading { Reading, read_outline }
 import ../rules/scanner { Problem }
 import ../rules/shapes { shapes_of }
@@ -143,7 +143,7 @@ pub view PasteDialog(request: Request) {
 fn mended_for(target: Source, contours: [Contour]) -> MendedPaste {
   wall = wall_of(outline_bounds(contours), settings.meters_wide)
   terms = Terms { allowance: settings.allowance, wall, tolerances: settings.tolerances }
-  mend_paste(contours, desk.earlier(target), terms)
+  desk.mend_over(target, contours, terms)
 }
 
 view Mending(paste: MendedPaste?, is_waiting: Bool) {
