@@ -1,6 +1,6 @@
 import random
 import ./contour { Verdict }
-import ./fixtures { Export, contour_of }
+import ./fixtures { Export, contour_of, shaky_line }
 import ./overrides { with_override }
 import ./point { point, to_units }
 
@@ -189,12 +189,7 @@ test "it makes the mends that a slow model makes" (export: Export) {
 test "and does so along a shaky line with clusters of specks" {
   set_time_limit(120s)
   var dice = random.new(u64(each(0..150)))
-  steps = List.filled_by(14, _ => {
-    length = [0.02, 0.05, 0.1, 5.0, 20.0, 40.0, 60.0][dice.below(7)]
-    "l {length} {(length * (dice.float() - 0.5) * 0.03).round_to(6).without_exponent()}"
-  })
-
-  var contour = contour_of("M0 0 {steps.join(" ")} {["", "Z", "V50 L-0.1 0 Z"][dice.below(3)]}")
+  var contour = contour_of(shaky_line(edit dice))
   called = dice.below(28)
   if contour.is_joint(called) { contour.nodes[called].override = Verdict.all[dice.below(3)] }
   expect_as_modeled(contour)

@@ -148,6 +148,16 @@ pub fn Export.contour(self) -> Contour {
   contour
 }
 
+// The path data of a line with slight kinks and clusters of specks. It may be closed.
+pub fn shaky_line(edit dice: random.Rng) -> Text {
+  steps = List.filled_by(14, _ => {
+    length = [0.02, 0.05, 0.1, 5.0, 20.0, 40.0, 60.0][dice.below(7)]
+    "l {length} {(length * (dice.float() - 0.5) * 0.03).round_to(6).without_exponent()}"
+  })
+
+  "M0 0 {steps.join(" ")} {["", "Z", "V50 L-0.1 0 Z"][dice.below(3)]}"
+}
+
 // The path data of some boxes on a grid of 5 by 5 cells, each 100 wide. They often nest, share an
 // edge or are copies, which may run backward or start elsewhere, and most have a speck or a kink.
 pub fn crowd(edit dice: random.Rng) -> List<Text> {
