@@ -1,4 +1,5 @@
 // Mend all: makes every mend that stays within the designer's allowance and does no harm.
+import json { Json }
 import ./contour { Contour, Node }
 import ./joints { Joint, classify, judge }
 import ./mend_effects { Neighbor, furthest_move, judge_after, neighbors_of }
@@ -12,6 +13,7 @@ const most_change = 100
 
 // The allowance is in millimeters on the wall.
 pub data Terms { allowance: F64, wall: Wall, tolerances: Tolerances }
+pub Terms is Json
 
 // A contour, and what's been made of it. Each of its nodes stands for a run of the original's,
 // which is given by their indexes, and has more than one if they've been merged.

@@ -1,35 +1,50 @@
 // Mend all, for an outline that's being pasted over an earlier one.
-import ./cleanup { Cleanup, Terms, is_run_of, is_within_allowance }
-import ./contour { Contour, Verdict }
+import ./cleanup { Cleanup, Terms, clean_up, is_run_of, is_within_allowance }
+import ./contour { Contour, Node, Verdict }
 import ./joints { classify }
-import ./outline_mends { clean_up_all }
+import ./nesting { has_same_ink }
+import ./outline_mends { keeping_ink }
 import ./overrides {
-  differ_only_in_overrides, inherit_overrides, is_kept_or_regained, is_owed_a_call,
-  regain_overrides,
+  differ_only_in_overrides, differs_only_in_overrides, inherit_overrides, is_kept_or_regained,
+  is_owed_a_call, regain_overrides,
+}
+import ./point { Point }
+import ./repasting {
+  Comeback, Origin, comebacks_of, has_same_points, is_comeback_of, with_calls_of,
 }
 import ./survey { survey_of }
-import ./tolerances { Tolerances }
 
-// There's a cleanup for each contour that was pasted, and `contours` is the outline to keep.
+// There's a cleanup for each contour that was pasted, and `contours` is the outline to keep. Those
+// that have a comeback are as they were in the earlier outline, and the rest are mended afresh.
 pub type MendedPaste {
   pub readonly cleanups: List<Cleanup>,
   pub readonly contours: List<Contour>,
-  pub readonly tolerances: Tolerances,
+  comebacks: List<Comeback?>,
+  terms: Terms,
 }
 
 // Calls are carried over before the mending, so that it leaves their joints alone. A call that was
 // made on a mended joint has nowhere to go until that's been mended again, so those come after.
-pub fn mend_paste(pasted: [Contour], earlier: [Contour], terms: Terms) -> MendedPaste {
-  spec plain = inherit_overrides(pasted, earlier)
+// `origin` is what `earlier` was mended from, if only her calls have changed since.
+pub fn mend_paste(
+  pasted: [Contour],
+  earlier: [Contour],
+  terms: Terms,
+  origin: Origin? = none,
+) -> MendedPaste {
+  spec others = not_back(earlier, result.comebacks)
+  spec plain = inherit_overrides(afresh(pasted, result.comebacks), others)
   spec mended = result.cleanups.map(it => it.contour)
 
-  // It's Mend all on what a plain paste would give, apart from the calls that come back.
-  claim result.cleanups.size == pasted.size and result.tolerances == terms.tolerances
+  // It's Mend all on what was pasted, apart from the calls, and it keeps the ink.
+  claim result.cleanups.size == pasted.size and result.comebacks.size == pasted.size
+  claim identical(result.terms, terms)
   claim every c, cleanup in result.cleanups {
-    identical((cleanup.original, cleanup.terms), (plain[c], terms))
+    differs_only_in_overrides(pasted[c], cleanup.original) and identical(cleanup.terms, terms)
   }
 
   claim differ_only_in_overrides(mended, result.contours)
+  claim has_same_ink(result.cleanups.map(it => it.original), mended)
 
   // Each point of the text is still there or was merged, and nothing ends further than the
   // allowance from where the text put it.
@@ -42,6 +57,19 @@ pub fn mend_paste(pasted: [Contour], earlier: [Contour], terms: Terms) -> Mended
         is_run_of(run, contour)
           and is_within_allowance(run, contour, result.contours[c].nodes[i], terms)
       }
+  }
+
+  // A contour that comes back has the points and the calls that it had. Any other is mended from
+  // what a plain paste would give.
+  claim every c, contour in result.contours {
+    match result.comebacks[c] {
+      some(back) => origin is not none
+        and has_same_points(contour, earlier[back.place])
+        and every i, node in contour.nodes {
+          node.override == earlier[back.place].nodes[i].override
+        }
+      none => identical(result.cleanups[c].original, plain[c])
+    }
   }
 
   // A joint that would keep its call in a plain paste keeps it, and isn't moved or merged.
@@ -57,29 +85,123 @@ pub fn mend_paste(pasted: [Contour], earlier: [Contour], terms: Terms) -> Mended
   claim every c, contour in mended {
     every i in 0..contour.nodes.size {
       now = result.contours[c].nodes[i].override
-      is_kept_or_regained(contour, i, now, earlier)
-        and (now is not none or not is_owed_a_call(mended, c, i, earlier))
+      if result.comebacks[c] is none {
+        is_kept_or_regained(contour, i, now, others)
+          and (now is not none
+            or not is_owed_a_call(afresh(mended, result.comebacks), c, i, others))
+      }
     }
   }
 
-  cleanups = clean_up_all(inherit_overrides(pasted, earlier), terms)
-  contours = regain_overrides(cleanups.map(it => it.contour), earlier)
-  MendedPaste { cleanups, contours, tolerances: terms.tolerances }
+  (comebacks, cleanups) = settle(pasted, earlier, terms, origin)
+  regained = regain_overrides(
+    afresh(cleanups.map(it => it.contour), comebacks),
+    not_back(earlier, comebacks),
+  )
+
+  contours = List.filled_by(pasted.size, c => match comebacks[c] {
+    some(back) => with_calls_of(cleanups[c].contour, earlier[back.place])
+    none => regained[c]
+  })
+
+  MendedPaste { cleanups, contours, comebacks, terms }
 }
 
-// A joint that gets back a call of Accident counts too, since it's among those that are left.
+// Settles which contours come back, and each one's cleanup. One that can't come back without
+// changing the ink is pasted like any other.
+fn settle(
+  pasted: [Contour],
+  earlier: [Contour],
+  terms: Terms,
+  origin: Origin?,
+) -> (List<Comeback?>, List<Cleanup>) {
+  spec backs = result.0
+  spec made = result.1
+  spec carried = inherit_overrides(afresh(pasted, backs), not_back(earlier, backs))
+  claim backs.size == pasted.size and made.size == pasted.size
+  claim has_same_ink(made.map(it => it.original), made.map(it => it.contour))
+  claim every c, cleanup in made {
+    differs_only_in_overrides(pasted[c], cleanup.original) and identical(cleanup.terms, terms)
+  }
+
+  claim every c, cleanup in made {
+    match backs[c] {
+      some(back) => origin is not none
+        and 0 <= back.place < earlier.size
+        and has_same_points(cleanup.contour, earlier[back.place])
+      none => identical(cleanup.original, carried[c])
+    }
+  }
+
+  var comebacks = comebacks_of(pasted, earlier, origin, terms)
+  loop {
+    invariant comebacks.size == pasted.size and every c, found in comebacks {
+      if found is some(it) {
+        origin is not none and is_comeback_of(it, pasted[c], earlier, terms)
+      }
+    }
+
+    plain = inherit_overrides(afresh(pasted, comebacks), not_back(earlier, comebacks))
+    proposed = List.filled_by(pasted.size, c => match comebacks[c] {
+      some(back) => back.cleanup
+      none => clean_up(plain[c], terms)
+    })
+
+    cleanups = keeping_ink(proposed, is_favored: c => comebacks[c] is not none)
+    kept = List.filled_by(pasted.size, c => {
+      if cleanups[c].contour == proposed[c].contour { comebacks[c] } else { none }
+    })
+
+    are_all_kept = every c in 0..pasted.size { comebacks[c] is none or kept[c] is not none }
+    if are_all_kept { return (comebacks, cleanups) }
+    comebacks = kept
+  }
+}
+
+// A contour that comes back has its own calls, and mustn't take another's or hand its own on. So
+// while calls are carried over, this holds its place in the paste, and it's out of the earlier one.
+const loose_end = Node { number: 0, at: Point {}, handle_in: Point {}, handle_out: Point {} }
+const jointless = Contour { nodes: [loose_end, loose_end], is_closed: false }
+
+fn afresh(contours: [Contour], comebacks: [Comeback?]) -> List<Contour> {
+  List.filled_by(contours.size, c => if comebacks[c] is none { contours[c] } else { jointless })
+}
+
+fn not_back(earlier: [Contour], comebacks: [Comeback?]) -> List<Contour> {
+  back = Set.of(comebacks.filter_map(it => it?.place))
+  List.filled_by(earlier.size, c => if back.has(c) { jointless } else { earlier[c] })
+}
+
+pub fn MendedPaste.origin(self) -> Origin {
+  Origin { contours: @cleanups.map(it => it.original), terms: @terms }
+}
+
+// A joint that isn't moved or merged goes by the call that it ends with. One that gets back a call
+// of Accident counts too, since it's among those that are left.
 pub fn MendedPaste.accidents_at_first(self) -> Int {
-  called = @contours.flat_map(it => it.nodes).filter(it => it.override == Verdict.accident)
-  numbers = Set.of(called.map(it => it.number))
-  joints = @cleanups.flat_map(it => classify(it.original, @tolerances))
-  joints.count(it => it.verdict == :accident or numbers.has(it.number))
+  var count = 0
+  for c, cleanup in @cleanups {
+    var contour = copy cleanup.original
+    for i, run in cleanup.runs {
+      (mended, call) = (cleanup.contour.nodes[i], @contours[c].nodes[i].override)
+      for k in run {
+        is_as_pasted = run.size == 1 and mended == contour.nodes[k]
+        is_flagged = call == Verdict.accident and mended.number == contour.nodes[k].number
+        if is_as_pasted or is_flagged { contour.nodes[k].override = call }
+      }
+    }
+
+    count += classify(contour, @terms.tolerances).count(it => it.verdict == :accident)
+  }
+
+  count
 }
 
 pub fn MendedPaste.accidents_left(self) -> Int {
   // This is what the tally will say, once the outline is kept.
-  claim if survey_of(@contours, @tolerances) returns survey {
+  claim if survey_of(@contours, @terms.tolerances) returns survey {
     if survey.count(:accident) returns tally { result == tally }
   }
 
-  @contours.flat_map(it => classify(it, @tolerances)).count(it => it.verdict == :accident)
+  @contours.flat_map(it => classify(it, @terms.tolerances)).count(it => it.verdict == :accident)
 }

@@ -1,6 +1,8 @@
 import ./fixtures { Export, contours_of }
+import ./outline_mends { clean_up_all }
 import ./overrides { with_override }
 import ./reading { write_outline }
+import ./tolerances { Tolerances }
 import ./wall { Wall }
 
 fn terms(allowance: F64) -> Terms {
@@ -42,7 +44,7 @@ test "a call on a mended joint comes back when it's mended in the same way, and 
   expect again.contours == earlier and figures(again) == said
 }
 
-test "it holds on to a speck whose end has the same point, handles and break as it's pasted" {
+test "in an outline that has no origin, it holds a speck whose end has the same point, handles and break as it's pasted" {
   text = "M0 0 H600 V0.1 V400 H0 Z"
   again = pasted_over(called(pasted_over([], text).contours, 2, :corner), text)
   expect again.contours == called(contours_of(text), 2, :corner) and figures(again) == "1 of 1"

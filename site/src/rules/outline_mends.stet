@@ -25,12 +25,12 @@ pub fn clean_up_all(contours: [Contour], terms: Terms) -> List<Cleanup> {
 
   claim has_same_ink(contours, result.map(it => it.contour))
 
-  keeping_ink(contours.map(it => clean_up(it, terms)))
+  keeping_ink(contours.map(it => clean_up(it, terms)), is_favored: _ => false)
 }
 
 // Takes back the cleanups that would change the ink. They're judged together, so contours that move
-// alike, as copies do, are still mended.
-fn keeping_ink(proposed: [Cleanup]) -> List<Cleanup> {
+// alike, as copies do, are still mended. A favored one is only taken back if no other is to blame.
+pub fn keeping_ink(proposed: [Cleanup], is_favored: fn(Int) -> Bool) -> List<Cleanup> {
   claim result.size == proposed.size
   claim every c, cleanup in result {
     identical((cleanup.original, cleanup.terms), (proposed[c].original, proposed[c].terms))
@@ -43,25 +43,32 @@ fn keeping_ink(proposed: [Cleanup]) -> List<Cleanup> {
   loop {
     after = nesting_of(cleanups.map(it => it.contour))
     if changed_in(before, after).is_empty() { return cleanups }
-    for c in to_blame(cleanups, before, after) {
+    for c in to_blame(cleanups, before, after, is_favored) {
       cleanups[c] = left_alone(cleanups[c].original, cleanups[c].terms)
     }
   }
 }
 
 // One or more of the mended contours, whose mends seem to be what changed the ink.
-fn to_blame(cleanups: [Cleanup], before: Nesting, after: Nesting) -> List<Int> {
+fn to_blame(
+  cleanups: [Cleanup],
+  before: Nesting,
+  after: Nesting,
+  is_favored: fn(Int) -> Bool,
+) -> List<Int> {
   // What a contour is depends only on those that it lies in, and on which of them are copies.
   changed = changed_in(before, after)
   all = List.filled_by(cleanups.size, c => c)
   involved = all.filter(c => changed.any(it => before.lies_in(it, c) or after.lies_in(it, c)))
-  mended = all.filter(c => cleanups[c].has_mends())
   shifts = involved.filter(c => cleanups[c].has_mends()).map(c => {
     (c, involved.filter(other => before.relation(c, other) != after.relation(c, other)))
   })
 
+  var suspects = shifts.filter(((_, others)) => not others.is_empty())
+  if suspects.is_empty() { return all.filter(c => cleanups[c].has_mends()) }
+  if not suspects.all(it => is_favored(it.0)) { suspects.retain(it => not is_favored(it.0)) }
+
   // Where a shape's edge has left a hole's tip, the hole's own mends may have no part in that.
-  suspects = shifts.filter(((_, others)) => not others.is_empty())
   guilty = suspects.filter(((c, others)) => {
     moved = border_of(cleanups[c].contour)
     others.any(other => {
@@ -70,6 +77,5 @@ fn to_blame(cleanups: [Cleanup], before: Nesting, after: Nesting) -> List<Int> {
     })
   })
 
-  if suspects.is_empty() { return mended }
   (if guilty.is_empty() { suspects } else { guilty }).map(it => it.0)
 }

@@ -118,12 +118,12 @@ pub spec fn is_alone(contours: [Contour], place: Int, index: Int) -> Bool {
 }
 
 pub spec fn differ_only_in_overrides(a: [Contour], b: [Contour]) -> Bool {
-  a.size == b.size and every c, contour in a {
-    contour.is_closed == b[c].is_closed
-      and contour.nodes.size == b[c].nodes.size
-      and every i, node in contour.nodes {
-        identical(b[c].nodes[i], Node { ..node, override: b[c].nodes[i].override })
-      }
+  a.size == b.size and every c, contour in a { differs_only_in_overrides(contour, b[c]) }
+}
+
+pub spec fn differs_only_in_overrides(a: Contour, b: Contour) -> Bool {
+  a.is_closed == b.is_closed and a.nodes.size == b.nodes.size and every i, node in a.nodes {
+    identical(b.nodes[i], Node { ..node, override: b.nodes[i].override })
   }
 }
 

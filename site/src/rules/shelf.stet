@@ -4,6 +4,7 @@ import ./cleanup { Terms }
 import ./contour { Contour, Verdict }
 import ./mended_paste { MendedPaste, mend_paste }
 import ./overrides { inherit_overrides, with_override }
+import ./repasting { Origin }
 import ./wordmarks { Wordmark }
 
 pub type Source = wordmark(Wordmark) | pasted
@@ -16,7 +17,10 @@ pub fn Source.title(self) -> Str {
   }
 }
 
-pub data Version { source: Source, contours: List<Contour> } where contours.size >= 1
+// It has an origin if it's a mended paste in which only her calls have changed.
+pub data Version { source: Source, contours: List<Contour>, origin: Origin? = none }
+  where contours.size >= 1
+
 pub Version is Json
 
 pub data Shelf { open: Source = :wordmark(:sondel), versions: List<Version> = [] }
@@ -47,6 +51,10 @@ fn Shelf.earlier(self, source: Source) -> List<Contour> {
   @versions.first_where(it => it.source == source)?.contours else []
 }
 
+fn Shelf.origin(self, source: Source) -> Origin? {
+  (try @versions.first_where(it => it.source == source)).origin
+}
+
 // The open outline.
 pub fn Shelf.contours(self) -> List<Contour> {
   claim if @version(@open) is some(kept) { identical(result, kept) }
@@ -56,19 +64,19 @@ pub fn Shelf.contours(self) -> List<Contour> {
 }
 
 // Saves a new version of the open outline.
-pub fn Shelf.keep(edit self, contours: [Contour]) {
+pub fn Shelf.keep(edit self, contours: [Contour], origin: Origin? = none) {
   claim @open == old @open and @has_the_others_of(old self)
   claim @version(@open) is some(kept) and identical(kept[..], contours)
 
   @forget()
-  @versions.push(Version { source: @open, contours })
+  @versions.push(Version { source: @open, contours, origin })
 }
 
 // Overrides one joint of the open outline, or with none hands it back to the geometry.
 pub fn Shelf.call(edit self, number: Int, verdict: Verdict?) {
   claim @open == old @open and @has_the_others_of(old self)
 
-  @keep(@contours().map(it => with_override(it, number, verdict)))
+  @keep(@contours().map(it => with_override(it, number, verdict)), origin: @origin(@open))
 }
 
 // Drops the designer's version of the open outline, which brings a wordmark back as it was.
@@ -94,7 +102,7 @@ pub fn Shelf.replace(edit self, source: Source, contours: [Contour]) {
 
 // What a mended paste in that source's place would give.
 pub fn Shelf.mend_over(self, source: Source, pasted: [Contour], terms: Terms) -> MendedPaste {
-  mend_paste(pasted, @earlier(source), terms)
+  mend_paste(pasted, @earlier(source), terms, origin: @origin(source))
 }
 
 // A mended paste has its overrides already, so it's saved just as it is.
@@ -103,7 +111,7 @@ pub fn Shelf.replace_mended(edit self, source: Source, paste: MendedPaste) {
   claim identical(@version(source), some(paste.contours))
 
   @open = source
-  @keep(paste.contours)
+  @keep(paste.contours, origin: paste.origin())
 }
 
 // Opens the outline that isn't as it was in `earlier`, unless that one has gone altogether.
@@ -116,8 +124,8 @@ pub fn Shelf.open_what_changed(edit self, earlier: Shelf) {
   }
 
   changed = @sources().first_where(source => {
-    @versions.first_where(it => it.source == source)
-      != earlier.versions.first_where(it => it.source == source)
+    @versions.first_where(it => it.source == source)?.contours
+      != earlier.versions.first_where(it => it.source == source)?.contours
   })
 
   @open = changed else @open

@@ -1,8 +1,10 @@
 // Sizes as they'll be on the building.
+import json { Json }
 import ./bounds { Bounds }
 import ./point { Point, to_length, to_units }
 
 pub data Wall { millimeters_per_unit: F64 }
+pub Wall is Json
 
 // An outline with no width, such as one upright stroke, goes by its height.
 pub fn wall_of(bounds: Bounds, meters_wide: F64) -> Wall {

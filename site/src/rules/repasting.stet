@@ -1,0 +1,135 @@
+// Brings back the contours of a mended paste, when they're pasted again unchanged. Mending them
+// afresh wouldn't do, since the calls that she has added would change which mends are made.
+import json { Json }
+import ./cleanup { Cleanup, Terms, clean_up, left_alone }
+import ./contour { Contour, Node }
+import ./overrides { differs_only_in_overrides }
+
+// What a mended paste began from. Its contours have the calls that they had then, which kept those
+// joints from being mended.
+pub data Origin { contours: List<Contour>, terms: Terms }
+pub Origin is Json
+
+// A pasted contour that's to be the earlier outline's one at `place` again, and how it gets there.
+pub data Comeback { place: Int, cleanup: Cleanup }
+
+// Each pasted contour's comeback, if it has one. `earlier` is what `origin` was mended into, with
+// her calls as they are now.
+pub fn comebacks_of(
+  pasted: [Contour],
+  earlier: [Contour],
+  origin: Origin?,
+  terms: Terms,
+) -> List<Comeback?> {
+  claim result.size == pasted.size
+  claim every c, found in result {
+    if found is some(it) {
+      origin is not none and is_comeback_of(it, pasted[c], earlier, terms)
+    }
+  }
+
+  if origin is some(first) and first.still_holds(earlier, terms) {
+    places = first.places_of(pasted)
+    return List.filled_by(pasted.size, c => {
+      place = try places[c]
+      comeback_of(pasted[c], first.contours[place], earlier, place, terms)
+    })
+  }
+
+  List.filled(pasted.size, none)
+}
+
+pub spec fn is_comeback_of(
+  comeback: Comeback,
+  pasted: Contour,
+  earlier: [Contour],
+  terms: Terms,
+) -> Bool {
+  0 <= comeback.place < earlier.size
+    and differs_only_in_overrides(pasted, comeback.cleanup.original)
+    and identical(comeback.cleanup.terms, terms)
+    and has_same_points(comeback.cleanup.contour, earlier[comeback.place])
+}
+
+// Whether the settings and the scale are the same, and she hasn't taken back a call that it had.
+fn Origin.still_holds(self, earlier: [Contour], terms: Terms) -> Bool {
+  called = called_in(earlier)
+
+  // Another contour that reaches just as far can change the last digit of the scale.
+  scales = terms.wall.millimeters_per_unit / @terms.wall.millimeters_per_unit
+  (terms.allowance, terms.tolerances) == (@terms.allowance, @terms.tolerances)
+    and (scales - 1.0).abs() < 1e-12
+    and called_in(@contours).all(number => called.has(number))
+}
+
+fn called_in(contours: [Contour]) -> Set<Int> {
+  nodes = contours.flat_map(it => it.nodes)
+  Set.of(nodes.filter(it => it.override is not none).map(it => it.number))
+}
+
+// Which of its contours each pasted one is. Copies are matched in order, unless the text has as
+// many contours as before, when each keeps its place if it can.
+fn Origin.places_of(self, pasted: [Contour]) -> List<Int?> {
+  var places: List<Int?> = List.filled_by(pasted.size, c => {
+    if pasted.size == @contours.size and has_same_points(pasted[c], @contours[c]) {
+      c
+    } else {
+      none
+    }
+  })
+
+  var taken = Set.of(places.filter_map(it => it))
+  for c, contour in pasted {
+    for place, first in @contours {
+      if places[c] is none and not taken.has(place) and has_same_points(contour, first) {
+        places[c] = place
+        taken.add(place)
+      }
+    }
+  }
+
+  places
+}
+
+// It's mended just as it was the first time, which for the sake of the ink may have been not at
+// all.
+fn comeback_of(
+  pasted: Contour,
+  first: Contour,
+  earlier: [Contour],
+  place: Int,
+  terms: Terms,
+) -> Comeback? {
+  claim if result is some(it) { is_comeback_of(it, pasted, earlier, terms) }
+
+  was = try earlier.get(place)
+  original = with_calls_of(pasted, first)
+  cleanup = if has_same_points(first, was) {
+    left_alone(original, terms)
+  } else {
+    clean_up(original, terms)
+  }
+
+  if has_same_points(cleanup.contour, was) { Comeback { place, cleanup } } else { none }
+}
+
+// Whether they differ at most in their numbers and their calls.
+pub fn has_same_points(a: Contour, b: Contour) -> Bool {
+  a.is_closed == b.is_closed and a.nodes.size == b.nodes.size and every i, node in a.nodes {
+    node.at == b.nodes[i].at
+      and node.handle_in == b.nodes[i].handle_in
+      and node.handle_out == b.nodes[i].handle_out
+  }
+}
+
+pub fn with_calls_of(contour: Contour, other: Contour) -> Contour {
+  require contour.nodes.size == other.nodes.size
+  claim differs_only_in_overrides(contour, result)
+  claim every i, node in other.nodes { result.nodes[i].override == node.override }
+
+  nodes = List.filled_by(contour.nodes.size, i => {
+    Node { ..contour.nodes[i], override: other.nodes[i].override }
+  })
+
+  Contour { ..contour, nodes }
+}
