@@ -242,3 +242,22 @@ test "a mend that leaves a line with no length keeps a hole, and a second mend r
 
   expect tab.texts(css(".tally li")) == ["0 smooth", "7 corners", "0 accidents"]
 }
+
+// Merging the speck at joint 2 uncovers a kink, whose mend is far larger.
+const speck_on_kink = "M0 0 H300 h0.1 L600 40 V400 H0 Z"
+
+fn hold(tab: BrowserTab, key: Str) {
+  tab.key_down(key)
+  for _ in 0..3 { tab.key_repeat(key) }
+  tab.key_up(key)
+}
+
+test "a double click or a held M makes one mend, and a separate click or press makes the next" {
+  (tab, is_by_key) = (open_with(speck_on_kink), each(false, true))
+  expect tab.texts(effects) == ["Moves 1 mm."]
+  if is_by_key { hold(tab, "m") } else { tab.double_click("Mend it") }
+  expect to_check(tab) == ["Kink of 7.6°", "Joint 2, at 300, 0"]
+  expect tab.texts(effects) == ["Moves 200 mm."]
+  if is_by_key { tab.press("m") } else { tab.click("Mend it") }
+  expect heading(tab) == "Joint 2: Smooth"
+}
