@@ -261,3 +261,23 @@ test "a double click or a held M makes one mend, and a separate click or press m
   if is_by_key { tab.press("m") } else { tab.click("Mend it") }
   expect heading(tab) == "Joint 2: Smooth"
 }
+
+type Gesture = double_click | double_tap | held_m | held_enter | held_space
+
+// Every way to ask for a mend once, with a finger that's slow to leave.
+test "one gesture is one step to undo, and it's the mend that the panel offered" {
+  set_time_limit(120s)
+  tab = open_with(speck_on_kink)
+  tab.focus("Mend it")
+  match each(Gesture.all) {
+    :double_click => tab.double_click("Mend it")
+    :double_tap => for _ in 0..2 { tab.tap("Mend it") }
+    :held_m => hold(tab, "m")
+    :held_enter => hold(tab, "enter")
+    :held_space => hold(tab, "space")
+  }
+
+  expect facts(tab)[3] == "300, 0" and tab.texts(effects) == ["Moves 200 mm."]
+  tab.click("Undo")
+  expect tab.is_disabled("Undo")
+}

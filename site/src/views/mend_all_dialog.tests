@@ -171,3 +171,16 @@ test "on KELVIT it removes the doubled point, and leaves the stem that would spo
   tab.press("j")
   expect tab.texts(caption) == ["Joint 95"]
 }
+
+// On a small screen, Mend them can appear right under the pointer that's opening the dialog. Here
+// the first click puts the kept allowance back instead.
+test "the second half of a double click doesn't confirm figures that she hasn't seen" {
+  tab = open_with(slight_and_plain_kinks)
+  _ = ask(tab, "0.05")
+  footer = css("dialog footer")
+  (row, button) = (tab.bounding_box(footer), tab.bounding_box("Mend them"))
+  tab.point_at(footer, button.x - row.x + 9.0, button.y - row.y + 9.0)
+  tab.double_click(footer)
+  expect tab.count(outcome) == 1
+  expect flagged(tab) == ["Joint 2", "Joint 4"]
+}
