@@ -48,6 +48,9 @@ pub fn press(event: KeyEvent) {
 
   pressed = @listener.press(event, keys) else return
 
+  // A mend can uncover another, which she has to see before she asks for it.
+  if pressed is :mend and event.repeat { return }
+
   // These act on the place that the magnifier shows, which may be one that she's only pointing at.
   if pressed is :decide(_) | :mend and loupe.shown_joint is none { return }
   if pressed is :decide(_) | :mend | :put(_) { loupe.stay() }

@@ -75,7 +75,13 @@ view MendOffer(mend: Mend, contour: Contour) {
         "No mend is offered, since it would turn a shape into a hole, or a hole into a shape."
       </span>
     } else {
-      <button class="small" aria-describedby="mend-effects" on.click={commands.mend()}>
+      // A mend can uncover another, which a double click or a held Enter mustn't go on to make.
+      <button
+        class="small"
+        aria-describedby="mend-effects"
+        on.click={if event.click_count <= 1 { commands.mend() }}
+        on.keydown={if event.repeat and event.key == "Enter" { event.prevent_default() }}
+      >
         <Icon name={icons.spline}/>"Mend it"
       </button>
       <span id="mend-effects">

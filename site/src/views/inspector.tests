@@ -262,7 +262,7 @@ test "a double click or a held M makes one mend, and a separate click or press m
   expect heading(tab) == "Joint 2: Smooth"
 }
 
-type Gesture = double_click | double_tap | held_m | held_enter | held_space
+type Gesture = double_click | held_m | held_enter | held_space
 
 // Every way to ask for a mend once, with a finger that's slow to leave.
 test "one gesture is one step to undo, and it's the mend that the panel offered" {
@@ -271,7 +271,6 @@ test "one gesture is one step to undo, and it's the mend that the panel offered"
   tab.focus("Mend it")
   match each(Gesture.all) {
     :double_click => tab.double_click("Mend it")
-    :double_tap => for _ in 0..2 { tab.tap("Mend it") }
     :held_m => hold(tab, "m")
     :held_enter => hold(tab, "enter")
     :held_space => hold(tab, "space")

@@ -24,8 +24,9 @@ pub view MendAllDialog() {
     if @allowance is some(chosen) { settings.set_allowance(chosen) }
   }
 
-  fn accept() {
-    if replace(edit @is_press_too_early, false) { return }
+  // Nor must the rest of a double click, which may have begun before these figures were showing.
+  fn accept(click_count: Int) {
+    if replace(edit @is_press_too_early, false) or click_count > 1 { return }
     commands.mend_all(@cleanups)
     mend_all.close()
   }
@@ -56,7 +57,9 @@ pub view MendAllDialog() {
     </p>
     <footer on.pointerdown={@is_press_too_early = @allowance is none}>
       <button on.click={mend_all.close()}>"Cancel"</button>
-      <button class="primary" disabled={not @would_change} on.click={accept()}>"Mend them"</button>
+      <button class="primary" disabled={not @would_change} on.click={accept(event.click_count)}>
+        "Mend them"
+      </button>
     </footer>
   </dialog.Dialog>
 }
