@@ -152,3 +152,24 @@ test "whatever an SVG shows is either read as it's shown or reported" {
     expect said.starts_with(wrapper.warning) and said.is_empty() == wrapper.warning.is_empty()
   }
 }
+
+test "an SVG that's cut short is refused, whether it's pasted or in a file" {
+  set_time_limit(120s)
+  tab = open_tab("/")
+  tab.click("Paste an outline")
+  whole = `<path d="M0 0H600V400H0Z"/>`
+  for i, text in ["<svg>{whole}<path d=\"M700 0H900V400H7", "<svg>{whole}"] {
+    for is_file in [false, true] {
+      tab.type("Curves", if is_file { "<svg>{whole}</svg>" } else { whole })
+      expect tab.texts(status) == ["Found 4 curves in 1 closed and 0 open contours."]
+      if is_file {
+        tab.add_file("logo{i}.svg", "image/svg+xml", text.bytes)
+        tab.drop_files(css(".sides"), ["logo{i}.svg"])
+      } else {
+        tab.type("Curves", text)
+      }
+
+      expect tab.has_text(status, "This SVG is cut short") and tab.is_disabled("Unroll it")
+    }
+  }
+}
