@@ -63,3 +63,37 @@ test "just the paths that a browser would show are read, however the others are 
 
   expect read_svg(svg).runs.map(it => it[0].start.x) == shown
 }
+
+const parts: List<Text> = [
+  `<path d="M0 0H9V9Z"/>`,
+  `<g id='a>b'><path d="M0 0V9"></path></g>`,
+  `<svg><path d="M5 5H9"/></svg>`,
+  `<svg/>`,
+  `<!-- not </svg> yet -->`,
+  `<style><![CDATA[ g > a { fill: red } </svg> ]]></style>`,
+  `<title>Logo</title>`,
+  "\n  ",
+]
+
+fn is_cut_short(text: Str) -> Bool {
+  _ = read_svg(text) catch e { return e.reason.contains("cut short") }
+  false
+}
+
+test "wherever an SVG is cut it's refused, and when it's whole it isn't" (choices: [u8; 4]) {
+  body = choices.map(it => parts[Int(it) % parts.size]).join("")
+  prolog = each("", `<?xml version="1.0"?><!DOCTYPE svg [<!ENTITY a "b">]>`, "<div>")
+  svg = "<svg viewBox='0 0 9 9'>{body}</svg>"
+  expect not is_cut_short(prolog + svg + each("", "\n", "<!-- end -->"))
+  for size in 1..svg.size { expect is_cut_short(prolog + svg[..size]) }
+}
+
+test "paths with no <svg> round them are only cut short within a tag" {
+  (path, last) = (`<path d="M0 0H9V9Z"/>`, each(`<path d="M0 0V9"/>`, "</g>", "<!-- a > b -->"))
+  expect not is_cut_short("<g>{path}") and not is_cut_short("<g>{path}{last}")
+  for size in 1..last.size { expect is_cut_short("<g>{path}{last[..size]}") }
+}
+
+test "another tag's end doesn't close the outer <svg>" {
+  expect is_cut_short(`<div><svg><path d="M0 0H9V9Z"/></div>`)
+}
