@@ -29,9 +29,12 @@ data Element {
 pub fn read_svg(text: Str) -> SvgPaths {
   styles = styles_of(text)
   var found = SvgPaths {}, open = List<Element>(), tokens = html.tokenizer(text)
+  var last_start = 0, last_end = 0, is_in_svg = false
   loop {
     tag_start = tokens.position
-    match tokens.next() else break {
+    token = tokens.next() else break
+    (last_start, last_end) = (tag_start, tokens.position)
+    match token {
       :start(tag) => {
         element = found.add(tag, open.last() else Element {}, styles) catch e {
           fail Problem {
@@ -40,14 +43,31 @@ pub fn read_svg(text: Str) -> SvgPaths {
           }
         }
 
-        if not tag.is_self_closing { open.push(element) }
+        if tag.is_self_closing { continue }
+        open.push(element)
+        if tag.name == "svg" { is_in_svg = true }
       }
-      :end(name) => open.truncate(open.find_last_where(it => it.name == name) else open.size)
+      :end(name) => {
+        open.truncate(open.find_last_where(it => it.name == name) else open.size)
+        if name == "svg" { is_in_svg = open.any(it => it.name == "svg") }
+      }
       else => {}
     }
   }
 
+  // The tokenizer drops a tag that never ends.
+  if is_in_svg or last_end < text.size or is_unfinished(text[last_start..]) {
+    fail Problem { reason: "This SVG is cut short, so part of it may be missing." }
+  }
+
   found
+}
+
+// Whether the last token is a comment or a declaration with no end, or the very start of a tag.
+fn is_unfinished(token: Str) -> Bool {
+  if token.starts_with("<!--") { return not token.ends_with("-->") }
+  if token.starts_with("<!") or token.starts_with("<?") { return not token.ends_with(">") }
+  token.ends_with("<") or token.ends_with("</")
 }
 
 fn SvgPaths.add(edit self, tag: html.Tag, parent: Element, styles: Styles) -> Element {

@@ -72,6 +72,8 @@ const parts: List<Text> = [
   `<!-- not </svg> yet -->`,
   `<style><![CDATA[ g > a { fill: red } </svg> ]]></style>`,
   `<title>Logo</title>`,
+  `<title/><desc/><style/><script/>`,
+  `<foreignObject><p>Hi<br/></p></foreignObject>`,
   "\n  ",
 ]
 
