@@ -99,3 +99,19 @@ test "paths with no <svg> round them are only cut short within a tag" {
 test "another tag's end doesn't close the outer <svg>" {
   expect is_cut_short(`<div><svg><path d="M0 0H9V9Z"/></div>`)
 }
+
+const box = `<path d="M0 0H600V400H0Z"/>`
+
+test "a layer that an entity hides isn't read" {
+  (style, contours) = each(("display:none;", 1), ("fill:black;", 2))
+  layer = `<g style="&st0;"><path d="M100 100H200V300H100Z"/></g>`
+  svg = "<!DOCTYPE svg [<!ENTITY st0 \"{style}\">]><svg>{box}{layer}</svg>"
+  expect read_outline(svg).contours.count(it => it.is_closed) == contours
+}
+
+test "a path that's only hidden in print is read" {
+  (media, contours) = each(("print", 2), ("screen", 1))
+  style = "<style media=\"{media}\">.a\{display:none}</style>"
+  svg = "<svg>{style}{box}<path class=\"a\" d=\"M700 0H900V400H700Z\"/></svg>"
+  expect read_outline(svg).contours.count(it => it.is_closed) == contours
+}
