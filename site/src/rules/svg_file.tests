@@ -115,3 +115,68 @@ test "a path that's only hidden in print is read" {
   svg = "<svg>{style}{box}<path class=\"a\" d=\"M700 0H900V400H700Z\"/></svg>"
   expect read_outline(svg).contours.count(it => it.is_closed) == contours
 }
+
+// Any of these may be written as an entity.
+const pieces: List<Text> = [
+  "display:none", "font-family:'A';display:none", "off", "none", "hidden", "translate(7)",
+  "M0 0H5", ".off\{display:none}", "<path d='M1 1H2'/><path d='M3 3H4'/>",
+]
+
+fn file_of(texts: [Text]) -> Text {
+  """
+    <svg><style>{texts[7]}</style>{texts[8]}
+    <g style="{texts[0]}">{box}</g><g style="fill:red;{texts[1]};">{box}</g>
+    <g class='on {texts[2]}'>{box}</g><g display="{texts[3]}">{box}</g>
+    <g visibility='{texts[4]}'>{box}</g><path transform="{texts[5]}" d='{texts[6]}V5'/></svg>
+    """
+}
+
+type Spelling = in_full | entity | halves | entity_of_entity
+
+test "a file reads the same, whichever parts of it are written as entities" (
+  spellings: [Spelling; 9],
+) {
+  var declarations = "<!-- <!ENTITY e0 'fill:red'> --><!ENTITY % e1 'x'><!ENTITY logo SYSTEM 'a>b'>"
+  texts = List.filled_by(pieces.size, i => {
+    piece = pieces[i]
+    match spellings[i] {
+      :in_full => return piece
+      :entity => declarations.add("<!ENTITY e{i} \"{piece}\"><!ENTITY e{i} 'ignored'>")
+      :halves => {
+        if piece.has('<') { return piece }
+        declarations.add("\n<!ENTITY\te{i}\n'{piece[..2]}' ><!ENTITY e{i}.b \"{piece[2..]}\">")
+        return "&e{i};&e{i}.b;"
+      }
+      :entity_of_entity =>
+        declarations.add("<!ENTITY e{i} '&copy{i};'><!ENTITY copy{i} \"{piece}\">")
+    }
+
+    "&e{i};"
+  })
+
+  expect read_svg("<!DOCTYPE svg [{declarations}]>{file_of(texts)}") == read_svg(file_of(pieces))
+}
+
+table Media | attribute: Str            | is_followed: Bool {
+  absent    | ""                        | true
+  empty     | `media=""`                | true
+  blank     | `media=" "`               | true
+  every_one | `media="all"`             | true
+  screen    | `media=" Screen "`        | true
+  print     | `media="print"`           | false
+  negated   | `media="not screen"`      | false
+  queried   | `media="(max-width:9px)"` | false
+}
+
+test "a file reads the same without the style sheets that aren't for the screen" (
+  sheets: List<(Media, Bool)>,
+) {
+  var all = "", followed = ""
+  for (media, hides) in sheets {
+    rule = "path \{ display: {if hides { "none" } else { "inline" }} }"
+    all.add("<style {media.attribute}>{rule}</style>")
+    if media.is_followed { followed.add("<style>{rule}</style>") }
+  }
+
+  expect read_svg("<svg>{all}{box}</svg>") == read_svg("<svg>{followed}{box}</svg>")
+}
