@@ -60,7 +60,8 @@ fn sheets_in(svg: Str) -> Text {
   var sheets = "", is_in_sheet = false
   for token in html.tokenizer(svg) {
     match token {
-      :start(tag) => is_in_sheet = tag.name == "style" and not tag.is_self_closing
+      :start(tag) =>
+        is_in_sheet = tag.name == "style" and not tag.is_self_closing and is_for_screen(tag)
       :end(_) => is_in_sheet = false
       :text(text) if is_in_sheet => sheets.add(text)
       else => {}
@@ -68,6 +69,10 @@ fn sheets_in(svg: Str) -> Text {
   }
 
   sheets
+}
+
+fn is_for_screen(style: html.Tag) -> Bool {
+  (style.get("media") else "").trim().lower_ascii() is "" | "all" | "screen"
 }
 
 fn without_comments(sheet: Str) -> Text {
