@@ -3,6 +3,7 @@ import html
 import ./curve { Curve }
 import ./path_data { read_path_data }
 import ./scanner { Problem }
+import ./svg_entities { with_entities_written_out }
 import ./svg_styles { Styles, styles_of }
 import ./transform { Transform, read_transform }
 
@@ -26,7 +27,9 @@ data Element {
   is_misplaced: Bool = false,
 }
 
-pub fn read_svg(text: Str) -> SvgPaths {
+pub fn read_svg(file: Str) -> SvgPaths {
+  expanded = with_entities_written_out(file)
+  text = expanded.text
   styles = styles_of(text)
   var found = SvgPaths {}, open = List<Element>(), tokens = html.tokenizer(text)
   var last_start = 0, last_end = 0, is_in_svg = false
@@ -39,7 +42,7 @@ pub fn read_svg(text: Str) -> SvgPaths {
         element = found.add(tag, open.last() else Element {}, styles) catch e {
           fail Problem {
             reason: "In this <{tag.name}>: {e.reason.replace(" here", "")}",
-            at: tag_start,
+            at: expanded.offset_in_file(tag_start),
           }
         }
 
