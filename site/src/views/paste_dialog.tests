@@ -173,3 +173,9 @@ test "an SVG that's cut short is refused, whether it's pasted or in a file" {
     }
   }
 }
+
+test "a byte order mark before pasted text is ignored" {
+  tab = open_tab("/")
+  tab.paste(css("h1"), "\u{FEFF}M0 0 H600 V400 H0 Z")
+  expect tab.texts(status) == ["Found 4 curves in 1 closed and 0 open contours."]
+}
