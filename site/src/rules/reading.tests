@@ -221,3 +221,16 @@ test "rows with gaps get the same findings when they're pasted backward" (rows: 
   backward = runs.reversed().map(run => run.reversed().map(it => it.reversed()))
   expect causes_in(backward) == causes_in(runs)
 }
+
+// What's read, or why it's refused and the text from there on.
+fn outcome_of(text: Str) -> Text {
+  reading = read_outline(text) catch e { return "{e.reason} {text[e.at else text.size..].trim()}" }
+  write_outline(reading.contours)
+}
+
+test "any text reads the same after a byte order mark" (doodle: Doodle, rows: [Row; 3]) {
+  path = doodle.path_data()
+  whole = each(path, "\n{path}", as_rows(runs_of(rows)), "<svg><path d='{path}'/></svg>")
+  text = each(whole, whole.replace(" 5 0", " 5 x"), "{whole}\n1")
+  expect outcome_of("\u{FEFF}{text}") == outcome_of(text)
+}
