@@ -13,7 +13,7 @@ pub const most_nodes = 2000
 pub data Reading { contours: List<Contour>, left_out: Int = 0, misplaced: Int = 0 }
 
 // The text may be an SVG file, path data or rows of control points.
-pub fn read_outline(text: Str) -> Reading {
+pub fn read_outline(pasted: Str) -> Reading {
   // An override or a mend finds its joint by number, so no two points may share one.
   claim if succeeds {
     every i, number in numbers_of(result.contours) { number == i + 1 }
@@ -24,6 +24,8 @@ pub fn read_outline(text: Str) -> Reading {
     every contour in result.contours { contour.is_closed or has_ends_apart(contour) }
   }
 
+  // A byte order mark gives way to as many bytes of space, so that a fault keeps its offset.
+  text = if pasted.strip_prefix("\u{FEFF}") is some(rest) { "   {rest}" } else { pasted }
   if text.has('<') {
     svg = read_svg(text)
     if svg.runs.is_empty() {
