@@ -36,9 +36,14 @@ pub fn Border.is_copy_of(self, other: Border) -> Bool {
 
 fn Border.may_fit(self, outer: Border) -> Bool { outer.box.holds(@nodes_box, outer.slack) }
 
+// Whether the boxes round them overlap or touch.
+pub fn Border.is_near(self, other: Border) -> Bool {
+  @box.is_near(other.box, max(@slack, other.slack))
+}
+
 pub fn Border.touches(self, other: Border) -> Bool {
   slack = max(@slack, other.slack)
-  @box.is_near(other.box, slack) and @spans.any(a => other.spans.any(b => a.meets(b, slack)))
+  @is_near(other) and @spans.any(a => other.spans.any(b => a.meets(b, slack)))
 }
 
 pub fn Border.touches_itself(self) -> Bool {

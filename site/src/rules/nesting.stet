@@ -54,7 +54,7 @@ spec fn agree(before: Nesting, after: Nesting) -> Bool {
 }
 
 pub spec fn has_same_ink(before: [Contour], after: [Contour]) -> Bool {
-  agree(nesting_of(before), nesting_of(after))
+  before == after or agree(nesting_of(before), nesting_of(after))
 }
 
 // The contours that have turned from ink to a hole or back, and the holes that have left a shape or

@@ -9,11 +9,29 @@ import ./nesting { Nesting, changed_in, has_same_ink, nesting_of }
 // The outline once a mend is made on the contour at `place`, unless that would change its ink.
 pub fn with_one_mend(contours: [Contour], place: Int, mend: Mend) -> List<Contour>? {
   require 0 <= place < contours.size, mend.fits(contours[place])
-  claim if result is some(mended) { has_same_ink(contours, mended) }
+  claim if result is some(mended) {
+    places = places_near([contours[place], mended[place]], contours)
+    has_same_ink(only(places, contours), only(places, mended))
+  }
 
   var mended: List<Contour> = contours
   mended[place] = with_mend(contours[place], mend)
-  if changed_in(nesting_of(contours), nesting_of(mended)).is_empty() { mended } else { none }
+
+  // This runs for each joint that she goes to, so it leaves out the contours that it can't affect.
+  near = places_near([contours[place], mended[place]], contours)
+  (before, after) = (nesting_of(only(near, contours)), nesting_of(only(near, mended)))
+  if changed_in(before, after).is_empty() { mended } else { none }
+}
+
+fn only(places: [Int], contours: [Contour]) -> List<Contour> { places.map(c => contours[c]) }
+
+// The contours that may lie in one of `these`, or round one, or round anything that lies in one.
+fn places_near(these: [Contour], contours: [Contour]) -> List<Int> {
+  borders = these.map(border_of)
+  List.filled_by(contours.size, c => c).filter(c => {
+    border = border_of(contours[c])
+    borders.any(it => it.is_near(border))
+  })
 }
 
 // There's a cleanup for each contour.
@@ -39,6 +57,8 @@ pub fn keeping_ink(proposed: [Cleanup], is_favored: fn(Int) -> Bool) -> List<Cle
   claim has_same_ink(proposed.map(it => it.original), result.map(it => it.contour))
 
   var cleanups: List<Cleanup> = proposed
+  if not cleanups.any(it => it.has_mends()) { return cleanups }
+
   before = nesting_of(proposed.map(it => it.original))
   loop {
     after = nesting_of(cleanups.map(it => it.contour))

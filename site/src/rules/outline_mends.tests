@@ -34,7 +34,7 @@ test "Mend all and a mended paste leave ink and holes as they were" (seed: u64) 
 
 test "so does Mend it, on one accident after another" (seed: u64) {
   set_time_limit(120s)
-  var dice = random.new(seed), contours = contours_of(crowd(edit dice).join(" "))
+  var dice = random.new(seed), contours = contours_of("{crowd(edit dice).join(" ")} {specked_hole}")
   at_first = picture_of(contours)
   for _ in 0..6 {
     place = dice.below(contours.size)
@@ -42,7 +42,13 @@ test "so does Mend it, on one accident after another" (seed: u64) {
     if accidents.is_empty() { continue }
     joint = accidents[dice.below(accidents.size)]
     mend = mend_of(contours[place], joint.index, terms.tolerances) else continue
-    contours = with_one_mend(contours, place, mend) else continue
+    offered = with_one_mend(contours, place, mend)
+
+    // Looking only at the contours nearby gives the same answer as looking at them all.
+    var forced = copy contours
+    forced[place] = with_mend(contours[place], mend)
+    expect (offered is not none) == changed_in(nesting_of(contours), nesting_of(forced)).is_empty()
+    contours = offered else continue
     expect picture_of(contours) == at_first
   }
 }
@@ -53,7 +59,7 @@ fn mended_of(texts: [Str]) -> List<Bool> {
 }
 
 const box = "M0 0 H600 h0.1 V400 H0 Z"
-const specked_hole = "M50 50 H90 h0.1 V90 H50 Z"
+const specked_hole = "M5 5 H45 h0.1 V45 H5 Z"
 
 test "only the contours whose mends would change the ink are left" {
   (frame, touching_hole) = ("M-50 -50 H700 h0.1 V500 H-50 Z", "M600.1 200 L300 100 v0.1 V300 Z")
