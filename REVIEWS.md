@@ -1,5 +1,9 @@
 # Reviews
 
+Each is of the commit that it names. The first one's bugs 1 to 3 have been fixed since, and so have
+the second's bug 2, the double click, and the speck that came back at each paste. README.md has the
+rest among its limits.
+
 ## 2027-01-09, of commit 2379a39
 
 Each case was seen in Chromium, and begins with nothing saved: the usual tolerances, an allowance of
