@@ -101,3 +101,12 @@ test "where each contour's own cleanup leaves the same shapes, all of them are m
     expect clean_up_all(contours, terms).map(it => it.contour) == each_alone
   }
 }
+
+// The O is one contour, with a slit to its counter. Each of the two lies in the other, so the solid
+// one counts as a copy, and isn't filled.
+test "a counter isn't filled in by parting an O from a solid contour with the same outer edge" {
+  solid = "M0 0 C50 -50 100 -51 150 -50 C200 -47 300 50 300 100 V300 H0 V0"
+  contours = contours_of("{solid} L100 120 V200 H200 V120 H100 Z {solid}")
+  mend = mend_of(contours[0], 1, terms.tolerances) else panic("it has a mend")
+  expect picture_of(with_one_mend(contours, 0, mend) else contours) == picture_of(contours)
+}
