@@ -1,10 +1,11 @@
 // Which of an outline's contours lie in which, for telling whether a change has kept its ink.
+import ./border { border_of }
 import ./contour { Contour }
 import ./shapes { Nested, nest, shapes_of }
 
 // `first` is the contour's own index, or that of the earlier one that it's a copy of. `around` has
-// those of the others that it lies in.
-data Standing { first: Int, around: Set<Int> = Set() }
+// those of the others that it lies in. It's tangled if it touches itself.
+data Standing { first: Int, around: Set<Int> = Set(), is_tangled: Bool = false }
 
 pub type Nesting { standings: List<Standing> }
 
@@ -19,14 +20,15 @@ pub fn nesting_of(contours: [Contour]) -> Nesting {
   }
 
   nested = nest(contours)
-  Nesting { standings: List.filled_by(contours.size, index => standing_of(index, nested)) }
+  Nesting { standings: List.filled_by(contours.size, i => standing_of(i, contours[i], nested)) }
 }
 
-fn standing_of(index: Int, nested: [Nested]) -> Standing {
+fn standing_of(index: Int, contour: Contour, nested: [Nested]) -> Standing {
   found = nested.first_where(it => it.index == index)
     else nested.first_where(it => it.copies.has(index))
     else return Standing { first: index }
-  Standing { first: found.index, around: found.around }
+  is_tangled = if found.index == index { found.is_tangled } else { border_of(contour).touches_itself() }
+  Standing { first: found.index, around: found.around, is_tangled }
 }
 
 fn Nesting.is_hole(self, index: Int) -> Bool { @standings[index].around.size % 2 == 1 }
@@ -40,16 +42,27 @@ pub fn Nesting.lies_in(self, inner: Int, outer: Int) -> Bool {
 // Whether each of two contours lies in the other.
 pub fn Nesting.relation(self, a: Int, b: Int) -> (Bool, Bool) { (@lies_in(a, b), @lies_in(b, a)) }
 
-// Each shape is still a shape, and each hole is still a hole in the same shapes. Copies may part,
-// so long as that changes neither.
+// Whether a tangled contour has a copy here that it hasn't in `other`. The two may not have the same
+// ink, as when it's an O with a slit and the copy is solid, and only the first of them is filled.
+fn Nesting.parts_a_tangle(self, other: Nesting, index: Int) -> Bool {
+  @standings[index].is_tangled and any i in 0..@standings.size {
+    @standings[i].first == @standings[index].first
+      and other.standings[i].first != other.standings[index].first
+  }
+}
+
+// Each shape is still a shape, and each hole is still a hole in the same shapes. Copies may part or
+// join, so long as that changes neither, and they aren't tangled.
 spec fn agree(before: Nesting, after: Nesting) -> Bool {
   size = before.standings.size
   after.standings.size == size and every i in 0..size {
-    before.is_hole(i) == after.is_hole(i) and every shape in 0..size {
-      if before.is_hole(i) and not before.is_hole(shape) {
-        before.lies_in(i, shape) == after.lies_in(i, shape)
+    before.is_hole(i) == after.is_hole(i)
+      and not (before.parts_a_tangle(after, i) or after.parts_a_tangle(before, i))
+      and every shape in 0..size {
+        if before.is_hole(i) and not before.is_hole(shape) {
+          before.lies_in(i, shape) == after.lies_in(i, shape)
+        }
       }
-    }
   }
 }
 
@@ -57,8 +70,8 @@ pub spec fn has_same_ink(before: [Contour], after: [Contour]) -> Bool {
   before == after or agree(nesting_of(before), nesting_of(after))
 }
 
-// The contours that have turned from ink to a hole or back, and the holes that have left a shape or
-// entered one.
+// The contours that have turned from ink to a hole or back, the holes that have left a shape or
+// entered one, and the tangles that have lost a copy or gained one.
 pub fn changed_in(before: Nesting, after: Nesting) -> List<Int> {
   claim if before.standings.size == after.standings.size {
     result.is_empty() == agree(before, after)
@@ -71,7 +84,10 @@ pub fn changed_in(before: Nesting, after: Nesting) -> List<Int> {
       not before.is_hole(shape) and before.lies_in(index, shape) != after.lies_in(index, shape)
     }
 
-    if has_moved or before.is_hole(index) != after.is_hole(index) { changed.push(index) }
+    has_parted = before.parts_a_tangle(after, index) or after.parts_a_tangle(before, index)
+    if has_moved or has_parted or before.is_hole(index) != after.is_hole(index) {
+      changed.push(index)
+    }
   }
 
   changed
