@@ -51,8 +51,18 @@ fn Nesting.parts_a_tangle(self, other: Nesting, index: Int) -> Bool {
   }
 }
 
-// Each shape is still a shape, and each hole is still a hole in the same shapes. Copies may part or
-// join, so long as that changes neither, and they aren't tangled.
+// Whether a hole's place is cut from a shape both times, by a hole that it lies in.
+fn stays_cut(index: Int, shape: Int, before: Nesting, after: Nesting) -> Bool {
+  any hole in 0..before.standings.size {
+    before.is_hole(hole)
+      and before.lies_in(hole, shape)
+      and after.lies_in(hole, shape)
+      and (before.lies_in(index, hole) or after.lies_in(index, hole))
+  }
+}
+
+// Each shape is still a shape, and each hole is still a hole in the same shapes, unless its place is
+// cut from them anyway. Copies may part or join, if that changes neither and they aren't tangled.
 spec fn agree(before: Nesting, after: Nesting) -> Bool {
   size = before.standings.size
   after.standings.size == size and every i in 0..size {
@@ -60,7 +70,7 @@ spec fn agree(before: Nesting, after: Nesting) -> Bool {
       and not (before.parts_a_tangle(after, i) or after.parts_a_tangle(before, i))
       and every shape in 0..size {
         if before.is_hole(i) and not before.is_hole(shape) {
-          before.lies_in(i, shape) == after.lies_in(i, shape)
+          before.lies_in(i, shape) == after.lies_in(i, shape) or stays_cut(i, shape, before, after)
         }
       }
   }
@@ -81,7 +91,9 @@ pub fn changed_in(before: Nesting, after: Nesting) -> List<Int> {
   var changed = List<Int>()
   for index in 0..size {
     has_moved = before.is_hole(index) and any shape in 0..size {
-      not before.is_hole(shape) and before.lies_in(index, shape) != after.lies_in(index, shape)
+      not before.is_hole(shape)
+        and before.lies_in(index, shape) != after.lies_in(index, shape)
+        and not stays_cut(index, shape, before, after)
     }
 
     has_parted = before.parts_a_tangle(after, index) or after.parts_a_tangle(before, index)

@@ -78,6 +78,12 @@ test "a hole isn't moved out of some of the shapes that it's cut from" {
     == [false, false, false, false]
 }
 
+test "but it may move into a shape within a hole that's cut from that shape anyway" {
+  (small, its_shape) = ("M100 200 v-0.1 L300 200 V300 H100 Z", "M100 0 H400 V400 H100 Z")
+  (large, other_shape) = ("M100 200 H400 V500 H100 Z", "M0 200 H500 V500 H0 Z")
+  expect mended_of([small, its_shape, large, other_shape]) == [true, false, false, false]
+}
+
 test "Mend it may part two copies if they only overlap, unless there's a hole in them" {
   kinked = "M0 0 C50 -50 100 -51 150 -50 C200 -47 300 50 300 100 V300 H0 Z"
   (others, is_made) = each(("", true), (specked_hole, false))
