@@ -148,8 +148,10 @@ fn settle(
     })
 
     cleanups = keeping_ink(proposed, is_favored: c => comebacks[c] is not none)
+    prove identical(cleanups.map(it => it.original), proposed.map(it => it.original))
     kept = List.filled_by(pasted.size, c => {
-      if cleanups[c].contour == proposed[c].contour { comebacks[c] } else { none }
+      back = try comebacks[c]
+      if has_same_points(cleanups[c].contour, earlier[back.place]) { back } else { none }
     })
 
     are_all_kept = every c in 0..pasted.size { comebacks[c] is none or kept[c] is not none }

@@ -4,8 +4,8 @@ import ./contour { Contour }
 import ./shapes { Nested, nest, shapes_of }
 
 // `first` is the contour's own index, or that of the earlier one that it's a copy of. `around` has
-// those of the others that it lies in. It's tangled if it touches itself.
-data Standing { first: Int, around: Set<Int> = Set(), is_tangled: Bool = false }
+// those of the others that it lies in. A copy is doubtful if its ink may not be the same.
+data Standing { first: Int, around: Set<Int> = Set(), is_doubtful: Bool = false }
 
 pub type Nesting { standings: List<Standing> }
 
@@ -20,15 +20,24 @@ pub fn nesting_of(contours: [Contour]) -> Nesting {
   }
 
   nested = nest(contours)
-  Nesting { standings: List.filled_by(contours.size, i => standing_of(i, contours[i], nested)) }
+  Nesting { standings: List.filled_by(contours.size, i => standing_of(i, contours, nested)) }
 }
 
-fn standing_of(index: Int, contour: Contour, nested: [Nested]) -> Standing {
+fn standing_of(index: Int, contours: [Contour], nested: [Nested]) -> Standing {
   found = nested.first_where(it => it.index == index)
     else nested.first_where(it => it.copies.has(index))
     else return Standing { first: index }
-  is_tangled = if found.index == index { found.is_tangled } else { border_of(contour).touches_itself() }
-  Standing { first: found.index, around: found.around, is_tangled }
+  is_doubtful = found.index != index and may_differ_in_ink(contours[index], contours[found.index])
+  Standing { first: found.index, around: found.around, is_doubtful }
+}
+
+// An O that's drawn with a slit counts as a copy of its own outer edge, since each lies in the
+// other. That takes a contour that touches itself, and curves that aren't the same.
+fn may_differ_in_ink(a: Contour, b: Contour) -> Bool {
+  (ours, theirs) = (a.curves(), b.curves())
+  is_exact =
+    ours.size == theirs.size and ours.all(it => theirs.has(it) or theirs.has(it.reversed()))
+  not is_exact and (border_of(a).touches_itself() or border_of(b).touches_itself())
 }
 
 fn Nesting.is_hole(self, index: Int) -> Bool { @standings[index].around.size % 2 == 1 }
@@ -42,13 +51,10 @@ pub fn Nesting.lies_in(self, inner: Int, outer: Int) -> Bool {
 // Whether each of two contours lies in the other.
 pub fn Nesting.relation(self, a: Int, b: Int) -> (Bool, Bool) { (@lies_in(a, b), @lies_in(b, a)) }
 
-// Whether a tangled contour has a copy here that it hasn't in `other`. The two may not have the same
-// ink, as when it's an O with a slit and the copy is solid, and only the first of them is filled.
-fn Nesting.parts_a_tangle(self, other: Nesting, index: Int) -> Bool {
-  @standings[index].is_tangled and any i in 0..@standings.size {
-    @standings[i].first == @standings[index].first
-      and other.standings[i].first != other.standings[index].first
-  }
+// Only the first of some copies is filled. So a doubtful one may show new ink where it's no copy.
+fn Nesting.reveals(self, other: Nesting, index: Int) -> Bool {
+  standing = @standings[index]
+  standing.is_doubtful and other.standings[index].first != other.standings[standing.first].first
 }
 
 // Whether a hole's place is cut from a shape both times, by a hole that it lies in.
@@ -61,13 +67,13 @@ fn stays_cut(index: Int, shape: Int, before: Nesting, after: Nesting) -> Bool {
   }
 }
 
-// Each shape is still a shape, and each hole is still a hole in the same shapes, unless its place is
-// cut from them anyway. Copies may part or join, if that changes neither and they aren't tangled.
+// Each shape is still a shape, and each hole is still a hole in the same shapes, unless its place
+// is cut from them anyway. Copies that aren't doubtful may part or join, if that changes neither.
 spec fn agree(before: Nesting, after: Nesting) -> Bool {
   size = before.standings.size
   after.standings.size == size and every i in 0..size {
     before.is_hole(i) == after.is_hole(i)
-      and not (before.parts_a_tangle(after, i) or after.parts_a_tangle(before, i))
+      and not (before.reveals(after, i) or after.reveals(before, i))
       and every shape in 0..size {
         if before.is_hole(i) and not before.is_hole(shape) {
           before.lies_in(i, shape) == after.lies_in(i, shape) or stays_cut(i, shape, before, after)
@@ -81,7 +87,7 @@ pub spec fn has_same_ink(before: [Contour], after: [Contour]) -> Bool {
 }
 
 // The contours that have turned from ink to a hole or back, the holes that have left a shape or
-// entered one, and the tangles that have lost a copy or gained one.
+// entered one, and the doubtful copies that have come or gone.
 pub fn changed_in(before: Nesting, after: Nesting) -> List<Int> {
   claim if before.standings.size == after.standings.size {
     result.is_empty() == agree(before, after)
@@ -96,7 +102,7 @@ pub fn changed_in(before: Nesting, after: Nesting) -> List<Int> {
         and not stays_cut(index, shape, before, after)
     }
 
-    has_parted = before.parts_a_tangle(after, index) or after.parts_a_tangle(before, index)
+    has_parted = before.reveals(after, index) or after.reveals(before, index)
     if has_moved or has_parted or before.is_hole(index) != after.is_hole(index) {
       changed.push(index)
     }
