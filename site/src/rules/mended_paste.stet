@@ -148,16 +148,17 @@ fn settle(
     })
 
     cleanups = keeping_ink(proposed, is_favored: c => comebacks[c] is not none)
-    prove identical(cleanups.map(it => it.original), proposed.map(it => it.original))
-    kept = List.filled_by(pasted.size, c => {
-      back = try comebacks[c]
-      if has_same_points(cleanups[c].contour, earlier[back.place]) { back } else { none }
+    is_settled = every c in 0..pasted.size { is_kept(comebacks[c], cleanups[c], earlier) }
+    if is_settled { return (comebacks, cleanups) }
+    comebacks = List.filled_by(pasted.size, c => {
+      if is_kept(comebacks[c], cleanups[c], earlier) { comebacks[c] } else { none }
     })
-
-    are_all_kept = every c in 0..pasted.size { comebacks[c] is none or kept[c] is not none }
-    if are_all_kept { return (comebacks, cleanups) }
-    comebacks = kept
   }
+}
+
+fn is_kept(comeback: Comeback?, cleanup: Cleanup, earlier: [Contour]) -> Bool {
+  back = comeback else return true
+  has_same_points(cleanup.contour, earlier[back.place])
 }
 
 // A contour that comes back has its own calls, and mustn't take another's or hand its own on. So

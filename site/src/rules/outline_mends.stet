@@ -54,7 +54,7 @@ pub fn keeping_ink(proposed: [Cleanup], is_favored: fn(Int) -> Bool) -> List<Cle
     identical((cleanup.original, cleanup.terms), (proposed[c].original, proposed[c].terms))
   }
 
-  claim has_same_ink(proposed.map(it => it.original), result.map(it => it.contour))
+  claim has_same_ink(result.map(it => it.original), result.map(it => it.contour))
 
   var cleanups: List<Cleanup> = proposed
   if not cleanups.any(it => it.has_mends()) { return cleanups }
@@ -62,6 +62,7 @@ pub fn keeping_ink(proposed: [Cleanup], is_favored: fn(Int) -> Bool) -> List<Cle
   before = nesting_of(proposed.map(it => it.original))
   loop {
     after = nesting_of(cleanups.map(it => it.contour))
+    prove identical(cleanups.map(it => it.original), proposed.map(it => it.original))
     if changed_in(before, after).is_empty() { return cleanups }
     for c in to_blame(cleanups, before, after, is_favored) {
       cleanups[c] = left_alone(cleanups[c].original, cleanups[c].terms)
