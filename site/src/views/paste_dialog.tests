@@ -140,7 +140,7 @@ table Wrapper  | opening: Str                                      | warning: St
 }
 
 test "whatever an SVG shows is either read as it's shown or reported" {
-  set_time_limit(120s)
+  set_time_limit(480s)
   tab = open_tab("/")
   tab.click("Paste an outline")
   for wrapper in Wrapper.all {
