@@ -1,12 +1,11 @@
 import random
 import ./contour { Verdict }
-import ./fixtures { Export, contour_of, shaky_line }
+import ./fixtures {
+  Export, contour_of, doubled_corner, shaky_line, slight_and_plain_kinks, speck_before_kink, terms,
+  two_kinks,
+}
 import ./overrides { with_override }
 import ./point { point, to_units }
-
-fn terms(allowance: F64, millimeters_per_unit: F64 = 10.0) -> Terms {
-  Terms { allowance, wall: Wall { millimeters_per_unit }, tolerances: Tolerances {} }
-}
 
 fn faults(contour: Contour) -> List<Text> {
   accidents = classify(contour, Tolerances {}).filter(it => it.verdict == :accident)
@@ -24,7 +23,7 @@ fn is_untouched(contour: Contour, allowance: F64) -> Bool {
 fn millimeters(cleanup: Cleanup) -> F64 { to_units(cleanup.furthest_move()).round_to(1) }
 
 test "a stray line is removed, unless either of its ends has a call" {
-  contour = contour_of("M0 0 H600 V0.1 V400 H0 Z")
+  contour = contour_of(doubled_corner)
   expect clean_up(contour, terms(2.0)).contour.nodes.map(it => it.number) == [1, 2, 4, 5]
   expect is_untouched(with_override(contour, each(2, 3), each(Verdict.all)), 100.0)
 }
@@ -39,7 +38,7 @@ test "a hairpin is left" {
 }
 
 test "a kink is mended if the allowance covers it at the wall's scale, and it has no call" {
-  contour = contour_of("M0 0 H100 C110 0.15 200 100 300 100 H400 C450 103 600 150 600 200")
+  contour = contour_of(slight_and_plain_kinks)
   expect is_untouched(contour, 1.0)
   expect left(contour, 2.0) == ["kink at 4"] and left(contour, 40.0) == []
   expect faults(clean_up(contour, terms(1.0, millimeters_per_unit: 5.0)).contour) == ["kink at 4"]
@@ -49,7 +48,7 @@ test "a kink is mended if the allowance covers it at the wall's scale, and it ha
 }
 
 test "a handle's moves are measured from where it began" {
-  contour = contour_of("M0 0 H100 H100.15 C110.15 0.15 600 100 600 200")
+  contour = contour_of(speck_before_kink)
   (merged, both) = (clean_up(contour, terms(2.0)), clean_up(contour, terms(2.5)))
   expect faults(merged.contour) == ["kink at 2"] and millimeters(merged) == 1.5
   expect faults(both.contour) == [] and millimeters(both) == 2.1
@@ -78,9 +77,7 @@ test "a called joint's break is measured from what it was at first" {
   expect left(contour, 10.0) == ["kink at 4"]
 }
 
-test "one kink isn't widened to mend another" {
-  expect is_untouched(contour_of("M0 0 H200 L400 10 L600 40"), 100.0)
-}
+test "one kink isn't widened to mend another" { expect is_untouched(contour_of(two_kinks), 100.0) }
 
 // The kink's mend has a size of 2.5 mm, and the tiny handle's of 20 mm.
 test "nor is a tiny handle made a kink" {
@@ -89,9 +86,9 @@ test "nor is a tiny handle made a kink" {
   expect is_untouched(contour, 5.0)
 }
 
-// A slow model, from the ticket's words. It follows each point and handle by its node's number,
-// judges the whole contour after each try, and starts from the top after each mend. Only the shape
-// of a single mend is taken from the code.
+// A slow model, from README.md's rules for Mend all. It follows each point and handle by its node's
+// number, judges the whole contour after each try, and starts from the top after each mend. Only
+// the shape of a single mend is taken from the code.
 type Part = point | handle_in | handle_out
 data Tracer { began_at: Point, number: Int, part: Part }
 data Model { contour: Contour, tracers: List<Tracer> }

@@ -1,15 +1,45 @@
+// The outlines, generators and helpers that tests share. views/helpers.tests has those for the
+// page.
 import random
+import ./cleanup { Terms }
 import ./contour { Contour, Verdict }
 import ./joints { sharp_joints }
 import ./point { Point, point, step_at }
-import ./reading { read_outline }
+import ./reading { read_outline, write_outline }
 import ./tolerances { Tolerances }
+import ./wall { Wall }
+
+// These outlines are about 600 units wide, so on a wall of 6 m each unit is 10 mm.
+
+// A box whose joints 2 and 3 are stray points, 1 mm apart.
+pub const doubled_corner = "M0 0 H600 V0.1 V400 H0 Z"
+
+// The same, but merging its joints 2 and 3 pulls the top of its right side in by 1 mm.
+pub const specked_box = "M0 0 H600 h0.1 V400 H0 Z"
+
+// A stroke with a speck of 1.5 mm after joint 2. Merging that uncovers a kink.
+pub const speck_before_kink = "M0 0 H100 H100.15 C110.15 0.15 600 100 600 200"
+
+// A stroke with kinks at joints 2 and 3. Mending either would widen the other.
+pub const two_kinks = "M0 0 H200 L400 10 L600 40"
+
+// A stroke with kinks at joints 2 and 4, whose mends have sizes of 1.5 mm and 30 mm.
+pub const slight_and_plain_kinks =
+  "M0 0 H100 C110 0.15 200 100 300 100 H400 C450 103 600 150 600 200"
+
+// Mend all's terms, at the usual tolerances.
+pub fn terms(allowance: F64, millimeters_per_unit: F64 = 10.0) -> Terms {
+  Terms { allowance, wall: Wall { millimeters_per_unit }, tolerances: Tolerances {} }
+}
 
 pub fn contours_of(text: Str) -> List<Contour> {
   read_outline(text).contours catch e { panic("{e.reason}") }
 }
 
 pub fn contour_of(text: Str) -> Contour { contours_of(text)[0] }
+
+// What the text is read as, written out on one line.
+pub fn outline_of(text: Str) -> Text { write_outline(contours_of(text)).replace("\n", " ") }
 
 pub fn sharp_in(contour: Contour, tolerances: Tolerances = Tolerances {}) -> Set<Int> {
   Set.of(sharp_joints(contour, tolerances))
@@ -160,7 +190,7 @@ pub fn shaky_line(edit dice: random.Rng) -> Text {
 
 // The path data of some boxes on a grid of 5 by 5 cells, each 100 wide. They often nest, share an
 // edge or are copies, which may run backward or start elsewhere, and most have a speck or a kink.
-pub fn crowd(edit dice: random.Rng) -> List<Text> {
+pub fn random_boxes(edit dice: random.Rng) -> List<Text> {
   var boxes = List<List<Point>>()
   for _ in 0..2 + dice.below(5) {
     if boxes.is_empty() or dice.below(3) > 0 {

@@ -1,5 +1,5 @@
 import ./contour { Verdict }
-import ./fixtures { Export, contour_of }
+import ./fixtures { Export, contour_of, doubled_corner }
 import ./joints { classify }
 import ./mending { mend_of }
 import ./overrides { with_override }
@@ -17,7 +17,7 @@ fn millimeters(path_data: Str, index: Int, millimeters_per_unit: F64 = 10.0) -> 
 }
 
 test "a mend's size is its furthest move, whether that's a merged point's, a handle's or a point's" {
-  expect millimeters("M0 0 H600 V0.1 V400 H0 Z", each(1, 2)) == 1.0
+  expect millimeters(doubled_corner, each(1, 2)) == 1.0
   expect millimeters("M0 0 H100 C100 0.01 200 0 300 90", 1, millimeters_per_unit: 20.0) == 0.2
   expect millimeters("M0 0 C50 40 90 0.15 100 0 H600", 1) == 1.5
   expect millimeters("M0 0 H200 L400 5 L600 10", 1) == 25.0

@@ -1,13 +1,8 @@
-import ./fixtures { Export, contours_of }
+import ./fixtures { Export, contours_of, doubled_corner, speck_before_kink, terms }
 import ./outline_mends { clean_up_all }
 import ./overrides { with_override }
 import ./reading { write_outline }
 import ./tolerances { Tolerances }
-import ./wall { Wall }
-
-fn terms(allowance: F64) -> Terms {
-  Terms { allowance, wall: Wall { millimeters_per_unit: 10.0 }, tolerances: Tolerances {} }
-}
 
 fn pasted_over(earlier: [Contour], text: Str, allowance: F64 = 2.0) -> MendedPaste {
   mend_paste(contours_of(text), earlier, terms(allowance))
@@ -21,17 +16,15 @@ fn figures(paste: MendedPaste) -> Text {
   "{paste.accidents_left()} of {paste.accidents_at_first()}"
 }
 
-const speck_before_kink = "M0 0 H100 H100.15 C110.15 0.15 600 100 600 200"
-
 test "every contour is mended, and a merged joint leaves a gap in the numbers" {
-  paste = pasted_over([], "M0 0 H600 V0.1 V400 H0 Z M100 100 H200 V200 H199.9 H100 Z")
+  paste = pasted_over([], "{doubled_corner} M100 100 H200 V200 H199.9 H100 Z")
   expect paste.contours.map(contour => contour.nodes.map(it => it.number))
     == [[1, 2, 4, 5], [6, 7, 8, 10]]
   expect figures(paste) == "0 of 4"
 }
 
 test "a joint that brings its call along is neither moved nor merged" {
-  (text, number) = each(("M0 0 H100 C110 0.15 200 100 600 100", 2), ("M0 0 H600 V0.1 V400 H0 Z", 3))
+  (text, number) = each(("M0 0 H100 C110 0.15 200 100 600 100", 2), (doubled_corner, 3))
   earlier = called(contours_of(text), number, each(Verdict.all))
   expect pasted_over([], text).contours[0].path_data() != earlier[0].path_data()
   expect pasted_over(earlier, text).contours == earlier
@@ -45,9 +38,9 @@ test "a call on a mended joint comes back when it's mended in the same way, and 
 }
 
 test "in an outline that has no origin, it holds a speck whose end has the same point, handles and break as it's pasted" {
-  text = "M0 0 H600 V0.1 V400 H0 Z"
-  again = pasted_over(called(pasted_over([], text).contours, 2, :corner), text)
-  expect again.contours == called(contours_of(text), 2, :corner) and figures(again) == "1 of 1"
+  again = pasted_over(called(pasted_over([], doubled_corner).contours, 2, :corner), doubled_corner)
+  expect again.contours == called(contours_of(doubled_corner), 2, :corner)
+    and figures(again) == "1 of 1"
 }
 
 test "it lapses if the joint is mended in another way" {

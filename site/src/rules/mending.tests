@@ -1,5 +1,5 @@
 import ./contour { Verdict }
-import ./fixtures { Doodle, Export, contour_of, contours_of }
+import ./fixtures { Doodle, Export, contour_of, contours_of, doubled_corner }
 import ./overrides { with_override }
 import ./point { point }
 
@@ -63,7 +63,7 @@ test "a line that's left with no length is a stray point, and can be mended in i
 }
 
 test "a stray point has no mend if either end of its line has a call" {
-  called = with_override(contour_of("M0 0 H600 V0.1 V400 H0 Z"), each(2, 3), each(Verdict.all))
+  called = with_override(contour_of(doubled_corner), each(2, 3), each(Verdict.all))
   expect mend_of(called, each(1, 2), Tolerances {}) is none
 }
 

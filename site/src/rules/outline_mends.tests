@@ -2,22 +2,16 @@ import random
 import ../drawing/exports { svg_of }
 import ../drawing/painter { has_ink, layers_of }
 import ./bounds { bounds_of }
-import ./fixtures { contours_of, crowd }
+import ./fixtures { contours_of, random_boxes, specked_box, terms }
 import ./joints { classify }
 import ./mended_paste { mend_paste }
 import ./mending { mend_of }
 import ./point { point }
 import ./shapes { shapes_of }
 import ./tolerances { Tolerances }
-import ./wall { Wall }
 
-const terms = Terms {
-  allowance: 10.0,
-  wall: Wall { millimeters_per_unit: 10.0 },
-  tolerances: Tolerances {},
-}
-
-// Whether the download has ink in the middle of each of a crowd's cells. No edge comes near those.
+// Whether the download has ink in the middle of each cell of `random_boxes`. No edge comes near
+// those.
 fn picture_of(contours: [Contour]) -> Text {
   layers = layers_of(svg_of(contours, shapes_of(contours), bounds_of([])))
   cells = List.filled_by(25, i => point(F64(i % 5 * 100 + 50), F64(i / 5 * 100 + 50)))
@@ -27,21 +21,23 @@ fn picture_of(contours: [Contour]) -> Text {
 test "Mend all and a mended paste leave ink and holes as they were" (seed: u64) {
   set_time_limit(120s)
   var dice = random.new(seed)
-  contours = contours_of(crowd(edit dice).join(" "))
-  expect picture_of(clean_up_all(contours, terms).map(it => it.contour)) == picture_of(contours)
-  expect picture_of(mend_paste(contours, [], terms).contours) == picture_of(contours)
+  contours = contours_of(random_boxes(edit dice).join(" "))
+  expect picture_of(clean_up_all(contours, terms(10.0)).map(it => it.contour))
+    == picture_of(contours)
+  expect picture_of(mend_paste(contours, [], terms(10.0)).contours) == picture_of(contours)
 }
 
 test "so does Mend it, on one accident after another" (seed: u64) {
   set_time_limit(120s)
-  var dice = random.new(seed), contours = contours_of("{crowd(edit dice).join(" ")} {specked_hole}")
+  var dice = random.new(seed)
+  var contours = contours_of("{random_boxes(edit dice).join(" ")} {specked_hole}")
   at_first = picture_of(contours)
   for _ in 0..6 {
     place = dice.below(contours.size)
-    accidents = classify(contours[place], terms.tolerances).filter(it => it.verdict == :accident)
+    accidents = classify(contours[place], Tolerances {}).filter(it => it.verdict == :accident)
     if accidents.is_empty() { continue }
     joint = accidents[dice.below(accidents.size)]
-    mend = mend_of(contours[place], joint.index, terms.tolerances) else continue
+    mend = mend_of(contours[place], joint.index, Tolerances {}) else continue
     offered = with_one_mend(contours, place, mend)
 
     // Looking only at the contours nearby gives the same answer as looking at them all.
@@ -55,17 +51,16 @@ test "so does Mend it, on one accident after another" (seed: u64) {
 
 // Whether Mend all changes each of these contours.
 fn mended_of(texts: [Str]) -> List<Bool> {
-  clean_up_all(contours_of(texts.join(" ")), terms).map(it => it.has_mends())
+  clean_up_all(contours_of(texts.join(" ")), terms(10.0)).map(it => it.has_mends())
 }
 
-const box = "M0 0 H600 h0.1 V400 H0 Z"
 const specked_hole = "M5 5 H45 h0.1 V45 H5 Z"
 
 test "only the contours whose mends would change the ink are left" {
   (frame, touching_hole) = ("M-50 -50 H700 h0.1 V500 H-50 Z", "M600.1 200 L300 100 v0.1 V300 Z")
-  expect mended_of([box, touching_hole, touching_hole, specked_hole, specked_hole])
+  expect mended_of([specked_box, touching_hole, touching_hole, specked_hole, specked_hole])
     == [false, true, true, true, true]
-  expect mended_of([frame, frame, box, touching_hole]) == [true, true, false, true]
+  expect mended_of([frame, frame, specked_box, touching_hole]) == [true, true, false, true]
 }
 
 test "a hairline ring isn't filled in by making its two sides copies" {
@@ -74,7 +69,7 @@ test "a hairline ring isn't filled in by making its two sides copies" {
 
 test "a hole isn't moved out of some of the shapes that it's cut from" {
   (wide, hole) = ("M-50 10 H700 V390 H-50 Z", "M600.1 200 L300 100 V300 Z")
-  expect mended_of([box, "M10 -50 H600 h0.1 V450 H10 Z", wide, hole])
+  expect mended_of([specked_box, "M10 -50 H600 h0.1 V450 H10 Z", wide, hole])
     == [false, false, false, false]
 }
 
@@ -88,14 +83,14 @@ test "Mend it may part two copies if they only overlap, unless there's a hole in
   kinked = "M0 0 C50 -50 100 -51 150 -50 C200 -47 300 50 300 100 V300 H0 Z"
   (others, is_made) = each(("", true), (specked_hole, false))
   contours = contours_of("{kinked} {kinked} {others}")
-  mend = mend_of(contours[0], 1, terms.tolerances) else panic("it has a mend")
+  mend = mend_of(contours[0], 1, Tolerances {}) else panic("it has a mend")
   expect (with_one_mend(contours, 0, mend) is not none) == is_made
 }
 
-test "a crowd doesn't stop the copies beside it from being mended" (seed: u64) {
+test "other contours don't stop the copies beside them from being mended" (seed: u64) {
   var dice = random.new(seed)
   beside = "M600 0 H900 h0.1 V400 H600 Z"
-  mended = mended_of([beside, crowd(edit dice).join(" "), beside])
+  mended = mended_of([beside, random_boxes(edit dice).join(" "), beside])
   expect mended[0] and mended[mended.size - 1]
 }
 
@@ -118,11 +113,11 @@ test "exact copies with whiskers may part, if that changes no ink" {
 
 test "where each contour's own cleanup leaves the same shapes, all of them are made" (seed: u64) {
   var dice = random.new(seed)
-  contours = contours_of(crowd(edit dice).join(" "))
-  each_alone = contours.map(it => clean_up(it, terms).contour)
+  contours = contours_of(random_boxes(edit dice).join(" "))
+  each_alone = contours.map(it => clean_up(it, terms(10.0)).contour)
   is_in_doubt = has_doubtful_copy(contours) or has_doubtful_copy(each_alone)
   if shapes_of(each_alone) == shapes_of(contours) and not is_in_doubt {
-    expect clean_up_all(contours, terms).map(it => it.contour) == each_alone
+    expect clean_up_all(contours, terms(10.0)).map(it => it.contour) == each_alone
   }
 }
 
@@ -131,6 +126,6 @@ test "where each contour's own cleanup leaves the same shapes, all of them are m
 test "a counter isn't filled in by parting an O from a solid contour with the same outer edge" {
   solid = "M0 0 C50 -50 100 -51 150 -50 C200 -47 300 50 300 100 V300 H0 V0"
   contours = contours_of("{solid} L100 120 V200 H200 V120 H100 Z {solid}")
-  mend = mend_of(contours[0], 1, terms.tolerances) else panic("it has a mend")
+  mend = mend_of(contours[0], 1, Tolerances {}) else panic("it has a mend")
   expect picture_of(with_one_mend(contours, 0, mend) else contours) == picture_of(contours)
 }

@@ -1,10 +1,8 @@
 import ./curve { line }
-import ./fixtures { Doodle, Grid, Spot, contours_of }
+import ./fixtures { Doodle, Grid, Spot, contours_of, outline_of }
 import ./joints { classify }
 import ./point { Point, point }
 import ./tolerances { Tolerances }
-
-fn outline_of(text: Str) -> Text { write_outline(contours_of(text)).replace("\n", " ") }
 
 test "rows of two, three and four points are lines, quadratics and cubics" {
   rows = "0,0 30,0\r\n(30, 0) (60, 0) (60, 30)\n60 30 60 50 0 50 0 0"

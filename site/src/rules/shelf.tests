@@ -1,12 +1,9 @@
 import random
-import ./fixtures { Export, contours_of, crowd, shaky_line }
-import ./reading { write_outline }
-import ./tolerances { Tolerances }
-import ./wall { Wall }
-
-fn terms(allowance: F64) -> Terms {
-  Terms { allowance, wall: Wall { millimeters_per_unit: 10.0 }, tolerances: Tolerances {} }
+import ./fixtures {
+  Export, contours_of, doubled_corner, random_boxes, shaky_line, specked_box, terms, two_kinks,
 }
+import ./reading { write_outline }
+import ./wall { Wall }
 
 fn Shelf.paste(edit self, text: Str, chosen: Terms = terms(2.0)) {
   @replace_mended(:pasted, @mend_over(:pasted, contours_of(text), chosen))
@@ -34,7 +31,7 @@ test "whatever calls she adds, pasting the same text again changes nothing" (
   set_time_limit(120s)
   var dice = random.new(seed), shelf = Shelf {}
   line = shaky_line(edit dice)
-  others = [export.contour().path_data(), crowd(edit dice).join(" "), line][dice.below(3)]
+  others = [export.contour().path_data(), random_boxes(edit dice).join(" "), line][dice.below(3)]
   (text, chosen) = ("{line} {others}", terms([0.5, 2.0, 10.0, 100.0][dice.below(4)]))
 
   // Calls that she made before the first mended paste hold some of its joints.
@@ -53,8 +50,6 @@ test "whatever calls she adds, pasting the same text again changes nothing" (
     expect shelf.contours() == before
   }
 }
-
-const doubled_corner = "M0 0 H600 V0.1 V400 H0 Z"
 
 // Each contour's numbers, with a star on those that have a call.
 fn Shelf.summary(self) -> List<Text> {
@@ -127,8 +122,6 @@ test "a copy that's added doesn't get the call too" {
   expect shelf.summary() == ["1 2* 4 5", "6 7 9 10"]
 }
 
-const specked_box = "M0 0 H600 h0.1 V400 H0 Z"
-
 test "keeping the ink comes first, and then it's pasted like any other contour" {
   var shelf = mended_and_called(specked_box, 5)
   shelf.paste("{specked_box} M600.1 200 L300 100 V300 Z")
@@ -144,8 +137,7 @@ test "where leaving a new contour unmended keeps the ink, the old one still come
 }
 
 test "the dialog counts a call on a joint that's left as it was pasted" {
-  text = "M0 0 H200 L400 10 L600 40"
-  paste = mended_and_called(text, 2).mend_over(:pasted, contours_of(text), terms(2.0))
+  paste = mended_and_called(two_kinks, 2).mend_over(:pasted, contours_of(two_kinks), terms(2.0))
   expect (paste.accidents_at_first(), paste.accidents_left()) == (1, 1)
 }
 

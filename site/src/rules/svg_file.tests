@@ -1,6 +1,5 @@
-import ./reading { read_outline, write_outline }
-
-fn outline_of(svg: Str) -> Text { write_outline(read_outline(svg).contours).replace("\n", " ") }
+import ./fixtures { outline_of }
+import ./reading { read_outline }
 
 test "a layer that's hidden by a style sheet, as Illustrator exports it, isn't read" {
   svg = """

@@ -2,12 +2,12 @@ import test_tabs { BrowserTab, css, open_tab }
 import ../drawing/camera { fitting }
 import ../drawing/painter { Edges, Layer, edges_of, has_ink, layers_of }
 import ../rules/bounds { bounds_of }
-import ../rules/fixtures { contours_of }
+import ../rules/fixtures { contours_of, specked_box }
 import ../rules/point { Point, point }
 import ../rules/reading { write_outline }
 import ../rules/survey { outline_bounds }
 import ../rules/wordmarks { Wordmark }
-import ./helpers { open_with }
+import ./helpers { download, open_with, paste_outline }
 
 with test_tabs
 
@@ -63,12 +63,6 @@ fn Sample.expect_of(self, is_inked: fn(Point) -> Bool) {
   expect @bare.filter(it => is_inked(it)) == []
 }
 
-fn download(tab: BrowserTab) -> Text {
-  tab.click("More")
-  tab.click("Download as SVG")
-  (tab.downloads().last() else panic("nothing was downloaded")).text()
-}
-
 // What's filled in one of the page's pictures.
 fn layers_in(tab: BrowserTab, picture: Str) -> List<Layer> {
   paths = "{picture} .letters > path"
@@ -116,8 +110,7 @@ test "overlaps and copies keep their contours and corners, and so does the downl
   for _ in 0..2 {
     expect tab.count(css(".strip button")) == contours
     expect tab.texts(css(".tally li")) == ["0 smooth", "{corners} corners", "0 accidents"]
-    tab.paste(css("h1"), download(tab))
-    tab.click("Unroll it")
+    paste_outline(tab, download(tab))
   }
 }
 
@@ -158,8 +151,6 @@ test "Mend all still mends a wordmark and its copy" {
   expect accidents(tab) == "0 accidents"
   sondel_twice().expect_kept(tab)
 }
-
-const specked_box = "M0 0 H600 h0.1 V400 H0 Z"
 
 fn box_and_copy(other: Str) -> Sample {
   Sample { text: "{specked_box} {other}", inked: [point(300.0, 200.0)] }

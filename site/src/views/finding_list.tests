@@ -3,7 +3,7 @@
 import random
 import test_tabs { BrowserTab, css }
 import ../rules/contour { Verdict }
-import ./helpers { open_list, open_with }
+import ./helpers { call, go_to_joint, open_list, open_with, paste_outline }
 
 with test_tabs
 
@@ -52,28 +52,22 @@ fn Model.save(edit self, work: Work) {
 
 type Step = call(Joint, Verdict?) | mend | revise | reverse | reload | undo | change_tolerance
 
-fn go_to(tab: BrowserTab, number: Int) {
-  open_list(tab, "Joints")
-  tab.click(css("button[aria-label=\"Joint {number}\"]"))
-}
-
 fn Model.follow(edit self, step: Step, tab: BrowserTab) {
   var work = copy @work
   match step {
     :call(joint, verdict) => {
-      go_to(tab, work.number_of(joint))
-      tab.click(css(".inspector button", text: verdict?.word else "Auto"))
+      go_to_joint(tab, work.number_of(joint))
+      call(tab, verdict?.word else "Auto")
       work.calls[Int(joint)] = verdict
     }
     :mend => {
-      go_to(tab, work.number_of(:kink))
+      go_to_joint(tab, work.number_of(:kink))
       tab.press("m")
       if @verdict(:kink) == :accident and not @is_lenient { work.is_mended = true }
     }
     :revise => {
       work.is_revised = not work.is_revised
-      tab.paste(css("h1"), work.path_data())
-      tab.click("Unroll it")
+      paste_outline(tab, work.path_data())
     }
     :reverse => tab.click("Reverse direction")
     :reload => {

@@ -1,5 +1,6 @@
 import test_tabs { BrowserTab, css, open_tab }
-import ./helpers { box, caption, crowded, open_with, readout, to_check, trace }
+import ../rules/fixtures { two_kinks }
+import ./helpers { box, caption, open_with, overlapping_findings, readout, to_check, trace }
 
 with test_tabs
 
@@ -24,10 +25,9 @@ test "the cursors can be put on joints from the keyboard" {
   expect tab.texts(readout) == ["10 m along, through the start · 7.21 m apart · turns 90.0° left"]
 }
 
-// Its joints are 33.2% and 66.4% of the way along the graph.
-const two_kinks = "M0 0 H200 L400 10 L600 40"
 const panel = css(".inspector h2, .inspector .verdict, .inspector [aria-pressed=true]")
 
+// The two kinks are 33.2% and 66.4% of the way along the graph.
 test "a key overrules the joint that she's pointing at, and does nothing between joints" {
   tab = open_with(two_kinks)
   expect tab.texts(panel) == ["Joint 2", "Probable accident", "Auto"]
@@ -132,7 +132,7 @@ test "N gets past a flat spot that has a kink in its middle" {
 
 test "from any row of To check, N and P go to the next and the one before" {
   set_time_limit(120s)
-  tab = open_with(crowded())
+  tab = open_with(overlapping_findings())
   tab.resize(1440, 1400)
   (rows, current) = (tab.texts(css(".finding small")), css(".finding[aria-current=true] small"))
   (key, step) = each(("n", 1), ("p", -1))
@@ -146,7 +146,7 @@ test "from any row of To check, N and P go to the next and the one before" {
 }
 
 test "once a kink in a flat spot is dealt with, N goes on from the accidents" {
-  tab = open_with(crowded())
+  tab = open_with(overlapping_findings())
   first_flat_spot = tab.texts(css(".finding.flat small"))[0]
   for key in ["1", "n"] { tab.press(key) }
   expect tab.texts(css(".finding[aria-current=true] small")) == [first_flat_spot]

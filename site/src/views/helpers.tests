@@ -1,3 +1,4 @@
+// The outlines and steps that the page tests share. More outlines are in rules/fixtures.tests.
 import json
 import test_tabs { BoundingBox, BrowserTab, css, open_tab }
 import ../rules/fixtures { Move, contours_of, driven }
@@ -12,16 +13,9 @@ pub const bullet = "M0 200 H500 A100 100 0 0 0 500 0 H0 Z"
 // A box that's 2000 round, counterclockwise from the bottom left.
 pub const box = "M0 400 H600 V0 H0 Z"
 
-// A box whose joints 2 and 3 are stray points, 1 mm apart.
-pub const doubled_corner = "M0 0 H600 V0.1 V400 H0 Z"
-
-// A stroke with kinks at joints 2 and 4, whose mends have sizes of 1.5 mm and 30 mm.
-pub const slight_and_plain_kinks =
-  "M0 0 H100 C110 0.15 200 100 300 100 H400 C450 103 600 150 600 200"
-
 // Strokes whose findings fall on each other, or on a joint: a flat spot in a mismatched corner, a
 // mismatched corner in two halves, and flat spots with a smooth joint or a kink in the middle.
-pub fn crowded() -> Text {
+pub fn overlapping_findings() -> Text {
   (side, bowl) = (Move.ahead(200.0), Move.round(300.0, 90.0))
   var strokes = List<List<Move>>()
   for radius in [20.0, 20.1, 22.0] {
@@ -80,6 +74,14 @@ pub fn overlaps(boxes: [BoundingBox]) -> Int {
 }
 
 pub fn open_list(tab: BrowserTab, name: Str) { tab.click(css("[role=tab]", showing: name)) }
+
+pub fn go_to_joint(tab: BrowserTab, number: Int) {
+  open_list(tab, "Joints")
+  tab.click(css("button[aria-label=\"Joint {number}\"]"))
+}
+
+// Makes a call on the panel's joint. The word is "Smooth", "Corner", "Accident" or "Auto".
+pub fn call(tab: BrowserTab, word: Str) { tab.click(css(".inspector button", text: word)) }
 
 pub fn drag_graph(tab: BrowserTab, from: F64, to: F64) {
   tab.point_at(trace, from, 60.0)

@@ -1,7 +1,8 @@
 import test_tabs { BrowserTab, css, open_tab }
+import ../rules/fixtures { doubled_corner, slight_and_plain_kinks }
 import ./helpers {
-  box, bullet, click_graph, crowded, doubled_corner, drag_graph, open_list, open_with,
-  paste_outline, readout, slight_and_plain_kinks, to_check, trace,
+  box, bullet, call, click_graph, drag_graph, go_to_joint, open_with, overlapping_findings,
+  paste_outline, readout, to_check, trace,
 }
 
 with test_tabs
@@ -11,7 +12,6 @@ fn heading(tab: BrowserTab) -> Text {
 }
 
 fn facts(tab: BrowserTab) -> List<Text> { tab.texts(css(".inspector dd")) }
-fn decide(tab: BrowserTab, word: Str) { tab.click(css(".inspector button", text: word)) }
 
 const prose = css(".inspector .explanation")
 const effects = css("#mend-effects")
@@ -29,7 +29,7 @@ test "a tiny handle is listed, counted, ringed, explained and overruled" {
   expect tab.count(css(".ring.accident")) == 1 and tab.texts(css(".note")) == ["Tiny handle"]
   expect heading(tab) == "Joint 2: Probable accident" and facts(tab)[0] == "0.0°"
   expect tab.has_text(prose, "the break would be 5.7°.")
-  decide(tab, "Smooth")
+  call(tab, "Smooth")
   expect heading(tab) == "Joint 2: Smooth" and tab.is_visible("Nothing to check.")
 }
 
@@ -41,7 +41,7 @@ test "so is a hairpin, in either direction, and it has no mend" {
   expect tab.count(css(".ring.accident")) == 1 and tab.texts(css(".note")) == ["Hairpin"]
   expect heading(tab) == "Joint 2: Probable accident" and facts(tab)[0] == "180°"
   expect tab.has_text(prose, "runs back along itself") and not tab.is_visible("Mend it")
-  decide(tab, "Corner")
+  call(tab, "Corner")
   expect heading(tab) == "Joint 2: Intended corner" and tab.is_visible("Nothing to check.")
 }
 
@@ -58,27 +58,27 @@ test "stepping goes through the joints in order, and round the start" {
 
 test "an override wins, outlasts reversing and reloading, and can be taken back" {
   tab = open_tab("/")
-  decide(tab, "Corner")
+  call(tab, "Corner")
   expect heading(tab) == "Joint 3: Intended corner" and tab.count(css(".ring.accident")) == 3
   tab.click("Reverse direction")
   expect heading(tab) == "Joint 3: Intended corner" and tab.has_text(prose, "Your call.")
-  decide(tab, "Auto")
+  call(tab, "Auto")
   expect heading(tab) == "Joint 3: Probable accident"
-  decide(tab, "Smooth")
+  call(tab, "Smooth")
   tab.reload()
   expect heading(tab) == "Joint 11: Probable accident" and tab.count(css(".ring.accident")) == 3
 }
 
 test "the designer can flag a joint that looks fine" {
   tab = open_with(box)
-  decide(tab, "Accident")
+  call(tab, "Accident")
   expect tab.texts(css(".note")) == ["Flagged by you"]
 }
 
 test "the same call twice is one step, and Undo returns to the outline that it changes" {
   tab = open_tab("/")
-  decide(tab, "Smooth")
-  decide(tab, "Smooth")
+  call(tab, "Smooth")
+  call(tab, "Smooth")
   tab.click("KELVIT")
   tab.click("Undo")
   expect heading(tab) == "Joint 3: Probable accident" and tab.is_disabled("Undo")
@@ -88,8 +88,8 @@ test "the same call twice is one step, and Undo returns to the outline that it c
 
 test "two tabs keep each other's overrides, and neither can undo the other's" {
   (first, second) = (open_tab("/"), open_tab("/"))
-  decide(first, "Smooth")
-  decide(second, "Corner")
+  call(first, "Smooth")
+  call(second, "Corner")
   expect first.count(css(".ring.accident")) == 2 and second.count(css(".ring.accident")) == 2
   expect first.is_disabled("Undo") and not second.is_disabled("Undo")
 }
@@ -132,17 +132,12 @@ test "a tiny handle's mend leaves a smooth joint, or the kink that it hid" {
   expect to_check(tab) == ["Kink of 5.7°", "Joint 2, at 100, 0"]
 }
 
-fn go_to_joint(tab: BrowserTab, number: Int) {
-  open_list(tab, "Joints")
-  tab.click(css("button[aria-label=\"Joint {number}\"]"))
-}
-
 test "a stray point's mend leaves the other joints their numbers and calls, even after a reload" {
   set_time_limit(120s)
   tab = open_with(doubled_corner)
   if each(false, true) { tab.click("Reverse direction") }
   go_to_joint(tab, 4)
-  decide(tab, "Smooth")
+  call(tab, "Smooth")
   go_to_joint(tab, each(2, 3))
   expect tab.texts(effects) == ["Moves 1 mm."]
   tab.click("Mend it")
@@ -210,7 +205,7 @@ test "a flat spot is explained even when its middle is a joint" {
 
 test "each row of To check leads to its own explanation, whatever else is in that place" {
   set_time_limit(120s)
-  tab = open_with(crowded())
+  tab = open_with(overlapping_findings())
   tab.resize(1440, 1400)
   if each(false, true) { tab.click("Reverse direction") }
   details = tab.texts(css(".finding small"))

@@ -1,5 +1,5 @@
 import test_tabs { BrowserTab, css, open_tab }
-import ./helpers { box, bullet, caption, open_list, open_with }
+import ./helpers { bullet, call, caption, open_list, open_with }
 
 with test_tabs
 
@@ -28,7 +28,7 @@ test "the tally counts each joint once, by the designer's call where there is on
   tab = open_with(bullet)
   expect tab.texts(css(".tally li")) == ["3 smooth", "2 corners", "0 accidents"]
   expect tab.is_visible("Nothing to check.")
-  tab.click(css(".inspector button", text: "Accident"))
+  call(tab, "Accident")
   expect tab.texts(css(".tally li")) == ["3 smooth", "1 corner", "1 accident"]
   expect not tab.is_visible("Nothing to check.")
 }
@@ -49,7 +49,7 @@ test "the table has every joint, sorts by the size of the break, and leads to a 
   tab.click(css("th button", text: "Break"))
   expect column(tab, 1) == ["4", "2", "3"] and column(tab, 3) == ["0.0°", "5.7°", "84°"]
   tab.click(css(`button[aria-label="Joint 3"]`))
-  tab.click(css(".inspector button", text: "Smooth"))
+  call(tab, "Smooth")
   expect column(tab, 2) == ["Smooth", "Accident", "Smooth"]
     and column(tab, 4) == ["Shape", "Shape", "You"]
 }

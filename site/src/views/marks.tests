@@ -1,5 +1,5 @@
 import test_tabs { BrowserTab, css }
-import ./helpers { caption, open_with }
+import ./helpers { call, caption, open_with }
 
 with test_tabs
 
@@ -15,15 +15,13 @@ fn marks_over_accidents(tab: BrowserTab) -> List<Int> {
   })
 }
 
-fn decide(tab: BrowserTab, word: Str) { tab.click(css(".inspector button", text: word)) }
-
 test "an accident's diamond is over the corner beside it, in either direction" {
   tab = open_with("M0 0 H600 l0.5 0.5 V100 H0 Z")
   expect tab.texts(caption) == ["Joint 2"]
   if each(false, true) {
-    decide(tab, "Corner")
+    call(tab, "Corner")
     tab.click("Next joint")
-    decide(tab, "Accident")
+    call(tab, "Accident")
     expect tab.texts(css(".finding small")) == ["Joint 3, at 600.5, 0.5"]
   }
 

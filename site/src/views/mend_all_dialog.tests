@@ -1,7 +1,6 @@
 import test_tabs { BrowserTab, css, open_tab }
-import ./helpers {
-  box, caption, doubled_corner, download, open_with, slight_and_plain_kinks, to_check,
-}
+import ../rules/fixtures { doubled_corner, slight_and_plain_kinks, speck_before_kink }
+import ./helpers { box, caption, download, open_with, to_check }
 
 with test_tabs
 
@@ -128,7 +127,7 @@ test "keys and pastes don't reach the outline under the dialog, and Cancel chang
 }
 
 test "a merge can uncover a kink, and the loupe follows the point that was merged" {
-  tab = open_with("M0 0 H100 H100.15 C110.15 0.15 600 100 600 200")
+  tab = open_with(speck_before_kink)
   if each(false, true) { tab.click("Reverse direction") }
   tab.press("n")
   expect tab.texts(caption) == ["Joint 3"]

@@ -3,7 +3,7 @@ import test_tabs { css, open_tab }
 import ../rules/contour { Contour }
 import ../rules/fixtures { contour_of }
 import ../rules/shelf { Shelf, Version }
-import ./helpers { box, open_with, paste_outline, readout, tally, to_check }
+import ./helpers { box, call, open_with, paste_outline, readout, tally, to_check }
 
 with test_tabs
 
@@ -49,7 +49,7 @@ test "a dropped SVG is read, and what's left out of it is named" {
 
 test "editing the points keeps an override on the same break, even when the outline is reversed" {
   tab = open_with(box)
-  tab.click(css(".inspector button", text: "Accident"))
+  call(tab, "Accident")
   tab.click("Reverse direction")
   tab.click("More")
   tab.click("Edit the points")
@@ -67,7 +67,7 @@ test "a call lapses when a paste changes its joint's break, and Undo brings it b
   tab = open_tab("/")
   panel = css(".inspector h2, .inspector .verdict, .inspector [aria-pressed=true]")
   paste_outline(tab, "M0 0 H100 L200 1")
-  tab.click(css(".inspector button", text: "Smooth"))
+  call(tab, "Smooth")
   paste_outline(tab, "M0 0 H100 L300 2")
   tab.click("Next joint")
   expect tab.texts(panel) == ["Joint 2", "Smooth", "Smooth"] and to_check(tab).is_empty()
@@ -104,7 +104,7 @@ test "an outline that was saved with a tiny gap stays open until it's edited" {
   tab.store(:local, "outline-unrolled.shelf", json.encode(shelf))
   tab.reload()
   tab.click("Next joint")
-  tab.click(css(".inspector button", text: "Smooth"))
+  call(tab, "Smooth")
   tab.reload()
   expect tally(tab) == "1 smooth, 1 corner, 0 accidents"
   for button in ["More", "Edit the points", "Unroll it"] { tab.click(button) }
@@ -113,7 +113,7 @@ test "an outline that was saved with a tiny gap stays open until it's edited" {
 
 test "a wordmark that's been changed can be restored" {
   tab = open_tab("/")
-  tab.click(css(".inspector button", text: "Smooth"))
+  call(tab, "Smooth")
   tab.click("More")
   tab.click("Restore Sondel")
   expect tally(tab) == "79 smooth, 6 corners, 4 accidents"

@@ -1,13 +1,11 @@
 import test_tabs { BrowserTab, css, open_tab, wait }
-import ./helpers {
-  doubled_corner, download, open_list, paste_outline, slight_and_plain_kinks, tally, to_check,
-}
+import ../rules/fixtures { doubled_corner, slight_and_plain_kinks, speck_before_kink }
+import ./helpers { call, download, go_to_joint, open_list, paste_outline, tally, to_check }
 
 with test_tabs
 
 const checkbox = css(".mending input")
 const forecast = css(".mending p")
-const speck_before_kink = "M0 0 H100 H100.15 C110.15 0.15 600 100 600 200"
 
 fn ticked() -> BrowserTab {
   tab = open_tab("/")
@@ -196,7 +194,7 @@ test "Edit the points has no box, and mends neither a wordmark nor a pasted outl
 test "a joint that has her call isn't mended, whichever outline is open, and the dialog knows" {
   tab = open_tab("/")
   paste_outline(tab, slight_and_plain_kinks)
-  tab.click(css(".inspector button", text: "Accident"))
+  call(tab, "Accident")
   set_allowance(tab, "40")
   for button in ["Sondel", "Paste an outline", "Mend all within 40 mm", "Cancel"] {
     tab.click(button)
@@ -209,7 +207,7 @@ test "a joint that has her call isn't mended, whichever outline is open, and the
 test "her call on a mended joint outlasts the next paste, and the dialog knows" {
   tab = ticked()
   paste_outline(tab, speck_before_kink)
-  tab.click(css(".inspector button", text: "Corner"))
+  call(tab, "Corner")
   expect paste_mended(tab, speck_before_kink) == would_leave("None of the 2", "1.5 mm")
   expect tally(tab) == "0 smooth, 1 corner, 0 accidents"
 }
@@ -220,7 +218,7 @@ test "the dialog follows a call that's made in another tab while it's open" {
   other = open_tab("/")
   tab.paste(css("h1"), slight_and_plain_kinks)
   tab.click("Mend all within 2 mm")
-  other.click(css(".inspector button", text: "Smooth"))
+  call(other, "Smooth")
   expect tab.texts(forecast) == ["Nothing would change. The 1 accident would be left."]
   tab.click("Unroll it")
   expect tally(tab) == "2 smooth, 0 corners, 1 accident"
@@ -244,15 +242,9 @@ test "on a phone, the box doesn't push Unroll it out of sight" {
 }
 
 // Goes to a joint, and returns where it is and what her call on it is.
-fn joint_numbered(tab: BrowserTab, number: Int) -> Text {
-  open_list(tab, "Joints")
-  tab.click(css("button[aria-label=\"Joint {number}\"]"))
+fn position_and_call(tab: BrowserTab, number: Int) -> Text {
+  go_to_joint(tab, number)
   tab.texts(css(".inspector dl > :last-child dd, .inspector [aria-pressed=true]")).join(": ")
-}
-
-fn call(tab: BrowserTab, number: Int, word: Str) {
-  _ = joint_numbered(tab, number)
-  tab.click(css(".inspector button", text: word))
 }
 
 test "pasting the same text again keeps every call and moves nothing, even after a reload" {
@@ -260,13 +252,15 @@ test "pasting the same text again keeps every call and moves nothing, even after
   (tab, text) = (ticked(), "M0 0 H10 H10.05 L110 1.4 L600 12.1")
   paste_outline(tab, text)
   expect to_check(tab) == ["Kink of 0.8°", "Joint 2, at 10, 0"]
-  call(tab, 2, "Corner")
-  call(tab, 4, "Smooth")
+  go_to_joint(tab, 2)
+  call(tab, "Corner")
+  go_to_joint(tab, 4)
+  call(tab, "Smooth")
   first = download(tab)
   (reloads, added) = each((false, ""), (true, ""), (false, " M0 100 H50"))
   if reloads { tab.reload() }
   paste_outline(tab, text + added)
-  expect [2, 4].map(it => joint_numbered(tab, it)) == ["10, 0: Corner", "110, 1.4: Smooth"]
+  expect [2, 4].map(it => position_and_call(tab, it)) == ["10, 0: Corner", "110, 1.4: Smooth"]
   if added == "" { expect download(tab) == first }
 }
 
@@ -274,10 +268,11 @@ test "a call on a merged joint doesn't bring its speck back" {
   set_time_limit(120s)
   tab = ticked()
   paste_outline(tab, doubled_corner)
-  call(tab, 2, "Corner")
+  go_to_joint(tab, 2)
+  call(tab, "Corner")
   for _ in 0..2 {
     expect paste_mended(tab, doubled_corner) == would_leave("None of the 2", "1 mm")
-    expect joint_numbered(tab, 2) == "600, 0: Corner"
+    expect position_and_call(tab, 2) == "600, 0: Corner"
     expect tab.texts(css(".joint-table tbody td:nth-child(1)")) == ["1", "2", "4", "5"]
     open_list(tab, "To check")
     expect tab.is_visible("Nothing to check.")
@@ -287,7 +282,7 @@ test "a call on a merged joint doesn't bring its speck back" {
 test "a call on the speck's own end, after a paste that wasn't mended, still holds it" {
   tab = open_tab("/")
   paste_outline(tab, doubled_corner)
-  tab.click(css(".inspector button", text: "Corner"))
+  call(tab, "Corner")
   tab.paste(css("h1"), doubled_corner)
   for button in ["Mend all within 2 mm", "Unroll it"] { tab.click(button) }
   expect to_check(tab) == ["Stray point", "Joint 3, at 600, 0.1"]

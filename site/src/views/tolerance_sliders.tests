@@ -1,5 +1,5 @@
 import test_tabs { BrowserTab, css, open_tab }
-import ./helpers { box, open_list, open_with }
+import ./helpers { box, call, open_list, open_with }
 
 with test_tabs
 
@@ -29,7 +29,7 @@ test "no tolerance overrules the designer" {
   tab.type("Smallest corner", "5000")
   expect rings(tab) == [0, 0, 0]
   tab.click("Next joint")
-  tab.click(css(".inspector button", text: "Accident"))
+  call(tab, "Accident")
   tab.type("Smallest corner", "6000")
   expect rings(tab) == [1, 0, 0]
 }

@@ -1,6 +1,6 @@
 import test_tabs { css, open_tab }
 import ../rules/fixtures { contours_of }
-import ./helpers { open_with }
+import ./helpers { call, open_with, paste_outline }
 
 with test_tabs
 
@@ -50,8 +50,7 @@ test "wherever she looks in between, Undo and Redo show the change that they mak
     :restore => for button in ["More", "Restore Sondel"] { tab.click(button) }
     :paste => {
       tab.click("luelle")
-      tab.paste(css("h1"), "M0 0 H600 V400 Z")
-      tab.click("Unroll it")
+      paste_outline(tab, "M0 0 H600 V400 Z")
     }
   }
 
