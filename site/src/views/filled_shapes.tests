@@ -1,17 +1,13 @@
-import test_tabs { BrowserTab, css, open_tab }
+import test_tabs { css, open_tab }
 import ../drawing/camera { fitting }
-import ../drawing/painter { Edges, Layer, edges_of, has_ink, layers_of }
+import ../drawing/painter { has_ink, layers_of }
 import ../rules/bounds { bounds_of }
-import ../rules/fixtures { contours_of, specked_box }
+import ../rules/fixtures { contours_of }
 import ../rules/point { Point, point }
-import ../rules/reading { write_outline }
-import ../rules/survey { outline_bounds }
-import ../rules/wordmarks { Wordmark }
 import ./helpers { download, open_with, paste_outline }
+import ./ink_samples { Sample }
 
 with test_tabs
-
-data Sample { text: Text, inked: List<Point>, bare: List<Point> = [] }
 
 const ring = "M0 0H300V300H0Z M60 60H240V240H60Z"
 const tee = `<svg><path d="M0 0H300V60H0Z"/><path d="M120 0H180V400H120Z"/></svg>`
@@ -58,32 +54,6 @@ const samples: List<Sample> = [
   },
 ]
 
-fn Sample.expect_of(self, is_inked: fn(Point) -> Bool) {
-  expect @inked.filter(it => not is_inked(it)) == []
-  expect @bare.filter(it => is_inked(it)) == []
-}
-
-// What's filled in one of the page's pictures.
-fn layers_in(tab: BrowserTab, picture: Str) -> List<Layer> {
-  paths = "{picture} .letters > path"
-  List.filled_by(tab.count(css(paths)), i => {
-    mask = tab.attribute(css("{paths}:nth-of-type({i + 1})"), "mask")
-    id = mask.map(it => it.replace("url(", "").replace(")", ""))
-    holes = id.map(it => "{picture} {it} > rect[fill=white] ~ path[fill=black]")
-    masked = holes.map(it => List.filled_by(tab.count(css(it)), j => nth_edges(tab, it, j)))
-    Layer { edges: nth_edges(tab, paths, i), is_even_odd: false, masked: masked else [] }
-  })
-}
-
-fn nth_edges(tab: BrowserTab, paths: Str, index: Int) -> Edges {
-  edges_of(tab.attribute(css("{paths}:nth-of-type({index + 1})"), "d") else "")
-}
-
-fn Sample.expect_in(self, tab: BrowserTab, picture: Str, camera: Camera) {
-  layers = layers_in(tab, picture)
-  @expect_of(at => has_ink(layers, camera.project(at)))
-}
-
 test "overlapping ink is solid and holes are bare, in every picture and in either direction" {
   set_time_limit(120s)
   sample = each(samples)
@@ -112,75 +82,4 @@ test "overlaps and copies keep their contours and corners, and so does the downl
     expect tab.texts(css(".tally li")) == ["0 smooth", "{corners} corners", "0 accidents"]
     paste_outline(tab, download(tab))
   }
-}
-
-fn Sample.expect_kept(self, tab: BrowserTab) {
-  @expect_in(tab, ".stage", fitting(outline_bounds(contours_of(@text)), 900.0, 300.0))
-  downloaded = layers_of(download(tab))
-  @expect_of(at => has_ink(downloaded, at))
-}
-
-fn accidents(tab: BrowserTab) -> Text { tab.texts(css(".tally .accident")).join("") }
-
-// As an export with a fill and a stroke has it.
-fn sondel_twice() -> Sample {
-  Sample {
-    text: write_outline(Wordmark.sondel.contours() + Wordmark.sondel.contours()),
-    inked: [point(480.0, 535.0), point(660.0, 490.0)],
-    bare: [point(872.0, 490.0)],
-  }
-}
-
-test "a mend that would erase a letter isn't made, and the panel says why" {
-  set_time_limit(120s)
-  tab = open_with(sondel_twice().text)
-  expect tab.texts(css(".inspector h2")) == ["Joint 3"]
-  tab.press("m")
-  sondel_twice().expect_kept(tab)
-  expect tab.has_text(css(".inspector"), "would turn a shape into a hole")
-  expect not tab.is_visible("Mend it") and tab.is_disabled("Undo")
-}
-
-test "Mend all still mends a wordmark and its copy" {
-  set_time_limit(120s)
-  tab = open_with(sondel_twice().text)
-  tab.click("Mend all")
-  tab.type("Allowance", "100")
-  expect tab.has_text(css("dialog .outcome"), "None of the 8 accidents would be left.")
-  tab.click("Mend them")
-  expect accidents(tab) == "0 accidents"
-  sondel_twice().expect_kept(tab)
-}
-
-fn box_and_copy(other: Str) -> Sample {
-  Sample { text: "{specked_box} {other}", inked: [point(300.0, 200.0)] }
-}
-
-fn box_and_hole(tip: Str) -> Sample {
-  Sample {
-    text: "{specked_box} M{tip} 200 L300 100 V300 Z",
-    inked: [point(100.0, 200.0)],
-    bare: [point(400.0, 200.0)],
-  }
-}
-
-test "Mend all and a mended paste keep the ink and the holes, and leave what the dialog says" {
-  set_time_limit(120s)
-  (sample, said, left) = each(
-    (box_and_copy("M0 0 V400 H600.1 V0 H600 Z"), "2 of the 4", 2),
-    (box_and_copy(specked_box), "None of the 4", 0),
-    (box_and_hole("600.1"), "All 2", 2),
-    (box_and_hole("500"), "None of the 2", 0),
-  )
-
-  (tab, is_ticked) = (open_tab("/"), each(false, true))
-  tab.paste(css("h1"), sample.text)
-  tab.click(if is_ticked { "Mend all within 2 mm" } else { "Unroll it" })
-  if not is_ticked { tab.click("Mend all") }
-  forecast = tab.texts(css("dialog [role=status]")).join(" ")
-  confirm = if is_ticked { "Unroll it" } else { "Mend them" }
-  tab.click(if tab.is_disabled(confirm) { "Cancel" } else { confirm })
-  sample.expect_kept(tab)
-  expect forecast.contains("{said} accidents would be left.")
-    and accidents(tab) == "{left} accidents"
 }
