@@ -1,5 +1,7 @@
 import test_tabs { BrowserTab, css, open_tab }
-import ./helpers { box, bullet, caption, click_graph, open_with, overlaps, percent, trace }
+import ./helpers {
+  box, bullet, call, caption, click_graph, open_with, overlaps, percent, readout, trace,
+}
 
 with test_tabs
 
@@ -67,6 +69,23 @@ test "a zoomed graph scrolls, and follows the loupe" {
   expect tab.texts(css(".milestone")) == ["10 m", "12 m", "14 m", "16 m", "18 m"]
   tab.type("Scroll the graph", "0.5")
   expect tab.texts(css(".milestone")) == ["6 m", "8 m", "10 m", "12 m", "14 m"]
+}
+
+test "the zoom and the cursors outlast a call and its Undo, but not opening another outline" {
+  tab = open_tab("/")
+  tab.click("KELVIT")
+  whole_kelvit = tab.texts(css(".milestone"))
+  tab.click("Sondel")
+  tab.click(zoom_in)
+  for key in ["a", "j", "b"] { tab.press(key) }
+  zoomed = tab.texts(css(".milestone"))
+  call(tab, "Corner")
+  tab.click("Undo")
+  expect tab.is_visible("Scroll the graph") and tab.texts(css(".milestone")) == zoomed
+  expect tab.texts(readout) == ["643 mm along · 594 mm apart · turns 70.9° left"]
+  tab.click("KELVIT")
+  expect not tab.is_visible("Scroll the graph") and tab.texts(css(".milestone")) == whole_kelvit
+  expect whole_kelvit[0] == "0 mm" and tab.count(css(".flag")) == 0
 }
 
 // Four of its corners are 6 apart, in a lap of 1812.

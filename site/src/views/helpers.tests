@@ -80,6 +80,19 @@ pub fn go_to_joint(tab: BrowserTab, number: Int) {
   tab.click(css("button[aria-label=\"Joint {number}\"]"))
 }
 
+// The numbers in the table of joints. This leaves To check showing.
+pub fn joint_numbers(tab: BrowserTab) -> List<Text> {
+  open_list(tab, "Joints")
+  numbers = tab.texts(css(".joint-table tbody td:nth-child(1)"))
+  open_list(tab, "To check")
+  numbers
+}
+
+pub fn set_wall(tab: BrowserTab, meters: Str) {
+  tab.type(css(".wall input"), meters)
+  tab.press("enter")
+}
+
 // Makes a call on the panel's joint. The word is "Smooth", "Corner", "Accident" or "Auto".
 pub fn call(tab: BrowserTab, word: Str) { tab.click(css(".inspector button", text: word)) }
 

@@ -1,8 +1,8 @@
 import test_tabs { BrowserTab, css, open_tab }
 import ../rules/fixtures { doubled_corner, slight_and_plain_kinks }
 import ./helpers {
-  box, bullet, call, click_graph, drag_graph, go_to_joint, open_with, overlapping_findings,
-  paste_outline, readout, to_check, trace,
+  box, bullet, call, click_graph, drag_graph, go_to_joint, joint_numbers, open_with,
+  overlapping_findings, paste_outline, readout, set_wall, to_check, trace,
 }
 
 with test_tabs
@@ -144,7 +144,7 @@ test "a stray point's mend leaves the other joints their numbers and calls, even
   expect heading(tab) == "Joint 2: Intended corner" and facts(tab)[3] == "600, 0"
   tab.reload()
   go_to_joint(tab, 4)
-  expect tab.texts(css(".joint-table tbody td:nth-child(1)")) == ["1", "2", "4", "5"]
+  expect joint_numbers(tab) == ["1", "2", "4", "5"]
   expect heading(tab) == "Joint 4: Smooth" and tab.has_text(prose, "Your call.")
 }
 
@@ -166,8 +166,7 @@ test "the panel gives each mend's size on the wall" {
   expect tab.texts(effects) == ["Moves 1.5 mm."]
   tab.press("n")
   expect heading(tab) == "Joint 4: Probable accident" and tab.texts(effects) == ["Moves 30 mm."]
-  tab.type(css(".wall input"), "3")
-  tab.press("enter")
+  set_wall(tab, "3")
   expect tab.texts(effects) == ["Moves 15 mm."]
 }
 

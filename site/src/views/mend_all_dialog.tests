@@ -1,6 +1,6 @@
 import test_tabs { BrowserTab, css, open_tab }
 import ../rules/fixtures { doubled_corner, slight_and_plain_kinks, speck_before_kink }
-import ./helpers { box, caption, download, open_with, to_check }
+import ./helpers { box, caption, download, open_with, set_wall, to_check }
 
 with test_tabs
 
@@ -57,8 +57,7 @@ test "the dialog follows the allowance, and one Undo brings every accident back"
 
 test "the allowance is on the wall" {
   tab = open_with(slight_and_plain_kinks)
-  tab.type(css(".wall input"), "3")
-  tab.press("enter")
+  set_wall(tab, "3")
   mend_all(tab, "1")
   expect flagged(tab) == ["Joint 4"]
 }

@@ -7,7 +7,7 @@ import ../rules/point { point }
 import ../rules/reading { write_outline }
 import ../rules/survey { outline_bounds }
 import ../rules/wordmarks { Wordmark }
-import ./helpers { download, open_with }
+import ./helpers { call, download, go_to_joint, open_with, paste_outline, to_check }
 import ./ink_samples { Sample }
 
 with test_tabs
@@ -81,4 +81,43 @@ test "Mend all and a mended paste keep the ink and the holes, and leave what the
   expect_kept(sample, tab)
   expect forecast.contains("{said} accidents would be left.")
     and accidents(tab) == "{left} accidents"
+}
+
+// The triangle is a hole whose tip is on the box's right side, which merging the speck would move.
+const box_with_touching_hole = "{specked_box} M600.1 200 L300 100 V300 Z"
+
+test "Mend all and a mended paste say the same and give the same, where they leave one contour" {
+  set_time_limit(120s)
+  text = "{box_with_touching_hole} M0 500 H300 h0.05 V600 H0 Z"
+  said = "2 of the 4 accidents would be left. The furthest that anything would move is 0.5 mm."
+  left: List<Text> = ["Stray point", "Joint 2, at 600, 0", "Stray point", "Joint 3, at 600.1, 0"]
+  tab = open_tab("/")
+  paste_outline(tab, text)
+  tab.click("Mend all")
+  expect tab.texts(css("dialog .outcome")) == [said]
+  tab.click("Mend them")
+  expect to_check(tab) == left
+
+  other = open_tab("/", browser: "other")
+  other.paste(css("h1"), text)
+  other.click("Mend all within 2 mm")
+  expect other.texts(css(".mending p")) == [said]
+  other.click("Unroll it")
+  expect to_check(other) == left and download(other) == download(tab)
+}
+
+test "in either direction, the panel only speaks of the ink where there'd otherwise be a mend" {
+  set_time_limit(120s)
+  refusal = "No mend is offered, since it would turn a shape into a hole, or a hole into a shape."
+  tab = open_with(box_with_touching_hole)
+  if each(false, true) { tab.click("Reverse direction") }
+  go_to_joint(tab, 3)
+  expect tab.is_visible(refusal)
+  before = download(tab)
+  tab.press("m")
+  expect download(tab) == before and tab.is_disabled("Undo")
+  call(tab, "Smooth")
+  go_to_joint(tab, 2)
+  expect tab.texts(css(".inspector h2")) == ["Joint 2"]
+  expect not tab.is_visible(refusal) and not tab.is_visible("Mend it")
 }

@@ -179,3 +179,35 @@ test "a byte order mark before pasted text is ignored" {
   tab.paste(css("h1"), "\u{FEFF}M0 0 H600 V400 H0 Z")
   expect tab.texts(status) == ["Found 4 curves in 1 closed and 0 open contours."]
 }
+
+test "a fault is given by its line in the file, even after an entity and in a file that's cut short" {
+  (command, said) = each(
+    ("H", "Line 5: In this <path>: A number is missing."),
+    ("H9", "This SVG is cut short, so part of it may be missing."),
+  )
+
+  text = """
+    <!DOCTYPE svg [<!ENTITY a "M0 0
+    H600
+    V400">]>
+    <svg><path d="&a;"/>
+    <path d="M0 0{command}"/>
+    <path d="M7
+    """
+  tab = open_tab("/")
+  tab.paste(css("h1"), text)
+  expect tab.texts(status) == [said] and tab.is_disabled("Unroll it")
+}
+
+test "it says what it found, then what it left out, and then what may be out of place" {
+  tab = open_tab("/")
+  inner = `<svg x="50"><path d="M0 0H9"/></svg>`
+  tab.paste(css("h1"), "<svg><path d=\"M0 0H9V9Z\"/><rect/><circle/>{inner}</svg>")
+  said = [
+    "Found 4 curves in 1 closed and 1 open contours.",
+    "Left out 2 shapes that aren't paths. Convert shapes and text to outlines to check them too.",
+    "1 path may be out of place, since this page doesn't follow an inner SVG or a CSS transform.",
+    "Check the preview.",
+  ]
+  expect tab.texts(status) == [said.join(" ")]
+}

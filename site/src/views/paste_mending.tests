@@ -1,6 +1,8 @@
 import test_tabs { BrowserTab, css, open_tab, wait }
 import ../rules/fixtures { doubled_corner, slight_and_plain_kinks, speck_before_kink }
-import ./helpers { call, download, go_to_joint, open_list, paste_outline, tally, to_check }
+import ./helpers {
+  call, download, go_to_joint, joint_numbers, open_list, paste_outline, set_wall, tally, to_check,
+}
 
 with test_tabs
 
@@ -91,8 +93,7 @@ test "sizes go by the new outline on the wall, and it's unrolled even if nothing
   expect paste_mended(tab, narrow) == "Nothing would change. All 2 accidents would be left."
   expect to_check(tab) == ["Stray point", "Joint 2, at 60, 0", "Stray point", "Joint 3, at 60, 0.1"]
   tab.click("Sondel")
-  tab.type(css(".wall input"), "1")
-  tab.press("enter")
+  set_wall(tab, "1")
   expect paste_mended(tab, narrow) == would_leave("None of the 2", "1.7 mm")
   expect tally(tab) == "0 smooth, 4 corners, 0 accidents"
 }
@@ -273,8 +274,7 @@ test "a call on a merged joint doesn't bring its speck back" {
   for _ in 0..2 {
     expect paste_mended(tab, doubled_corner) == would_leave("None of the 2", "1 mm")
     expect position_and_call(tab, 2) == "600, 0: Corner"
-    expect tab.texts(css(".joint-table tbody td:nth-child(1)")) == ["1", "2", "4", "5"]
-    open_list(tab, "To check")
+    expect joint_numbers(tab) == ["1", "2", "4", "5"]
     expect tab.is_visible("Nothing to check.")
   }
 }
@@ -286,4 +286,97 @@ test "a call on the speck's own end, after a paste that wasn't mended, still hol
   tab.paste(css("h1"), doubled_corner)
   for button in ["Mend all within 2 mm", "Unroll it"] { tab.click(button) }
   expect to_check(tab) == ["Stray point", "Joint 3, at 600, 0.1"]
+}
+
+// The doubled corner has been mended as it came in, and she has called the merged joint a corner.
+fn with_merged_corner() -> BrowserTab {
+  tab = ticked()
+  paste_outline(tab, doubled_corner)
+  go_to_joint(tab, 2)
+  call(tab, "Corner")
+  tab
+}
+
+fn expect_speck_merged(tab: BrowserTab) {
+  expect joint_numbers(tab) == ["1", "2", "4", "5"] and tab.is_visible("Nothing to check.")
+  expect position_and_call(tab, 2) == "600, 0: Corner"
+}
+
+fn expect_speck_held(tab: BrowserTab) {
+  expect joint_numbers(tab) == ["1", "2", "3", "4", "5"]
+  expect to_check(tab) == ["Stray point", "Joint 3, at 600, 0.1"]
+  expect position_and_call(tab, 2) == "600, 0: Corner"
+}
+
+test "a contour is only brought back after another paste if she has undone that" {
+  set_time_limit(120s)
+  (tab, undoes) = (with_merged_corner(), each(true, false))
+  paste_outline(tab, "M0 0 H600 V300 H0 Z")
+  if undoes { tab.click("Undo") }
+  paste_outline(tab, doubled_corner)
+  if undoes { expect_speck_merged(tab) } else { expect_speck_held(tab) }
+}
+
+test "it's brought back after she has reversed it and changed her call" {
+  set_time_limit(120s)
+  tab = with_merged_corner()
+  tab.click("Reverse direction")
+  call(tab, "Accident")
+  expect paste_mended(tab, doubled_corner) == would_leave("1 of the 2", "1 mm")
+  expect joint_numbers(tab) == ["1", "2", "4", "5"]
+  expect to_check(tab) == ["Flagged by you", "Joint 2, at 600, 0"]
+}
+
+test "it isn't brought back on a wall of another width, but is once that's put back" {
+  set_time_limit(120s)
+  (tab, puts_it_back) = (with_merged_corner(), each(true, false))
+  set_wall(tab, "3")
+  if puts_it_back { set_wall(tab, "6") }
+  said = paste_mended(tab, doubled_corner)
+  if puts_it_back {
+    expect_speck_merged(tab)
+  } else {
+    expect said == "Nothing would change. The 1 accident would be left."
+    expect_speck_held(tab)
+  }
+}
+
+// This is what browsers already hold for `with_merged_corner`, so don't bring it up to date.
+const saved_shelf = `
+  {"open":"pasted","versions":[{"source":"pasted",
+  "contours":[{"nodes":[
+    {"number":1,"at":{"x":0,"y":0},"handle_in":{"x":0,"y":0},"handle_out":{"x":0,"y":0}},
+    {"number":2,"at":{"x":600,"y":0},"override":"corner",
+      "handle_in":{"x":600,"y":0},"handle_out":{"x":600,"y":0}},
+    {"number":4,"at":{"x":600,"y":400},
+      "handle_in":{"x":600,"y":400},"handle_out":{"x":600,"y":400}},
+    {"number":5,"at":{"x":0,"y":400},"handle_in":{"x":0,"y":400},"handle_out":{"x":0,"y":400}}
+  ],"is_closed":true}],
+  "origin":{"contours":[{"nodes":[
+    {"number":1,"at":{"x":0,"y":0},"handle_in":{"x":0,"y":0},"handle_out":{"x":0,"y":0}},
+    {"number":2,"at":{"x":600,"y":0},"handle_in":{"x":600,"y":0},"handle_out":{"x":600,"y":0}},
+    {"number":3,"at":{"x":600,"y":0.1},
+      "handle_in":{"x":600,"y":0.1},"handle_out":{"x":600,"y":0.1}},
+    {"number":4,"at":{"x":600,"y":400},
+      "handle_in":{"x":600,"y":400},"handle_out":{"x":600,"y":400}},
+    {"number":5,"at":{"x":0,"y":400},"handle_in":{"x":0,"y":400},"handle_out":{"x":0,"y":400}}
+  ],"is_closed":true}],
+  "terms":{"allowance":2,"wall":{"millimeters_per_unit":10},
+    "tolerances":{"kink_from":500,"corner_from":12000,"jump_tenths":30,"radius_percent":15}}}}]}
+  `
+
+const saved_settings = `
+  {"meters_wide":6,"allowance":2,"mends_pastes":true,
+  "tolerances":{"kink_from":500,"corner_from":12000,"jump_tenths":30,"radius_percent":15}}
+  `
+
+test "a mended paste that was saved on an earlier visit opens with its call, and is brought back" {
+  set_time_limit(120s)
+  tab = open_tab("/")
+  tab.store(:local, "outline-unrolled.shelf", saved_shelf)
+  tab.store(:local, "outline-unrolled.settings", saved_settings)
+  tab.reload()
+  expect_speck_merged(tab)
+  expect paste_mended(tab, doubled_corner) == would_leave("None of the 2", "1 mm")
+  expect_speck_merged(tab)
 }
