@@ -21,7 +21,7 @@ pub fn fault_name(joint: Joint) -> Text {
   }
 }
 
-// What the geometry says about a joint, whatever the designer has decided.
+// What the geometry says about a joint, whatever call the designer has made.
 pub fn explanation(joint: Joint, wall: Wall) -> Text {
   match joint.cause {
     :flow => "The two sides meet in line, with nothing to catch the eye."

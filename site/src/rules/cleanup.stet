@@ -79,7 +79,7 @@ spec fn keeps_calls(
 }
 
 spec fn is_called(contour: Contour, index: Int) -> Bool {
-  contour.is_joint(index) and contour.nodes[index].override is not none
+  contour.is_joint(index) and contour.nodes[index].call is not none
 }
 
 spec fn is_unspoiled(
@@ -180,7 +180,7 @@ fn Cleanup.try_mending(edit self, index: Int) -> Mend? {
       }
   }
 
-  if not @contour.is_joint(index) or @contour.nodes[index].override is not none { return none }
+  if not @contour.is_joint(index) or @contour.nodes[index].call is not none { return none }
 
   mend = try mend_of(@contour, index, @terms.tolerances)
   run = if mend.first == mend.last { @runs[index] } else { @runs[mend.first] + @runs[mend.last] }
@@ -233,7 +233,7 @@ fn Cleanup.spares_the_others(self, mend: Mend) -> Bool {
     spec after = judge_after(mend, @contour, i, tolerances)
     prove keeps_calls(run, @original, @contour, i, tolerances)
     prove run.has(run[0])
-    prove @contour.is_joint(i) and @contour.nodes[i].override is not none
+    prove @contour.is_joint(i) and @contour.nodes[i].call is not none
     prove (was.angle() - judge(@original, run[0], tolerances).angle()).abs() <= 100
     if neighbors_of(mend, @contour, tolerances).has(Neighbor { was, now: after }) {
       prove not @harms(Neighbor { was, now: after })
@@ -247,7 +247,7 @@ fn Cleanup.spares_the_others(self, mend: Mend) -> Bool {
 
 fn Cleanup.harms(self, neighbor: Neighbor) -> Bool {
   (was, now) = (neighbor.was, neighbor.now)
-  if @contour.nodes[was.index].override is not none {
+  if @contour.nodes[was.index].call is not none {
     at_first = judge(@original, @runs[was.index][0], @terms.tolerances)
     if (now.angle() - at_first.angle()).abs() > most_change { return true }
   }

@@ -4,7 +4,7 @@ import ./fixtures {
   Export, contour_of, doubled_corner, shaky_line, slight_and_plain_kinks, speck_before_kink, terms,
   two_kinks,
 }
-import ./overrides { with_override }
+import ./calls { with_call }
 import ./point { point, to_units }
 
 fn faults(contour: Contour) -> List<Text> {
@@ -25,7 +25,7 @@ fn millimeters(cleanup: Cleanup) -> F64 { to_units(cleanup.furthest_move()).roun
 test "a stray line is removed, unless either of its ends has a call" {
   contour = contour_of(doubled_corner)
   expect clean_up(contour, terms(2.0)).contour.nodes.map(it => it.number) == [1, 2, 4, 5]
-  expect is_untouched(with_override(contour, each(2, 3), each(Verdict.all)), 100.0)
+  expect is_untouched(with_call(contour, each(2, 3), each(Verdict.all)), 100.0)
 }
 
 test "a move of exactly the allowance is allowed" {
@@ -43,7 +43,7 @@ test "a kink is mended if the allowance covers it at the wall's scale, and it ha
   expect left(contour, 2.0) == ["kink at 4"] and left(contour, 40.0) == []
   expect faults(clean_up(contour, terms(1.0, millimeters_per_unit: 5.0)).contour) == ["kink at 4"]
 
-  called = clean_up(with_override(contour, 2, Verdict.accident), terms(40.0)).contour
+  called = clean_up(with_call(contour, 2, Verdict.accident), terms(40.0)).contour
   expect faults(called) == ["kink at 2"] and called.nodes[1].handle_out == point(110.0, 0.15)
 }
 
@@ -67,12 +67,12 @@ test "a smooth joint isn't made a kink, and one with a call keeps its break" {
   expect is_untouched(contour_of("M0 0 H200 L400 5 L600 10"), 50.0)
   slighter = contour_of("M0 0 H200 L400 2 L600 4")
   expect left(slighter, 50.0) == []
-  expect is_untouched(with_override(slighter, 3, Verdict.smooth), 50.0)
+  expect is_untouched(with_call(slighter, 3, Verdict.smooth), 50.0)
 }
 
 // Each of the two mends alone changes joint 3's break by 0.07°.
 test "a called joint's break is measured from what it was at first" {
-  contour = with_override(contour_of("M0 0.25 L25 0 H200 V200 L199.75 225"), 3, Verdict.corner)
+  contour = with_call(contour_of("M0 0.25 L25 0 H200 V200 L199.75 225"), 3, Verdict.corner)
   expect faults(contour) == ["kink at 2", "kink at 4"]
   expect left(contour, 10.0) == ["kink at 4"]
 }
@@ -143,7 +143,7 @@ fn Model.next(self, original: Contour, allowance: F64) -> Model? {
   for accident in accidents.sorted_by(it => (it.cause != :stray, it.number)) {
     mend = mend_of(@contour, accident.index, Tolerances {}) else continue
     after = @after(mend)
-    keeps_calls = original.nodes.filter(it => it.override is not none).all(node => {
+    keeps_calls = original.nodes.filter(it => it.call is not none).all(node => {
       (was, now) =
         (joint_numbered(original, node.number), joint_numbered(after.contour, node.number))
       after.contour.nodes.has(node) and (now.angle() - was.angle()).abs() <= 100
@@ -188,6 +188,6 @@ test "and does so along a shaky line with clusters of specks" {
   var dice = random.new(u64(each(0..150)))
   var contour = contour_of(shaky_line(edit dice))
   called = dice.below(28)
-  if contour.is_joint(called) { contour.nodes[called].override = Verdict.all[dice.below(3)] }
+  if contour.is_joint(called) { contour.nodes[called].call = Verdict.all[dice.below(3)] }
   expect_as_modeled(contour)
 }

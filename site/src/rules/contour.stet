@@ -12,19 +12,14 @@ pub table Verdict | word: Str  | label: Str {
 pub Verdict is Json
 
 // A point on the outline, with the handles of the curves that come in to it and go out. Its number
-// and the designer's override are kept here, so they follow it when the direction is reversed.
-pub data Node {
-  number: Int,
-  at: Point,
-  handle_in: Point,
-  handle_out: Point,
-  override: Verdict? = none,
-}
+// and its call are kept here, so they follow it when the direction is reversed. A call is the
+// verdict that the designer has given a joint herself. SPEC.md and saved work say "override".
+pub data Node { number: Int, at: Point, handle_in: Point, handle_out: Point, call: Verdict? = none }
 
-pub Node is Json
+pub Node is Json { call as "override" }
 
 pub fn Node.reversed(self) -> Node {
-  claim result.number == @number and result.override == @override and identical(result.at, @at)
+  claim result.number == @number and result.call == @call and identical(result.at, @at)
   claim identical((result.handle_in, result.handle_out), (@handle_out, @handle_in))
 
   Node { ..self, handle_in: @handle_out, handle_out: @handle_in }

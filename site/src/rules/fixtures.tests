@@ -171,7 +171,7 @@ pub fn Export.contour(self) -> Contour {
   var contour = contour_of(path_data)
   for i, leg in legs {
     if contour.is_joint(i + 1) and leg.call >= 8 and (leg.call == 9 or i % 2 == 0) {
-      contour.nodes[i + 1].override = Verdict.all[(i + leg.turn) % 3]
+      contour.nodes[i + 1].call = Verdict.all[(i + leg.turn) % 3]
     }
   }
 

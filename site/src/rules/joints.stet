@@ -7,8 +7,8 @@ import ./meeting {
 import ./point { Point, to_length }
 import ./tolerances { Tolerances }
 
-// `index` is the node's place in its contour, and `cause` is what the geometry says, whatever the
-// designer has decided. `pulled_in_angle` is the break that it would have without its tiny handles.
+// `index` is the node's place in its contour, and `cause` is what the geometry says, whatever call
+// the joint has. `pulled_in_angle` is the break that it would have without its tiny handles.
 pub data Joint {
   index: Int,
   number: Int,
@@ -41,7 +41,7 @@ pub fn judge(contour: Contour, index: Int, tolerances: Tolerances) -> Joint {
     after,
     pulled_in_angle: break_between(pulled_before, pulled_after),
     cause,
-    verdict: node.override else cause.verdict,
+    verdict: node.call else cause.verdict,
   }
 }
 
@@ -90,9 +90,9 @@ pub fn classify(contour: Contour, tolerances: Tolerances) -> List<Joint> {
     }
   }
 
-  // The designer's override always wins. Where there's none, the geometry decides.
+  // The designer's call always wins. Where there's none, the geometry decides.
   claim every joint in result {
-    match contour.nodes[joint.index].override {
+    match contour.nodes[joint.index].call {
       some(chosen) => joint.verdict == chosen
       none => joint.verdict == joint.cause.verdict
     }
@@ -100,7 +100,7 @@ pub fn classify(contour: Contour, tolerances: Tolerances) -> List<Joint> {
 
   // Left to itself, the page never passes a visible break as smooth, or a slight one as a corner.
   claim every joint in result {
-    if contour.nodes[joint.index].override is none {
+    if contour.nodes[joint.index].call is none {
       (joint.verdict != :smooth or joint.angle() < tolerances.kink_from)
         and (joint.verdict != :corner or joint.angle() >= tolerances.corner_from)
     }
@@ -110,7 +110,7 @@ pub fn classify(contour: Contour, tolerances: Tolerances) -> List<Joint> {
   claim every joint in result {
     (before, after) = (contour.curve_before(joint.index), contour.curve_after(joint.index))
     angle = break_between(seen(before), seen(after))
-    if contour.nodes[joint.index].override is none {
+    if contour.nodes[joint.index].call is none {
       (joint.verdict != :smooth or angle < tolerances.kink_from)
         and (joint.verdict != :corner or angle >= tolerances.corner_from)
     }
@@ -120,7 +120,7 @@ pub fn classify(contour: Contour, tolerances: Tolerances) -> List<Joint> {
   claim every joint in result {
     (before, after) = (contour.curve_before(joint.index), contour.curve_after(joint.index))
     angle = max(joint.angle(), break_between(seen(before), seen(after)))
-    if contour.is_closed and contour.nodes[joint.index].override is none and angle >= 175_000 {
+    if contour.is_closed and contour.nodes[joint.index].call is none and angle >= 175_000 {
       joint.verdict == :accident
     }
   }
@@ -152,11 +152,11 @@ pub fn classify(contour: Contour, tolerances: Tolerances) -> List<Joint> {
 pub fn sharp_joints(contour: Contour, tolerances: Tolerances) -> List<Int> {
   // The designer's call wins here too.
   claim every i, node in contour.nodes {
-    if contour.is_joint(i) and node.override == Verdict.corner { result.has(i) }
+    if contour.is_joint(i) and node.call == Verdict.corner { result.has(i) }
   }
 
   claim every i in result {
-    contour.is_joint(i) and contour.nodes[i].override != Verdict.smooth
+    contour.is_joint(i) and contour.nodes[i].call != Verdict.smooth
   }
 
   sharp = classify(contour, tolerances).filter(joint => match joint.verdict {

@@ -114,10 +114,10 @@ test "a tiny handle can't pass a hairpin off as a corner" {
   expect names("{stroke} Z")[1] == "Tiny handle, 90000" and names(stroke)[0] == "Corner, 90000"
 }
 
-test "an override wins over any geometry" {
+test "a call wins over any geometry" {
   var contour = contour_of(bent_by(each(0.0, 3.0, 90.0)))
   chosen = each(Verdict.smooth, Verdict.corner, Verdict.accident)
-  contour.nodes[1].override = chosen
+  contour.nodes[1].call = chosen
   expect classify(contour, Tolerances {})[0].verdict == chosen
 }
 

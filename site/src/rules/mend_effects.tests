@@ -2,7 +2,7 @@ import ./contour { Verdict }
 import ./fixtures { Export, contour_of, doubled_corner }
 import ./joints { classify }
 import ./mending { mend_of }
-import ./overrides { with_override }
+import ./calls { with_call }
 import ./point { to_units }
 
 const usual = Tolerances {}
@@ -24,7 +24,7 @@ test "a mend's size is its furthest move, whether that's a merged point's, a han
 }
 
 test "a joint with a call never becomes an accident" {
-  contour = with_override(contour_of("M0 0 H200 L400 5 L600 10"), 3, each(Verdict.all))
+  contour = with_call(contour_of("M0 0 H200 L400 5 L600 10"), 3, each(Verdict.all))
   expect new_accidents(mend_at(contour, 1), contour, usual) == []
 }
 

@@ -4,13 +4,13 @@ import ./contour { Contour, Node, Verdict }
 import ./joints { classify }
 import ./nesting { has_same_ink }
 import ./outline_mends { keeping_ink }
-import ./overrides {
-  differ_only_in_overrides, differs_only_in_overrides, inherit_overrides, is_kept_or_regained,
-  is_owed_a_call, regain_overrides,
+import ./calls {
+  is_same_outline_but_for_calls, is_same_contour_but_for_calls, carry_calls_over,
+  is_kept_or_regained, is_owed_a_call, regain_calls,
 }
 import ./point { Point }
 import ./repasting {
-  Comeback, Origin, comebacks_of, has_same_points, is_comeback_of, with_calls_of,
+  Comeback, Origin, comebacks_of, coincide_in_order, is_comeback_of, with_calls_of,
 }
 import ./survey { survey_of }
 
@@ -33,17 +33,17 @@ pub fn mend_paste(
   origin: Origin? = none,
 ) -> MendedPaste {
   spec others = not_back(earlier, result.comebacks)
-  spec plain = inherit_overrides(afresh(pasted, result.comebacks), others)
+  spec plain = carry_calls_over(afresh(pasted, result.comebacks), others)
   spec mended = result.cleanups.map(it => it.contour)
 
   // It's Mend all on what was pasted, apart from the calls, and it keeps the ink.
   claim result.cleanups.size == pasted.size and result.comebacks.size == pasted.size
   claim identical(result.terms, terms)
   claim every c, cleanup in result.cleanups {
-    differs_only_in_overrides(pasted[c], cleanup.original) and identical(cleanup.terms, terms)
+    is_same_contour_but_for_calls(pasted[c], cleanup.original) and identical(cleanup.terms, terms)
   }
 
-  claim differ_only_in_overrides(mended, result.contours)
+  claim is_same_outline_but_for_calls(mended, result.contours)
   claim has_same_ink(result.cleanups.map(it => it.original), mended)
 
   // Each point of the text is still there or was merged, and nothing ends further than the
@@ -64,10 +64,8 @@ pub fn mend_paste(
   claim every c, contour in result.contours {
     match result.comebacks[c] {
       some(back) => origin is not none
-        and has_same_points(contour, earlier[back.place])
-        and every i, node in contour.nodes {
-          node.override == earlier[back.place].nodes[i].override
-        }
+        and coincide_in_order(contour, earlier[back.place])
+        and every i, node in contour.nodes { node.call == earlier[back.place].nodes[i].call }
       none => identical(result.cleanups[c].original, plain[c])
     }
   }
@@ -75,7 +73,7 @@ pub fn mend_paste(
   // A joint that would keep its call in a plain paste keeps it, and isn't moved or merged.
   claim every c, contour in plain {
     every k, node in contour.nodes {
-      if contour.is_joint(k) and node.override is not none {
+      if contour.is_joint(k) and node.call is not none {
         any kept in result.contours[c].nodes { identical(kept, node) }
       }
     }
@@ -84,7 +82,7 @@ pub fn mend_paste(
   // Any other call was made on a joint that the mending has put back, and each such joint has one.
   claim every c, contour in mended {
     every i in 0..contour.nodes.size {
-      now = result.contours[c].nodes[i].override
+      now = result.contours[c].nodes[i].call
       if result.comebacks[c] is none {
         is_kept_or_regained(contour, i, now, others)
           and (now is not none
@@ -94,10 +92,8 @@ pub fn mend_paste(
   }
 
   (comebacks, cleanups) = settle(pasted, earlier, terms, origin)
-  regained = regain_overrides(
-    afresh(cleanups.map(it => it.contour), comebacks),
-    not_back(earlier, comebacks),
-  )
+  regained =
+    regain_calls(afresh(cleanups.map(it => it.contour), comebacks), not_back(earlier, comebacks))
 
   contours = List.filled_by(pasted.size, c => match comebacks[c] {
     some(back) => with_calls_of(cleanups[c].contour, earlier[back.place])
@@ -117,18 +113,18 @@ fn settle(
 ) -> (List<Comeback?>, List<Cleanup>) {
   spec backs = result.0
   spec made = result.1
-  spec carried = inherit_overrides(afresh(pasted, backs), not_back(earlier, backs))
+  spec carried = carry_calls_over(afresh(pasted, backs), not_back(earlier, backs))
   claim backs.size == pasted.size and made.size == pasted.size
   claim has_same_ink(made.map(it => it.original), made.map(it => it.contour))
   claim every c, cleanup in made {
-    differs_only_in_overrides(pasted[c], cleanup.original) and identical(cleanup.terms, terms)
+    is_same_contour_but_for_calls(pasted[c], cleanup.original) and identical(cleanup.terms, terms)
   }
 
   claim every c, cleanup in made {
     match backs[c] {
       some(back) => origin is not none
         and 0 <= back.place < earlier.size
-        and has_same_points(cleanup.contour, earlier[back.place])
+        and coincide_in_order(cleanup.contour, earlier[back.place])
       none => identical(cleanup.original, carried[c])
     }
   }
@@ -141,7 +137,7 @@ fn settle(
       }
     }
 
-    plain = inherit_overrides(afresh(pasted, comebacks), not_back(earlier, comebacks))
+    plain = carry_calls_over(afresh(pasted, comebacks), not_back(earlier, comebacks))
     proposed = List.filled_by(pasted.size, c => match comebacks[c] {
       some(back) => back.cleanup
       none => clean_up(plain[c], terms)
@@ -158,7 +154,7 @@ fn settle(
 
 fn is_kept(comeback: Comeback?, cleanup: Cleanup, earlier: [Contour]) -> Bool {
   back = comeback else return true
-  has_same_points(cleanup.contour, earlier[back.place])
+  coincide_in_order(cleanup.contour, earlier[back.place])
 }
 
 // A contour that comes back has its own calls, and mustn't take another's or hand its own on. So
@@ -186,11 +182,11 @@ pub fn MendedPaste.accidents_at_first(self) -> Int {
   for c, cleanup in @cleanups {
     var contour = copy cleanup.original
     for i, run in cleanup.runs {
-      (mended, call) = (cleanup.contour.nodes[i], @contours[c].nodes[i].override)
+      (mended, call) = (cleanup.contour.nodes[i], @contours[c].nodes[i].call)
       for k in run {
         is_as_pasted = run.size == 1 and mended == contour.nodes[k]
         is_flagged = call == Verdict.accident and mended.number == contour.nodes[k].number
-        if is_as_pasted or is_flagged { contour.nodes[k].override = call }
+        if is_as_pasted or is_flagged { contour.nodes[k].call = call }
       }
     }
 

@@ -1,6 +1,6 @@
 import ./fixtures { Export, contours_of, doubled_corner, speck_before_kink, terms }
 import ./outline_mends { clean_up_all }
-import ./overrides { with_override }
+import ./calls { with_call }
 import ./reading { write_outline }
 import ./tolerances { Tolerances }
 
@@ -9,7 +9,7 @@ fn pasted_over(earlier: [Contour], text: Str, allowance: F64 = 2.0) -> MendedPas
 }
 
 fn called(contours: [Contour], number: Int, verdict: Verdict) -> List<Contour> {
-  contours.map(it => with_override(it, number, verdict))
+  contours.map(it => with_call(it, number, verdict))
 }
 
 fn figures(paste: MendedPaste) -> Text {
@@ -69,7 +69,7 @@ test "a call isn't handed on a second time, to another joint in the same place" 
   earlier = called(contours_of("M0 0 H100 V400"), 2, :smooth)
   paste = pasted_over(earlier, "M0 0 H100 L100.1 0.1 L100 400 L500 400 M0 0 H100 V300")
   expect paste.contours[0].nodes.map(it => it.number) == [1, 2, 4, 5]
-  calls = paste.contours.flat_map(it => it.nodes).filter(it => it.override is not none)
+  calls = paste.contours.flat_map(it => it.nodes).filter(it => it.call is not none)
   expect calls.map(it => it.number) == [7]
 }
 
@@ -79,7 +79,7 @@ test "over the outline as it was exported, it's a plain paste and then Mend all"
   set_time_limit(120s)
   allowance = each(0.5, 2.0, 100.0)
   earlier = [exports.0.contour(), exports.1.contour()]
-  plain = inherit_overrides(contours_of(write_outline(earlier)), earlier)
+  plain = carry_calls_over(contours_of(write_outline(earlier)), earlier)
   paste = pasted_over(earlier, write_outline(earlier), allowance: allowance)
   expect paste.contours == clean_up_all(plain, terms(allowance)).map(it => it.contour)
   expect paste.accidents_at_first() == survey_of(plain, Tolerances {}).count(:accident)
@@ -96,8 +96,8 @@ test "whichever joint she calls after one paste, the next keeps the call, and co
   joints = classify(first[0], Tolerances {})
   joint = joints.get(Int(choice) % max(joints.size, 1)) else return
   again = pasted_over(called(first, joint.number, verdict), text, allowance: allowance)
-  calls = again.contours[0].nodes.filter(it => it.override is not none)
-  expect calls.map(it => (it.at, it.override)) == [(first[0].nodes[joint.index].at, some(verdict))]
+  calls = again.contours[0].nodes.filter(it => it.call is not none)
+  expect calls.map(it => (it.at, it.call)) == [(first[0].nodes[joint.index].at, some(verdict))]
   expect again.accidents_left() == survey_of(again.contours, Tolerances {}).count(:accident)
   expect again.accidents_left() <= again.accidents_at_first()
 }

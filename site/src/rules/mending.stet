@@ -35,10 +35,10 @@ pub fn mend_of(contour: Contour, index: Int, tolerances: Tolerances) -> Mend? {
     (from, to) = (contour.nodes[mend.first], contour.nodes[mend.last])
     mend.fits(contour)
       and (index == mend.first or index == mend.last)
-      and (mend.first == mend.last or (cause == :stray and mend.node.override is none))
+      and (mend.first == mend.last or (cause == :stray and mend.node.call is none))
       and mend.node.number == min(from.number, to.number)
-      and mend.node.override == from.override
-      and mend.node.override == to.override
+      and mend.node.call == from.call
+      and mend.node.call == to.call
   }
 
   joint = judge(contour, index, tolerances)
@@ -62,7 +62,7 @@ fn without_stray_line(contour: Contour, joint: Joint) -> Mend? {
 
   last = contour.next(first)
   (from, to) = (contour.nodes[first], contour.nodes[last])
-  if from.override is not none or to.override is not none { return none }
+  if from.call is not none or to.call is not none { return none }
 
   node = if from.number < to.number {
     Node { ..from, handle_out: (from.at + (to.handle_out - to.at)).rounded() }
@@ -175,17 +175,17 @@ pub fn Mend.new_index(self, index: Int) -> Int {
   if index == removed { @index() } else if index > removed { index - 1 } else { index }
 }
 
-// A mend leaves every other point as it was, with its number and its override. The joint keeps its
-// own override, and one that has an override is never merged.
-pub proof fn mending_keeps_overrides(contour: Contour, index: Int, tolerances: Tolerances) {
+// A mend leaves every other point as it was, with its number and its call. The joint keeps its
+// own call, and one that has a call is never merged.
+pub proof fn mending_keeps_calls(contour: Contour, index: Int, tolerances: Tolerances) {
   require contour.is_joint(index)
 
   claim if mend_of(contour, index, tolerances) returns some(mend) {
     after = with_mend(contour, mend)
     every i, was in contour.nodes {
       now = after.nodes[mend.new_index(i)]
-      now.override == was.override
-        and (now.number == was.number or was.override is none)
+      now.call == was.call
+        and (now.number == was.number or was.call is none)
         and (i == mend.first or i == mend.last or identical(now, was))
     }
   }

@@ -1,6 +1,6 @@
 import ./contour { Verdict }
 import ./fixtures { Doodle, Export, contour_of, contours_of, doubled_corner }
-import ./overrides { with_override }
+import ./calls { with_call }
 import ./point { point }
 
 fn mend(path_data: Str) -> Node? { mend_of(contour_of(path_data), 1, Tolerances {})?.node }
@@ -63,7 +63,7 @@ test "a line that's left with no length is a stray point, and can be mended in i
 }
 
 test "a stray point has no mend if either end of its line has a call" {
-  called = with_override(contour_of(doubled_corner), each(2, 3), each(Verdict.all))
+  called = with_call(contour_of(doubled_corner), each(2, 3), each(Verdict.all))
   expect mend_of(called, each(1, 2), Tolerances {}) is none
 }
 
@@ -81,7 +81,7 @@ test "a joint's tiny handles are pulled in, and its others are left" {
     == Node { ..pulled, handle_in: point(50.0, 0.0) }
 }
 
-test "a mend keeps the joint's number and override, and leaves a kink or a jump smooth" (
+test "a mend keeps the joint's number and call, and leaves a kink or a jump smooth" (
   doodle: Doodle,
 ) {
   tolerances = Tolerances { corner_from: 40_000 }
@@ -90,10 +90,10 @@ test "a mend keeps the joint's number and override, and leaves a kink or a jump 
     for index in 0..contour.nodes.size {
       if not contour.is_joint(index) { continue }
 
-      contour.nodes[index].override = :corner
+      contour.nodes[index].call = :corner
       found = mend_of(contour, index, tolerances) else continue
       expect found.node.number == contour.nodes[index].number
-      expect found.node.override == Verdict.corner
+      expect found.node.call == Verdict.corner
       now = cause_at(with_mend(contour, found), index, tolerances)
       was_tiny = cause_at(contour, index, tolerances) == :tiny_handle
       expect if was_tiny { now != :tiny_handle } else { now == :flow }

@@ -14,7 +14,7 @@ pub data Reading { contours: List<Contour>, left_out: Int = 0, misplaced: Int = 
 
 // The text may be an SVG file, path data or rows of control points.
 pub fn read_outline(pasted: Str) -> Reading {
-  // An override or a mend finds its joint by number, so no two points may share one.
+  // A call or a mend finds its joint by number, so no two points may share one.
   claim if succeeds {
     every i, number in numbers_of(result.contours) { number == i + 1 }
   }

@@ -3,7 +3,7 @@
 import json { Json }
 import ./cleanup { Cleanup, Terms, clean_up, left_alone }
 import ./contour { Contour, Node }
-import ./overrides { differs_only_in_overrides }
+import ./calls { is_same_contour_but_for_calls }
 
 // What a mended paste began from. Its contours have the calls that they had then, which kept those
 // joints from being mended.
@@ -46,9 +46,9 @@ pub spec fn is_comeback_of(
   terms: Terms,
 ) -> Bool {
   0 <= comeback.place < earlier.size
-    and differs_only_in_overrides(pasted, comeback.cleanup.original)
+    and is_same_contour_but_for_calls(pasted, comeback.cleanup.original)
     and identical(comeback.cleanup.terms, terms)
-    and has_same_points(comeback.cleanup.contour, earlier[comeback.place])
+    and coincide_in_order(comeback.cleanup.contour, earlier[comeback.place])
 }
 
 // Whether the settings and the scale are the same, and she hasn't taken back a call that it had.
@@ -64,14 +64,14 @@ fn Origin.still_holds(self, earlier: [Contour], terms: Terms) -> Bool {
 
 fn called_in(contours: [Contour]) -> Set<Int> {
   nodes = contours.flat_map(it => it.nodes)
-  Set.of(nodes.filter(it => it.override is not none).map(it => it.number))
+  Set.of(nodes.filter(it => it.call is not none).map(it => it.number))
 }
 
 // Which of its contours each pasted one is. Copies are matched in order, unless the text has as
 // many contours as before, when each keeps its place if it can.
 fn Origin.places_of(self, pasted: [Contour]) -> List<Int?> {
   var places: List<Int?> = List.filled_by(pasted.size, c => {
-    if pasted.size == @contours.size and has_same_points(pasted[c], @contours[c]) {
+    if pasted.size == @contours.size and coincide_in_order(pasted[c], @contours[c]) {
       c
     } else {
       none
@@ -81,7 +81,7 @@ fn Origin.places_of(self, pasted: [Contour]) -> List<Int?> {
   var taken = Set.of(places.filter_map(it => it))
   for c, contour in pasted {
     for place, first in @contours {
-      if places[c] is none and not taken.has(place) and has_same_points(contour, first) {
+      if places[c] is none and not taken.has(place) and coincide_in_order(contour, first) {
         places[c] = place
         taken.add(place)
       }
@@ -104,17 +104,17 @@ fn comeback_of(
 
   was = try earlier.get(place)
   original = with_calls_of(pasted, first)
-  cleanup = if has_same_points(first, was) {
+  cleanup = if coincide_in_order(first, was) {
     left_alone(original, terms)
   } else {
     clean_up(original, terms)
   }
 
-  if has_same_points(cleanup.contour, was) { Comeback { place, cleanup } } else { none }
+  if coincide_in_order(cleanup.contour, was) { Comeback { place, cleanup } } else { none }
 }
 
 // Whether they differ at most in their numbers and their calls.
-pub fn has_same_points(a: Contour, b: Contour) -> Bool {
+pub fn coincide_in_order(a: Contour, b: Contour) -> Bool {
   a.is_closed == b.is_closed and a.nodes.size == b.nodes.size and every i, node in a.nodes {
     node.at == b.nodes[i].at
       and node.handle_in == b.nodes[i].handle_in
@@ -124,11 +124,11 @@ pub fn has_same_points(a: Contour, b: Contour) -> Bool {
 
 pub fn with_calls_of(contour: Contour, other: Contour) -> Contour {
   require contour.nodes.size == other.nodes.size
-  claim differs_only_in_overrides(contour, result)
-  claim every i, node in other.nodes { result.nodes[i].override == node.override }
+  claim is_same_contour_but_for_calls(contour, result)
+  claim every i, node in other.nodes { result.nodes[i].call == node.call }
 
   nodes = List.filled_by(contour.nodes.size, i => {
-    Node { ..contour.nodes[i], override: other.nodes[i].override }
+    Node { ..contour.nodes[i], call: other.nodes[i].call }
   })
 
   Contour { ..contour, nodes }

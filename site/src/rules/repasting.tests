@@ -15,7 +15,7 @@ fn paste(edit shelf: Shelf, text: Str, chosen: Terms = terms(2.0)) {
 fn add_calls(edit shelf: Shelf, edit dice: random.Rng) {
   for contour in shelf.contours() {
     for i, node in contour.nodes {
-      if contour.is_joint(i) and node.override is none and dice.below(4) == 0 {
+      if contour.is_joint(i) and node.call is none and dice.below(4) == 0 {
         shelf.call(node.number, Verdict.all[dice.below(3)])
       }
     }
@@ -56,7 +56,7 @@ test "whatever calls she adds, pasting the same text again changes nothing" (
 // Each contour's numbers, with a star on those that have a call.
 fn summary(shelf: Shelf) -> List<Text> {
   shelf.contours().map(contour => {
-    contour.nodes.map(it => "{it.number}{if it.override is none { "" } else { "*" }}").join(" ")
+    contour.nodes.map(it => "{it.number}{if it.call is none { "" } else { "*" }}").join(" ")
   })
 }
 

@@ -3,7 +3,7 @@ import json { Json }
 import ./cleanup { Terms }
 import ./contour { Contour, Verdict }
 import ./mended_paste { MendedPaste, mend_paste }
-import ./overrides { inherit_overrides, with_override }
+import ./calls { carry_calls_over, with_call }
 import ./repasting { Origin }
 import ./wordmarks { Wordmark }
 
@@ -44,7 +44,7 @@ spec fn Shelf.has_the_others_of(self, earlier: Shelf) -> Bool {
   }
 }
 
-// The outline whose overrides a paste in that source's place would take over. It may be empty.
+// The outline whose calls a paste in that source's place would take over. It may be empty.
 fn Shelf.earlier(self, source: Source) -> List<Contour> {
   claim identical(result, @version(source) else [])
 
@@ -72,11 +72,11 @@ pub fn Shelf.keep(edit self, contours: [Contour], origin: Origin? = none) {
   @versions.push(Version { source: @open, contours, origin })
 }
 
-// Overrides one joint of the open outline, or with none hands it back to the geometry.
+// Sets the call on one joint of the open outline, or with none hands it back to the geometry.
 pub fn Shelf.call(edit self, number: Int, verdict: Verdict?) {
   claim @open == old @open and @has_the_others_of(old self)
 
-  @keep(@contours().map(it => with_override(it, number, verdict)), origin: @origin(@open))
+  @keep(@contours().map(it => with_call(it, number, verdict)), origin: @origin(@open))
 }
 
 // Drops the designer's version of the open outline, which brings a wordmark back as it was.
@@ -88,16 +88,16 @@ pub fn Shelf.forget(edit self) {
   @versions.retain(it => it.source != source)
 }
 
-// Opens newly read contours in place of that source's, keeping the overrides that still apply.
+// Opens newly read contours in place of that source's, keeping the calls that still apply.
 pub fn Shelf.replace(edit self, source: Source, contours: [Contour]) {
   claim @open == source and @has_the_others_of(old self)
   claim identical(
     @version(source),
-    some(inherit_overrides(contours, (old self).version(source) else [])),
+    some(carry_calls_over(contours, (old self).version(source) else [])),
   )
 
   @open = source
-  @keep(inherit_overrides(contours, @earlier(source)))
+  @keep(carry_calls_over(contours, @earlier(source)))
 }
 
 // What a mended paste in that source's place would give.
@@ -105,7 +105,7 @@ pub fn Shelf.mend_over(self, source: Source, pasted: [Contour], terms: Terms) ->
   mend_paste(pasted, @earlier(source), terms, origin: @origin(source))
 }
 
-// A mended paste has its overrides already, so it's saved just as it is.
+// A mended paste has its calls already, so it's saved just as it is.
 pub fn Shelf.replace_mended(edit self, source: Source, paste: MendedPaste) {
   claim @open == source and @has_the_others_of(old self)
   claim identical(@version(source), some(paste.contours))
@@ -131,7 +131,7 @@ pub fn Shelf.open_what_changed(edit self, earlier: Shelf) {
   @open = changed else @open
 }
 
-// What's saved reads back after a reload, with every point and every override.
+// What's saved reads back after a reload, with every point and every call.
 pub proof fn saved_work_reads_back(shelf: Shelf) {
   claim identical(json.try_decode<Shelf>(json.encode(shelf)), some(shelf))
 }

@@ -1,5 +1,5 @@
 import ./fixtures { Doodle, Track, contour_of, contours_of, started_at }
-import ./overrides { with_override }
+import ./calls { with_call }
 
 // What's found in a contour, in terms that don't depend on its direction or its start.
 data Findings {
@@ -109,9 +109,9 @@ test "a finding that lies across the start is placed in its own middle" {
     == [Point { x: -5.0 }]
 }
 
-// The flat spots and the rounded corners that are found once one joint is overruled.
+// The flat spots and the rounded corners that are found once one joint has a call.
 fn counts(path_data: Str, number: Int, verdict: Verdict?) -> (Int, Int) {
-  survey = survey_of([with_override(contour_of(path_data), number, verdict)], Tolerances {})
+  survey = survey_of([with_call(contour_of(path_data), number, verdict)], Tolerances {})
   (survey.flat_spots().size, survey.strands[0].roundings.size)
 }
 
@@ -138,7 +138,7 @@ test "calling every joint by hand finds the same bends as tolerances that make t
   drawn = track.contour()
   var called = copy drawn
   for joint in classify(drawn, hers) {
-    called.nodes[joint.index].override = if joint.angle() >= hers.corner_from {
+    called.nodes[joint.index].call = if joint.angle() >= hers.corner_from {
       :corner
     } else {
       :smooth
@@ -154,7 +154,7 @@ test "whatever she calls the joints, the direction and the start make no differe
   calls: [Verdict?; 5],
 ) {
   for drawn in [track.contour()] + contours_of(doodle.path_data()) {
-    nodes = drawn.nodes.map(node => Node { ..node, override: calls[node.number % 5] })
+    nodes = drawn.nodes.map(node => Node { ..node, call: calls[node.number % 5] })
     expect_the_same_findings(Contour { ..drawn, nodes }, Tolerances {})
   }
 }

@@ -61,8 +61,8 @@ pub fn reverse() {
   if not is_on_joint { loupe.go_to(mirrored) }
 }
 
-// Overrides the joint that the loupe is on.
-pub fn decide(verdict: Verdict?) {
+// Sets the call on the joint that the loupe is on.
+pub fn call(verdict: Verdict?) {
   number = (loupe.joint else return).joint.number
   loupe.go_to(loupe.place)
   desk.call(number, verdict)

@@ -6,7 +6,7 @@ import ../drawing/findings { findings_of }
 import ../rules/cleanup { Terms }
 import ../rules/contour { Contour, Verdict }
 import ../rules/mended_paste { MendedPaste }
-import ../rules/overrides { with_override }
+import ../rules/calls { with_call }
 import ../rules/shapes { shapes_of }
 import ../rules/shelf { Shelf, Source }
 import ../rules/survey { outline_bounds, survey_of }
@@ -54,7 +54,7 @@ pub fn keep(revised: [Contour]) {
 }
 
 pub fn call(number: Int, verdict: Verdict?) {
-  is_new = @as_drawn.any(it => with_override(it, number, verdict) != it)
+  is_new = @as_drawn.any(it => with_call(it, number, verdict) != it)
   if is_new { save_step(shelf => shelf.call(number, verdict)) }
 }
 

@@ -10,7 +10,7 @@ import ./pasting
 pub type Action =
   | finding(is_forward: Bool)
   | joint(is_forward: Bool)
-  | decide(Verdict?)
+  | call(Verdict?)
   | mend
   | put(Cursor)
   | roll
@@ -24,10 +24,10 @@ pub const keys: List<Command<Action>> = [
   Command { id: :finding(false), label: "Previous thing to check", keys: "p" },
   Command { id: :joint(true), label: "Next joint", keys: "j" },
   Command { id: :joint(false), label: "Previous joint", keys: "k" },
-  Command { id: :decide(Verdict.smooth), label: "Call this joint smooth", keys: "1" },
-  Command { id: :decide(Verdict.corner), label: "Call it a corner", keys: "2" },
-  Command { id: :decide(Verdict.accident), label: "Call it an accident", keys: "3" },
-  Command { id: :decide(none), label: "Leave it to the shape", keys: "0" },
+  Command { id: :call(Verdict.smooth), label: "Call this joint smooth", keys: "1" },
+  Command { id: :call(Verdict.corner), label: "Call it a corner", keys: "2" },
+  Command { id: :call(Verdict.accident), label: "Call it an accident", keys: "3" },
+  Command { id: :call(none), label: "Leave it to the shape", keys: "0" },
   Command { id: :mend, label: "Mend it", keys: "m" },
   Command { id: :put(:a), label: "Put cursor A here", keys: "a" },
   Command { id: :put(:b), label: "Put cursor B here", keys: "b" },
@@ -52,13 +52,13 @@ pub fn press(event: KeyEvent) {
   if pressed is :mend and event.repeat { return }
 
   // These act on the place that the magnifier shows, which may be one that she's only pointing at.
-  if pressed is :decide(_) | :mend and loupe.shown_joint is none { return }
-  if pressed is :decide(_) | :mend | :put(_) { loupe.stay() }
+  if pressed is :call(_) | :mend and loupe.shown_joint is none { return }
+  if pressed is :call(_) | :mend | :put(_) { loupe.stay() }
 
   match pressed {
     :finding(is_forward) => loupe.step_to_finding(is_forward)
     :joint(is_forward) => loupe.step_to_joint(is_forward)
-    :decide(verdict) => commands.decide(verdict)
+    :call(verdict) => commands.call(verdict)
     :mend => commands.mend()
     :put(cursor) => cursors.put(cursor, loupe.place.distance)
     :roll => loupe.toggle_rolling()

@@ -28,7 +28,7 @@ test "the cursors can be put on joints from the keyboard" {
 const panel = css(".inspector h2, .inspector .verdict, .inspector [aria-pressed=true]")
 
 // The two kinks are 33.2% and 66.4% of the way along the graph.
-test "a key overrules the joint that she's pointing at, and does nothing between joints" {
+test "a key makes a call on the joint that she's pointing at, and does nothing between joints" {
   tab = open_with(two_kinks)
   expect tab.texts(panel) == ["Joint 2", "Probable accident", "Auto"]
   tab.point_at(trace, 66.4, 60.0)

@@ -1,4 +1,4 @@
-// Explains the place that the loupe is on, and lets the designer overrule a joint's verdict.
+// Explains the place that the loupe is on, and lets the designer make her call on a joint.
 import icons { Icon }
 import ../drawing/wording {
   angle_text, explanation, mend_text, position_text, radius_text, units_text,
@@ -50,7 +50,7 @@ view JointDetails(found: PlacedJoint) {
     </span>
   </header>
   <p class="explanation">
-    if found.node.override is not none { <b>"Your call. "</b>"What the page saw: " }
+    if found.node.call is not none { <b>"Your call. "</b>"What the page saw: " }
     {explanation(@joint, desk.wall)}
     if commands.mend_on_offer is some(mend) {
       <MendOffer mend={mend} contour={desk.as_drawn[found.place.contour]}/>
@@ -63,7 +63,7 @@ view JointDetails(found: PlacedJoint) {
     <div><dt>"Radius out"</dt><dd>{radius_text(@joint.after, desk.wall)}</dd></div>
     <div><dt>"x, y"</dt><dd>{position_text(found.node.at)}</dd></div>
   </dl>
-  <Choices chosen={found.node.override}/>
+  <Choices chosen={found.node.call}/>
 }
 
 view MendOffer(mend: Mend, contour: Contour) {
@@ -95,9 +95,9 @@ view Choices(chosen: Verdict?) {
   <div class="choices">
     <span id="your-call">"Your call"</span>
     <div class="segmented" role="group" aria-labelledby="your-call">
-      <button aria-pressed={chosen is none} on.click={commands.decide(none)}>"Auto"</button>
+      <button aria-pressed={chosen is none} on.click={commands.call(none)}>"Auto"</button>
       for verdict in Verdict.all {
-        <button aria-pressed={chosen == verdict} on.click={commands.decide(verdict)}>
+        <button aria-pressed={chosen == verdict} on.click={commands.call(verdict)}>
           {verdict.word}
         </button>
       }

@@ -22,7 +22,7 @@ test "a kink is explained at the size of the wall" {
   expect tab.has_text(prose, "A kink of 2.5°") and tab.has_text(prose, "44.4 mm apart")
 }
 
-test "a tiny handle is listed, counted, ringed, explained and overruled" {
+test "a tiny handle is listed, counted, ringed, explained and open to a call" {
   tab = open_with("M0 0 H100 C100.01 0 200 10 300 90")
   expect to_check(tab) == ["Tiny handle", "Joint 2, at 100, 0"]
   expect tab.texts(css(".tally li")) == ["0 smooth", "0 corners", "1 accident"]
@@ -56,7 +56,7 @@ test "stepping goes through the joints in order, and round the start" {
     and facts(tab) == ["90°", "straight", "straight", "0, 0"]
 }
 
-test "an override wins, outlasts reversing and reloading, and can be taken back" {
+test "a call wins, outlasts reversing and reloading, and can be taken back" {
   tab = open_tab("/")
   call(tab, "Corner")
   expect heading(tab) == "Joint 3: Intended corner" and tab.count(css(".ring.accident")) == 3
@@ -86,7 +86,7 @@ test "the same call twice is one step, and Undo returns to the outline that it c
   expect tab.count(css(".ring.accident")) == 3
 }
 
-test "two tabs keep each other's overrides, and neither can undo the other's" {
+test "two tabs keep each other's calls, and neither can undo the other's" {
   (first, second) = (open_tab("/"), open_tab("/"))
   call(first, "Smooth")
   call(second, "Corner")

@@ -10,7 +10,7 @@ import ../state/loupe
 import ./marks { JointIcon }
 
 // The table sorts by `angle`, and shows `shown_angle`.
-data JointRow { number: Int, verdict: Verdict, angle: Int, shown_angle: Text, decided_by: Text }
+data JointRow { number: Int, verdict: Verdict, angle: Int, shown_angle: Text, set_by: Text }
 pub JointRow is fields.Fields
 
 fn row_of(found: PlacedJoint) -> JointRow {
@@ -19,7 +19,7 @@ fn row_of(found: PlacedJoint) -> JointRow {
     verdict: found.joint.verdict,
     angle: found.joint.angle(),
     shown_angle: angle_text(found.joint),
-    decided_by: if found.node.override is none { "Shape" } else { "You" },
+    set_by: if found.node.call is none { "Shape" } else { "You" },
   }
 }
 
@@ -28,7 +28,7 @@ pub view JointTable() {
     data_table.column("number", "Joint", width: 68),
     data_table.column("verdict", "Class", width: 124),
     data_table.column("angle", "Break", width: 80, numeric: true),
-    data_table.column("decided_by", "Set by", width: 80),
+    data_table.column("set_by", "Set by", width: 80),
   ]
   live table =
     data_table.table(desk.joints.map(row_of), row => "{row.number}", @columns, is_paged: false)
@@ -52,7 +52,7 @@ pub view JointTable() {
         </button>
         "verdict" => <span><JointIcon verdict={row.verdict}/>" {row.verdict.word}"</span>
         "angle" => "{row.shown_angle}"
-        else => "{row.decided_by}"
+        else => "{row.set_by}"
       }
     }
   </data_table.Table>

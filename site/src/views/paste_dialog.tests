@@ -47,7 +47,7 @@ test "a dropped SVG is read, and what's left out of it is named" {
   expect tab.has_text(status, "Found 2 curves in 0 closed and 1 open contours. Left out 1 shape")
 }
 
-test "editing the points keeps an override on the same break, even when the outline is reversed" {
+test "editing the points keeps a call on the same break, even when the outline is reversed" {
   tab = open_with(box)
   call(tab, "Accident")
   tab.click("Reverse direction")

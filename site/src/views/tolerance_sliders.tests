@@ -23,7 +23,7 @@ test "each tolerance changes its own findings, is remembered, and can be put bac
   expect rings(tab) == [4, 1, 2]
 }
 
-test "no tolerance overrules the designer" {
+test "no tolerance changes the designer's call" {
   tab = open_with("M0 0 H300 L600 45")
   open_list(tab, "Tolerances")
   tab.type("Smallest corner", "5000")

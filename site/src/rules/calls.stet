@@ -1,20 +1,20 @@
-// The designer's own decisions about joints.
+// The designer's calls on joints.
 import ./contour { Contour, Node, Verdict }
 import ./curve { Curve }
 import ./meeting { arm_of, break_between }
 
-// Sets one joint's override, or with none hands it back to the geometry.
-pub fn with_override(contour: Contour, number: Int, verdict: Verdict?) -> Contour {
+// Sets one joint's call, or with none hands it back to the geometry.
+pub fn with_call(contour: Contour, number: Int, verdict: Verdict?) -> Contour {
   claim result.is_closed == contour.is_closed and result.nodes.size == contour.nodes.size
   claim every i, node in contour.nodes {
     identical(
       result.nodes[i],
-      if node.number == number { Node { ..node, override: verdict } } else { node },
+      if node.number == number { Node { ..node, call: verdict } } else { node },
     )
   }
 
   nodes = contour.nodes.map(node => if node.number == number {
-    Node { ..node, override: verdict }
+    Node { ..node, call: verdict }
   } else {
     node
   })
@@ -72,23 +72,23 @@ fn sites_of(contours: [Contour]) -> List<Site> {
   sites
 }
 
-// Whether an outline has a joint with this node's point and handles, and with this override.
-pub spec fn has_joint_like(contours: [Contour], node: Node, override: Verdict?) -> Bool {
+// Whether an outline has a joint with this node's point and handles, and with this call.
+pub spec fn has_joint_like(contours: [Contour], node: Node, call: Verdict?) -> Bool {
   any contour in contours {
     any i, other in contour.nodes {
-      contour.is_joint(i) and is_same_point(other, node) and other.override == override
+      contour.is_joint(i) and coincide_either_way(other, node) and other.call == call
     }
   }
 }
 
 // Whether it has one that also breaks within 0.1° of this angle.
-spec fn has_same_joint(contours: [Contour], node: Node, angle: Int, override: Verdict?) -> Bool {
+spec fn has_same_joint(contours: [Contour], node: Node, angle: Int, call: Verdict?) -> Bool {
   any contour in contours {
     any i, other in contour.nodes {
       contour.is_joint(i)
-        and is_same_point(other, node)
+        and coincide_either_way(other, node)
         and (break_at(contour, i) - angle).abs() <= 100
-        and other.override == override
+        and other.call == call
     }
   }
 }
@@ -97,7 +97,7 @@ spec fn has_same_joint(contours: [Contour], node: Node, angle: Int, override: Ve
 spec fn breaks_alike(contours: [Contour], node: Node, angle: Int) -> Bool {
   every contour in contours {
     every i, other in contour.nodes {
-      if contour.is_joint(i) and is_same_point(other, node) {
+      if contour.is_joint(i) and coincide_either_way(other, node) {
         (break_at(contour, i) - angle).abs() <= 100
       }
     }
@@ -110,39 +110,39 @@ pub spec fn is_alone(contours: [Contour], place: Int, index: Int) -> Bool {
 
   every c, contour in contours {
     every i, other in contour.nodes {
-      if contour.is_joint(i) and is_same_point(other, contours[place].nodes[index]) {
+      if contour.is_joint(i) and coincide_either_way(other, contours[place].nodes[index]) {
         c == place and i == index
       }
     }
   }
 }
 
-pub spec fn differ_only_in_overrides(a: [Contour], b: [Contour]) -> Bool {
-  a.size == b.size and every c, contour in a { differs_only_in_overrides(contour, b[c]) }
+pub spec fn is_same_outline_but_for_calls(a: [Contour], b: [Contour]) -> Bool {
+  a.size == b.size and every c, contour in a { is_same_contour_but_for_calls(contour, b[c]) }
 }
 
-pub spec fn differs_only_in_overrides(a: Contour, b: Contour) -> Bool {
+pub spec fn is_same_contour_but_for_calls(a: Contour, b: Contour) -> Bool {
   a.is_closed == b.is_closed and a.nodes.size == b.nodes.size and every i, node in a.nodes {
-    identical(b.nodes[i], Node { ..node, override: b.nodes[i].override })
+    identical(b.nodes[i], Node { ..node, call: b.nodes[i].call })
   }
 }
 
-// When a revised outline is pasted over an earlier one, a joint keeps its override if its point and
+// When a revised outline is pasted over an earlier one, a joint keeps its call if its point and
 // its handles haven't moved, and its break has hardly changed.
-pub fn inherit_overrides(revised: [Contour], earlier: [Contour]) -> List<Contour> {
-  claim differ_only_in_overrides(revised, result)
+pub fn carry_calls_over(revised: [Contour], earlier: [Contour]) -> List<Contour> {
+  claim is_same_outline_but_for_calls(revised, result)
 
   // No joint is given a call that the designer didn't make there, on a break within 0.1° of its
   // own.
   claim every c, contour in revised {
     every i, node in contour.nodes {
-      now = result[c].nodes[i].override
-      now == node.override
+      now = result[c].nodes[i].call
+      now == node.call
         or (contour.is_joint(i) and has_same_joint(earlier, node, break_at(contour, i), now))
     }
   }
 
-  // A joint that was overruled, and hasn't moved or changed its break, has the override that was
+  // A joint that had a call, and hasn't moved or changed its break, has the call that was
   // there.
   claim every c, contour in revised {
     every i, node in contour.nodes {
@@ -151,30 +151,30 @@ pub fn inherit_overrides(revised: [Contour], earlier: [Contour]) -> List<Contour
             and is_alone(revised, c, i)
             and has_joint_like(earlier, node, chosen)
             and breaks_alike(earlier, node, break_at(contour, i)) {
-          has_joint_like(earlier, node, result[c].nodes[i].override)
+          has_joint_like(earlier, node, result[c].nodes[i].call)
         }
       }
     }
   }
 
   (sites, all) = (sites_of(revised), sites_of(earlier))
-  decided = all.filter(it => it.node.override is not none)
-  formers = all.filter(site => decided.any(it => is_same_point(it.node, site.node)))
+  called = all.filter(it => it.node.call is not none)
+  formers = all.filter(site => called.any(it => coincide_either_way(it.node, site.node)))
   pairs = pair_up(sites, formers)
   var contours: List<Contour> = revised
   for i, found in pairs {
-    invariant differ_only_in_overrides(revised, contours)
+    invariant is_same_outline_but_for_calls(revised, contours)
     invariant every c, contour in revised {
       every n, node in contour.nodes {
-        now = contours[c].nodes[n].override
-        now == node.override
+        now = contours[c].nodes[n].call
+        now == node.call
           or (contour.is_joint(n) and has_same_joint(earlier, node, break_at(contour, n), now))
       }
     }
 
     invariant every k in 0..i {
       if pairs[k] is some(j) and is_same_break(formers[j], sites[k]) {
-        contours[sites[k].contour].nodes[sites[k].index].override == formers[j].node.override
+        contours[sites[k].contour].nodes[sites[k].index].call == formers[j].node.call
       }
     }
 
@@ -182,8 +182,8 @@ pub fn inherit_overrides(revised: [Contour], earlier: [Contour]) -> List<Contour
     if not is_same_break(formers[former], sites[i]) { continue }
 
     prove is_in(formers[former], earlier) and is_in(sites[i], revised)
-    prove has_same_joint(earlier, sites[i].node, sites[i].angle, formers[former].node.override)
-    contours[sites[i].contour].nodes[sites[i].index].override = formers[former].node.override
+    prove has_same_joint(earlier, sites[i].node, sites[i].angle, formers[former].node.call)
+    contours[sites[i].contour].nodes[sites[i].index].call = formers[former].node.call
   }
 
   // A site that's alone has no rival for the former joint in its place, so it was paired.
@@ -192,27 +192,27 @@ pub fn inherit_overrides(revised: [Contour], earlier: [Contour]) -> List<Contour
       if is_alone(revised, site.contour, site.index)
           and has_joint_like(earlier, site.node, chosen)
           and breaks_alike(earlier, site.node, site.angle) {
-        has_joint_like(earlier, site.node, contours[site.contour].nodes[site.index].override)
+        has_joint_like(earlier, site.node, contours[site.contour].nodes[site.index].call)
       }
     }
   } by {
     prove any other in all {
-      is_same_point(other.node, site.node) and other.node.override == chosen
+      coincide_either_way(other.node, site.node) and other.node.call == chosen
     }
 
-    prove any other in decided { is_same_point(other.node, site.node) }
-    prove any other in formers { is_same_point(other.node, site.node) }
+    prove any other in called { coincide_either_way(other.node, site.node) }
+    prove any other in formers { coincide_either_way(other.node, site.node) }
     prove every m, other in sites {
-      if is_same_point(other.node, site.node) { m == k }
+      if coincide_either_way(other.node, site.node) { m == k }
     }
 
     prove every m, found in pairs {
-      if found is some(j) and is_same_point(formers[j].node, site.node) { m == k }
+      if found is some(j) and coincide_either_way(formers[j].node, site.node) { m == k }
     } by {
-      prove is_same_point(sites[m].node, site.node)
+      prove coincide_either_way(sites[m].node, site.node)
     }
 
-    if formers.find_where(it => is_same_point(it.node, site.node)) is some(j) {
+    if formers.find_where(it => coincide_either_way(it.node, site.node)) is some(j) {
       prove pairs[k] is not none or pairs.has(j)
     }
 
@@ -220,7 +220,7 @@ pub fn inherit_overrides(revised: [Contour], earlier: [Contour]) -> List<Contour
     if pairs[k] is some(j) {
       prove is_in(formers[j], earlier)
       prove is_same_break(formers[j], site)
-      prove has_joint_like(earlier, site.node, formers[j].node.override)
+      prove has_joint_like(earlier, site.node, formers[j].node.call)
     }
   }
 
@@ -228,41 +228,39 @@ pub fn inherit_overrides(revised: [Contour], earlier: [Contour]) -> List<Contour
 }
 
 // Mending a paste can put a joint back as it was in the earlier outline, and then it gets back the
-// override that it had there, unless that has gone to another joint in the same place. One that has
-// an override already keeps it.
-pub fn regain_overrides(mended: [Contour], earlier: [Contour]) -> List<Contour> {
-  claim differ_only_in_overrides(mended, result)
+// call that it had there, unless that has gone to another joint in the same place. One that has
+// a call already keeps it.
+pub fn regain_calls(mended: [Contour], earlier: [Contour]) -> List<Contour> {
+  claim is_same_outline_but_for_calls(mended, result)
 
   // No call is changed, and none is given that the designer didn't make there.
   claim every c, contour in mended {
     every i in 0..contour.nodes.size {
-      is_kept_or_regained(contour, i, result[c].nodes[i].override, earlier)
+      is_kept_or_regained(contour, i, result[c].nodes[i].call, earlier)
     }
   }
 
   // A joint that's just as a called one was isn't left without a call.
   claim every c, contour in mended {
     every i in 0..contour.nodes.size {
-      if is_owed_a_call(mended, c, i, earlier) { result[c].nodes[i].override is not none }
+      if is_owed_a_call(mended, c, i, earlier) { result[c].nodes[i].call is not none }
     }
   }
 
-  inherited = inherit_overrides(mended, earlier)
+  inherited = carry_calls_over(mended, earlier)
   var contours: List<Contour> = mended
   for c, contour in mended {
     for i, node in contour.nodes {
-      offered = inherited[c].nodes[i].override
-      if node.override is not none or offered is none { continue }
-      if overrides_at(node, contours) < overrides_at(node, earlier) {
-        contours[c].nodes[i].override = offered
-      }
+      offered = inherited[c].nodes[i].call
+      if node.call is not none or offered is none { continue }
+      if calls_at(node, contours) < calls_at(node, earlier) { contours[c].nodes[i].call = offered }
     }
   }
 
   contours
 }
 
-// Whether an override is the node's own, or it had none and this was on the same joint before.
+// Whether a call is the node's own, or it had none and this was on the same joint before.
 pub spec fn is_kept_or_regained(
   contour: Contour,
   index: Int,
@@ -272,8 +270,8 @@ pub spec fn is_kept_or_regained(
   require 0 <= index < contour.nodes.size
 
   node = contour.nodes[index]
-  now == node.override
-    or (node.override is none
+  now == node.call
+    or (node.call is none
       and contour.is_joint(index)
       and has_same_joint(earlier, node, break_at(contour, index), now))
 }
@@ -296,19 +294,19 @@ pub spec fn is_owed_a_call(
     and any chosen: Verdict { has_joint_like(earlier, node, chosen) }
 }
 
-// How many joints with this node's point and handles have an override.
-fn overrides_at(node: Node, contours: [Contour]) -> Int {
+// How many joints with this node's point and handles have a call.
+fn calls_at(node: Node, contours: [Contour]) -> Int {
   claim result >= 0
   claim (result > 0) == any contour in contours {
     any i, other in contour.nodes {
-      contour.is_joint(i) and other.override is not none and is_same_point(other, node)
+      contour.is_joint(i) and other.call is not none and coincide_either_way(other, node)
     }
   }
 
   var count = 0
   for contour in contours {
     for i, other in contour.nodes {
-      if contour.is_joint(i) and other.override is not none and is_same_point(other, node) {
+      if contour.is_joint(i) and other.call is not none and coincide_either_way(other, node) {
         count += 1
       }
     }
@@ -324,7 +322,7 @@ fn pair_up(sites: [Site], formers: [Site]) -> List<Int?> {
   claim result.size == sites.size
   claim every i, found in result {
     if found is some(j) {
-      0 <= j < formers.size and is_same_point(formers[j].node, sites[i].node)
+      0 <= j < formers.size and coincide_either_way(formers[j].node, sites[i].node)
     }
   }
 
@@ -335,7 +333,7 @@ fn pair_up(sites: [Site], formers: [Site]) -> List<Int?> {
 
   claim every i, site in sites {
     every j, former in formers {
-      if result[i] is none and is_same_point(former.node, site.node) { result.has(j) }
+      if result[i] is none and coincide_either_way(former.node, site.node) { result.has(j) }
     }
   }
 
@@ -372,20 +370,20 @@ spec fn keeps_track(is_taken: [Bool], pairs: [Int?]) -> Bool {
 
 spec fn has_no_match(site: Site, formers: [Site], is_taken: [Bool]) -> Bool {
   every j, former in formers {
-    is_taken.get(j) == true or not is_same_point(former.node, site.node)
+    is_taken.get(j) == true or not coincide_either_way(former.node, site.node)
   }
 }
 
 fn first_match(site: Site, formers: [Site], is_taken: [Bool], allowed: Int) -> Int? {
   require is_taken.size == formers.size
   claim if result is some(j) {
-    0 <= j < formers.size and not is_taken[j] and is_same_point(formers[j].node, site.node)
+    0 <= j < formers.size and not is_taken[j] and coincide_either_way(formers[j].node, site.node)
   }
 
   claim if result is none and allowed >= most_difference { has_no_match(site, formers, is_taken) }
 
   for j, former in formers {
-    if is_taken[j] or not is_same_point(former.node, site.node) { continue }
+    if is_taken[j] or not coincide_either_way(former.node, site.node) { continue }
     if difference(former, site) <= allowed { return j }
   }
 
@@ -407,9 +405,9 @@ fn curves_changed(a: Site, b: Site) -> Int {
   )
 }
 
-fn is_same_point(a: Node, b: Node) -> Bool {
-  // The nodes differ at most in their number, their override and their direction.
-  spec relabeled = Node { ..b, number: a.number, override: a.override }
+fn coincide_either_way(a: Node, b: Node) -> Bool {
+  // The nodes differ at most in their number, their call and their direction.
+  spec relabeled = Node { ..b, number: a.number, call: a.call }
   claim result == (a == relabeled or a == relabeled.reversed())
 
   handles = (a.handle_in, a.handle_out)
