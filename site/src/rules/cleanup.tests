@@ -1,10 +1,10 @@
 import random
+import ./calls/setting { with_call }
 import ./contour { Verdict }
 import ./fixtures {
   Export, contour_of, doubled_corner, shaky_line, slight_and_plain_kinks, speck_before_kink, terms,
   two_kinks,
 }
-import ./calls { with_call }
 import ./point { point, to_units }
 
 fn faults(contour: Contour) -> List<Text> {

@@ -29,6 +29,17 @@ pub fn Node.curve_to(self, next: Node) -> Curve {
   Curve { start: @at, start_handle: @handle_out, end_handle: next.handle_in, end: next.at }
 }
 
+// Whether two nodes have the same point and handles, even if their contours run opposite ways.
+pub fn coincide_either_way(a: Node, b: Node) -> Bool {
+  // The nodes differ at most in their number, their call and their direction.
+  spec relabeled = Node { ..b, number: a.number, call: a.call }
+  claim result == (a == relabeled or a == relabeled.reversed())
+
+  handles = (a.handle_in, a.handle_out)
+  a.at == b.at
+    and (handles == (b.handle_in, b.handle_out) or handles == (b.handle_out, b.handle_in))
+}
+
 // One unbroken run of curves, such as the outside of an o or the hole in it.
 pub data Contour { nodes: List<Node>, is_closed: Bool }
   where nodes.size >= 1 and (is_closed or nodes.size >= 2)
@@ -80,6 +91,16 @@ pub fn Contour.reversed(self) -> Contour {
   claim every i in 0..@nodes.size { identical(result.nodes[i], @nodes[@mirror(i)].reversed()) }
 
   Contour { ..self, nodes: List.filled_by(@nodes.size, i => @nodes[@mirror(i)].reversed()) }
+}
+
+// Whether two contours have the same points and handles, from the same start and in the same
+// direction. Their numbers and their calls may differ.
+pub fn coincide_in_order(a: Contour, b: Contour) -> Bool {
+  a.is_closed == b.is_closed and a.nodes.size == b.nodes.size and every i, node in a.nodes {
+    node.at == b.nodes[i].at
+      and node.handle_in == b.nodes[i].handle_in
+      and node.handle_out == b.nodes[i].handle_out
+  }
 }
 
 // The contour as SVG path data, with nothing rounded away.

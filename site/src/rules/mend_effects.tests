@@ -1,8 +1,8 @@
+import ./calls/setting { with_call }
 import ./contour { Verdict }
 import ./fixtures { Export, contour_of, doubled_corner }
 import ./joints { classify }
 import ./mending { mend_of }
-import ./calls { with_call }
 import ./point { to_units }
 
 const usual = Tolerances {}

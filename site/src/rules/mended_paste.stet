@@ -1,17 +1,16 @@
 // Mend all, for an outline that's being pasted over an earlier one.
+import ./calls/carrying { carry_calls_over }
+import ./calls/regaining { is_kept_or_regained, is_owed_a_call, regain_calls }
+import ./calls/setting {
+  is_same_contour_but_for_calls, is_same_outline_but_for_calls, with_calls_of,
+}
 import ./cleanup { Cleanup, Terms, clean_up, is_run_of, is_within_allowance }
-import ./contour { Contour, Node, Verdict }
+import ./contour { Contour, Node, Verdict, coincide_in_order }
 import ./joints { classify }
 import ./nesting { has_same_ink }
 import ./outline_mends { keeping_ink }
-import ./calls {
-  is_same_outline_but_for_calls, is_same_contour_but_for_calls, carry_calls_over,
-  is_kept_or_regained, is_owed_a_call, regain_calls,
-}
 import ./point { Point }
-import ./repasting {
-  Comeback, Origin, comebacks_of, coincide_in_order, is_comeback_of, with_calls_of,
-}
+import ./repasting { Comeback, Origin, comebacks_of, is_comeback_of }
 import ./survey { survey_of }
 
 // There's a cleanup for each contour that was pasted, and `contours` is the outline to keep. Those

@@ -1,6 +1,6 @@
+import ./calls/setting { with_call }
 import ./fixtures { Export, contours_of, doubled_corner, speck_before_kink, terms }
 import ./outline_mends { clean_up_all }
-import ./calls { with_call }
 import ./reading { write_outline }
 import ./tolerances { Tolerances }
 

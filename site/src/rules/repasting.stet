@@ -1,9 +1,9 @@
 // Brings back the contours of a mended paste, when they're pasted again unchanged. Mending them
 // afresh wouldn't do, since the calls that she has added would change which mends are made.
 import json { Json }
+import ./calls/setting { is_same_contour_but_for_calls, with_calls_of }
 import ./cleanup { Cleanup, Terms, clean_up, left_alone }
-import ./contour { Contour, Node }
-import ./calls { is_same_contour_but_for_calls }
+import ./contour { Contour, coincide_in_order }
 
 // What a mended paste began from. Its contours have the calls that they had then, which kept those
 // joints from being mended.
@@ -111,25 +111,4 @@ fn comeback_of(
   }
 
   if coincide_in_order(cleanup.contour, was) { Comeback { place, cleanup } } else { none }
-}
-
-// Whether they differ at most in their numbers and their calls.
-pub fn coincide_in_order(a: Contour, b: Contour) -> Bool {
-  a.is_closed == b.is_closed and a.nodes.size == b.nodes.size and every i, node in a.nodes {
-    node.at == b.nodes[i].at
-      and node.handle_in == b.nodes[i].handle_in
-      and node.handle_out == b.nodes[i].handle_out
-  }
-}
-
-pub fn with_calls_of(contour: Contour, other: Contour) -> Contour {
-  require contour.nodes.size == other.nodes.size
-  claim is_same_contour_but_for_calls(contour, result)
-  claim every i, node in other.nodes { result.nodes[i].call == node.call }
-
-  nodes = List.filled_by(contour.nodes.size, i => {
-    Node { ..contour.nodes[i], call: other.nodes[i].call }
-  })
-
-  Contour { ..contour, nodes }
 }

@@ -1,9 +1,10 @@
 // The designer's work: which outline is open, and her own version of each that she's changed.
 import json { Json }
+import ./calls/carrying { carry_calls_over }
+import ./calls/setting { with_call }
 import ./cleanup { Terms }
 import ./contour { Contour, Verdict }
 import ./mended_paste { MendedPaste, mend_paste }
-import ./calls { carry_calls_over, with_call }
 import ./repasting { Origin }
 import ./wordmarks { Wordmark }
 

@@ -1,5 +1,5 @@
+import ./calls/setting { with_call }
 import ./fixtures { Doodle, Track, contour_of, contours_of, started_at }
-import ./calls { with_call }
 
 // What's found in a contour, in terms that don't depend on its direction or its start.
 data Findings {

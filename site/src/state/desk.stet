@@ -1,16 +1,16 @@
 // The open outline, and what's been found in it.
 import storage
 import extra/undo { History }
-import ./settings
 import ../drawing/findings { findings_of }
+import ../rules/calls/setting { with_call }
 import ../rules/cleanup { Terms }
 import ../rules/contour { Contour, Verdict }
 import ../rules/mended_paste { MendedPaste }
-import ../rules/calls { with_call }
 import ../rules/shapes { shapes_of }
 import ../rules/shelf { Shelf, Source }
 import ../rules/survey { outline_bounds, survey_of }
 import ../rules/wall { wall_of }
+import ./settings
 
 // Undo would erase what another tab has saved, so that clears the history.
 live saved = storage.slot("outline-unrolled.shelf", Shelf {}, on.outside_change: @history.clear())

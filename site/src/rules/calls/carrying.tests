@@ -1,6 +1,8 @@
-import ./fixtures { Doodle, Grid, contours_of, started_at }
-import ./point { point, step_at }
-import ./reading { write_outline }
+import ../curve { Curve }
+import ../fixtures { Doodle, Grid, contours_of, started_at }
+import ../point { point, step_at }
+import ../reading { write_outline }
+import ./setting { with_call }
 
 // The numbers of the nodes that have a call, once `revised` is pasted over `original`.
 fn carried(original: Str, number: Int, revised: Str) -> List<Int> {
