@@ -1,8 +1,9 @@
 // What the designer takes away: the outline, and the list of things to check.
 import ../rules/bounds { Bounds }
 import ../rules/contour { Contour }
+import ../rules/nesting { is_closed_in }
 import ../rules/reading { write_outline }
-import ../rules/shapes { Part, Shape, fill_once, is_closed_in, shapes_of }
+import ../rules/shapes { Part, Shape, fill_once, shapes_of }
 import ./findings { Finding }
 
 // The coordinates are the ones that came in, so the paths can go straight back into her drawing.

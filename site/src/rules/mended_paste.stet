@@ -7,10 +7,10 @@ import ./calls/setting {
 import ./cleanup { Cleanup, Terms, clean_up, is_run_of, is_within_allowance }
 import ./contour { Contour, Node, Verdict, coincide_in_order }
 import ./joints { classify }
-import ./nesting { has_same_ink }
 import ./outline_mends { keeping_ink }
 import ./point { Point }
 import ./repasting { Comeback, Origin, comebacks_of, is_comeback_of }
+import ./same_ink { has_same_ink }
 import ./survey { survey_of }
 
 // There's a cleanup for each contour that was pasted, and `contours` is the outline to keep. Those

@@ -1,112 +1,105 @@
-// Which of an outline's contours lie in which, for telling whether a change has kept its ink.
-import ./border { border_of }
+// Which of an outline's contours lie inside which, and so which are holes. The pictures are filled
+// from this by shapes.stet, and same_ink.stet compares it before and after a mend.
+import ./border { Border, border_of }
 import ./contour { Contour }
-import ./shapes { Nested, nest, shapes_of }
 
-// `first` is the contour's own index, or that of the earlier one that it's a copy of. `around` has
-// those of the others that it lies in. A copy is doubtful if its ink may not be the same.
-data Standing { first: Int, around: Set<Int> = Set(), is_doubtful: Bool = false }
+// A closed contour, by its index in the outline. `around` has the index of each other one that it
+// lies wholly inside, not counting copies.
+pub data Nested { index: Int, border: Border, is_tangled: Bool, around: Set<Int> = Set() }
 
-pub type Nesting { standings: List<Standing> }
+// `distinct` has the closed contours in order, without their copies. For each contour of the
+// outline, `entries` says which of those it is, or is a copy of. An open contour has none.
+pub type Nesting { pub readonly distinct: List<Nested>, entries: List<Int?> }
+  claim @distinct.all_distinct(it => it.index)
+  claim every entry in @entries {
+    if entry is some(k) { 0 <= k < @distinct.size }
+  }
+  claim every k, it in @distinct { @entries.get(it.index) is some(entry) and entry == k }
 
 pub fn nesting_of(contours: [Contour]) -> Nesting {
-  claim result.standings.size == contours.size
+  claim result.size() == contours.size
+  claim every it in result.distinct { is_closed_in(contours, it.index) }
 
-  // It agrees with the pictures: no hole is filled there, and nothing else is cut out.
-  claim every shape in shapes_of(contours) {
-    not result.is_hole(shape.ink) and every index in 0..contours.size {
-      if shape.cuts(index) { result.is_hole(index) }
+  // A closed contour is only left out if it's a copy of one that's listed.
+  claim every index, contour in contours {
+    if contour.is_closed { is_listed_or_copied(index, contour, result.distinct) }
+  }
+
+  var distinct = List<Nested>(), entries = List<Int?>()
+  for index, contour in contours {
+    invariant every i, earlier in contours[..index] {
+      if earlier.is_closed { is_listed_or_copied(i, earlier, distinct) }
+    }
+
+    if not contour.is_closed {
+      entries.push(none)
+      continue
+    }
+
+    border = border_of(contour)
+    match distinct.find_where(it => border.is_copy_of(it.border)) {
+      some(first) => entries.push(first)
+      none => {
+        entries.push(distinct.size)
+        distinct.push(Nested { index, is_tangled: border.touches_itself(), border })
+      }
     }
   }
 
-  nested = nest(contours)
-  Nesting { standings: List.filled_by(contours.size, i => standing_of(i, contours, nested)) }
+  // With the largest first, one that's deeply nested can learn most of what's around it from the
+  // contour just outside it.
+  order = List.filled_by(distinct.size, k => k).sorted_by(k => -distinct[k].border.box.size())
+  for at, k in order { distinct[k].around = find_around(distinct, order, at) }
+  Nesting { distinct, entries }
 }
 
-fn standing_of(index: Int, contours: [Contour], nested: [Nested]) -> Standing {
-  found = nested.first_where(it => it.index == index)
-    else nested.first_where(it => it.copies.has(index))
-    else return Standing { first: index }
-  is_doubtful = found.index != index and may_differ_in_ink(contours[index], contours[found.index])
-  Standing { first: found.index, around: found.around, is_doubtful }
+pub spec fn is_closed_in(contours: [Contour], index: Int) -> Bool {
+  0 <= index < contours.size and contours[index].is_closed
 }
 
-// An O that's drawn with a slit counts as a copy of its own outer edge, since each lies in the
-// other. That takes a contour that touches itself, and curves that aren't the same.
-fn may_differ_in_ink(a: Contour, b: Contour) -> Bool {
-  (ours, theirs) = (a.curves(), b.curves())
-  is_exact =
-    ours.size == theirs.size and ours.all(it => theirs.has(it) or theirs.has(it.reversed()))
-  not is_exact and (border_of(a).touches_itself() or border_of(b).touches_itself())
+spec fn is_listed_or_copied(index: Int, contour: Contour, distinct: [Nested]) -> Bool {
+  any it in distinct {
+    it.index == index or border_of(contour).is_copy_of(it.border)
+  }
 }
 
-fn Nesting.is_hole(self, index: Int) -> Bool { @standings[index].around.size % 2 == 1 }
+// Looks back through `order` from the contour that's `at` there, and then at those after it.
+fn find_around(distinct: [Nested], order: [Int], at: Int) -> Set<Int> {
+  inner = distinct[order[at]]
+  var found = Set<Int>(), implied = Set<Int>()
+  for back in 1..order.size {
+    outer = distinct[order[(at - back).floor_mod(order.size)]]
+
+    // A contour that crosses itself may have a gap in its ink, which another can go right round.
+    if implied.has(outer.index) and not outer.is_tangled {
+      found.add(outer.index)
+    } else if inner.border.lies_in(outer.border) {
+      found.add(outer.index)
+      for index in outer.around { implied.add(index) }
+    }
+  }
+
+  found
+}
+
+// How many contours the outline has.
+pub fn Nesting.size(self) -> Int { @entries.size }
+
+// The earliest contour that this one is a copy of, or else its own index.
+pub fn Nesting.first_copy(self, index: Int) -> Int {
+  @distinct[@entries[index] else return index].index
+}
+
+pub fn Nesting.is_hole(self, index: Int) -> Bool {
+  @distinct[@entries[index] else return false].around.size % 2 == 1
+}
 
 // A contour lies in itself, and in its copies.
 pub fn Nesting.lies_in(self, inner: Int, outer: Int) -> Bool {
-  first = @standings[outer].first
-  @standings[inner].first == first or @standings[inner].around.has(first)
+  nested = @distinct[@entries[inner] else return inner == outer]
+  first = @first_copy(outer)
+  nested.index == first or nested.around.has(first)
 }
 
 // Whether each of two contours lies in the other.
 pub fn Nesting.relation(self, a: Int, b: Int) -> (Bool, Bool) { (@lies_in(a, b), @lies_in(b, a)) }
-
-// Only the first of some copies is filled. So a doubtful one may show new ink where it's no copy.
-fn Nesting.reveals(self, other: Nesting, index: Int) -> Bool {
-  standing = @standings[index]
-  standing.is_doubtful and other.standings[index].first != other.standings[standing.first].first
-}
-
-// Whether a hole's place is cut from a shape both times, by a hole that it lies in.
-fn stays_cut(index: Int, shape: Int, before: Nesting, after: Nesting) -> Bool {
-  any hole in 0..before.standings.size {
-    before.is_hole(hole)
-      and before.lies_in(hole, shape)
-      and after.lies_in(hole, shape)
-      and (before.lies_in(index, hole) or after.lies_in(index, hole))
-  }
-}
-
-// Each shape is still a shape, and each hole is still a hole in the same shapes, unless its place
-// is cut from them anyway. Copies that aren't doubtful may part or join, if that changes neither.
-spec fn agree(before: Nesting, after: Nesting) -> Bool {
-  size = before.standings.size
-  after.standings.size == size and every i in 0..size {
-    before.is_hole(i) == after.is_hole(i)
-      and not (before.reveals(after, i) or after.reveals(before, i))
-      and every shape in 0..size {
-        if before.is_hole(i) and not before.is_hole(shape) {
-          before.lies_in(i, shape) == after.lies_in(i, shape) or stays_cut(i, shape, before, after)
-        }
-      }
-  }
-}
-
-pub spec fn has_same_ink(before: [Contour], after: [Contour]) -> Bool {
-  before == after or agree(nesting_of(before), nesting_of(after))
-}
-
-// The contours that have turned from ink to a hole or back, the holes that have left a shape or
-// entered one, and the doubtful copies that have come or gone.
-pub fn changed_in(before: Nesting, after: Nesting) -> List<Int> {
-  claim if before.standings.size == after.standings.size {
-    result.is_empty() == agree(before, after)
-  }
-
-  size = before.standings.size
-  var changed = List<Int>()
-  for index in 0..size {
-    has_moved = before.is_hole(index) and any shape in 0..size {
-      not before.is_hole(shape)
-        and before.lies_in(index, shape) != after.lies_in(index, shape)
-        and not stays_cut(index, shape, before, after)
-    }
-
-    has_parted = before.reveals(after, index) or after.reveals(before, index)
-    if has_moved or has_parted or before.is_hole(index) != after.is_hole(index) {
-      changed.push(index)
-    }
-  }
-
-  changed
-}

@@ -4,7 +4,8 @@ import ./border { border_of }
 import ./cleanup { Cleanup, Terms, clean_up, left_alone }
 import ./contour { Contour }
 import ./mending { Mend, with_mend }
-import ./nesting { Nesting, changed_in, has_same_ink, nesting_of }
+import ./nesting { Nesting }
+import ./same_ink { changed_in, has_same_ink, ink_of }
 
 // The outline once a mend is made on the contour at `place`, unless that would change its ink.
 pub fn with_one_mend(contours: [Contour], place: Int, mend: Mend) -> List<Contour>? {
@@ -19,7 +20,7 @@ pub fn with_one_mend(contours: [Contour], place: Int, mend: Mend) -> List<Contou
 
   // This runs for each joint that she goes to, so it leaves out the contours that it can't affect.
   near = places_near([contours[place], mended[place]], contours)
-  (before, after) = (nesting_of(only(near, contours)), nesting_of(only(near, mended)))
+  (before, after) = (ink_of(only(near, contours)), ink_of(only(near, mended)))
   if changed_in(before, after).is_empty() { mended } else { none }
 }
 
@@ -59,26 +60,27 @@ pub fn keeping_ink(proposed: [Cleanup], is_favored: fn(Int) -> Bool) -> List<Cle
   var cleanups: List<Cleanup> = proposed
   if not cleanups.any(it => it.has_mends()) { return cleanups }
 
-  before = nesting_of(proposed.map(it => it.original))
+  before = ink_of(proposed.map(it => it.original))
   loop {
-    after = nesting_of(cleanups.map(it => it.contour))
+    after = ink_of(cleanups.map(it => it.contour))
     prove identical(cleanups.map(it => it.original), proposed.map(it => it.original))
-    if changed_in(before, after).is_empty() { return cleanups }
-    for c in to_blame(cleanups, before, after, is_favored) {
+    changed = changed_in(before, after)
+    if changed.is_empty() { return cleanups }
+    for c in to_blame(changed, cleanups, before.nesting, after.nesting, is_favored) {
       cleanups[c] = left_alone(cleanups[c].original, cleanups[c].terms)
     }
   }
 }
 
-// One or more of the mended contours, whose mends seem to be what changed the ink.
+// One or more of the mended contours, whose mends seem to be what changed the ink of `changed`.
 fn to_blame(
+  changed: [Int],
   cleanups: [Cleanup],
   before: Nesting,
   after: Nesting,
   is_favored: fn(Int) -> Bool,
 ) -> List<Int> {
   // What a contour is depends only on those that it lies in, and on which of them are copies.
-  changed = changed_in(before, after)
   all = List.filled_by(cleanups.size, c => c)
   involved = all.filter(c => changed.any(it => before.lies_in(it, c) or after.lies_in(it, c)))
   shifts = involved.filter(c => cleanups[c].has_mends()).map(c => {

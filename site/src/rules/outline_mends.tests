@@ -43,7 +43,7 @@ test "so does Mend it, on one accident after another" (seed: u64) {
     // Looking only at the contours nearby gives the same answer as looking at them all.
     var forced = copy contours
     forced[place] = with_mend(contours[place], mend)
-    expect (offered is not none) == changed_in(nesting_of(contours), nesting_of(forced)).is_empty()
+    expect (offered is not none) == changed_in(ink_of(contours), ink_of(forced)).is_empty()
     contours = offered else continue
     expect picture_of(contours) == at_first
   }

@@ -1,6 +1,6 @@
 // Sorts an outline's closed contours into ink and holes. Every picture is filled from these shapes.
-import ./border { Border, border_of }
 import ./contour { Contour }
+import ./nesting { Nested, Nesting, is_closed_in, nesting_of }
 
 // A contour in a path. `is_turned` says that it's a hole that has to be reversed, to run against
 // the ink around it.
@@ -35,10 +35,6 @@ pub spec fn fill_once(shapes: [Shape], contours: [Contour]) -> Bool {
   }
 }
 
-pub spec fn is_closed_in(contours: [Contour], index: Int) -> Bool {
-  0 <= index < contours.size and contours[index].is_closed
-}
-
 // Its ink and its holes, in the outline's order.
 pub fn Shape.parts(self) -> List<Part> {
   claim every index: Int { result.count(it => it.index == index) == @uses(index) }
@@ -52,22 +48,10 @@ pub fn Shape.path(self, contours: [Contour]) -> List<Contour> {
 }
 
 // As much of it as is needed for a picture that shows only some of the contours.
-pub fn Shape.part(self, is_shown: fn(Int) -> Bool) -> Shape? {
+pub fn Shape.cropped_to(self, is_shown: fn(Int) -> Bool) -> Shape? {
   if not is_shown(@ink) { return none }
   Shape { ..self, holes: @holes.filter(it => is_shown(it.index)), masked: @masked.filter(is_shown) }
 }
-
-// `around` has the index of each other contour that this one lies wholly inside, and `copies` has
-// the later ones that it stands for.
-pub data Nested {
-  index: Int,
-  border: Border,
-  is_tangled: Bool,
-  around: Set<Int> = Set(),
-  copies: List<Int> = [],
-}
-
-pub fn Nested.is_hole(self) -> Bool { @around.size % 2 == 1 }
 
 spec fn is_hole_in(contour: Nested, ink: Int) -> Bool {
   contour.around.size % 2 == 1 and contour.around.has(ink)
@@ -86,21 +70,30 @@ pub fn shapes_of(contours: [Contour]) -> List<Shape> {
   claim fill_once(result, contours)
 
   // A contour is ink just if an even number of others are around it, and only its own holes cut it.
-  spec found = nest(contours)
+  spec found = nesting_of(contours).distinct
   claim result.map(it => it.ink) == found.filter(it => it.around.size % 2 == 0).map(it => it.index)
   claim every shape in result {
     every index: Int { shape.cuts(index) == is_to_be_cut(index, shape.ink, found) }
   }
 
-  nested = nest(contours)
+  // The nesting's holes, which a mend has to keep, agree with the pictures: none is filled there,
+  // and nothing else is cut out.
+  claim every shape in result {
+    not nesting_of(contours).is_hole(shape.ink) and every index in 0..contours.size {
+      if shape.cuts(index) { nesting_of(contours).is_hole(index) }
+    }
+  }
+
+  nesting = nesting_of(contours)
+  nested = nesting.distinct
   var shapes = List<Shape>(), in_a_path = Set<Int>()
   for at, ink in nested {
     invariant every index in in_a_path {
-      any it in nested { it.index == index and it.is_hole() }
+      any it in nested { it.index == index and nesting.is_hole(index) }
     }
 
     invariant every index: Int {
-      is_ink = any k in 0..at { nested[k].index == index and not nested[k].is_hole() }
+      is_ink = any k in 0..at { nested[k].index == index and not nesting.is_hole(index) }
       shapes.sum(it => it.uses(index)) <= Int(in_a_path.has(index)) + Int(is_ink)
     }
 
@@ -108,20 +101,20 @@ pub fn shapes_of(contours: [Contour]) -> List<Shape> {
       every index: Int { shape.cuts(index) == is_to_be_cut(index, shape.ink, nested) }
     }
 
-    if ink.is_hole() { continue }
-    shapes.push(shape_of(ink, holes_in(ink.index, nested), contours, edit in_a_path))
+    if nesting.is_hole(ink.index) { continue }
+    shapes.push(shape_of(ink, holes_in(ink.index, nesting), contours, edit in_a_path))
   }
 
   shapes
 }
 
 // A hole within another of them has nothing left to cut.
-fn holes_in(ink: Int, nested: [Nested]) -> List<Nested> {
+fn holes_in(ink: Int, nesting: Nesting) -> List<Nested> {
   claim every index: Int {
-    result.any(it => it.index == index) == is_to_be_cut(index, ink, nested)
+    result.any(it => it.index == index) == is_to_be_cut(index, ink, nesting.distinct)
   }
 
-  within = nested.filter(it => it.is_hole() and it.around.has(ink))
+  within = nesting.distinct.filter(it => it.around.has(ink) and nesting.is_hole(it.index))
   within.filter(hole => not within.any(it => hole.around.has(it.index)))
 }
 
@@ -166,59 +159,4 @@ fn shape_of(ink: Nested, holes: [Nested], contours: [Contour], edit in_a_path: S
   }
 
   shape
-}
-
-// The closed contours, without their copies.
-pub fn nest(contours: [Contour]) -> List<Nested> {
-  claim result.all_distinct(it => it.index)
-  claim every it in result { is_closed_in(contours, it.index) }
-
-  // One is only left out if it's a copy of one that's kept.
-  claim every index, contour in contours {
-    if contour.is_closed { is_kept_or_copied(index, contour, result) }
-  }
-
-  var nested = List<Nested>()
-  for index, contour in contours {
-    invariant every i, earlier in contours[..index] {
-      if earlier.is_closed { is_kept_or_copied(i, earlier, nested) }
-    }
-
-    if not contour.is_closed { continue }
-    border = border_of(contour)
-    match nested.find_where(it => border.is_copy_of(it.border)) {
-      some(first) => nested[first].copies.push(index)
-      none => nested.push(Nested { index, is_tangled: border.touches_itself(), border })
-    }
-  }
-
-  // With the largest first, one that's deeply nested can learn most of what's around it from the
-  // contour just outside it.
-  nested.sort_by(it => -it.border.box.size())
-  for i in 0..nested.size { nested[i].around = around(nested, i) }
-  nested.sorted_by(it => it.index)
-}
-
-spec fn is_kept_or_copied(index: Int, contour: Contour, nested: [Nested]) -> Bool {
-  any it in nested {
-    it.index == index or border_of(contour).is_copy_of(it.border)
-  }
-}
-
-// Looks back through the list from the one at `inner`, and then at those after it.
-fn around(nested: [Nested], inner: Int) -> Set<Int> {
-  var found = Set<Int>(), implied = Set<Int>()
-  for back in 1..nested.size {
-    outer = nested[(inner - back).floor_mod(nested.size)]
-
-    // A contour that crosses itself may have a gap in its ink, which another can go right round.
-    if implied.has(outer.index) and not outer.is_tangled {
-      found.add(outer.index)
-    } else if nested[inner].border.lies_in(outer.border) {
-      found.add(outer.index)
-      for index in outer.around { implied.add(index) }
-    }
-  }
-
-  found
 }

@@ -48,6 +48,7 @@ test "of 500 nested squares, each second one is a hole in the one just outside i
 
 test "a picture of some of the contours keeps their holes and masks" {
   shape = Shape { ink: 0, holes: [Part { index: 1 }, Part { index: 2 }], masked: [1, 2, 3] }
-  expect shape.part(it => it != 2) == Shape { ink: 0, holes: [Part { index: 1 }], masked: [1, 3] }
-  expect shape.part(it => it != 0) is none
+  expect shape.cropped_to(it => it != 2)
+    == Shape { ink: 0, holes: [Part { index: 1 }], masked: [1, 3] }
+  expect shape.cropped_to(it => it != 0) is none
 }

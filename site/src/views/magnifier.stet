@@ -35,7 +35,7 @@ pub view Magnifier() {
   live marked = bottom_to_top(desk.joints)
   live nearby = desk.survey.strands.filter_map(it => if is_nearby(it) { it.contour } else { none })
   live shapes =
-    desk.shapes.filter_map(it => it.part(index => is_nearby(desk.survey.strands[index])))
+    desk.shapes.filter_map(it => it.cropped_to(index => is_nearby(desk.survey.strands[index])))
 
   <section id="magnifier" class="panel magnifier" aria-label="Magnifier">
     <svg
