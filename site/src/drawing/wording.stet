@@ -1,7 +1,7 @@
 // How figures and findings are put into words.
-import ../rules/cleanup { Cleanup }
 import ../rules/joints { Joint }
 import ../rules/meeting { Arm, to_degrees }
+import ../rules/mending/mended_contour { MendedContour }
 import ../rules/point { Point, to_units }
 import ../rules/wall { Wall, metric }
 
@@ -66,7 +66,7 @@ expect mend_text(40_000, []) == "Moves under 0.1 mm."
 
 // What Mend all would do to an outline with this many accidents, given how many it would leave and
 // each contour's cleanup.
-pub fn cleanup_text(accidents: Int, left: Int, cleanups: [Cleanup]) -> Text {
+pub fn cleanup_text(accidents: Int, left: Int, cleanups: [MendedContour]) -> Text {
   if accidents == 0 { return "There are no accidents, so nothing would change." }
 
   of_all = "of the {accidents.with_noun("accident", "accidents")}"

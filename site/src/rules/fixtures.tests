@@ -1,9 +1,9 @@
 // The outlines, generators and helpers that tests share. views/helpers.tests has those for the
 // page.
 import random
-import ./cleanup { Terms }
 import ./contour { Contour, Verdict }
 import ./joints { sharp_joints }
+import ./mending/terms { Terms }
 import ./point { Point, point, step_at }
 import ./reading { read_outline, write_outline }
 import ./tolerances { Tolerances }

@@ -2,10 +2,10 @@
 import json { Json }
 import ./calls/carrying { carry_calls_over }
 import ./calls/setting { with_call }
-import ./cleanup { Terms }
 import ./contour { Contour, Verdict }
-import ./mended_paste { MendedPaste, mend_paste }
-import ./repasting { Origin }
+import ./mending/comebacks { Origin }
+import ./mending/mended_paste { MendedPaste, mend_paste }
+import ./mending/terms { Terms }
 import ./wordmarks { Wordmark }
 
 pub type Source = wordmark(Wordmark) | pasted

@@ -1,10 +1,10 @@
 // What the designer can do that touches more than one part of the page's state.
 import ../drawing/findings { Kind }
-import ../rules/cleanup { Cleanup }
 import ../rules/contour { Contour, Verdict }
-import ../rules/mended_paste { MendedPaste }
-import ../rules/mending { mend_of }
-import ../rules/outline_mends { with_one_mend }
+import ../rules/mending/mend { mend_of }
+import ../rules/mending/mend_it { with_one_mend }
+import ../rules/mending/mended_contour { MendedContour }
+import ../rules/mending/mended_paste { MendedPaste }
 import ../rules/shelf { Source }
 import ../rules/survey { Place }
 import ./cursors
@@ -91,7 +91,7 @@ pub fn mend() {
 }
 
 // There's a cleanup for each contour. The loupe stays on its joint, or on the one that took it in.
-pub fn mend_all(cleanups: [Cleanup]) {
+pub fn mend_all(cleanups: [MendedContour]) {
   contour = loupe.place.contour
   index = loupe.joint.map(it => desk.turned(desk.as_drawn[contour], it.joint.index))
   desk.keep(cleanups.map(it => it.contour))

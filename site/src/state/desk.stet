@@ -3,9 +3,9 @@ import storage
 import extra/undo { History }
 import ../drawing/findings { findings_of }
 import ../rules/calls/setting { with_call }
-import ../rules/cleanup { Terms }
 import ../rules/contour { Contour, Verdict }
-import ../rules/mended_paste { MendedPaste }
+import ../rules/mending/mended_paste { MendedPaste }
+import ../rules/mending/terms { Terms }
 import ../rules/shapes { shapes_of }
 import ../rules/shelf { Shelf, Source }
 import ../rules/survey { outline_bounds, survey_of }

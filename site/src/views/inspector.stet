@@ -4,8 +4,8 @@ import ../drawing/wording {
   angle_text, explanation, mend_text, position_text, radius_text, units_text,
 }
 import ../rules/contour { Contour, Verdict }
-import ../rules/mend_effects { new_accidents, size_of }
-import ../rules/mending { Mend }
+import ../rules/mending/mend { Mend }
+import ../rules/mending/mend_effects { new_accidents, size_of }
 import ../rules/point { to_units }
 import ../rules/survey { PlacedJoint }
 import ../state/commands

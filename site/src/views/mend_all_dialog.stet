@@ -1,8 +1,9 @@
 // Asks for an allowance, and says what Mend all would do with it before anything is changed.
 import widgets/dialog
 import ../drawing/wording { cleanup_text }
-import ../rules/cleanup { Cleanup, Terms }
-import ../rules/outline_mends { clean_up_all }
+import ../rules/mending/mended_contour { MendedContour }
+import ../rules/mending/mended_outline { mend_outline }
+import ../rules/mending/terms { Terms }
 import ../state/commands
 import ../state/desk
 import ../state/mend_all
@@ -64,7 +65,7 @@ pub view MendAllDialog() {
   </dialog.Dialog>
 }
 
-fn cleanups_within(allowance: F64) -> List<Cleanup> {
+fn cleanups_within(allowance: F64) -> List<MendedContour> {
   terms = Terms { allowance, wall: desk.wall_as_drawn, tolerances: settings.tolerances }
-  clean_up_all(desk.as_drawn, terms)
+  mend_outline(desk.as_drawn, terms)
 }

@@ -5,9 +5,9 @@ import widgets/dialog
 import ../drawing/camera { fitting }
 import ../drawing/wording { cleanup_text }
 import ../rules/bounds { bounds_of }
-import ../rules/cleanup { Terms }
 import ../rules/contour { Contour }
-import ../rules/mended_paste { MendedPaste }
+import ../rules/mending/mended_paste { MendedPaste }
+import ../rules/mending/terms { Terms }
 import ../rules/reading { Reading, read_outline }
 import ../rules/scanner { Problem }
 import ../rules/shapes { shapes_of }

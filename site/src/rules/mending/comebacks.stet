@@ -1,9 +1,10 @@
 // Brings back the contours of a mended paste, when they're pasted again unchanged. Mending them
 // afresh wouldn't do, since the calls that she has added would change which mends are made.
 import json { Json }
-import ./calls/setting { is_same_contour_but_for_calls, with_calls_of }
-import ./cleanup { Cleanup, Terms, clean_up, left_alone }
-import ./contour { Contour, coincide_in_order }
+import ../calls/setting { is_same_contour_but_for_calls, with_calls_of }
+import ../contour { Contour, coincide_in_order }
+import ./mended_contour { MendedContour, left_alone, mend_contour }
+import ./terms { Terms }
 
 // What a mended paste began from. Its contours have the calls that they had then, which kept those
 // joints from being mended.
@@ -11,7 +12,7 @@ pub data Origin { contours: List<Contour>, terms: Terms }
 pub Origin is Json
 
 // A pasted contour that's to be the earlier outline's one at `place` again, and how it gets there.
-pub data Comeback { place: Int, cleanup: Cleanup }
+pub data Comeback { place: Int, cleanup: MendedContour }
 
 // Each pasted contour's comeback, if it has one. `earlier` is what `origin` was mended into, with
 // her calls as they are now.
@@ -107,7 +108,7 @@ fn comeback_of(
   cleanup = if coincide_in_order(first, was) {
     left_alone(original, terms)
   } else {
-    clean_up(original, terms)
+    mend_contour(original, terms)
   }
 
   if coincide_in_order(cleanup.contour, was) { Comeback { place, cleanup } } else { none }

@@ -1,11 +1,11 @@
 import random
-import ./calls/setting { with_call }
-import ./contour { Verdict }
-import ./fixtures {
+import ../calls/setting { with_call }
+import ../contour { Verdict }
+import ../fixtures {
   Export, contour_of, doubled_corner, shaky_line, slight_and_plain_kinks, speck_before_kink, terms,
   two_kinks,
 }
-import ./point { point, to_units }
+import ../point { point, to_units }
 
 fn faults(contour: Contour) -> List<Text> {
   accidents = classify(contour, Tolerances {}).filter(it => it.verdict == :accident)
@@ -13,18 +13,18 @@ fn faults(contour: Contour) -> List<Text> {
 }
 
 fn left(contour: Contour, allowance: F64) -> List<Text> {
-  faults(clean_up(contour, terms(allowance)).contour)
+  faults(mend_contour(contour, terms(allowance)).contour)
 }
 
 fn is_untouched(contour: Contour, allowance: F64) -> Bool {
-  clean_up(contour, terms(allowance)).contour == contour
+  mend_contour(contour, terms(allowance)).contour == contour
 }
 
-fn millimeters(cleanup: Cleanup) -> F64 { to_units(cleanup.furthest_move()).round_to(1) }
+fn millimeters(cleanup: MendedContour) -> F64 { to_units(cleanup.furthest_move()).round_to(1) }
 
 test "a stray line is removed, unless either of its ends has a call" {
   contour = contour_of(doubled_corner)
-  expect clean_up(contour, terms(2.0)).contour.nodes.map(it => it.number) == [1, 2, 4, 5]
+  expect mend_contour(contour, terms(2.0)).contour.nodes.map(it => it.number) == [1, 2, 4, 5]
   expect is_untouched(with_call(contour, each(2, 3), each(Verdict.all)), 100.0)
 }
 
@@ -41,15 +41,16 @@ test "a kink is mended if the allowance covers it at the wall's scale, and it ha
   contour = contour_of(slight_and_plain_kinks)
   expect is_untouched(contour, 1.0)
   expect left(contour, 2.0) == ["kink at 4"] and left(contour, 40.0) == []
-  expect faults(clean_up(contour, terms(1.0, millimeters_per_unit: 5.0)).contour) == ["kink at 4"]
+  expect faults(mend_contour(contour, terms(1.0, millimeters_per_unit: 5.0)).contour)
+    == ["kink at 4"]
 
-  called = clean_up(with_call(contour, 2, Verdict.accident), terms(40.0)).contour
+  called = mend_contour(with_call(contour, 2, Verdict.accident), terms(40.0)).contour
   expect faults(called) == ["kink at 2"] and called.nodes[1].handle_out == point(110.0, 0.15)
 }
 
 test "a handle's moves are measured from where it began" {
   contour = contour_of(speck_before_kink)
-  (merged, both) = (clean_up(contour, terms(2.0)), clean_up(contour, terms(2.5)))
+  (merged, both) = (mend_contour(contour, terms(2.0)), mend_contour(contour, terms(2.5)))
   expect faults(merged.contour) == ["kink at 2"] and millimeters(merged) == 1.5
   expect faults(both.contour) == [] and millimeters(both) == 2.1
 
@@ -167,7 +168,7 @@ fn expect_as_modeled(original: Contour) {
     var model = model_of(original)
     while model.next(original, allowance) is some(after) { model = after }
 
-    cleanup = clean_up(original, terms(allowance))
+    cleanup = mend_contour(original, terms(allowance))
     expect cleanup.contour == model.contour
     expect to_units(cleanup.furthest_move()) == model.furthest()
     expect cleanup.accidents_left() == faults(model.contour).size

@@ -1,8 +1,8 @@
 // Tells whether a change to an outline has kept its ink: no shape has become a hole, and no hole a
 // shape.
-import ./border { border_of }
-import ./contour { Contour }
-import ./nesting { Nesting, nesting_of }
+import ../border { border_of }
+import ../contour { Contour }
+import ../nesting { Nesting, nesting_of }
 
 // All that an outline's ink depends on. `doubtful` has the copies whose ink may not be the same as
 // that of the contour that they copy.

@@ -1,23 +1,19 @@
-// Mend all: makes every mend that stays within the designer's allowance and does no harm.
-import json { Json }
-import ./contour { Contour, Node }
-import ./joints { Joint, classify, judge }
+// Makes every mend on one contour that stays within the allowance and spoils no other joint. It
+// doesn't look at the ink, so only mended_outline.stet can say whether these mends may be kept.
+import ../contour { Contour, Node }
+import ../joints { Joint, classify, judge }
+import ../point { Point, to_length }
+import ../tolerances { Tolerances }
+import ./mend { Mend, mend_of, with_mend }
 import ./mend_effects { Neighbor, furthest_move, judge_after, neighbors_of }
-import ./mending { Mend, mend_of, with_mend }
-import ./point { Point, to_length }
-import ./tolerances { Tolerances }
-import ./wall { Wall }
+import ./terms { Terms }
 
 // How far a mend may change a break that isn't its own, in thousandths of a degree.
 const most_change = 100
 
-// The allowance is in millimeters on the wall.
-pub data Terms { allowance: F64, wall: Wall, tolerances: Tolerances }
-pub Terms is Json
-
 // A contour, and what's been made of it. Each of its nodes stands for a run of the original's,
 // which is given by their indexes, and has more than one if they've been merged.
-pub type Cleanup {
+pub type MendedContour {
   pub readonly terms: Terms,
   pub readonly original: Contour,
   pub readonly contour: Contour,
@@ -103,10 +99,10 @@ spec fn is_no_worse(was: Joint, now: Joint) -> Bool {
     and ((was.cause != :kink and now.cause != :kink) or now.angle() <= was.angle() + 100)
 }
 
-pub fn left_alone(original: Contour, terms: Terms) -> Cleanup {
+pub fn left_alone(original: Contour, terms: Terms) -> MendedContour {
   claim identical((result.original, result.contour, result.terms), (original, original, terms))
 
-  Cleanup {
+  MendedContour {
     terms,
     original,
     contour: original,
@@ -114,7 +110,7 @@ pub fn left_alone(original: Contour, terms: Terms) -> Cleanup {
   }
 }
 
-pub fn clean_up(original: Contour, terms: Terms) -> Cleanup {
+pub fn mend_contour(original: Contour, terms: Terms) -> MendedContour {
   claim identical((result.original, result.terms), (original, terms))
 
   var work = left_alone(original, terms)
@@ -142,7 +138,7 @@ const influence = 3
 data Turn { is_after_strays: Bool, number: Int }
 Turn is Ordered
 
-fn Cleanup.turn_of(self, index: Int) -> Turn? {
+fn MendedContour.turn_of(self, index: Int) -> Turn? {
   if not @contour.is_joint(index) { return none }
   joint = judge(@contour, index, @terms.tolerances)
   if joint.verdict != :accident { return none }
@@ -161,7 +157,7 @@ fn first_in(turns: [Turn?]) -> Int? {
 }
 
 // Makes a joint's mend, if it has one that's allowed.
-fn Cleanup.try_mending(edit self, index: Int) -> Mend? {
+fn MendedContour.try_mending(edit self, index: Int) -> Mend? {
   claim identical((@original, @terms), old (@original, @terms))
   claim if result is none { identical(self, old self) }
 
@@ -204,11 +200,11 @@ fn Cleanup.try_mending(edit self, index: Int) -> Mend? {
   mend
 }
 
-fn Cleanup.move_of(self, run: [Int], now: Node) -> Int {
+fn MendedContour.move_of(self, run: [Int], now: Node) -> Int {
   furthest_move(run.map(i => @original.nodes[i]), now, @terms.wall)
 }
 
-fn Cleanup.spares_the_others(self, mend: Mend) -> Bool {
+fn MendedContour.spares_the_others(self, mend: Mend) -> Bool {
   require mend.fits(@contour)
 
   spec tolerances = @terms.tolerances
@@ -245,7 +241,7 @@ fn Cleanup.spares_the_others(self, mend: Mend) -> Bool {
   is_spared
 }
 
-fn Cleanup.harms(self, neighbor: Neighbor) -> Bool {
+fn MendedContour.harms(self, neighbor: Neighbor) -> Bool {
   (was, now) = (neighbor.was, neighbor.now)
   if @contour.nodes[was.index].call is not none {
     at_first = judge(@original, @runs[was.index][0], @terms.tolerances)
@@ -259,20 +255,20 @@ fn Cleanup.harms(self, neighbor: Neighbor) -> Bool {
   now.verdict != was.verdict and (was.verdict, now.verdict) != (:accident, :smooth)
 }
 
-pub fn Cleanup.has_mends(self) -> Bool { @contour != @original }
+pub fn MendedContour.has_mends(self) -> Bool { @contour != @original }
 
 // The furthest that any point or handle is from where it began.
-pub fn Cleanup.furthest_move(self) -> Int {
+pub fn MendedContour.furthest_move(self) -> Int {
   var furthest = 0
   for i, run in @runs { furthest = max(furthest, @move_of(run, @contour.nodes[i])) }
   furthest
 }
 
-pub fn Cleanup.accidents_left(self) -> Int {
+pub fn MendedContour.accidents_left(self) -> Int {
   classify(@contour, @terms.tolerances).count(it => it.verdict == :accident)
 }
 
 // Where one of the original's nodes is now, or the node that it was merged into.
-pub fn Cleanup.new_index(self, index: Int) -> Int {
+pub fn MendedContour.new_index(self, index: Int) -> Int {
   @runs.find_where(it => it.has(index)) else panic("every node is in a run")
 }

@@ -1,14 +1,18 @@
+// Mend it, Mend all and a mended paste each keep the ink.
 import random
-import ../drawing/exports { svg_of }
-import ../drawing/painter { has_ink, layers_of }
-import ./bounds { bounds_of }
-import ./fixtures { contours_of, random_boxes, specked_box, terms }
-import ./joints { classify }
+import ../../drawing/exports { svg_of }
+import ../../drawing/painter { has_ink, layers_of }
+import ../bounds { bounds_of }
+import ../fixtures { contours_of, random_boxes, specked_box, terms }
+import ../joints { classify }
+import ../point { point }
+import ../shapes { shapes_of }
+import ../tolerances { Tolerances }
+import ./mend { mend_of, with_mend }
+import ./mend_it { with_one_mend }
+import ./mended_contour { mend_contour }
+import ./mended_outline { mend_outline }
 import ./mended_paste { mend_paste }
-import ./mending { mend_of }
-import ./point { point }
-import ./shapes { shapes_of }
-import ./tolerances { Tolerances }
 
 // Whether the download has ink in the middle of each cell of `random_boxes`. No edge comes near
 // those.
@@ -22,7 +26,7 @@ test "Mend all and a mended paste leave ink and holes as they were" (seed: u64) 
   set_time_limit(120s)
   var dice = random.new(seed)
   contours = contours_of(random_boxes(edit dice).join(" "))
-  expect picture_of(clean_up_all(contours, terms(10.0)).map(it => it.contour))
+  expect picture_of(mend_outline(contours, terms(10.0)).map(it => it.contour))
     == picture_of(contours)
   expect picture_of(mend_paste(contours, [], terms(10.0)).contours) == picture_of(contours)
 }
@@ -51,7 +55,7 @@ test "so does Mend it, on one accident after another" (seed: u64) {
 
 // Whether Mend all changes each of these contours.
 fn mended_of(texts: [Str]) -> List<Bool> {
-  clean_up_all(contours_of(texts.join(" ")), terms(10.0)).map(it => it.has_mends())
+  mend_outline(contours_of(texts.join(" ")), terms(10.0)).map(it => it.has_mends())
 }
 
 const specked_hole = "M5 5 H45 h0.1 V45 H5 Z"
@@ -114,10 +118,10 @@ test "exact copies with whiskers may part, if that changes no ink" {
 test "where each contour's own cleanup leaves the same shapes, all of them are made" (seed: u64) {
   var dice = random.new(seed)
   contours = contours_of(random_boxes(edit dice).join(" "))
-  each_alone = contours.map(it => clean_up(it, terms(10.0)).contour)
+  each_alone = contours.map(it => mend_contour(it, terms(10.0)).contour)
   is_in_doubt = has_doubtful_copy(contours) or has_doubtful_copy(each_alone)
   if shapes_of(each_alone) == shapes_of(contours) and not is_in_doubt {
-    expect clean_up_all(contours, terms(10.0)).map(it => it.contour) == each_alone
+    expect mend_outline(contours, terms(10.0)).map(it => it.contour) == each_alone
   }
 }
 

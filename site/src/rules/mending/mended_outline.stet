@@ -1,42 +1,14 @@
-// Mend it and Mend all, on a whole outline. Whether a contour is ink depends on which others it
-// lies in, so the slightest mend can turn a shape into a hole. These don't make such a mend.
-import ./border { border_of }
-import ./cleanup { Cleanup, Terms, clean_up, left_alone }
-import ./contour { Contour }
-import ./mending { Mend, with_mend }
-import ./nesting { Nesting }
+// Mend all: mends each contour of an outline. Whether a contour is ink depends on which others it
+// lies in, so the slightest mend can turn a shape into a hole. This takes such mends back.
+import ../border { border_of }
+import ../contour { Contour }
+import ../nesting { Nesting }
+import ./mended_contour { MendedContour, left_alone, mend_contour }
 import ./same_ink { changed_in, has_same_ink, ink_of }
-
-// The outline once a mend is made on the contour at `place`, unless that would change its ink.
-pub fn with_one_mend(contours: [Contour], place: Int, mend: Mend) -> List<Contour>? {
-  require 0 <= place < contours.size, mend.fits(contours[place])
-  claim if result is some(mended) {
-    places = places_near([contours[place], mended[place]], contours)
-    has_same_ink(only(places, contours), only(places, mended))
-  }
-
-  var mended: List<Contour> = contours
-  mended[place] = with_mend(contours[place], mend)
-
-  // This runs for each joint that she goes to, so it leaves out the contours that it can't affect.
-  near = places_near([contours[place], mended[place]], contours)
-  (before, after) = (ink_of(only(near, contours)), ink_of(only(near, mended)))
-  if changed_in(before, after).is_empty() { mended } else { none }
-}
-
-fn only(places: [Int], contours: [Contour]) -> List<Contour> { places.map(c => contours[c]) }
-
-// The contours that may lie in one of `these`, or round one, or round anything that lies in one.
-fn places_near(these: [Contour], contours: [Contour]) -> List<Int> {
-  borders = these.map(border_of)
-  List.filled_by(contours.size, c => c).filter(c => {
-    border = border_of(contours[c])
-    borders.any(it => it.is_near(border))
-  })
-}
+import ./terms { Terms }
 
 // There's a cleanup for each contour.
-pub fn clean_up_all(contours: [Contour], terms: Terms) -> List<Cleanup> {
+pub fn mend_outline(contours: [Contour], terms: Terms) -> List<MendedContour> {
   claim result.size == contours.size
   claim every c, cleanup in result {
     identical((cleanup.original, cleanup.terms), (contours[c], terms))
@@ -44,12 +16,12 @@ pub fn clean_up_all(contours: [Contour], terms: Terms) -> List<Cleanup> {
 
   claim has_same_ink(contours, result.map(it => it.contour))
 
-  keeping_ink(contours.map(it => clean_up(it, terms)), is_favored: _ => false)
+  keeping_ink(contours.map(it => mend_contour(it, terms)), is_favored: _ => false)
 }
 
 // Takes back the cleanups that would change the ink. They're judged together, so contours that move
 // alike, as copies do, are still mended. A favored one is only taken back if no other is to blame.
-pub fn keeping_ink(proposed: [Cleanup], is_favored: fn(Int) -> Bool) -> List<Cleanup> {
+pub fn keeping_ink(proposed: [MendedContour], is_favored: fn(Int) -> Bool) -> List<MendedContour> {
   claim result.size == proposed.size
   claim every c, cleanup in result {
     identical((cleanup.original, cleanup.terms), (proposed[c].original, proposed[c].terms))
@@ -57,7 +29,7 @@ pub fn keeping_ink(proposed: [Cleanup], is_favored: fn(Int) -> Bool) -> List<Cle
 
   claim has_same_ink(result.map(it => it.original), result.map(it => it.contour))
 
-  var cleanups: List<Cleanup> = proposed
+  var cleanups: List<MendedContour> = proposed
   if not cleanups.any(it => it.has_mends()) { return cleanups }
 
   before = ink_of(proposed.map(it => it.original))
@@ -75,7 +47,7 @@ pub fn keeping_ink(proposed: [Cleanup], is_favored: fn(Int) -> Bool) -> List<Cle
 // One or more of the mended contours, whose mends seem to be what changed the ink of `changed`.
 fn to_blame(
   changed: [Int],
-  cleanups: [Cleanup],
+  cleanups: [MendedContour],
   before: Nesting,
   after: Nesting,
   is_favored: fn(Int) -> Bool,

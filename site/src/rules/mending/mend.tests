@@ -1,7 +1,7 @@
-import ./calls/setting { with_call }
-import ./contour { Verdict }
-import ./fixtures { Doodle, Export, contour_of, contours_of, doubled_corner }
-import ./point { point }
+import ../calls/setting { with_call }
+import ../contour { Verdict }
+import ../fixtures { Doodle, Export, contour_of, contours_of, doubled_corner }
+import ../point { point }
 
 fn mend(path_data: Str) -> Node? { mend_of(contour_of(path_data), 1, Tolerances {})?.node }
 

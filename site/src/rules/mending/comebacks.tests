@@ -1,11 +1,11 @@
 import random
-import ./contour { Verdict }
-import ./fixtures {
+import ../contour { Verdict }
+import ../fixtures {
   Export, contours_of, doubled_corner, random_boxes, shaky_line, specked_box, terms, two_kinks,
 }
-import ./reading { write_outline }
-import ./shelf { Shelf }
-import ./wall { Wall }
+import ../reading { write_outline }
+import ../shelf { Shelf }
+import ../wall { Wall }
 
 fn paste(edit shelf: Shelf, text: Str, chosen: Terms = terms(2.0)) {
   shelf.replace_mended(:pasted, shelf.mend_over(:pasted, contours_of(text), chosen))

@@ -1,8 +1,8 @@
-import ./calls/setting { with_call }
-import ./fixtures { Export, contours_of, doubled_corner, speck_before_kink, terms }
-import ./outline_mends { clean_up_all }
-import ./reading { write_outline }
-import ./tolerances { Tolerances }
+import ../calls/setting { with_call }
+import ../fixtures { Export, contours_of, doubled_corner, speck_before_kink, terms }
+import ../reading { write_outline }
+import ../tolerances { Tolerances }
+import ./mended_outline { mend_outline }
 
 fn pasted_over(earlier: [Contour], text: Str, allowance: F64 = 2.0) -> MendedPaste {
   mend_paste(contours_of(text), earlier, terms(allowance))
@@ -81,7 +81,7 @@ test "over the outline as it was exported, it's a plain paste and then Mend all"
   earlier = [exports.0.contour(), exports.1.contour()]
   plain = carry_calls_over(contours_of(write_outline(earlier)), earlier)
   paste = pasted_over(earlier, write_outline(earlier), allowance: allowance)
-  expect paste.contours == clean_up_all(plain, terms(allowance)).map(it => it.contour)
+  expect paste.contours == mend_outline(plain, terms(allowance)).map(it => it.contour)
   expect paste.accidents_at_first() == survey_of(plain, Tolerances {}).count(:accident)
 }
 

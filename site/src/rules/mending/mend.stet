@@ -1,10 +1,10 @@
-// Mends one accident by the small moves that a type designer would make.
-import ./contour { Contour, Node }
-import ./curve { Curve }
-import ./joints { Joint, judge }
-import ./meeting { Cause, without_tiny_handle }
-import ./point { Point }
-import ./tolerances { Tolerances }
+// Mends one accident by the small moves that a type designer would make. The rest of this folder
+// builds on that: a Mend, then a MendedContour, then a MendedOutline, and then a mended paste.
+import ../contour { Contour, Node }
+import ../curve { Curve }
+import ../joints { Joint, judge }
+import ../meeting { Cause, without_tiny_handle }
+import ../tolerances { Tolerances }
 
 // One node takes the place of those at `first` and `last`. They're the ends of a stray point's
 // line, in the contour's direction, and for any other mend they're both the joint.

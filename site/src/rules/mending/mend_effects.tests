@@ -1,9 +1,9 @@
-import ./calls/setting { with_call }
-import ./contour { Verdict }
-import ./fixtures { Export, contour_of, doubled_corner }
-import ./joints { classify }
-import ./mending { mend_of }
-import ./point { to_units }
+import ../calls/setting { with_call }
+import ../contour { Verdict }
+import ../fixtures { Export, contour_of, doubled_corner }
+import ../joints { classify }
+import ../point { to_units }
+import ./mend { mend_of }
 
 const usual = Tolerances {}
 

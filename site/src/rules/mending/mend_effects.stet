@@ -1,9 +1,9 @@
 // What a mend would do: how far it moves things, and how it leaves the joints beside it.
-import ./contour { Contour, Node }
-import ./joints { Joint, judge }
-import ./mending { Mend, with_mend }
-import ./tolerances { Tolerances }
-import ./wall { Wall }
+import ../contour { Contour, Node }
+import ../joints { Joint, judge }
+import ../tolerances { Tolerances }
+import ../wall { Wall }
+import ./mend { Mend, with_mend }
 
 // The furthest that any point or handle has gone, now that a run of nodes has become one. The run
 // leaves only its two outer handles.

@@ -1,22 +1,23 @@
 // Mend all, for an outline that's being pasted over an earlier one.
-import ./calls/carrying { carry_calls_over }
-import ./calls/regaining { is_kept_or_regained, is_owed_a_call, regain_calls }
-import ./calls/setting {
+import ../calls/carrying { carry_calls_over }
+import ../calls/regaining { is_kept_or_regained, is_owed_a_call, regain_calls }
+import ../calls/setting {
   is_same_contour_but_for_calls, is_same_outline_but_for_calls, with_calls_of,
 }
-import ./cleanup { Cleanup, Terms, clean_up, is_run_of, is_within_allowance }
-import ./contour { Contour, Node, Verdict, coincide_in_order }
-import ./joints { classify }
-import ./outline_mends { keeping_ink }
-import ./point { Point }
-import ./repasting { Comeback, Origin, comebacks_of, is_comeback_of }
+import ../contour { Contour, Node, Verdict, coincide_in_order }
+import ../joints { classify }
+import ../point { Point }
+import ../survey { survey_of }
+import ./comebacks { Comeback, Origin, comebacks_of, is_comeback_of }
+import ./mended_contour { MendedContour, is_run_of, is_within_allowance, mend_contour }
+import ./mended_outline { keeping_ink }
 import ./same_ink { has_same_ink }
-import ./survey { survey_of }
+import ./terms { Terms }
 
 // There's a cleanup for each contour that was pasted, and `contours` is the outline to keep. Those
 // that have a comeback are as they were in the earlier outline, and the rest are mended afresh.
 pub type MendedPaste {
-  pub readonly cleanups: List<Cleanup>,
+  pub readonly cleanups: List<MendedContour>,
   pub readonly contours: List<Contour>,
   comebacks: List<Comeback?>,
   terms: Terms,
@@ -109,7 +110,7 @@ fn settle(
   earlier: [Contour],
   terms: Terms,
   origin: Origin?,
-) -> (List<Comeback?>, List<Cleanup>) {
+) -> (List<Comeback?>, List<MendedContour>) {
   spec backs = result.0
   spec made = result.1
   spec carried = carry_calls_over(afresh(pasted, backs), not_back(earlier, backs))
@@ -139,7 +140,7 @@ fn settle(
     plain = carry_calls_over(afresh(pasted, comebacks), not_back(earlier, comebacks))
     proposed = List.filled_by(pasted.size, c => match comebacks[c] {
       some(back) => back.cleanup
-      none => clean_up(plain[c], terms)
+      none => mend_contour(plain[c], terms)
     })
 
     cleanups = keeping_ink(proposed, is_favored: c => comebacks[c] is not none)
@@ -151,7 +152,7 @@ fn settle(
   }
 }
 
-fn is_kept(comeback: Comeback?, cleanup: Cleanup, earlier: [Contour]) -> Bool {
+fn is_kept(comeback: Comeback?, cleanup: MendedContour, earlier: [Contour]) -> Bool {
   back = comeback else return true
   coincide_in_order(cleanup.contour, earlier[back.place])
 }
