@@ -1,7 +1,7 @@
 // How figures and findings are put into words.
 import ../rules/joints { Joint }
 import ../rules/meeting { Arm, to_degrees }
-import ../rules/mending/mended_contour { MendedContour }
+import ../rules/mending/mended_outline { MendedOutline }
 import ../rules/point { Point, to_units }
 import ../rules/wall { Wall, metric }
 
@@ -64,13 +64,13 @@ pub fn mend_text(size: Int, new_accidents: [Int]) -> Text {
 
 expect mend_text(40_000, []) == "Moves under 0.1 mm."
 
-// What Mend all would do to an outline with this many accidents, given how many it would leave and
-// each contour's cleanup.
-pub fn cleanup_text(accidents: Int, left: Int, cleanups: [MendedContour]) -> Text {
+// What Mend all or a mended paste would do.
+pub fn mend_all_text(mended: MendedOutline) -> Text {
+  accidents = mended.accidents_at_first()
   if accidents == 0 { return "There are no accidents, so nothing would change." }
 
   of_all = "of the {accidents.with_noun("accident", "accidents")}"
-  if not cleanups.any(it => it.has_mends()) {
+  if not mended.has_mends() {
     those = if accidents == 1 {
       "The 1 accident"
     } else {
@@ -80,7 +80,7 @@ pub fn cleanup_text(accidents: Int, left: Int, cleanups: [MendedContour]) -> Tex
     return "Nothing would change. {those} would be left."
   }
 
-  furthest = cleanups.map(it => it.furthest_move()).max() else 0
+  (left, furthest) = (mended.accidents_left(), mended.furthest_move())
   "{if left == 0 { "None" } else { left.with_commas() }} {of_all} would be left. The furthest that anything would move is {move_text(furthest)}."
 }
 

@@ -3,8 +3,9 @@ import json { Json }
 import ./calls/carrying { carry_calls_over }
 import ./calls/setting { with_call }
 import ./contour { Contour, Verdict }
-import ./mending/comebacks { Origin }
-import ./mending/mended_paste { MendedPaste, mend_paste }
+import ./mending/comebacks { Origin, origin_of }
+import ./mending/mended_outline { MendedOutline }
+import ./mending/mended_paste { mend_paste }
 import ./mending/terms { Terms }
 import ./wordmarks { Wordmark }
 
@@ -102,17 +103,17 @@ pub fn Shelf.replace(edit self, source: Source, contours: [Contour]) {
 }
 
 // What a mended paste in that source's place would give.
-pub fn Shelf.mend_over(self, source: Source, pasted: [Contour], terms: Terms) -> MendedPaste {
+pub fn Shelf.mend_over(self, source: Source, pasted: [Contour], terms: Terms) -> MendedOutline {
   mend_paste(pasted, @earlier(source), terms, origin: @origin(source))
 }
 
 // A mended paste has its calls already, so it's saved just as it is.
-pub fn Shelf.replace_mended(edit self, source: Source, paste: MendedPaste) {
+pub fn Shelf.replace_mended(edit self, source: Source, paste: MendedOutline) {
   claim @open == source and @has_the_others_of(old self)
   claim identical(@version(source), some(paste.contours))
 
   @open = source
-  @keep(paste.contours, origin: paste.origin())
+  @keep(paste.contours, origin: origin_of(paste))
 }
 
 // Opens the outline that isn't as it was in `earlier`, unless that one has gone altogether.

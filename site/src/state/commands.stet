@@ -3,8 +3,7 @@ import ../drawing/findings { Kind }
 import ../rules/contour { Contour, Verdict }
 import ../rules/mending/mend { mend_of }
 import ../rules/mending/mend_it { with_one_mend }
-import ../rules/mending/mended_contour { MendedContour }
-import ../rules/mending/mended_paste { MendedPaste }
+import ../rules/mending/mended_outline { MendedOutline }
 import ../rules/shelf { Source }
 import ../rules/survey { Place }
 import ./cursors
@@ -24,7 +23,7 @@ pub fn load(source: Source, contours: [Contour]) {
   start_looking()
 }
 
-pub fn load_mended(source: Source, paste: MendedPaste) {
+pub fn load_mended(source: Source, paste: MendedOutline) {
   desk.load_mended(source, paste)
   start_looking()
 }
@@ -90,12 +89,14 @@ pub fn mend() {
   go_to_node(contour, offer.index())
 }
 
-// There's a cleanup for each contour. The loupe stays on its joint, or on the one that took it in.
-pub fn mend_all(cleanups: [MendedContour]) {
+// The loupe stays on its joint, or on the one that took it in.
+pub fn mend_all(mended: MendedOutline) {
   contour = loupe.place.contour
   index = loupe.joint.map(it => desk.turned(desk.as_drawn[contour], it.joint.index))
-  desk.keep(cleanups.map(it => it.contour))
-  if index is some(was) { go_to_node(contour, cleanups[contour].new_index(was)) }
+  desk.keep(mended.contours)
+  if index is some(was) {
+    go_to_node(contour, mended.by_contour[contour].new_index(was))
+  }
 }
 
 fn go_to_node(contour: Int, drawn_index: Int) {

@@ -4,12 +4,12 @@ import extra/undo { History }
 import ../drawing/findings { findings_of }
 import ../rules/calls/setting { with_call }
 import ../rules/contour { Contour, Verdict }
-import ../rules/mending/mended_paste { MendedPaste }
+import ../rules/mending/mended_outline { MendedOutline, mend_outline }
 import ../rules/mending/terms { Terms }
 import ../rules/shapes { shapes_of }
 import ../rules/shelf { Shelf, Source }
 import ../rules/survey { outline_bounds, survey_of }
-import ../rules/wall { wall_of }
+import ../rules/wall { Wall, wall_of }
 import ./settings
 
 // Undo would erase what another tab has saved, so that clears the history.
@@ -30,7 +30,7 @@ pub live wall = wall_of(@survey.bounds, settings.meters_wide)
 pub live findings = findings_of(@survey, @wall)
 
 // Reversing can change the last digit of the wall's scale, so Mend all goes by this one.
-pub live wall_as_drawn = wall_of(outline_bounds(@as_drawn), settings.meters_wide)
+live wall_as_drawn = wall_for(@as_drawn)
 
 pub live can_restore = @source != :pasted and @saved.value.has(@source)
 pub live can_undo = @history.can_undo()
@@ -63,13 +63,26 @@ pub fn load(source: Source, contours: [Contour]) {
   @is_reversed = false
 }
 
-pub fn mend_over(source: Source, pasted: [Contour], terms: Terms) -> MendedPaste {
-  @saved.value.mend_over(source, pasted, terms)
-}
-
-pub fn load_mended(source: Source, paste: MendedPaste) {
+pub fn load_mended(source: Source, paste: MendedOutline) {
   save_step(shelf => shelf.replace_mended(source, paste))
   @is_reversed = false
+}
+
+// What Mend all would make of the open outline.
+pub fn mended_within(allowance: F64) -> MendedOutline {
+  mend_outline(@as_drawn, terms_for(@wall_as_drawn, allowance))
+}
+
+// What a mended paste in that source's place would give. Sizes go by the new outline on the wall,
+// and not by the one that's open.
+pub fn mended_over(source: Source, pasted: [Contour]) -> MendedOutline {
+  @saved.value.mend_over(source, pasted, terms_for(wall_for(pasted), settings.allowance))
+}
+
+fn wall_for(outline: [Contour]) -> Wall { wall_of(outline_bounds(outline), settings.meters_wide) }
+
+fn terms_for(scale: Wall, allowance: F64) -> Terms {
+  Terms { allowance, wall: scale, tolerances: settings.tolerances }
 }
 
 pub fn restore() { save_step(shelf => shelf.forget()) }

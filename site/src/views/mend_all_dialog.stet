@@ -1,9 +1,6 @@
 // Asks for an allowance, and says what Mend all would do with it before anything is changed.
 import widgets/dialog
-import ../drawing/wording { cleanup_text }
-import ../rules/mending/mended_contour { MendedContour }
-import ../rules/mending/mended_outline { mend_outline }
-import ../rules/mending/terms { Terms }
+import ../drawing/wording { mend_all_text }
 import ../state/commands
 import ../state/desk
 import ../state/mend_all
@@ -12,9 +9,8 @@ import ../state/settings { Allowance }
 pub view MendAllDialog() {
   // This follows each key, so what she confirms is always what the dialog has told her.
   var allowance: Allowance? = settings.allowance
-  live cleanups = @allowance.map(it => cleanups_within(it)) else []
-  live left = @cleanups.sum(it => it.accidents_left())
-  live would_change = @cleanups.any(it => it.has_mends())
+  live mended = @allowance.map(it => desk.mended_within(it))
+  live would_change = @mended is some(it) and it.has_mends()
 
   // Leaving the field puts the kept allowance back in place of a refused one. The press that does
   // that mustn't confirm it too.
@@ -28,7 +24,7 @@ pub view MendAllDialog() {
   // Nor must the rest of a double click, which may have begun before these figures were showing.
   fn accept(click_count: Int) {
     if replace(edit @is_press_too_early, false) or click_count > 1 { return }
-    commands.mend_all(@cleanups)
+    commands.mend_all(@mended else return)
     mend_all.close()
   }
 
@@ -50,10 +46,9 @@ pub view MendAllDialog() {
       "mm on the wall"
     </label>
     <p class="outcome" class.danger={@allowance is none} role="status">
-      if @allowance is none {
-        "Give an allowance from 0.1 to 100 mm."
-      } else {
-        {cleanup_text(desk.survey.count(:accident), @left, @cleanups)}
+      match @mended {
+        some(it) => "{mend_all_text(it)}"
+        none => "Give an allowance from 0.1 to 100 mm."
       }
     </p>
     <footer on.pointerdown={@is_press_too_early = @allowance is none}>
@@ -63,9 +58,4 @@ pub view MendAllDialog() {
       </button>
     </footer>
   </dialog.Dialog>
-}
-
-fn cleanups_within(allowance: F64) -> List<MendedContour> {
-  terms = Terms { allowance, wall: desk.wall_as_drawn, tolerances: settings.tolerances }
-  mend_outline(desk.as_drawn, terms)
 }

@@ -3,17 +3,12 @@ import uploads
 import extra/code_view
 import widgets/dialog
 import ../drawing/camera { fitting }
-import ../drawing/wording { cleanup_text }
+import ../drawing/wording { mend_all_text }
 import ../rules/bounds { bounds_of }
-import ../rules/contour { Contour }
-import ../rules/mending/mended_paste { MendedPaste }
-import ../rules/mending/terms { Terms }
+import ../rules/mending/mended_outline { MendedOutline }
 import ../rules/reading { Reading, read_outline }
 import ../rules/scanner { Problem }
 import ../rules/shapes { shapes_of }
-import ../rules/shelf { Source }
-import ../rules/survey { outline_bounds }
-import ../rules/wall { wall_of }
 import ../state/commands
 import ../state/desk
 import ../state/pasting { Request }
@@ -56,7 +51,11 @@ pub view PasteDialog(request: Request) {
     and contours.sum(it => Int(it.nodes.size)) > most_points_at_each_key
 
   // The dialog describes this very value, and Unroll it keeps it.
-  live mended = if @is_waiting { none } else { @to_mend.map(it => mended_for(request.target, it)) }
+  live mended = if @is_waiting {
+    none
+  } else {
+    @to_mend.map(it => desk.mended_over(request.target, it))
+  }
 
   action wait_for_pause() {
     restart if running
@@ -139,14 +138,7 @@ pub view PasteDialog(request: Request) {
   </dialog.AlertDialog>
 }
 
-// Sizes go by the new outline on the wall, and not by the one that's open.
-fn mended_for(target: Source, contours: [Contour]) -> MendedPaste {
-  wall = wall_of(outline_bounds(contours), settings.meters_wide)
-  terms = Terms { allowance: settings.allowance, wall, tolerances: settings.tolerances }
-  desk.mend_over(target, contours, terms)
-}
-
-view Mending(paste: MendedPaste?, is_waiting: Bool) {
+view Mending(paste: MendedOutline?, is_waiting: Bool) {
   <div class="mending">
     <label>
       <input
@@ -157,11 +149,7 @@ view Mending(paste: MendedPaste?, is_waiting: Bool) {
       "Mend all within {settings.allowance.without_exponent()} mm"
     </label>
     <p role="status" aria-busy={is_waiting}>
-      if is_waiting {
-        "Working out the mends…"
-      } else if paste is some(it) {
-        {cleanup_text(it.accidents_at_first(), it.accidents_left(), it.cleanups)}
-      }
+      if is_waiting { "Working out the mends…" } else if paste is some(it) { {mend_all_text(it)} }
     </p>
   </div>
 }

@@ -4,12 +4,17 @@ import json { Json }
 import ../calls/setting { is_same_contour_but_for_calls, with_calls_of }
 import ../contour { Contour, coincide_in_order }
 import ./mended_contour { MendedContour, left_alone, mend_contour }
+import ./mended_outline { MendedOutline }
 import ./terms { Terms }
 
 // What a mended paste began from. Its contours have the calls that they had then, which kept those
 // joints from being mended.
 pub data Origin { contours: List<Contour>, terms: Terms }
 pub Origin is Json
+
+pub fn origin_of(paste: MendedOutline) -> Origin {
+  Origin { contours: paste.by_contour.map(it => it.original), terms: paste.terms }
+}
 
 // A pasted contour that's to be the earlier outline's one at `place` again, and how it gets there.
 pub data Comeback { place: Int, cleanup: MendedContour }

@@ -1,7 +1,7 @@
 // Makes every mend on one contour that stays within the allowance and spoils no other joint. It
 // doesn't look at the ink, so only mended_outline.stet can say whether these mends may be kept.
 import ../contour { Contour, Node }
-import ../joints { Joint, classify, judge }
+import ../joints { Joint, judge }
 import ../point { Point, to_length }
 import ../tolerances { Tolerances }
 import ./mend { Mend, mend_of, with_mend }
@@ -264,11 +264,18 @@ pub fn MendedContour.furthest_move(self) -> Int {
   furthest
 }
 
-pub fn MendedContour.accidents_left(self) -> Int {
-  classify(@contour, @terms.tolerances).count(it => it.verdict == :accident)
-}
-
 // Where one of the original's nodes is now, or the node that it was merged into.
 pub fn MendedContour.new_index(self, index: Int) -> Int {
   @runs.find_where(it => it.has(index)) else panic("every node is in a run")
+}
+
+// Where a node was in the original. Of several that were merged, it's the one that stayed.
+pub fn MendedContour.old_index(self, index: Int) -> Int {
+  number = @contour.nodes[index].number
+  @runs[index].first_where(k => @original.nodes[k].number == number) else panic("one of them stays")
+}
+
+// Whether a node is just as it was, with no other merged into it.
+pub fn MendedContour.is_untouched(self, index: Int) -> Bool {
+  @runs[index].size == 1 and @contour.nodes[index] == @original.nodes[@runs[index][0]]
 }

@@ -5,7 +5,9 @@ import ../fixtures {
   Export, contour_of, doubled_corner, shaky_line, slight_and_plain_kinks, speck_before_kink, terms,
   two_kinks,
 }
+import ../joints { classify }
 import ../point { point, to_units }
+import ./mended_outline { mend_outline }
 
 fn faults(contour: Contour) -> List<Text> {
   accidents = classify(contour, Tolerances {}).filter(it => it.verdict == :accident)
@@ -20,7 +22,7 @@ fn is_untouched(contour: Contour, allowance: F64) -> Bool {
   mend_contour(contour, terms(allowance)).contour == contour
 }
 
-fn millimeters(cleanup: MendedContour) -> F64 { to_units(cleanup.furthest_move()).round_to(1) }
+fn millimeters(mended: MendedContour) -> F64 { to_units(mended.furthest_move()).round_to(1) }
 
 test "a stray line is removed, unless either of its ends has a call" {
   contour = contour_of(doubled_corner)
@@ -168,12 +170,14 @@ fn expect_as_modeled(original: Contour) {
     var model = model_of(original)
     while model.next(original, allowance) is some(after) { model = after }
 
-    cleanup = mend_contour(original, terms(allowance))
-    expect cleanup.contour == model.contour
-    expect to_units(cleanup.furthest_move()) == model.furthest()
-    expect cleanup.accidents_left() == faults(model.contour).size
+    // A lone contour is always ink, so none of its mends is taken back.
+    outline = mend_outline([original], terms(allowance))
+    mended = outline.by_contour[0]
+    expect mended.contour == model.contour
+    expect to_units(mended.furthest_move()) == model.furthest()
+    expect outline.accidents_left() == faults(model.contour).size
     points = model.tracers.filter(it => it.part == :point)
-    expect List.filled_by(points.size, i => cleanup.contour.nodes[cleanup.new_index(i)].number)
+    expect List.filled_by(points.size, i => mended.contour.nodes[mended.new_index(i)].number)
       == points.map(it => it.number)
   }
 }

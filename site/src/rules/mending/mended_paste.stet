@@ -4,24 +4,13 @@ import ../calls/regaining { is_kept_or_regained, is_owed_a_call, regain_calls }
 import ../calls/setting {
   is_same_contour_but_for_calls, is_same_outline_but_for_calls, with_calls_of,
 }
-import ../contour { Contour, Node, Verdict, coincide_in_order }
-import ../joints { classify }
+import ../contour { Contour, Node, coincide_in_order }
 import ../point { Point }
-import ../survey { survey_of }
 import ./comebacks { Comeback, Origin, comebacks_of, is_comeback_of }
 import ./mended_contour { MendedContour, is_run_of, is_within_allowance, mend_contour }
-import ./mended_outline { keeping_ink }
+import ./mended_outline { MendedOutline, keeping_ink }
 import ./same_ink { has_same_ink }
 import ./terms { Terms }
-
-// There's a cleanup for each contour that was pasted, and `contours` is the outline to keep. Those
-// that have a comeback are as they were in the earlier outline, and the rest are mended afresh.
-pub type MendedPaste {
-  pub readonly cleanups: List<MendedContour>,
-  pub readonly contours: List<Contour>,
-  comebacks: List<Comeback?>,
-  terms: Terms,
-}
 
 // Calls are carried over before the mending, so that it leaves their joints alone. A call that was
 // made on a mended joint has nowhere to go until that's been mended again, so those come after.
@@ -31,25 +20,26 @@ pub fn mend_paste(
   earlier: [Contour],
   terms: Terms,
   origin: Origin? = none,
-) -> MendedPaste {
-  spec others = not_back(earlier, result.comebacks)
-  spec plain = carry_calls_over(afresh(pasted, result.comebacks), others)
-  spec mended = result.cleanups.map(it => it.contour)
+) -> MendedOutline {
+  spec backs = settle(pasted, earlier, terms, origin).0
+  spec others = not_back(earlier, backs)
+  spec plain = carry_calls_over(afresh(pasted, backs), others)
+  spec mended = result.by_contour.map(it => it.contour)
 
   // It's Mend all on what was pasted, apart from the calls, and it keeps the ink.
-  claim result.cleanups.size == pasted.size and result.comebacks.size == pasted.size
+  claim result.by_contour.size == pasted.size
   claim identical(result.terms, terms)
-  claim every c, cleanup in result.cleanups {
+  claim every c, cleanup in result.by_contour {
     is_same_contour_but_for_calls(pasted[c], cleanup.original) and identical(cleanup.terms, terms)
   }
 
   claim is_same_outline_but_for_calls(mended, result.contours)
-  claim has_same_ink(result.cleanups.map(it => it.original), mended)
+  claim has_same_ink(result.by_contour.map(it => it.original), mended)
 
   // Each point of the text is still there or was merged, and nothing ends further than the
   // allowance from where the text put it.
   claim every c, contour in pasted {
-    runs = result.cleanups[c].runs
+    runs = result.by_contour[c].runs
     (every k in 0..contour.nodes.size {
       any run in runs { run.has(k) }
     })
@@ -62,11 +52,11 @@ pub fn mend_paste(
   // A contour that comes back has the points and the calls that it had. Any other is mended from
   // what a plain paste would give.
   claim every c, contour in result.contours {
-    match result.comebacks[c] {
+    match backs[c] {
       some(back) => origin is not none
         and coincide_in_order(contour, earlier[back.place])
         and every i, node in contour.nodes { node.call == earlier[back.place].nodes[i].call }
-      none => identical(result.cleanups[c].original, plain[c])
+      none => identical(result.by_contour[c].original, plain[c])
     }
   }
 
@@ -83,15 +73,15 @@ pub fn mend_paste(
   claim every c, contour in mended {
     every i in 0..contour.nodes.size {
       now = result.contours[c].nodes[i].call
-      if result.comebacks[c] is none {
+      if backs[c] is none {
         is_kept_or_regained(contour, i, now, others)
-          and (now is not none
-            or not is_owed_a_call(afresh(mended, result.comebacks), c, i, others))
+          and (now is not none or not is_owed_a_call(afresh(mended, backs), c, i, others))
       }
     }
   }
 
-  (comebacks, cleanups) = settle(pasted, earlier, terms, origin)
+  (comebacks, outline) = settle(pasted, earlier, terms, origin)
+  cleanups = outline.by_contour
   regained =
     regain_calls(afresh(cleanups.map(it => it.contour), comebacks), not_back(earlier, comebacks))
 
@@ -100,7 +90,7 @@ pub fn mend_paste(
     none => regained[c]
   })
 
-  MendedPaste { cleanups, contours, comebacks, terms }
+  outline.with_calls(contours)
 }
 
 // Settles which contours come back, and each one's cleanup. One that can't come back without
@@ -110,9 +100,9 @@ fn settle(
   earlier: [Contour],
   terms: Terms,
   origin: Origin?,
-) -> (List<Comeback?>, List<MendedContour>) {
+) -> (List<Comeback?>, MendedOutline) {
   spec backs = result.0
-  spec made = result.1
+  spec made = result.1.by_contour
   spec carried = carry_calls_over(afresh(pasted, backs), not_back(earlier, backs))
   claim backs.size == pasted.size and made.size == pasted.size
   claim has_same_ink(made.map(it => it.original), made.map(it => it.contour))
@@ -143,9 +133,10 @@ fn settle(
       none => mend_contour(plain[c], terms)
     })
 
-    cleanups = keeping_ink(proposed, is_favored: c => comebacks[c] is not none)
+    outline = keeping_ink(proposed, terms, is_favored: c => comebacks[c] is not none)
+    cleanups = outline.by_contour
     is_settled = every c in 0..pasted.size { is_kept(comebacks[c], cleanups[c], earlier) }
-    if is_settled { return (comebacks, cleanups) }
+    if is_settled { return (comebacks, outline) }
     comebacks = List.filled_by(pasted.size, c => {
       if is_kept(comebacks[c], cleanups[c], earlier) { comebacks[c] } else { none }
     })
@@ -169,38 +160,4 @@ fn afresh(contours: [Contour], comebacks: [Comeback?]) -> List<Contour> {
 fn not_back(earlier: [Contour], comebacks: [Comeback?]) -> List<Contour> {
   back = Set.of(comebacks.filter_map(it => it?.place))
   List.filled_by(earlier.size, c => if back.has(c) { jointless } else { earlier[c] })
-}
-
-pub fn MendedPaste.origin(self) -> Origin {
-  Origin { contours: @cleanups.map(it => it.original), terms: @terms }
-}
-
-// A joint that isn't moved or merged goes by the call that it ends with. One that gets back a call
-// of Accident counts too, since it's among those that are left.
-pub fn MendedPaste.accidents_at_first(self) -> Int {
-  var count = 0
-  for c, cleanup in @cleanups {
-    var contour = copy cleanup.original
-    for i, run in cleanup.runs {
-      (mended, call) = (cleanup.contour.nodes[i], @contours[c].nodes[i].call)
-      for k in run {
-        is_as_pasted = run.size == 1 and mended == contour.nodes[k]
-        is_flagged = call == Verdict.accident and mended.number == contour.nodes[k].number
-        if is_as_pasted or is_flagged { contour.nodes[k].call = call }
-      }
-    }
-
-    count += classify(contour, @terms.tolerances).count(it => it.verdict == :accident)
-  }
-
-  count
-}
-
-pub fn MendedPaste.accidents_left(self) -> Int {
-  // This is what the tally will say, once the outline is kept.
-  claim if survey_of(@contours, @terms.tolerances) returns survey {
-    if survey.count(:accident) returns tally { result == tally }
-  }
-
-  @contours.flat_map(it => classify(it, @terms.tolerances)).count(it => it.verdict == :accident)
 }

@@ -1,10 +1,13 @@
 import ../calls/setting { with_call }
+import ../contour { Verdict }
 import ../fixtures { Export, contours_of, doubled_corner, speck_before_kink, terms }
+import ../joints { classify }
 import ../reading { write_outline }
+import ../survey { survey_of }
 import ../tolerances { Tolerances }
 import ./mended_outline { mend_outline }
 
-fn pasted_over(earlier: [Contour], text: Str, allowance: F64 = 2.0) -> MendedPaste {
+fn pasted_over(earlier: [Contour], text: Str, allowance: F64 = 2.0) -> MendedOutline {
   mend_paste(contours_of(text), earlier, terms(allowance))
 }
 
@@ -12,7 +15,7 @@ fn called(contours: [Contour], number: Int, verdict: Verdict) -> List<Contour> {
   contours.map(it => with_call(it, number, verdict))
 }
 
-fn figures(paste: MendedPaste) -> Text {
+fn figures(paste: MendedOutline) -> Text {
   "{paste.accidents_left()} of {paste.accidents_at_first()}"
 }
 
@@ -81,7 +84,7 @@ test "over the outline as it was exported, it's a plain paste and then Mend all"
   earlier = [exports.0.contour(), exports.1.contour()]
   plain = carry_calls_over(contours_of(write_outline(earlier)), earlier)
   paste = pasted_over(earlier, write_outline(earlier), allowance: allowance)
-  expect paste.contours == mend_outline(plain, terms(allowance)).map(it => it.contour)
+  expect paste.contours == mend_outline(plain, terms(allowance)).contours
   expect paste.accidents_at_first() == survey_of(plain, Tolerances {}).count(:accident)
 }
 

@@ -26,8 +26,7 @@ test "Mend all and a mended paste leave ink and holes as they were" (seed: u64) 
   set_time_limit(120s)
   var dice = random.new(seed)
   contours = contours_of(random_boxes(edit dice).join(" "))
-  expect picture_of(mend_outline(contours, terms(10.0)).map(it => it.contour))
-    == picture_of(contours)
+  expect picture_of(mend_outline(contours, terms(10.0)).contours) == picture_of(contours)
   expect picture_of(mend_paste(contours, [], terms(10.0)).contours) == picture_of(contours)
 }
 
@@ -55,7 +54,7 @@ test "so does Mend it, on one accident after another" (seed: u64) {
 
 // Whether Mend all changes each of these contours.
 fn mended_of(texts: [Str]) -> List<Bool> {
-  mend_outline(contours_of(texts.join(" ")), terms(10.0)).map(it => it.has_mends())
+  mend_outline(contours_of(texts.join(" ")), terms(10.0)).by_contour.map(it => it.has_mends())
 }
 
 const specked_hole = "M5 5 H45 h0.1 V45 H5 Z"
@@ -115,13 +114,13 @@ test "exact copies with whiskers may part, if that changes no ink" {
   expect mended_of([whiskered, backward]) == [true, true]
 }
 
-test "where each contour's own cleanup leaves the same shapes, all of them are made" (seed: u64) {
+test "where each contour's own mends leave the same shapes, all of them are made" (seed: u64) {
   var dice = random.new(seed)
   contours = contours_of(random_boxes(edit dice).join(" "))
   each_alone = contours.map(it => mend_contour(it, terms(10.0)).contour)
   is_in_doubt = has_doubtful_copy(contours) or has_doubtful_copy(each_alone)
   if shapes_of(each_alone) == shapes_of(contours) and not is_in_doubt {
-    expect mend_outline(contours, terms(10.0)).map(it => it.contour) == each_alone
+    expect mend_outline(contours, terms(10.0)).contours == each_alone
   }
 }
 
