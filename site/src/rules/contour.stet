@@ -119,3 +119,20 @@ pub fn Contour.path_data(self) -> Text {
   if @is_closed { commands.push("Z") }
   commands.join("\n")
 }
+
+// Some of an outline's contours, by their places in it.
+pub fn contours_at(places: [Int], outline: [Contour]) -> List<Contour> {
+  places.map(c => outline[c])
+}
+
+// The outline, with the revised contours put in those places.
+pub fn with_contours_at(places: [Int], revised: [Contour], outline: [Contour]) -> List<Contour> {
+  proved require places.all_distinct(it => it) and revised.size == places.size
+  claim result.size == outline.size
+  claim every k, c in places { 0 <= c < outline.size and identical(result[c], revised[k]) }
+  claim every c, contour in outline { places.has(c) or identical(result[c], contour) }
+
+  var contours: List<Contour> = outline
+  for k, c in places { contours[c] = revised[k] }
+  contours
+}

@@ -1,5 +1,10 @@
-// Brings back the contours of a mended paste, when they're pasted again unchanged. Mending them
-// afresh wouldn't do, since the calls that she has added would change which mends are made.
+// Step 1 of a mended paste, whose steps are in mended_paste.stet. It finds the contours of the last
+// mended paste that are being pasted again unchanged, to bring them back. Mending them afresh
+// wouldn't do, since the calls that she has added would change which mends are made. In order:
+//
+// - Check that the last paste's origin still holds.
+// - Find which of the origin's contours each pasted one is.
+// - Mend it as it was mended then, and check that this gives the contour that she has now.
 import json { Json }
 import ../calls/setting { is_same_contour_but_for_calls, with_calls_of }
 import ../contour { Contour, coincide_in_order }
@@ -17,44 +22,54 @@ pub fn origin_of(paste: MendedOutline) -> Origin {
 }
 
 // A pasted contour that's to be the earlier outline's one at `place` again, and how it gets there.
-pub data Comeback { place: Int, cleanup: MendedContour }
+pub data Comeback { place: Int, mended: MendedContour }
 
-// Each pasted contour's comeback, if it has one. `earlier` is what `origin` was mended into, with
-// her calls as they are now.
+// Each is under the place of its contour in the paste.
+pub type Comebacks = Map<Int, Comeback>
+
+// `earlier` is what `origin` was mended into, with her calls as they are now.
 pub fn comebacks_of(
   pasted: [Contour],
   earlier: [Contour],
   origin: Origin?,
   terms: Terms,
-) -> List<Comeback?> {
-  claim result.size == pasted.size
-  claim every c, found in result {
-    if found is some(it) {
-      origin is not none and is_comeback_of(it, pasted[c], earlier, terms)
-    }
+) -> Comebacks {
+  claim are_comebacks_of(result, pasted, earlier, origin, terms)
+
+  var comebacks = Map<Int, Comeback>()
+  first = origin else return comebacks
+  if not first.still_holds(earlier, terms) { return comebacks }
+  for c, found in first.places_of(pasted) {
+    place = found else continue
+    comebacks[c] =
+      comeback_of(pasted[c], first.contours[place], earlier, place, terms) else continue
   }
 
-  if origin is some(first) and first.still_holds(earlier, terms) {
-    places = first.places_of(pasted)
-    return List.filled_by(pasted.size, c => {
-      place = try places[c]
-      comeback_of(pasted[c], first.contours[place], earlier, place, terms)
-    })
-  }
-
-  List.filled(pasted.size, none)
+  comebacks
 }
 
-pub spec fn is_comeback_of(
+pub spec fn are_comebacks_of(
+  comebacks: Comebacks,
+  pasted: [Contour],
+  earlier: [Contour],
+  origin: Origin?,
+  terms: Terms,
+) -> Bool {
+  every c, it in comebacks {
+    origin is not none and 0 <= c < pasted.size and is_comeback_of(it, pasted[c], earlier, terms)
+  }
+}
+
+spec fn is_comeback_of(
   comeback: Comeback,
   pasted: Contour,
   earlier: [Contour],
   terms: Terms,
 ) -> Bool {
   0 <= comeback.place < earlier.size
-    and is_same_contour_but_for_calls(pasted, comeback.cleanup.original)
-    and identical(comeback.cleanup.terms, terms)
-    and coincide_in_order(comeback.cleanup.contour, earlier[comeback.place])
+    and is_same_contour_but_for_calls(pasted, comeback.mended.original)
+    and identical(comeback.mended.terms, terms)
+    and coincide_in_order(comeback.mended.contour, earlier[comeback.place])
 }
 
 // Whether the settings and the scale are the same, and she hasn't taken back a call that it had.
@@ -110,11 +125,11 @@ fn comeback_of(
 
   was = try earlier.get(place)
   original = with_calls_of(pasted, first)
-  cleanup = if coincide_in_order(first, was) {
+  mended = if coincide_in_order(first, was) {
     left_alone(original, terms)
   } else {
     mend_contour(original, terms)
   }
 
-  if coincide_in_order(cleanup.contour, was) { Comeback { place, cleanup } } else { none }
+  if coincide_in_order(mended.contour, was) { Comeback { place, mended } } else { none }
 }

@@ -1,19 +1,21 @@
-// Mend all, for an outline that's being pasted over an earlier one.
+// Mend all, for an outline that's being pasted over an earlier one. These are its steps:
+//
+// 1. Find the contours that come back as they were, by comebacks.stet. The rest are *fresh*.
+// 2. Carry calls over to the fresh contours, so that the mending leaves those joints alone.
+// 3. Mend the fresh contours, and take back any mends that would change the ink.
+// 4. If that took back a comeback's mends, count it as fresh, and go back to step 2.
+// 5. Give back the calls that were made on mended joints, which had nowhere to go until now.
 import ../calls/carrying { carry_calls_over }
 import ../calls/regaining { is_kept_or_regained, is_owed_a_call, regain_calls }
 import ../calls/setting {
   is_same_contour_but_for_calls, is_same_outline_but_for_calls, with_calls_of,
 }
-import ../contour { Contour, Node, coincide_in_order }
-import ../point { Point }
-import ./comebacks { Comeback, Origin, comebacks_of, is_comeback_of }
-import ./mended_contour { MendedContour, is_run_of, is_within_allowance, mend_contour }
+import ../contour { Contour, coincide_in_order, contours_at, with_contours_at }
+import ./comebacks { Comebacks, Origin, are_comebacks_of, comebacks_of }
+import ./mended_contour { is_run_of, is_within_allowance, mend_contour }
 import ./mended_outline { MendedOutline, keeping_ink }
-import ./same_ink { has_same_ink }
 import ./terms { Terms }
 
-// Calls are carried over before the mending, so that it leaves their joints alone. A call that was
-// made on a mended joint has nowhere to go until that's been mended again, so those come after.
 // `origin` is what `earlier` was mended from, if only her calls have changed since.
 pub fn mend_paste(
   pasted: [Contour],
@@ -21,20 +23,15 @@ pub fn mend_paste(
   terms: Terms,
   origin: Origin? = none,
 ) -> MendedOutline {
-  spec backs = settle(pasted, earlier, terms, origin).0
-  spec others = not_back(earlier, backs)
-  spec plain = carry_calls_over(afresh(pasted, backs), others)
-  spec mended = result.by_contour.map(it => it.contour)
+  spec backs = mend_until_settled(pasted, earlier, terms, origin).0
+  spec fresh = fresh_places(pasted, backs)
+  spec others = not_coming_back(earlier, backs)
+  spec plain = carry_calls_over(contours_at(fresh, pasted), others)
+  spec shaped = result.by_contour.map(it => it.contour)
 
-  // It's Mend all on what was pasted, apart from the calls, and it keeps the ink.
-  claim result.by_contour.size == pasted.size
-  claim identical(result.terms, terms)
-  claim every c, cleanup in result.by_contour {
-    is_same_contour_but_for_calls(pasted[c], cleanup.original) and identical(cleanup.terms, terms)
-  }
-
-  claim is_same_outline_but_for_calls(mended, result.contours)
-  claim has_same_ink(result.by_contour.map(it => it.original), mended)
+  // It's Mend all on what was pasted, apart from the calls. Its type claims that it keeps the ink.
+  claim identical(result.terms, terms) and result.by_contour.size == pasted.size
+  claim every c, it in result.by_contour { is_same_contour_but_for_calls(pasted[c], it.original) }
 
   // Each point of the text is still there or was merged, and nothing ends further than the
   // allowance from where the text put it.
@@ -49,115 +46,149 @@ pub fn mend_paste(
       }
   }
 
-  // A contour that comes back has the points and the calls that it had. Any other is mended from
-  // what a plain paste would give.
+  // A contour that comes back has the points and the calls that it had.
   claim every c, contour in result.contours {
-    match backs[c] {
-      some(back) => origin is not none
+    if backs.get(c) is some(back) {
+      origin is not none
         and coincide_in_order(contour, earlier[back.place])
         and every i, node in contour.nodes { node.call == earlier[back.place].nodes[i].call }
-      none => identical(result.by_contour[c].original, plain[c])
     }
   }
 
+  // Any other is mended from what a plain paste would give.
+  claim every c in 0..pasted.size { backs.has(c) or fresh.has(c) }
+  claim every k, c in fresh { identical(result.by_contour[c].original, plain[k]) }
+
   // A joint that would keep its call in a plain paste keeps it, and isn't moved or merged.
-  claim every c, contour in plain {
-    every k, node in contour.nodes {
-      if contour.is_joint(k) and node.call is not none {
+  claim every k, c in fresh {
+    every i, node in plain[k].nodes {
+      if plain[k].is_joint(i) and node.call is not none {
         any kept in result.contours[c].nodes { identical(kept, node) }
       }
     }
   }
 
   // Any other call was made on a joint that the mending has put back, and each such joint has one.
-  claim every c, contour in mended {
-    every i in 0..contour.nodes.size {
-      now = result.contours[c].nodes[i].call
-      if backs[c] is none {
-        is_kept_or_regained(contour, i, now, others)
-          and (now is not none or not is_owed_a_call(afresh(mended, backs), c, i, others))
-      }
-    }
+  claim every k, c in fresh {
+    has_regained(result.contours[c], contours_at(fresh, shaped), k, others)
   }
 
-  (comebacks, outline) = settle(pasted, earlier, terms, origin)
-  cleanups = outline.by_contour
-  regained =
-    regain_calls(afresh(cleanups.map(it => it.contour), comebacks), not_back(earlier, comebacks))
+  (comebacks, mended) = mend_until_settled(pasted, earlier, terms, origin)
+  contours = with_calls_given_back(mended.contours, earlier, comebacks)
+  prove every k, c in fresh {
+    every i, node in plain[k].nodes {
+      if plain[k].is_joint(i) and node.call is not none {
+        any kept in contours[c].nodes { identical(kept, node) }
+      }
+    }
+  } by {
+    spec one = mended.by_contour[c]
+    prove identical(one.original, plain[k]) and identical(mended.contours[c], one.contour)
+    prove any kept in one.contour.nodes { identical(kept, node) }
+    prove has_regained(contours[c], contours_at(fresh, mended.contours), k, others)
+  }
 
-  contours = List.filled_by(pasted.size, c => match comebacks[c] {
-    some(back) => with_calls_of(cleanups[c].contour, earlier[back.place])
-    none => regained[c]
-  })
-
-  outline.with_calls(contours)
+  mended.with_calls(contours)
 }
 
-// Settles which contours come back, and each one's cleanup. One that can't come back without
-// changing the ink is pasted like any other.
-fn settle(
+// Whether a contour has the calls of the mended one at `place`, and just those more that it's owed.
+spec fn has_regained(contour: Contour, mended: [Contour], place: Int, earlier: [Contour]) -> Bool {
+  0 <= place < mended.size
+    and contour.nodes.size == mended[place].nodes.size
+    and every i, node in contour.nodes {
+      is_kept_or_regained(mended[place], i, node.call, earlier)
+        and (node.call is not none or not is_owed_a_call(mended, place, i, earlier))
+    }
+}
+
+// Steps 1 to 4. It returns the comebacks that are left, with the mended outline.
+fn mend_until_settled(
   pasted: [Contour],
   earlier: [Contour],
   terms: Terms,
   origin: Origin?,
-) -> (List<Comeback?>, MendedOutline) {
+) -> (Comebacks, MendedOutline) {
   spec backs = result.0
   spec made = result.1.by_contour
-  spec carried = carry_calls_over(afresh(pasted, backs), not_back(earlier, backs))
-  claim backs.size == pasted.size and made.size == pasted.size
-  claim has_same_ink(made.map(it => it.original), made.map(it => it.contour))
-  claim every c, cleanup in made {
-    is_same_contour_but_for_calls(pasted[c], cleanup.original) and identical(cleanup.terms, terms)
+  spec fresh = fresh_places(pasted, backs)
+  spec plain = carry_calls_over(contours_at(fresh, pasted), not_coming_back(earlier, backs))
+  claim identical(result.1.terms, terms) and made.size == pasted.size
+  claim identical(result.1.contours, made.map(it => it.contour))
+  claim every c, it in made { is_same_contour_but_for_calls(pasted[c], it.original) }
+  claim every k, c in fresh { identical(made[c].original, plain[k]) }
+  claim every c, back in backs {
+    origin is not none
+      and 0 <= c < pasted.size
+      and 0 <= back.place < earlier.size
+      and coincide_in_order(made[c].contour, earlier[back.place])
   }
 
-  claim every c, cleanup in made {
-    match backs[c] {
-      some(back) => origin is not none
-        and 0 <= back.place < earlier.size
-        and coincide_in_order(cleanup.contour, earlier[back.place])
-      none => identical(cleanup.original, carried[c])
-    }
-  }
-
+  // Each round but the last drops a comeback, and none is ever added, so this ends.
   var comebacks = comebacks_of(pasted, earlier, origin, terms)
   loop {
-    invariant comebacks.size == pasted.size and every c, found in comebacks {
-      if found is some(it) {
-        origin is not none and is_comeback_of(it, pasted[c], earlier, terms)
-      }
-    }
+    invariant are_comebacks_of(comebacks, pasted, earlier, origin, terms)
 
-    plain = carry_calls_over(afresh(pasted, comebacks), not_back(earlier, comebacks))
-    proposed = List.filled_by(pasted.size, c => match comebacks[c] {
-      some(back) => back.cleanup
-      none => mend_contour(plain[c], terms)
-    })
-
-    outline = keeping_ink(proposed, terms, is_favored: c => comebacks[c] is not none)
-    cleanups = outline.by_contour
-    is_settled = every c in 0..pasted.size { is_kept(comebacks[c], cleanups[c], earlier) }
-    if is_settled { return (comebacks, outline) }
-    comebacks = List.filled_by(pasted.size, c => {
-      if is_kept(comebacks[c], cleanups[c], earlier) { comebacks[c] } else { none }
-    })
+    mended = mend_beside(comebacks, pasted, earlier, terms)
+    intact =
+      comebacks.filter((c, back) => coincide_in_order(mended.contours[c], earlier[back.place]))
+    if intact.size == comebacks.size { return (comebacks, mended) }
+    comebacks = intact
   }
 }
 
-fn is_kept(comeback: Comeback?, cleanup: MendedContour, earlier: [Contour]) -> Bool {
-  back = comeback else return true
-  coincide_in_order(cleanup.contour, earlier[back.place])
+// Steps 2 and 3. Where the ink needs some mends taken back, a fresh contour's go first.
+fn mend_beside(
+  comebacks: Comebacks,
+  pasted: [Contour],
+  earlier: [Contour],
+  terms: Terms,
+) -> MendedOutline {
+  proved require every _, back in comebacks { identical(back.mended.terms, terms) }
+
+  fresh = fresh_places(pasted, comebacks)
+  carried = carry_calls_over(contours_at(fresh, pasted), not_coming_back(earlier, comebacks))
+  called = with_contours_at(fresh, carried, pasted)
+  proposed = List.filled_by(pasted.size, c => match comebacks.get(c) {
+    some(back) => back.mended
+    none => mend_contour(called[c], terms)
+  })
+
+  keeping_ink(proposed, terms, is_favored: c => comebacks.has(c))
+}
+
+// Step 5. A comeback gets all the calls that it had, node for node.
+fn with_calls_given_back(
+  mended: [Contour],
+  earlier: [Contour],
+  comebacks: Comebacks,
+) -> List<Contour> {
+  spec places = fresh_places(mended, comebacks)
+  spec others = not_coming_back(earlier, comebacks)
+  claim is_same_outline_but_for_calls(mended, result)
+  claim every k, c in places {
+    has_regained(result[c], contours_at(places, mended), k, others)
+  }
+
+  fresh = fresh_places(mended, comebacks)
+  regained = regain_calls(contours_at(fresh, mended), not_coming_back(earlier, comebacks))
+  called = with_contours_at(fresh, regained, mended)
+  List.filled_by(mended.size, c => match comebacks.get(c) {
+    some(back) => with_calls_of(mended[c], earlier[back.place])
+    none => called[c]
+  })
 }
 
 // A contour that comes back has its own calls, and mustn't take another's or hand its own on. So
-// while calls are carried over, this holds its place in the paste, and it's out of the earlier one.
-const loose_end = Node { number: 0, at: Point {}, handle_in: Point {}, handle_out: Point {} }
-const jointless = Contour { nodes: [loose_end, loose_end], is_closed: false }
+// steps 2 and 5 only match the fresh contours with the earlier ones that aren't coming back.
+fn fresh_places(pasted: [Contour], comebacks: Comebacks) -> List<Int> {
+  claim result.all_distinct(it => it)
+  claim every c in result { 0 <= c < pasted.size and not comebacks.has(c) }
+  claim every c in 0..pasted.size { comebacks.has(c) or result.has(c) }
 
-fn afresh(contours: [Contour], comebacks: [Comeback?]) -> List<Contour> {
-  List.filled_by(contours.size, c => if comebacks[c] is none { contours[c] } else { jointless })
+  List.filled_by(pasted.size, c => c).filter(c => not comebacks.has(c))
 }
 
-fn not_back(earlier: [Contour], comebacks: [Comeback?]) -> List<Contour> {
-  back = Set.of(comebacks.filter_map(it => it?.place))
-  List.filled_by(earlier.size, c => if back.has(c) { jointless } else { earlier[c] })
+fn not_coming_back(earlier: [Contour], comebacks: Comebacks) -> List<Contour> {
+  taken = Set.of(comebacks.map((_, back) => back.place))
+  contours_at(List.filled_by(earlier.size, c => c).filter(c => not taken.has(c)), earlier)
 }
