@@ -1,8 +1,10 @@
-// How figures and findings are put into words.
+// How figures, findings, mends and pasted text are put into words.
 import ../rules/joints { Joint }
+import ../rules/lines { fault_at }
 import ../rules/meeting { Arm, to_degrees }
 import ../rules/mending/mended_outline { MendedOutline }
 import ../rules/point { Point, to_units }
+import ../rules/reading { Outcome, Reading }
 import ../rules/wall { Wall, metric }
 
 pub fn angle_text(joint: Joint) -> Text { degrees_text(joint.angle()) }
@@ -82,6 +84,37 @@ pub fn mend_all_text(mended: MendedOutline) -> Text {
 
   (left, furthest) = (mended.accidents_left(), mended.furthest_move())
   "{if left == 0 { "None" } else { left.with_commas() }} {of_all} would be left. The furthest that anything would move is {move_text(furthest)}."
+}
+
+// What was made of pasted text.
+pub fn outcome_text(outcome: Outcome, pasted: Str) -> Text {
+  match outcome {
+    :blank => "Nothing you paste leaves this browser."
+    :understood(reading) => reading_text(reading)
+    :refused(problem) => match problem.at {
+      some(at) => "Line {fault_at(at, pasted).line}: {problem.reason}"
+      none => problem.reason
+    }
+  }
+}
+
+fn reading_text(reading: Reading) -> Text {
+  closed = reading.contours.count(it => it.is_closed)
+  curves = reading.contours.sum(it => Int(it.curves().size)).with_noun("curve", "curves")
+  var said = "Found {curves} in {closed} closed and {reading.contours.size - closed} open contours."
+  if reading.left_out > 0 {
+    left_out = reading.left_out.with_noun("shape that isn't a path", "shapes that aren't paths")
+    said.add(" Left out {left_out}. Convert shapes and text to outlines to check them too.")
+  }
+
+  if reading.misplaced > 0 {
+    paths = reading.misplaced.with_noun("path", "paths")
+    said.add(
+      " {paths} may be out of place, since this page doesn't follow an inner SVG or a CSS transform. Check the preview."
+    )
+  }
+
+  said
 }
 
 pub fn radius_text(arm: Arm, wall: Wall) -> Text {

@@ -12,6 +12,14 @@ pub const most_nodes = 2000
 
 pub data Reading { contours: List<Contour>, left_out: Int = 0, misplaced: Int = 0 }
 
+// What the paste dialog makes of its text.
+pub type Outcome = blank | understood(Reading) | refused(Problem)
+
+pub fn try_to_read(text: Str) -> Outcome {
+  if text.is_blank() { return :blank }
+  :understood(read_outline(text) catch problem { return :refused(problem) })
+}
+
 // The text may be an SVG file, path data or rows of control points.
 pub fn read_outline(pasted: Str) -> Reading {
   // A call or a mend finds its joint by number, so no two points may share one.

@@ -1,4 +1,6 @@
-// The text that's being pasted or edited, while its dialog is open.
+// The text that's being pasted or edited, while its dialog is open, and the wait for a pause in
+// her typing.
+import ../rules/contour { Contour }
 import ../rules/reading { write_outline }
 import ../rules/shelf { Source }
 import ./desk
@@ -9,6 +11,7 @@ pub data Request { title: Text, target: Source, text: Text, offers_mending: Bool
 pub var request: Request? = none
 
 pub fn paste(text: Str = "") {
+  stop_waiting()
   @request = Request { title: "Paste an outline", target: :pasted, text, offers_mending: true }
 }
 
@@ -22,3 +25,19 @@ pub fn edit_points() {
 }
 
 pub fn close() { @request = none }
+
+// Mending more points than this after every key would fall behind her typing.
+const most_points_at_each_key = 300
+
+// Each key starts this again.
+pub action wait_for_pause() {
+  restart if running
+
+  await sleep(300ms)
+}
+
+pub fn stop_waiting() { wait_for_pause.stop() }
+
+pub fn is_waiting_to_mend(contours: [Contour]) -> Bool {
+  wait_for_pause.running and contours.sum(it => Int(it.nodes.size)) > most_points_at_each_key
+}

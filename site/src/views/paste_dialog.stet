@@ -3,11 +3,11 @@ import uploads
 import extra/code_view
 import widgets/dialog
 import ../drawing/camera { fitting }
-import ../drawing/wording { mend_all_text }
+import ../drawing/wording { mend_all_text, outcome_text }
 import ../rules/bounds { bounds_of }
+import ../rules/lines { fault_at }
 import ../rules/mending/mended_outline { MendedOutline }
-import ../rules/reading { Reading, read_outline }
-import ../rules/scanner { Problem }
+import ../rules/reading { Outcome, Reading, try_to_read }
 import ../rules/shapes { shapes_of }
 import ../state/commands
 import ../state/desk
@@ -17,9 +17,6 @@ import ./filled_shapes { FilledShapes }
 
 const largest_file = 2_000_000
 
-// Mending more points than this after every key would fall behind her typing.
-const most_points_at_each_key = 300
-
 const example_rows = """
   0,300   0,120  120,0  300,0
   300,0   470,8  600,120  600,300
@@ -28,17 +25,10 @@ const example_rows = """
   300,600  120,600  0,480  0,300
   """
 
-type Outcome = blank | understood(Reading) | refused(Problem)
-
-fn outcome_of(text: Str) -> Outcome {
-  if text.is_blank() { return :blank }
-  :understood(read_outline(text) catch problem { return :refused(problem) })
-}
-
 pub view PasteDialog(request: Request) {
   var text = request.text
   var is_file_refused = false
-  live outcome = outcome_of(@text)
+  live outcome = try_to_read(@text)
 
   live to_mend = match @outcome {
     :understood(reading) if request.offers_mending and settings.mends_pastes =>
@@ -46,9 +36,7 @@ pub view PasteDialog(request: Request) {
     else => none
   }
 
-  live is_waiting = wait_for_pause.running
-    and @to_mend is some(contours)
-    and contours.sum(it => Int(it.nodes.size)) > most_points_at_each_key
+  live is_waiting = @to_mend is some(contours) and pasting.is_waiting_to_mend(contours)
 
   // The dialog describes this very value, and Unroll it keeps it.
   live mended = if @is_waiting {
@@ -57,15 +45,9 @@ pub view PasteDialog(request: Request) {
     @to_mend.map(it => desk.mended_over(request.target, it))
   }
 
-  action wait_for_pause() {
-    restart if running
-
-    await sleep(300ms)
-  }
-
   fn note_typing() {
     @is_file_refused = false
-    wait_for_pause()
+    pasting.wait_for_pause()
   }
 
   action open_file(file: File) {
@@ -80,7 +62,7 @@ pub view PasteDialog(request: Request) {
     :understood(reading) = @outcome else return
 
     // There's no mended outline to read until the wait is over.
-    wait_for_pause.stop()
+    pasting.stop_waiting()
     match @mended {
       some(paste) => commands.load_mended(request.target, paste)
       none => commands.load(request.target, reading.contours)
@@ -113,7 +95,7 @@ pub view PasteDialog(request: Request) {
       if @is_file_refused {
         "That file isn't text, or is over 2 MB."
       } else {
-        {describe(@outcome, @text)}
+        {outcome_text(@outcome, @text)}
       }
     </p>
     if request.offers_mending { <Mending paste={@mended} is_waiting={@is_waiting}/> }
@@ -171,51 +153,8 @@ view Preview(reading: Reading) {
   </svg>
 }
 
-fn describe(outcome: Outcome, text: Str) -> Text {
-  match outcome {
-    :blank => "Nothing you paste leaves this browser."
-    :understood(reading) => summary(reading)
-    :refused(problem) => if problem.at is some(at) {
-      "Line {mark_at(at, text).line}: {problem.reason}"
-    } else {
-      problem.reason
-    }
-  }
-}
-
-fn summary(reading: Reading) -> Text {
-  closed = reading.contours.count(it => it.is_closed)
-  curves = reading.contours.sum(it => Int(it.curves().size)).with_noun("curve", "curves")
-  var said = "Found {curves} in {closed} closed and {reading.contours.size - closed} open contours."
-  if reading.left_out > 0 {
-    left_out = reading.left_out.with_noun("shape that isn't a path", "shapes that aren't paths")
-    said.add(" Left out {left_out}. Convert shapes and text to outlines to check them too.")
-  }
-
-  if reading.misplaced > 0 {
-    paths = reading.misplaced.with_noun("path", "paths")
-    said.add(
-      " {paths} may be out of place, since this page doesn't follow an inner SVG or a CSS transform. Check the preview."
-    )
-  }
-
-  said
-}
-
 fn marks_for(outcome: Outcome, text: Str) -> List<code_view.Mark> {
-  if outcome is :refused(problem) and problem.at is some(at) { [mark_at(at, text)] } else { [] }
-}
-
-// Marks from a byte to the end of its line. A fault at the very end is put on the last line of
-// text.
-fn mark_at(offset: Int, text: Str) -> code_view.Mark {
-  at = min(offset, text.trim_end().size)
-  line_start = text.bytes[..at].find_last('\n').map(it => it + 1) else 0
-  line_end = at + (text.bytes[at..].find('\n') else text.size - at)
-  line = 1 + text.bytes[..at].count(it => it == '\n')
-  code_view.Mark {
-    line,
-    start: if at == line_end { 0 } else { at - line_start },
-    end: line_end - line_start,
-  }
+  :refused(problem) = outcome else return []
+  fault = fault_at(problem.at else return [], text)
+  [code_view.Mark { line: fault.line, start: fault.start, end: fault.end }]
 }

@@ -173,6 +173,15 @@ test "Unroll it doesn't wait for that pause, and still mends what she's just typ
   expect tally(tab) == "0 smooth, 284 corners, 0 accidents"
 }
 
+test "a dialog that she opens afresh isn't still waiting for the last one's pause" {
+  tab = ticked()
+  tab.paste(css("h1"), doubled_corner)
+  tab.paste("Curves", many_boxes())
+  tab.click("Cancel")
+  tab.paste(css("h1"), many_boxes())
+  expect tab.texts(forecast) == [would_leave("None of the 140", "0.1 mm")]
+}
+
 test "unticking it is remembered too, and the next paste isn't mended" {
   tab = ticked()
   for button in ["Paste an outline", "Mend all within 2 mm"] { tab.click(button) }
