@@ -29,41 +29,67 @@ data Element {
 
 pub fn read_svg(file: Str) -> SvgPaths {
   expanded = with_entities_written_out(file)
-  text = expanded.text
-  styles = styles_of(text)
-  var found = SvgPaths {}, open = List<Element>(), tokens = html.tokenizer(text)
-  var last_start = 0, last_end = 0, is_in_svg = false
-  loop {
-    tag_start = tokens.position
-    token = tokens.next() else break
-    (last_start, last_end) = (tag_start, tokens.position)
-    match token {
-      :start(tag) => {
-        element = found.add(tag, open.last() else Element {}, styles) catch e {
-          fail Problem {
-            reason: "In this <{tag.name}>: {e.reason.replace(" here", "")}",
-            at: expanded.offset_in_file(tag_start),
-          }
-        }
-
-        if tag.is_self_closing { continue }
-        open.push(element)
-        if tag.name == "svg" { is_in_svg = true }
+  styles = styles_of(expanded.text)
+  var found = SvgPaths {}, walk = Walk(expanded.text)
+  while walk.next_tag() is some(tag) {
+    element = found.add(tag, walk.open.last() else Element {}, styles) catch e {
+      fail Problem {
+        reason: "In this <{tag.name}>: {e.reason.replace(" here", "")}",
+        at: expanded.offset_in_file(walk.token_start),
       }
-      :end(name) => {
-        open.truncate(open.find_last_where(it => it.name == name) else open.size)
-        if name == "svg" { is_in_svg = open.any(it => it.name == "svg") }
-      }
-      else => {}
     }
+
+    if not tag.is_self_closing { walk.enter(element) }
   }
 
-  // The tokenizer drops a tag that never ends.
-  if is_in_svg or last_end < text.size or is_unfinished(text[last_start..]) {
+  if walk.is_cut_short() {
     fail Problem { reason: "This SVG is cut short, so part of it may be missing." }
   }
 
   found
+}
+
+// How far through a file the reading is: its latest token, and the elements that are still open.
+// Only its own end tag closes an <svg>, so `is_in_svg` can outlast the one in `open`.
+type Walk {
+  text: Str,
+  tokens: html.Tokenizer,
+  token_start: Int = 0,
+  token_end: Int = 0,
+  open: List<Element> = [],
+  is_in_svg: Bool = false,
+}
+
+fn Walk.new(text: Str) -> Walk { Walk { text, tokens: html.tokenizer(text) } }
+
+// Goes on to the next start tag, and leaves the elements that end on the way.
+fn Walk.next_tag(edit self) -> html.Tag? {
+  loop {
+    start = @tokens.position
+    token = try @tokens.next()
+    (@token_start, @token_end) = (start, @tokens.position)
+    match take token {
+      :start(tag) => return tag
+      :end(name) => @leave(name)
+      else => {}
+    }
+  }
+}
+
+fn Walk.enter(edit self, take element: Element) {
+  if element.name == "svg" { @is_in_svg = true }
+  @open.push(element)
+}
+
+fn Walk.leave(edit self, name: Str) {
+  @open.truncate(@open.find_last_where(it => it.name == name) else @open.size)
+  if name == "svg" { @is_in_svg = @open.any(it => it.name == "svg") }
+}
+
+// This is for when the tags have run out. The tokenizer drops one that never ends, which leaves
+// some text after the last token.
+fn Walk.is_cut_short(self) -> Bool {
+  @is_in_svg or @token_end < @text.size or is_unfinished(@text[@token_start..])
 }
 
 // Whether the last token is a comment or a declaration with no end, or the very start of a tag.
