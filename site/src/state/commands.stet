@@ -31,7 +31,7 @@ pub fn load_mended(source: Source, paste: MendedOutline) {
 fn start_looking() {
   loupe.reset()
   cursors.clear()
-  frame.zoom_by(0.0, 0.0)
+  frame.show_whole_contour()
 }
 
 // On a small screen the lists are below the pictures, so choosing from one scrolls back up.

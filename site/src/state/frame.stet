@@ -21,6 +21,8 @@ pub fn zoom_by(factor: F64, pivot: F64) {
   scroll_to(held - pivot / @zoom)
 }
 
+pub fn show_whole_contour() { (@zoom, @start) = (1.0, 0.0) }
+
 pub fn center_on_loupe() {
   scroll_to(F64(loupe.place.distance) / F64(loupe.strand.profile.length) - 0.5 / @zoom)
 }
