@@ -132,6 +132,8 @@ pub fn MendedOutline.accidents_at_first(self) -> Int {
 fn with_calls_that_count(mended: MendedContour, kept: Contour) -> Contour {
   var contour = copy mended.original
   for index, node in kept.nodes {
+    if node.call == mended.contour.nodes[index].call { continue }
+
     // No mend touched this joint, so her call is about the very joint that was pasted.
     is_on_pasted_joint = mended.is_untouched(index)
 
