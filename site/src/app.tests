@@ -1,7 +1,27 @@
 import test_tabs { css, open_tab, wait }
-import ./views/helpers { open_with }
+import ./views/helpers { call, open_with, to_check }
 
 with test_tabs
+
+test "the example in README.md runs as it's shown there" {
+  set_time_limit(120s)
+  tab = open_tab("/")
+  tab.click("Paste an outline")
+  tab.type("Curves", "M0 0 H600 V0.1 V400 L300 410 L0 400 Z")
+  tab.click("Unroll it")
+  speck: List<Text> = ["Stray point", "Joint 2, at 600, 0", "Stray point", "Joint 3, at 600, 0.1"]
+  kink: List<Text> = ["Kink of 3.8°", "Joint 5, at 300, 410"]
+  expect to_check(tab) == speck + kink
+  tab.click("Mend all")
+  expect tab.texts(css("dialog .outcome"))
+    == ["1 of the 3 accidents would be left. The furthest that anything would move is 1 mm."]
+  tab.click("Mend them")
+  expect to_check(tab) == kink
+  tab.click(css(".finding"))
+  expect tab.is_visible("Moves 100 mm.")
+  if each(true, false) { tab.click("Mend it") } else { call(tab, "Corner") }
+  expect tab.is_visible("Nothing to check.")
+}
 
 test "each wordmark is drawn with its own faults ringed" {
   tab = open_tab("/")
