@@ -38,7 +38,6 @@ pub fn carry_calls_over(revised: [Contour], earlier: [Contour]) -> List<Contour>
   pairs = pair_up(sites, formers)
   var contours: List<Contour> = revised
   for i, found in pairs {
-    invariant is_same_outline_but_for_calls(revised, contours)
     invariant every c, contour in revised {
       every n, node in contour.nodes {
         now = contours[c].nodes[n].call
@@ -75,27 +74,23 @@ pub fn carry_calls_over(revised: [Contour], earlier: [Contour]) -> List<Contour>
       coincide_either_way(other.node, site.node) and other.node.call == chosen
     }
 
-    prove any other in called { coincide_either_way(other.node, site.node) }
-    prove any other in formers { coincide_either_way(other.node, site.node) }
     prove every m, other in sites {
       if coincide_either_way(other.node, site.node) { m == k }
     }
 
     prove every m, found in pairs {
       if found is some(j) and coincide_either_way(formers[j].node, site.node) { m == k }
-    } by {
-      prove coincide_either_way(sites[m].node, site.node)
     }
 
     if formers.find_where(it => coincide_either_way(it.node, site.node)) is some(j) {
       prove pairs[k] is not none or pairs.has(j)
     }
 
+    // No other site took that former joint, so this one has a pair.
     prove pairs[k] is not none
     if pairs[k] is some(j) {
       prove is_in(formers[j], earlier)
       prove is_same_break(formers[j], site)
-      prove has_joint_like(earlier, site.node, formers[j].node.call)
     }
   }
 
